@@ -1,0 +1,25 @@
+# Notes
+
+## Open questions about the spec
+- **What is a "continuous" stretch?** Here, wrong stakes share a stretch while each is within 50 m
+  of the next along the centerline, on either side of the road, even if good stakes lie between
+  them. A caller can ask for another distance.
+- **What about a stake that the current design doesn't reach,** as when the road is shortened? There
+  is no height to compare its marking with, so it isn't in a stretch. It's listed beside the
+  stretches as off the design, so that nobody takes it for a good stake.
+- **Whose record counts when two crews visit the same stake?** The one that was made later, by the
+  crews' own clocks, and not the one that was uploaded later. A slow clock can so make a new record
+  lose to an older one.
+- **Who sets the tolerance?** The designer, in each revision. The current revision's applies to
+  every stake.
+
+## Rules that must always hold
+1. A design revision never alters a ground height that a crew measured.
+2. A stake is listed for revisiting exactly when its written marking differs from the current design
+   by more than the tolerance, in whole millimeters.
+3. Digging or filling as a fresh marking says brings the measured ground to the design's height.
+4. Each stake to revisit is in exactly one stretch, and a stretch is never split or joined wrongly.
+5. A record or a revision that was accepted is never lost or changed, and sending it again doesn't
+   add it twice.
+6. The order in which crews upload makes no difference: an old record never hides a newer one.
+7. Only a road's team can see it, and each member can change only what their role allows.
