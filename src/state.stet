@@ -1,0 +1,52 @@
+// The stored data, and the rules that every change to it has to pass.
+import server/private_rows { Private }
+import server/saved_state { Tx }
+import server/store
+
+pub type Role = manager | designer | crew
+
+pub type RoadName = Text
+  where not it.is_blank() and it.char_count() <= 200, "must be 1 to 200 characters"
+
+// `team` has each member's role under their id.
+pub data Road { name: RoadName, founder: Text, team: Map<Text, Role> }
+
+pub data RoadIndexes { founder: store.Index<Text> }
+
+pub RoadIndexes is store.Indexes<Text, Private<Road>> {
+  fn add_keys(edit self, _id: Text, stored: Private<Road>) {
+    @founder.add(stored.read_for_index(@founder).founder)
+  }
+}
+
+// Each row is private to its road, whose id is the row's owner.
+pub type State {
+  pub roads: store.Table<Text, Private<Road>, store.InMemory, RoadIndexes> = store.Table(),
+}
+
+pub State is store.Tables
+
+pub const database = saved_state.Database<State>.new()
+
+// Returns none if the member isn't on the road's team, or there is no such road.
+pub fn State.role(self, road_id: Str, member: Str) -> Role? {
+  stored = try @roads.get(road_id)
+  stored.read(private_rows.read_as(road_id))?.team.get(member)
+}
+
+pub State is saved_state.Stored {
+  keeps_members = true
+
+  fn rules(before: State, after: State, edit tx: Tx) {
+    // A new table won't compile until it's listed here.
+    State { roads } = after
+
+    // This also leaves every road with a manager.
+    by_manager = roads.all_changes(before.roads, (id, old_road, _) => {
+      (old_road is none or before.role(id, tx.user_id) == :manager)
+        and after.role(id, tx.user_id) == :manager
+    })
+
+    tx.guard_rule("only a manager changes a road, and they stay its manager", by_manager)
+  }
+}
