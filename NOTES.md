@@ -23,3 +23,8 @@
    add it twice.
 6. The order in which crews upload makes no difference: an old record never hides a newer one.
 7. Only a road's team can see it, and each member can change only what their role allows.
+
+## Other rules
+- A manager can add any account whose id they know. There are no invitations.
+- A manager can't change their own role or leave, so a road always has one.
+- Accounts and roads can't be deleted, since the book has to say who measured what.

@@ -10,12 +10,13 @@ import server/http
 import server/members
 import server/private_rows
 import server/saved_state
+import ./access
 import ./accounts
 import ./roads
 import ./state { database }
 
 // Only these can look inside a road's rows.
-claim never uses private_rows.read_as except [state.State.role]
+claim never uses private_rows.read_as except [access.viewer_for, state.State.role]
 
 fn add_routes(edit router: http.Router<Text>) {
   accounts.add_routes(edit router)

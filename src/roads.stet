@@ -3,12 +3,21 @@ import error
 import json { Json }
 import server/http { Created, Reply, Request, Response, SignedIn }
 import server/private_rows { Private }
+import server/saved_state { Tx }
 import server/verbs { Verbs }
-import ./state { database, Road, RoadName, Role }
+import ./access
+import ./state { database, Road, RoadName, Role, State }
 
 const max_roads_founded = 1_000
+const max_team_size = 500
 
-pub fn add_routes(edit router: http.Router<Text>) { router.write("POST /roads", create) }
+pub fn add_routes(edit router: http.Router<Text>) {
+  router.write("POST /roads", create)
+  router.read("GET /roads", list)
+  router.read("GET /roads/:road/team", show_team)
+  router.write("PUT /roads/:road/team/:member", set_role)
+  router.write("DELETE /roads/:road/team/:member", dismiss)
+}
 
 data NewRoad is Json { name: RoadName }
 data RoadSummary is Json { id: Text, name: Text, role: Role }
@@ -25,4 +34,79 @@ fn create(caller: SignedIn<Text>, request: Request, new: NewRoad) -> Response {
     state.roads.insert(id, Private(id, road))
     Created(RoadSummary { id, name: new.name, role: :manager }).respond()
   })
+}
+
+data RoadList is Json { roads: List<RoadSummary> }
+
+fn list(caller: SignedIn<Text>, request: Request) -> RoadList {
+  database.read(request, state => {
+    ids = state.roads.all_with_key(it => it.member, caller.id).keys()
+    RoadList {
+      roads: ids.map(id => {
+        viewer = access.viewer_for(state, caller.id, id)
+        RoadSummary { id, name: viewer.road(state).name, role: viewer.role }
+      }),
+    }
+  })
+}
+
+data Teammate is Json { member: Text, name: Text, role: Role }
+data Team is Json { team: List<Teammate> }
+
+fn show_team(caller: SignedIn<Text>, request: Request, road: Str) -> Team {
+  roles =
+    database.read(request, state => access.viewer_for(state, caller.id, road).road(state).team)
+  accounts = database.members()
+  Team {
+    team: roles.map((member, role) => {
+      account = accounts.get(member) else panic("an account is never removed")
+      Teammate { member, name: account.name, role }
+    }),
+  }
+}
+
+data NewRole is Json { role: Role }
+
+fn set_role(
+  caller: SignedIn<Text>,
+  request: Request,
+  road: Str,
+  member: Str,
+  new: NewRole,
+) -> Response {
+  database.write(request, caller, (state, tx) => {
+    var changed = road_to_manage(state, tx, road, member)
+    if tx.members.get(member) is none { fail error.not_found("there is no such member") }
+    changed.team[member] = new.role
+    if changed.team.size > max_team_size {
+      fail error.conflict("a team may have {max_team_size} members", code: "team_full")
+    }
+
+    state.roads.put(road, Private(road, changed))
+    http.empty(204)
+  })
+}
+
+fn dismiss(caller: SignedIn<Text>, request: Request, road: Str, member: Str) -> Response {
+  database.write(request, caller, (state, tx) => {
+    var changed = road_to_manage(state, tx, road, member)
+    if not changed.team.has(member) { fail error.not_found("they aren't on the team") }
+    changed.team.retain((id, _) => id != member)
+    state.roads.put(road, Private(road, changed))
+
+    // A repeat of one of their earlier writes mustn't show them the road once they've left it.
+    tx.withhold_stored_responses(member)
+    http.empty(204)
+  })
+}
+
+// Fails unless the caller may change `member`'s place on the road's team.
+fn road_to_manage(state: State, tx: Tx, road_id: Str, member: Str) -> Road {
+  viewer = access.viewer_for(state, tx.user_id, road_id)
+  viewer.require_role(:manager)
+  if member == tx.user_id {
+    fail error.conflict("only another manager can change your role", code: "own_role")
+  }
+
+  viewer.road(state)
 }

@@ -5,17 +5,21 @@ import server/store
 
 pub type Role = manager | designer | crew
 
+// A manager may do the other roles' work too.
+pub fn Role.covers(self, needed: Role) -> Bool { self == needed or self == :manager }
+
 pub type RoadName = Text
   where not it.is_blank() and it.char_count() <= 200, "must be 1 to 200 characters"
 
 // `team` has each member's role under their id.
 pub data Road { name: RoadName, founder: Text, team: Map<Text, Role> }
 
-pub data RoadIndexes { founder: store.Index<Text> }
+pub data RoadIndexes { founder: store.Index<Text>, member: store.Index<Text> }
 
 pub RoadIndexes is store.Indexes<Text, Private<Road>> {
   fn add_keys(edit self, _id: Text, stored: Private<Road>) {
     @founder.add(stored.read_for_index(@founder).founder)
+    for member in stored.read_for_index(@member).team.keys() { @member.add(member) }
   }
 }
 

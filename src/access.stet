@@ -1,0 +1,31 @@
+// Who may do what. Handlers look inside a road's rows only through these functions.
+import error
+import server/private_rows { Reader }
+import ./state { Road, Role, State }
+
+// A member of one road's team. All of them may read everything about that road.
+pub check Viewer { reader: Reader, pub role: Role }
+
+// Someone else's road gets 404, as if it didn't exist.
+pub fn viewer_for(state: State, member: Str, road_id: Str) -> Viewer {
+  claim succeeds == (state.role(road_id, member) is not none)
+  claim if succeeds {
+    result.reader.owner == road_id and state.role(road_id, member) == result.role
+  }
+
+  role = error.found(state.role(road_id, member))
+  Viewer { reader: private_rows.read_as(road_id), role }
+}
+
+pub fn Viewer.road_id(self) -> Str { @reader.owner }
+
+pub fn Viewer.require_role(self, needed: Role) {
+  if not @role.covers(needed) {
+    fail error.forbidden("this needs the {needed} role", code: "not_allowed")
+  }
+}
+
+pub fn Viewer.road(self, state: State) -> Road {
+  stored = state.roads.get(@road_id()) else panic("a road is never removed")
+  stored.read(@reader) else panic("a road's row is its own")
+}
