@@ -4,8 +4,16 @@
 // The distance along the centerline, up to 10,000 km.
 pub type Station = Int where -10_000_000_000 <= it <= 10_000_000_000
 
+// The distance to the right of the centerline, facing the higher stations, up to 1 km. The left is
+// negative.
+pub type Offset = Int where -1_000_000 <= it <= 1_000_000
+
 // A height above the project's datum, up to 10 km.
 pub type Elevation = Int where -10_000_000 <= it <= 10_000_000
+
+// A height on the design's surface: an Elevation, and what the steepest slope adds at the widest
+// Offset.
+pub type Height = Int where -20_000_000 <= it <= 20_000_000
 
 // The parts of a design height are worked out in nanometers, so that it's only rounded to
 // millimeters once, at the end.

@@ -1,0 +1,75 @@
+// The road's shape from side to side. Each width and slope changes evenly from one cross section to
+// the next, which is how a lane tapers and a bend is banked.
+import json { Json }
+import ./units { Offset, Progress, Station, nm_per_mm, scale }
+
+pub type Width = Int where 0 <= it <= 1_000_000
+
+// A positive slope rises away from the centerline.
+pub type Percent = Decimal(3)
+pub type Slope = Percent where -1_000 <= it <= 1_000
+
+// One half of the road, from the centerline outward. The side slope has no outer edge.
+pub data Side {
+  lane_width_mm: Width,
+  lane_slope_percent: Slope,
+  shoulder_width_mm: Width,
+  shoulder_slope_percent: Slope,
+  side_slope_percent: Slope,
+}
+
+pub data Section { station_mm: Station, left: Side, right: Side }
+pub Section is Json
+
+// Returns the position of the first section that isn't beyond the one before it.
+pub fn find_out_of_order(sections: [Section]) -> Int? {
+  for at in 1..sections.size {
+    if sections[at].station_mm <= sections[at - 1].station_mm { return at }
+  }
+
+  none
+}
+
+pub data Sections { list: List<Section> }
+  where not list.is_empty() and find_out_of_order(list) is none
+
+// How far the surface is above the centerline. The first section also applies before its station,
+// and the last one after.
+pub fn Sections.rise_nm(self, station: Station, offset: Offset) -> Int {
+  next = @list.partition_point(section => section.station_mm < station)
+  (from, to) = (@list[max(next - 1, 0)], @list[min(next, @list.size - 1)])
+  progress = if from.station_mm == to.station_mm {
+    Progress { done: 0, whole: 1 }
+  } else {
+    Progress.of(station, from.station_mm, to.station_mm)
+  }
+
+  (start, end) = if offset < 0 { (from.left, to.left) } else { (from.right, to.right) }
+  side_rise_nm(start, end, progress, offset.abs() * nm_per_mm)
+}
+
+fn side_rise_nm(start: Side, end: Side, progress: Progress, distance_nm: Int) -> Int {
+  lane = min(distance_nm, width_nm(start.lane_width_mm, end.lane_width_mm, progress))
+  shoulder =
+    min(distance_nm - lane, width_nm(start.shoulder_width_mm, end.shoulder_width_mm, progress))
+  beyond = distance_nm - lane - shoulder
+
+  rise_over(lane, start.lane_slope_percent, end.lane_slope_percent, progress)
+    + rise_over(shoulder, start.shoulder_slope_percent, end.shoulder_slope_percent, progress)
+    + rise_over(beyond, start.side_slope_percent, end.side_slope_percent, progress)
+}
+
+fn width_nm(start: Width, end: Width, progress: Progress) -> Int {
+  progress.between(start * nm_per_mm, end * nm_per_mm)
+}
+
+const units_in_100_percent = 100_000
+
+// A slope between two sections keeps this many extra digits, so that rounding it costs less than a
+// nanometer at any offset.
+const fineness = 1_000_000_000
+
+fn rise_over(run_nm: Int, start: Slope, end: Slope, progress: Progress) -> Int {
+  slope = progress.between(start.units * fineness, end.units * fineness)
+  scale(run_nm, slope, units_in_100_percent * fineness)
+}
