@@ -1,7 +1,7 @@
 // Who may do what. Handlers look inside a road's rows only through these functions.
 import error
 import server/private_rows { Reader }
-import ./state { Road, Role, State }
+import ./state { Revision, Road, Role, State }
 
 // A member of one road's team. All of them may read everything about that road.
 pub check Viewer { reader: Reader, pub role: Role }
@@ -28,4 +28,12 @@ pub fn Viewer.require_role(self, needed: Role) {
 pub fn Viewer.road(self, state: State) -> Road {
   stored = state.roads.get(@road_id()) else panic("a road is never removed")
   stored.read(@reader) else panic("a road's row is its own")
+}
+
+// Calls `f` on a revision, which may be too large to copy for each stake. Returns none if the road
+// has no such revision.
+pub fn Viewer.read_revision<R: Owned>(self, state: State, number: Int, f: fn(Revision) -> R) -> R? {
+  state.revisions.read((@road_id(), number), stored => {
+    f(stored.read(@reader) else panic("a revision belongs to the road in its key"))
+  })
 }

@@ -12,6 +12,7 @@ import server/private_rows
 import server/saved_state
 import ./access
 import ./accounts
+import ./revisions
 import ./roads
 import ./state { database }
 
@@ -21,6 +22,7 @@ claim never uses private_rows.read_as except [access.viewer_for, state.State.rol
 fn add_routes(edit router: http.Router<Text>) {
   accounts.add_routes(edit router)
   roads.add_routes(edit router)
+  revisions.add_routes(edit router)
   router.health("/healthz", () => true)
 }
 

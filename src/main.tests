@@ -91,8 +91,78 @@ test "when two managers dismiss each other at once, one stays" with scenarios {
   })
 }
 
+// A level road of 1 km, with a tolerance of 10 mm. Its lanes are 3.5 m wide unless `lane_mm` says
+// otherwise, and fall at 2%. Beyond them the ground falls at 25%.
+fn drawing(elevation_mm: Int, lane_mm: Int = 3_500, end_mm: Int = 1_000_000) -> Text {
+  side = `{"lane_width_mm":LANE,"lane_slope_percent":-2.000,"shoulder_width_mm":0,`
+    + `"shoulder_slope_percent":0.000,"side_slope_percent":-25.000}`
+  whole =
+    `{"tolerance_mm":10,"profile":[{"station_mm":0,"elevation_mm":HEIGHT,"curve_length_mm":0},`
+      + `{"station_mm":END,"elevation_mm":HEIGHT,"curve_length_mm":0}],`
+      + `"sections":[{"station_mm":0,"left":SIDE,"right":SIDE}]}`
+  whole
+    .replace("SIDE", side)
+    .replace("LANE", "{lane_mm}")
+    .replace("HEIGHT", "{elevation_mm}")
+    .replace("END", "{end_mm}")
+}
+
+fn Site.publish(self, revision: Int, body: Str) -> Reply {
+  @designer.put("{@path}/designs/{revision}", body)
+}
+
+test "revisions are published in turn, and each reads back as it was sent" with scenarios {
+  with_server(() => {
+    site = new_site()
+    expect site.publish(2, drawing(100)).text_at("error") == "wrong_revision"
+    expect site.publish(1, drawing(100)).status() == 201
+    expect site.publish(2, drawing(200)).status() == 201
+    expect site.publish(1, drawing(100)).status() == 200  // a retry
+    expect site.publish(2, drawing(300)).text_at("error") == "wrong_revision"
+    expect site.crew.put("{site.path}/designs/3", drawing(300)).status() == 403
+
+    kill()
+    start([])
+    expect site.crew.get("{site.path}/designs").int_at("designs.size") == 2
+    expect site.crew.get("{site.path}/designs/1").body == drawing(100)
+    expect site.crew.get("{site.path}/designs/2").body == drawing(200)
+    expect site.crew.get("{site.path}/designs/3").status() == 404
+  })
+}
+
+test "a bad design is refused, with the field at fault" with scenarios {
+  with_server(() => {
+    site = new_site()
+    good = drawing(100)
+    for (bad, field) in [
+      (drawing(100, end_mm: 0), "profile[1].station_mm"),
+      (drawing(100, lane_mm: -1), "sections[0].left.lane_width_mm"),
+      (good.replace(`"curve_length_mm":0`, `"curve_length_mm":2`), "profile[0].curve_length_mm"),
+      (good.replace("-2.000", "-2.0001"), "sections[0].left.lane_slope_percent"),
+      (good.replace(`"tolerance_mm":10`, `"tolerance_mm":10.5`), "tolerance_mm"),
+    ] {
+      reply = site.publish(1, bad)
+      expect reply.status() == 400 and reply.text_at("field") == field
+    }
+  })
+}
+
+test "when two designers publish at once, one is told to look again" with scenarios {
+  with_server(() => {
+    site = new_site()
+    statuses =
+      simulate(only: [], () => tasks.map_index(2, i => site.publish(1, drawing(i)).status()))
+    winner = statuses.find(201) else panic("neither was published")
+    expect statuses[1 - winner] == 409
+    expect site.crew.get("{site.path}/designs/1").body == drawing(winner)
+  })
+}
+
 fn set_up_customer(name: Str) -> Customer {
-  Site { path, manager, designer, crew } = new_site(name)
+  site = new_site(name)
+  expect site.publish(1, drawing(100_000)).status() == 201
+
+  Site { path, manager, designer, crew } = site
   spare = hire(manager, path, "{name}-spare", "manager")
   Customer {
     people: [manager, designer, crew],

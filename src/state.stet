@@ -2,6 +2,7 @@
 import server/private_rows { Private }
 import server/saved_state { Tx }
 import server/store
+import ./design { Design }
 
 pub type Role = manager | designer | crew
 
@@ -23,9 +24,12 @@ pub RoadIndexes is store.Indexes<Text, Private<Road>> {
   }
 }
 
+pub data Revision { design: Design, published_by: Text, published_at: Moment }
+
 // Each row is private to its road, whose id is the row's owner.
 pub type State {
   pub roads: store.Table<Text, Private<Road>, store.InMemory, RoadIndexes> = store.Table(),
+  pub revisions: store.Table<(Text, Int), Private<Revision>> = store.Table(),  // by road and number
 }
 
 pub State is store.Tables
@@ -38,12 +42,19 @@ pub fn State.role(self, road_id: Str, member: Str) -> Role? {
   stored.read(private_rows.read_as(road_id))?.team.get(member)
 }
 
+// Revisions are numbered from 1, so this is 0 for a road that has no design yet.
+pub fn State.current_revision(self, road_id: Str) -> Int { @revisions.count_under(road_id) }
+
+fn State.may_work_as(self, road_id: Str, member: Str, needed: Role) -> Bool {
+  @role(road_id, member) is some(role) and role.covers(needed)
+}
+
 pub State is saved_state.Stored {
   keeps_members = true
 
   fn rules(before: State, after: State, edit tx: Tx) {
     // A new table won't compile until it's listed here.
-    State { roads } = after
+    State { roads, revisions } = after
 
     // This also leaves every road with a manager.
     by_manager = roads.all_changes(before.roads, (id, old_road, _) => {
@@ -52,5 +63,20 @@ pub State is saved_state.Stored {
     })
 
     tx.guard_rule("only a manager changes a road, and they stay its manager", by_manager)
+
+    revisions_fixed = revisions.all_old_rows(before.revisions, _ => false)
+    tx.guard_rule("a revision is never changed or removed", revisions_fixed)
+
+    by_designer = revisions.all_changes(before.revisions, ((road, _), _, row) => {
+      row?.owner == road and before.may_work_as(road, tx.user_id, :designer)
+    })
+
+    tx.guard_rule("only a road's designer publishes its revisions", by_designer)
+
+    in_turn = revisions.all_changes(before.revisions, ((road, number), _, _) => {
+      number == before.current_revision(road) + 1
+    })
+
+    tx.guard_rule("a revision takes the next number", in_turn)
   }
 }

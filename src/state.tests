@@ -1,14 +1,24 @@
 // These tests break each rule in `State.rules` on purpose. The routes never do, so nothing else
 // would notice if a rule were weakened or removed.
 
+import ./samples
+import ./units { Elevation }
+
 fn put_road(edit state: State, id: Str, team: [(Text, Role)]) {
   state.roads.put(id, Private(id, Road { name: "A1", founder: "mia", team: Map.of_pairs(team) }))
+}
+
+fn put_revision(edit state: State, number: Int, elevation_mm: Elevation = 0, owner: Str = "a1") {
+  design = samples.level_design(elevation_mm)
+  revision = Revision { design, published_by: "dee", published_at: Moment.epoch() }
+  state.revisions.put(("a1", number), Private(owner, revision))
 }
 
 // Returns whether the rules let `user_id` make this edit to a State that has the road "a1".
 fn is_allowed(user_id: Str, make_edit: fn(edit State)) -> Bool {
   var before = State {}
   put_road(edit before, "a1", [("mia", :manager), ("dee", :designer), ("cy", :crew)])
+  put_revision(edit before, 1)
   var after = copy before, tx = saved_state.fake_tx(user_id, Moment.epoch())
   make_edit(edit after)
   saved_state.run_rules(before, after, edit tx)
@@ -26,4 +36,16 @@ test "a road always has a manager" {
   expect not is_allowed("cy", state => put_road(edit state, "b2", [("cy", :crew)]))
   expect not is_allowed("mia", state => put_road(edit state, "a1", [("mia", :crew)]))
   expect not is_allowed("mia", state => state.roads.remove("a1"))
+}
+
+test "a revision is never changed or removed" {
+  expect not is_allowed("dee", state => put_revision(edit state, 1, elevation_mm: 5))
+  expect not is_allowed("dee", state => state.revisions.remove(("a1", 1)))
+}
+
+test "only a designer publishes, under the next number" {
+  expect is_allowed(each("dee", "mia"), state => put_revision(edit state, 2))
+  expect not is_allowed(each("cy", "stranger"), state => put_revision(edit state, 2))
+  expect not is_allowed("dee", state => put_revision(edit state, 2, owner: "b2"))
+  expect not is_allowed("dee", state => put_revision(edit state, each(0, 3)))
 }

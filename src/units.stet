@@ -1,5 +1,5 @@
-// Every length that comes in or goes out is a whole number of millimeters. The ranges are far beyond
-// any real road, and keep the geometry's arithmetic from overflowing.
+// Every length that comes in or goes out is a whole number of millimeters. The ranges are far
+// beyond any real road, and keep the geometry's arithmetic from overflowing.
 
 // The distance along the centerline, up to 10,000 km.
 pub type Station = Int where -10_000_000_000 <= it <= 10_000_000_000
@@ -23,7 +23,8 @@ pub const nm_per_mm = 1_000_000
 pub fn scale(value: Int, numerator: Int, denominator: Int) -> Int {
   require denominator > 0
 
-  value.mul_div(numerator, denominator, :half_up) else panic("the units' ranges keep this in an Int")
+  value.mul_div(numerator, denominator, :half_up)
+    else panic("the units' ranges keep this in an Int")
 }
 
 // How far a station is along the way from one station to a later one.

@@ -1,0 +1,127 @@
+// The routes for a road's design revisions.
+import error { Sentence }
+import json { Json }
+import server/http { Reply, Request, Response, SignedIn }
+import server/private_rows { Private }
+import server/verbs { Verbs }
+import ./access
+import ./design { Design, Tolerance }
+import ./profile { Profile, Pvi }
+import ./sections { Section, Sections }
+import ./state { database, Revision }
+
+const max_revisions = 1_000
+const max_list_size = 5_000
+
+pub fn add_routes(edit router: http.Router<Text>) {
+  router.read("GET /roads/:road/designs", list)
+  router.read("GET /roads/:road/designs/:revision", show)
+  router.with(http.Options { max_body: 4 << 20, cpu: 1s }, group => {
+    group.write("PUT /roads/:road/designs/:revision", publish)
+  })
+}
+
+type PviList = List<Pvi> where it.size <= max_list_size, "may have 5,000 points"
+
+type SectionList = List<Section>
+  where 1 <= it.size <= max_list_size, "must have 1 to 5,000 sections"
+
+// A design as it's sent and shown.
+data Drawing is Json { tolerance_mm: Tolerance, profile: PviList, sections: SectionList }
+
+fn Drawing.to_design(self) -> Design {
+  if profile.find_flaw(@profile) is some(flaw) {
+    fail match flaw {
+      :too_few => invalid("profile", "must have at least 2 points")
+      :out_of_order(at) => invalid("profile[{at}].station_mm", "must be beyond the point before it")
+      :curves_overlap(at) =>
+        invalid("profile[{at}]", "is too near the point before it for their curves")
+      :curve_at_end(at) =>
+        invalid("profile[{at}].curve_length_mm", "must be 0 at an end of the road")
+    }
+  }
+
+  if sections.find_out_of_order(@sections) is some(at) {
+    fail invalid("sections[{at}].station_mm", "must be beyond the section before it")
+  }
+
+  Design {
+    tolerance_mm: @tolerance_mm,
+    profile: Profile { points: @profile },
+    sections: Sections { list: @sections },
+  }
+}
+
+fn invalid(field: Str, take reason: Sentence) -> error.Error {
+  error.with_field(error.bad_request(reason), field)
+}
+
+data Summary is Json { revision: Int, published_by: Text, published_at: Moment }
+
+fn summarize(number: Int, revision: Revision) -> Summary {
+  Summary {
+    revision: number,
+    published_by: revision.published_by,
+    published_at: revision.published_at,
+  }
+}
+
+// The designer names the new revision's number. So one who hasn't seen the latest revision can't
+// replace it unawares, and a retry can't publish twice.
+fn publish(
+  caller: SignedIn<Text>,
+  request: Request,
+  road: Str,
+  revision: Int,
+  drawing: Drawing,
+) -> Response {
+  design = drawing.to_design()
+  database.write(request, caller, (state, tx) => {
+    viewer = access.viewer_for(state, tx.user_id, road)
+    viewer.require_role(:designer)
+    if viewer.read_revision(state, revision, saved => saved) is some(saved)
+        and saved.design == design {
+      return http.json_of(200, summarize(revision, saved))
+    }
+
+    next = state.current_revision(road) + 1
+    if revision != next {
+      fail error.conflict("the next revision is {next}", code: "wrong_revision")
+    }
+
+    if revision > max_revisions {
+      fail error.conflict("a road may have {max_revisions} revisions", code: "too_many_revisions")
+    }
+
+    published = Revision { design, published_by: tx.user_id, published_at: tx.now }
+    state.revisions.insert((road, revision), Private(road, published))
+    http.json_of(201, summarize(revision, published))
+  })
+}
+
+data SummaryList is Json { designs: List<Summary> }
+
+fn list(caller: SignedIn<Text>, request: Request, road: Str) -> SummaryList {
+  database.read(request, state => {
+    viewer = access.viewer_for(state, caller.id, road)
+    var designs = List<Summary>()
+    for number in 1..=state.current_revision(road) {
+      summary = viewer.read_revision(state, number, saved => summarize(number, saved))
+      designs.push(summary else panic("revisions are numbered without gaps"))
+    }
+
+    SummaryList { designs }
+  })
+}
+
+fn show(caller: SignedIn<Text>, request: Request, road: Str, revision: Int) -> Drawing {
+  database.read(request, state => {
+    viewer = access.viewer_for(state, caller.id, road)
+    design = error.found(viewer.read_revision(state, revision, saved => saved.design))
+    Drawing {
+      tolerance_mm: design.tolerance_mm,
+      profile: design.profile.points,
+      sections: design.sections.list,
+    }
+  })
+}

@@ -1,0 +1,24 @@
+// Values that several modules' tests use.
+import ./design { Design }
+import ./profile { Profile, Pvi }
+import ./sections { Section, Sections, Side }
+import ./units { Elevation }
+
+// A flat road of 1 km, with a tolerance of 10 mm.
+pub fn level_design(elevation_mm: Elevation) -> Design {
+  flat = Side {
+    lane_width_mm: 3_500,
+    lane_slope_percent: 0,
+    shoulder_width_mm: 0,
+    shoulder_slope_percent: 0,
+    side_slope_percent: 0,
+  }
+
+  Design {
+    tolerance_mm: 10,
+    profile: Profile {
+      points: [Pvi { station_mm: 0, elevation_mm }, Pvi { station_mm: 1_000_000, elevation_mm }],
+    },
+    sections: Sections { list: [Section { station_mm: 0, left: flat, right: flat }] },
+  }
+}
