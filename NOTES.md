@@ -28,3 +28,7 @@
 - A manager can add any account whose id they know. There are no invitations.
 - A manager can't change their own role or leave, so a road always has one.
 - Accounts and roads can't be deleted, since the book has to say who measured what.
+- A record that's dated over 5 minutes ahead of the server's clock is refused, since it would outrank
+  later visits to its stake.
+- Of two records made at the same place and instant, a planting beats a pulling. Otherwise the
+  greater member id wins, and then the greater record id.

@@ -1,7 +1,8 @@
 // Who may do what. Handlers look inside a road's rows only through these functions.
 import error
-import server/private_rows { Reader }
-import ./state { Revision, Road, Role, State }
+import server/private_rows { Private, Reader }
+import ./merge { Record, Visit }
+import ./state { RecordKey, Revision, Road, Role, State }
 
 // A member of one road's team. All of them may read everything about that road.
 pub check Viewer { reader: Reader, pub role: Role }
@@ -36,4 +37,13 @@ pub fn Viewer.read_revision<R: Owned>(self, state: State, number: Int, f: fn(Rev
   state.revisions.read((@road_id(), number), stored => {
     f(stored.read(@reader) else panic("a revision belongs to the road in its key"))
   })
+}
+
+pub fn Viewer.record(self, key: RecordKey, stored: Private<Visit>) -> Record {
+  (_, crew, id) = key
+  Record {
+    crew,
+    id,
+    visit: stored.read(@reader) else panic("a record belongs to the road in its key"),
+  }
 }

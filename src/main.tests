@@ -1,9 +1,9 @@
 // These tests run the real server on a simulated network, disk and clock.
-import json
+import json { Json }
 import tasks
 import server/access_test { Customer }
 import server/request_search
-import server/scenarios { Reply, TestClient, anonymous, as_user, kill, start }
+import server/scenarios { Reply, TestClient, anonymous, as_user, kill, power_loss, start }
 
 fn with_server(scenario: fn()) { scenarios.run(main, scenario) }
 
@@ -158,9 +158,127 @@ test "when two designers publish at once, one is told to look again" with scenar
   })
 }
 
-fn set_up_customer(name: Str) -> Customer {
+// A record as a crew sends it. A scene begins just after 09:00 on the day of `at`.
+data Sent { id: Text, station_mm: Int, offset_mm: Int = 0, at: Text = "08:00:00", action: Text }
+
+fn Sent.text(self) -> Text {
+  json.object()
+    .put("id", @id)
+    .put("station_mm", @station_mm)
+    .put("offset_mm", @offset_mm)
+    .put("recorded_at", "2027-03-01T{@at}Z")
+    .put("action", "ACTION")
+    .finish()
+    .replace(`"ACTION"`, @action)
+}
+
+const pulled = `"pulled"`
+
+fn cut(depth: Int) -> Text { json.object().put("cut_mm", depth).finish() }
+fn fill(depth: Int) -> Text { json.object().put("fill_mm", depth).finish() }
+
+fn planted(revision: Int, ground_mm: Int, marking: Str) -> Text {
+  `{"planted":{"revision":`
+    + "{revision}"
+    + `,"ground_mm":`
+    + "{ground_mm}"
+    + `,"marking":`
+    + marking
+    + "}}"
+}
+
+fn upload(client: TestClient, site: Site, records: [Sent]) -> Reply {
+  client.post(
+    "{site.path}/records",
+    `{"records":[` + records.map(sent => sent.text()).join(",") + "]}",
+  )
+}
+
+// A site whose first revision is level at a height of 100 m.
+fn designed_site(name: Str = "a1") -> Site {
   site = new_site(name)
   expect site.publish(1, drawing(100_000)).status() == 201
+  site
+}
+
+fn good_stake(id: Str, station_mm: Int) -> Sent {
+  Sent { id, station_mm, action: planted(1, 100_350, cut(350)) }
+}
+
+fn Site.record_count(self) -> Int { @crew.get("{@path}/records").int_at("records.size") }
+
+test "a record is kept as it was sent, and sending it again adds nothing" with scenarios {
+  with_server(() => {
+    site = designed_site()
+    first = Sent { ..good_stake("r1", 20_000), at: "08:00:00.123" }
+    expect upload(site.crew, site, [first, first]).int_at("added") == 1
+
+    power_loss()
+    start([])
+    again = upload(site.crew, site, [first, good_stake("r2", 0)])
+    expect again.int_at("added") == 1 and again.int_at("repeated") == 1
+
+    page = site.designer.get("{site.path}/records?limit=1")
+    expect page.text_at("records.0.record.id") == "r2"
+    rest = site.designer.get("{site.path}/records?cursor={page.text_at("next")}")
+    expect rest.json_at("records.0.record") == first.text() and rest.json_at("next") == "null"
+  })
+}
+
+test "two crews may use the same id" with scenarios {
+  with_server(() => {
+    site = designed_site()
+    expect upload(site.crew, site, [good_stake("1", 0)]).int_at("added") == 1
+    expect upload(site.manager, site, [good_stake("1", 20_000)]).int_at("added") == 1
+    expect upload(site.designer, site, [good_stake("1", 40_000)]).status() == 403
+  })
+}
+
+test "one bad record refuses the upload, and is named" with scenarios {
+  with_server(() => {
+    site = designed_site()
+    expect upload(site.crew, site, [Sent { ..good_stake("r1", 0), at: "09:04:00" }]).status() == 200
+    other = good_stake("r3", 0)
+    for (bad, status, field) in [
+      (good_stake("r1", 5), 409, "id"),
+      (good_stake("r2", 5), 409, "id"),
+      (Sent { ..other, at: "09:06:00" }, 400, "recorded_at"),
+      (Sent { ..other, offset_mm: 1_000_001 }, 400, "offset_mm"),
+      (Sent { ..other, action: planted(2, 0, cut(1)) }, 400, "action.planted.revision"),
+      (Sent { ..other, action: planted(1, 0, fill(-1)) }, 400, "action.planted.marking.fill_mm"),
+    ] {
+      reply = upload(site.crew, site, [good_stake("r2", 20_000), bad])
+      expect reply.status() == status and reply.text_at("field") == "records[1].{field}"
+    }
+
+    expect site.record_count() == 1
+  })
+}
+
+fn upload_pair(site: Site, i: Int) -> Reply {
+  upload(site.crew, site, [
+    good_stake("a{i}", i),
+    Sent { id: "b{i}", station_mm: i, action: pulled },
+  ])
+}
+
+test "whatever fails, an upload is saved whole or not at all, and is kept once acknowledged"
+    with scenarios {
+  with_server(() => {
+    site = designed_site()
+    replies = simulate(() => tasks.map_index(2, i => upload_pair(site, i)))
+    for i, reply in replies {
+      added = upload_pair(site, i).int_at("added")
+      expect added == 0 or (added == 2 and reply.end is not :status(200))
+    }
+
+    expect site.record_count() == 4
+  })
+}
+
+fn set_up_customer(name: Str) -> Customer {
+  site = designed_site(name)
+  expect upload(site.crew, site, [good_stake("{name} stake", 0)]).status() == 200
 
   Site { path, manager, designer, crew } = site
   spare = hire(manager, path, "{name}-spare", "manager")

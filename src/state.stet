@@ -3,6 +3,7 @@ import server/private_rows { Private }
 import server/saved_state { Tx }
 import server/store
 import ./design { Design }
+import ./merge { Visit }
 
 pub type Role = manager | designer | crew
 
@@ -26,10 +27,27 @@ pub RoadIndexes is store.Indexes<Text, Private<Road>> {
 
 pub data Revision { design: Design, published_by: Text, published_at: Moment }
 
+// The road, the member who uploaded the record, and the id that they gave it.
+pub type RecordKey = (Text, Text, Text)
+
+pub data RecordIndexes { place: store.Index<(Text, Int, Int)> }  // by road, station and offset
+
+pub RecordIndexes is store.Indexes<RecordKey, Private<Visit>> {
+  fn add_keys(edit self, key: RecordKey, stored: Private<Visit>) {
+    place = stored.read_for_index(@place).place
+    @place.add((key.0, place.station_mm, place.offset_mm))
+  }
+}
+
+// Only what people sent is stored. Stakes, heights and markings are worked out from that when
+// they're asked for, so a revision has nothing to update.
+//
 // Each row is private to its road, whose id is the row's owner.
 pub type State {
   pub roads: store.Table<Text, Private<Road>, store.InMemory, RoadIndexes> = store.Table(),
   pub revisions: store.Table<(Text, Int), Private<Revision>> = store.Table(),  // by road and number
+  pub records: store.Table<RecordKey, Private<Visit>, store.InMemory, RecordIndexes> =
+    store.Table(),
 }
 
 pub State is store.Tables
@@ -54,7 +72,7 @@ pub State is saved_state.Stored {
 
   fn rules(before: State, after: State, edit tx: Tx) {
     // A new table won't compile until it's listed here.
-    State { roads, revisions } = after
+    State { roads, revisions, records } = after
 
     // This also leaves every road with a manager.
     by_manager = roads.all_changes(before.roads, (id, old_road, _) => {
@@ -78,5 +96,19 @@ pub State is saved_state.Stored {
     })
 
     tx.guard_rule("a revision takes the next number", in_turn)
+
+    records_fixed = records.all_old_rows(before.records, _ => false)
+    tx.guard_rule("a record is never changed or removed", records_fixed)
+
+    // A new record could supersede a measurement, so the last rule isn't enough.
+    ground_left_alone = revisions.all_changes(before.revisions, (_, _, _) => false)
+      or records.all_changes(before.records, (_, _, _) => false)
+    tx.guard_rule("publishing a revision touches no record", ground_left_alone)
+
+    by_crew = records.all_changes(before.records, ((road, crew, _), _, row) => {
+      row?.owner == road and crew == tx.user_id and before.may_work_as(road, crew, :crew)
+    })
+
+    tx.guard_rule("only a road's crew adds records, under their own name", by_crew)
   }
 }

@@ -1,6 +1,8 @@
 // These tests break each rule in `State.rules` on purpose. The routes never do, so nothing else
 // would notice if a rule were weakened or removed.
 
+import ./design { Place }
+import ./merge { Planting }
 import ./samples
 import ./units { Elevation }
 
@@ -14,11 +16,22 @@ fn put_revision(edit state: State, number: Int, elevation_mm: Elevation = 0, own
   state.revisions.put(("a1", number), Private(owner, revision))
 }
 
+fn put_record(edit state: State, crew: Str, id: Str, ground_mm: Elevation = 0, owner: Str = "a1") {
+  visit = Visit {
+    place: Place { station_mm: 0, offset_mm: 0 },
+    recorded_at: Moment.epoch(),
+    action: :planted(Planting { revision: 1, ground_mm, marking: :on_grade }),
+  }
+
+  state.records.put(("a1", crew, id), Private(owner, visit))
+}
+
 // Returns whether the rules let `user_id` make this edit to a State that has the road "a1".
 fn is_allowed(user_id: Str, make_edit: fn(edit State)) -> Bool {
   var before = State {}
   put_road(edit before, "a1", [("mia", :manager), ("dee", :designer), ("cy", :crew)])
   put_revision(edit before, 1)
+  put_record(edit before, "cy", "r1")
   var after = copy before, tx = saved_state.fake_tx(user_id, Moment.epoch())
   make_edit(edit after)
   saved_state.run_rules(before, after, edit tx)
@@ -48,4 +61,23 @@ test "only a designer publishes, under the next number" {
   expect not is_allowed(each("cy", "stranger"), state => put_revision(edit state, 2))
   expect not is_allowed("dee", state => put_revision(edit state, 2, owner: "b2"))
   expect not is_allowed("dee", state => put_revision(edit state, each(0, 3)))
+}
+
+test "a record is never changed or removed" {
+  expect not is_allowed("cy", state => put_record(edit state, "cy", "r1", ground_mm: 5))
+  expect not is_allowed("cy", state => state.records.remove(("a1", "cy", "r1")))
+}
+
+test "publishing a revision touches no record" {
+  expect not is_allowed("mia", state => {
+    put_revision(edit state, 2)
+    put_record(edit state, "mia", "r2")
+  })
+}
+
+test "only a crew adds records, under their own name" {
+  user = each("mia", "dee", "cy", "stranger")
+  expect is_allowed(user, state => put_record(edit state, user, "r2")) == (user is "mia" | "cy")
+  expect not is_allowed("mia", state => put_record(edit state, "cy", "r2"))
+  expect not is_allowed("cy", state => put_record(edit state, "cy", "r2", owner: "b2"))
 }

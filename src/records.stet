@@ -1,0 +1,110 @@
+// The routes for crews' staking records.
+import error { Error }
+import json { Json }
+import server/http { Request, Response, SignedIn }
+import server/private_rows { Private }
+import server/saved_state { Tx }
+import server/verbs { Verbs }
+import ./access
+import ./design { Place }
+import ./merge { Action, Record, Visit }
+import ./state { database, State }
+import ./units { Offset, Station }
+
+const max_upload_size = 5_000
+const max_records = 200_000
+
+// A record from a clock that's far ahead would outrank every later visit to its stake.
+const max_clock_lead = 5m
+
+pub fn add_routes(edit router: http.Router<Text>) {
+  router.read("GET /roads/:road/records", list)
+  router.with(http.Options { max_body: 4 << 20, cpu: 1s }, group => {
+    group.write("POST /roads/:road/records", upload)
+  })
+}
+
+type RecordId = Text where 1 <= it.size <= 64, "must be 1 to 64 bytes"
+
+// A record as it's sent and shown.
+data Entry is Json {
+  id: RecordId,
+  station_mm: Station,
+  offset_mm: Offset,
+  recorded_at: Moment,
+  action: Action,
+}
+
+fn Entry.visit(self) -> Visit {
+  place = Place { station_mm: @station_mm, offset_mm: @offset_mm }
+  Visit { place, recorded_at: @recorded_at, action: @action }
+}
+
+type Entries = List<Entry> where it.size <= max_upload_size, "may have 5,000 records"
+data Upload is Json { records: Entries }
+data Receipt is Json { added: Int, repeated: Int }
+
+// Saves all of the records or none. A crew that got no reply can send them all again.
+fn upload(caller: SignedIn<Text>, request: Request, road: Str, sent: Upload) -> Response {
+  database.write(request, caller, (state, tx) => {
+    viewer = access.viewer_for(state, tx.user_id, road)
+    viewer.require_role(:crew)
+
+    var added = 0
+    for at, entry in sent.records {
+      key = (road, tx.user_id, entry.id)
+      if state.records.get(key) is some(saved) {
+        if viewer.record(key, saved).visit != entry.visit() {
+          fail blame(error.conflict("is the id of a different record", code: "id_reused"), at, "id")
+        }
+      } else {
+        check_new(state, tx, road, at, entry)
+        state.records.insert(key, Private(road, entry.visit()))
+        added += 1
+      }
+    }
+
+    if state.records.count_under(road) > max_records {
+      fail error.conflict("a road may have {max_records} records", code: "too_many_records")
+    }
+
+    http.json_of(200, Receipt { added, repeated: sent.records.size - added })
+  })
+}
+
+fn check_new(state: State, tx: Tx, road: Str, at: Int, entry: Entry) {
+  if entry.recorded_at > tx.now + max_clock_lead {
+    fail blame(error.bad_request("is in the future", code: "in_future"), at, "recorded_at")
+  }
+
+  if entry.action is :planted(planting) and not state.revisions.has((road, planting.revision)) {
+    unknown = error.bad_request("hasn't been published", code: "unknown_revision")
+    fail blame(unknown, at, "action.planted.revision")
+  }
+}
+
+fn blame(take failure: Error, at: Int, field: Str) -> Error {
+  error.with_field(failure, "records[{at}].{field}")
+}
+
+type PageSize = Int where 1 <= it <= 1_000
+data Paging is http.Query { cursor: Text = "", limit: PageSize = 200 }
+
+data Listed is Json { crew: Text, record: Entry }
+data Listing { records: List<Listed>, next: Text? }
+Listing is Json { writes_null = true }
+
+// Every record in order along the road, including those that were superseded.
+fn list(caller: SignedIn<Text>, request: Request, road: Str, paging: Paging) -> Listing {
+  database.read(request, state => {
+    viewer = access.viewer_for(state, caller.id, road)
+    rows = state.records.all_by(it => it.place).under(road)
+    page = rows.page(paging.cursor, paging.limit, (key, stored) => {
+      Record { crew, id, visit } = viewer.record(key, stored)
+      Visit { place: Place { station_mm, offset_mm }, recorded_at, action } = visit
+      Listed { crew, record: Entry { id, station_mm, offset_mm, recorded_at, action } }
+    })
+
+    Listing { records: page.items, next: page.next }
+  })
+}
