@@ -15,6 +15,7 @@ import ./accounts
 import ./records
 import ./revisions
 import ./roads
+import ./stakes
 import ./state { database }
 
 // Only these can look inside a road's rows.
@@ -25,6 +26,7 @@ fn add_routes(edit router: http.Router<Text>) {
   roads.add_routes(edit router)
   revisions.add_routes(edit router)
   records.add_routes(edit router)
+  stakes.add_routes(edit router)
   router.health("/healthz", () => true)
 }
 

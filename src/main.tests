@@ -276,6 +276,72 @@ test "whatever fails, an upload is saved whole or not at all, and is kept once a
   })
 }
 
+test "a stake is shown under the design that it was staked from and the current one"
+    with scenarios {
+  with_server(() => {
+    site = designed_site()
+
+    // At 4.5 m out, the first design has fallen 70 mm across the lane and 250 mm beyond it.
+    stake = Sent {
+      id: "r1",
+      station_mm: 20_000,
+      offset_mm: -4_500,
+      action: planted(1, 99_800, cut(120)),
+    }
+
+    expect upload(site.crew, site, [stake]).status() == 200
+    expect site.crew.get("{site.path}/stakes").text_at("stakes.0.status") == "good"
+
+    // A wider lane now reaches the stake, and has fallen only 90 mm there.
+    expect site.publish(2, drawing(100_000, lane_mm: 4_500)).status() == 201
+    shown = site.crew.get("{site.path}/stakes")
+    expect shown.int_at("revision") == 2 and shown.int_at("stakes.0.staked_revision") == 1
+    expect shown.int_at("stakes.0.ground_mm") == 99_800
+    expect shown.int_at("stakes.0.staked_height_mm") == 99_680
+    expect shown.int_at("stakes.0.current_height_mm") == 99_910
+    expect shown.json_at("stakes.0.written_marking") == cut(120)
+    expect shown.json_at("stakes.0.fresh_marking") == fill(110)
+    expect shown.int_at("stakes.0.error_mm") == -230
+      and shown.text_at("stakes.0.status") == "revisit"
+  })
+}
+
+test "a span includes both of its ends, and a road with no design has no stakes to show"
+    with scenarios {
+  with_server(() => {
+    site = new_site()
+    expect site.crew.get("{site.path}/stakes").text_at("error") == "no_design"
+    expect site.publish(1, drawing(100_000)).status() == 201
+    expect upload(site.crew, site, [
+      good_stake("before", 9),
+      Sent { ..good_stake("first", 10), offset_mm: -1_000_000 },
+      Sent { ..good_stake("last", 20), offset_mm: 1_000_000 },
+      good_stake("after", 21),
+    ]).status() == 200
+
+    shown = site.crew.get("{site.path}/stakes?from_mm=10&to_mm=20")
+    expect shown.int_at("stakes.size") == 2 and shown.text_at("stakes.1.record_id") == "last"
+    expect site.crew.get("{site.path}/stakes?from_mm=20&to_mm=10").status() == 400
+  })
+}
+
+test "an upload is answered with fresh markings for the stakes as they now stand" with scenarios {
+  with_server(() => {
+    site = designed_site()
+    expect site.publish(2, drawing(100_100)).status() == 201
+    newer = Sent { id: "new", station_mm: 0, at: "08:30:00", action: planted(2, 100_300, cut(200)) }
+    expect upload(site.manager, site, [newer, good_stake("elsewhere", 90_000)]).status() == 200
+
+    // This crew was offline, and knows of neither the new design nor the other crew's visit.
+    reply = upload(site.crew, site, [good_stake("old", 0), good_stake("only", 20_000)])
+    expect reply.int_at("revision") == 2 and reply.int_at("stakes.size") == 2
+    expect reply.text_at("stakes.0.record_id") == "new"
+      and reply.text_at("stakes.0.status") == "good"
+    expect reply.json_at("stakes.1.fresh_marking") == cut(250)
+    expect reply.text_at("stakes.1.status") == "revisit"
+  })
+}
+
 fn set_up_customer(name: Str) -> Customer {
   site = designed_site(name)
   expect upload(site.crew, site, [good_stake("{name} stake", 0)]).status() == 200

@@ -1,5 +1,6 @@
 // The routes for crews' staking records.
 import error { Error }
+import format
 import json { Json }
 import server/http { Request, Response, SignedIn }
 import server/private_rows { Private }
@@ -8,6 +9,7 @@ import server/verbs { Verbs }
 import ./access
 import ./design { Place }
 import ./merge { Action, Record, Visit }
+import ./stakes { Survey }
 import ./state { database, State }
 import ./units { Offset, Station }
 
@@ -42,7 +44,7 @@ fn Entry.visit(self) -> Visit {
 
 type Entries = List<Entry> where it.size <= max_upload_size, "may have 5,000 records"
 data Upload is Json { records: Entries }
-data Receipt is Json { added: Int, repeated: Int }
+data Receipt is Json { added: Int, repeated: Int, survey: format.Flat<Survey> }
 
 // Saves all of the records or none. A crew that got no reply can send them all again.
 fn upload(caller: SignedIn<Text>, request: Request, road: Str, sent: Upload) -> Response {
@@ -68,7 +70,13 @@ fn upload(caller: SignedIn<Text>, request: Request, road: Str, sent: Upload) -> 
       fail error.conflict("a road may have {max_records} records", code: "too_many_records")
     }
 
-    http.json_of(200, Receipt { added, repeated: sent.records.size - added })
+    places = Set.of(sent.records.map(entry => entry.visit().place))
+    survey = stakes.survey_places(state, viewer, places)
+    http.json_of(200, Receipt {
+      added,
+      repeated: sent.records.size - added,
+      survey: format.Flat { value: survey },
+    })
   })
 }
 

@@ -2,7 +2,8 @@
 // beyond any real road, and keep the geometry's arithmetic from overflowing.
 
 // The distance along the centerline, up to 10,000 km.
-pub type Station = Int where -10_000_000_000 <= it <= 10_000_000_000
+pub type Station = Int where -max_station <= it <= max_station
+pub const max_station = 10_000_000_000
 
 // The distance to the right of the centerline, facing the higher stations, up to 1 km. The left is
 // negative.

@@ -1,0 +1,79 @@
+// Compares what's written on a stake with the current design.
+import json { Json }
+import ./design { Design }
+import ./marking { Marking }
+import ./merge { Stake }
+import ./units { Elevation, Height, Offset, Station }
+
+pub type Status = good | revisit | off_design
+
+// A stake as callers are shown it. A height is none where that revision doesn't reach the stake.
+pub data Finding {
+  station_mm: Station,
+  offset_mm: Offset,
+  crew: Text,
+  record_id: Text,
+  recorded_at: Moment,
+  ground_mm: Elevation,
+  written_marking: Marking,
+  staked_revision: Int,
+  staked_height_mm: Height?,
+  current_height_mm: Height?,
+  fresh_marking: Marking?,
+  error_mm: Int?,
+  status: Status,
+}
+
+pub Finding is Json { writes_null = true }
+
+// `staked_height` is the height under the revision that the crew worked from. It's only shown, so
+// that they can tell a changed design from a slip of the pen.
+pub fn assess(stake: Stake, staked_height: Height?, current: Design) -> Finding {
+  spec ground = stake.planting.ground_mm
+  spec built = stake.planting.marking.leads_to(ground)
+
+  // What the crew reported is shown unchanged, whatever the design is.
+  claim result.ground_mm == ground and result.written_marking == stake.planting.marking
+  claim result.station_mm == stake.place.station_mm and result.offset_mm == stake.place.offset_mm
+
+  claim result.current_height_mm == current.height_mm(stake.place)
+  claim (result.status == :off_design) == (result.current_height_mm is none)
+  claim if result.current_height_mm is some(height) {
+    (result.status == :revisit)
+        == (built > height + current.tolerance_mm or built < height - current.tolerance_mm)
+      and result.fresh_marking is some(fresh)
+      and fresh.leads_to(ground) == height
+  }
+
+  planting = stake.planting
+  height = current.height_mm(stake.place)
+  error_mm = height.map(design => planting.marking.error_mm(planting.ground_mm, design))
+  Finding {
+    station_mm: stake.place.station_mm,
+    offset_mm: stake.place.offset_mm,
+    crew: stake.crew,
+    record_id: stake.record_id,
+    recorded_at: stake.recorded_at,
+    ground_mm: planting.ground_mm,
+    written_marking: planting.marking,
+    staked_revision: planting.revision,
+    staked_height_mm: staked_height,
+    current_height_mm: height,
+    fresh_marking: height.map(design => Marking.between(planting.ground_mm, design)),
+    error_mm,
+    status: match error_mm {
+      none => :off_design
+      some(error) if error.abs() > current.tolerance_mm => :revisit
+      some(_) => :good
+    },
+  }
+}
+
+// A crew that writes the fresh marking isn't sent back to that stake while the design stands.
+pub proof fn fresh_marking_is_good(before: Stake, after: Stake, current: Design) {
+  require after.place == before.place and after.planting.ground_mm == before.planting.ground_mm
+
+  claim if assess(before, none, current).fresh_marking == after.planting.marking {
+    assess(after, none, current).status == :good
+  }
+}
