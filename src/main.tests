@@ -342,6 +342,37 @@ test "an upload is answered with fresh markings for the stakes as they now stand
   })
 }
 
+test "a revision sends crews back to stretches, which shrink as stakes are marked or pulled"
+    with scenarios {
+  with_server(() => {
+    site = designed_site()
+    stakes =
+      [0, 50_000, 100_000, 150_001, 900_000].map(station => good_stake("at {station}", station))
+    expect upload(site.crew, site, stakes).status() == 200
+    expect site.crew.get("{site.path}/revisits").int_at("stretches.size") == 0
+
+    // The road is raised by 11 mm, and now ends at 800 m.
+    expect site.publish(2, drawing(100_011, end_mm: 800_000)).status() == 201
+    listed = site.crew.get("{site.path}/revisits")
+    expect listed.int_at("stretches.size") == 2 and listed.int_at("stretches.0.stakes.size") == 3
+    expect listed.int_at("stretches.0.to_mm") == 100_000
+      and listed.int_at("stretches.1.from_mm") == 150_001
+    expect listed.json_at("stretches.1.stakes.0.fresh_marking") == cut(339)
+    expect listed.int_at("off_design.size") == 1
+      and listed.int_at("off_design.0.station_mm") == 900_000
+    expect site.crew.get("{site.path}/revisits?max_gap_mm=50001").int_at("stretches.size") == 1
+    expect site.crew.get("{site.path}/revisits?from_mm=100001").int_at("stretches.size") == 1
+
+    expect upload(site.crew, site, [
+      Sent { id: "marked", station_mm: 0, at: "08:30:00", action: planted(2, 100_350, cut(339)) },
+      Sent { id: "pulled", station_mm: 150_001, at: "08:30:00", action: pulled },
+    ]).status() == 200
+
+    left = site.crew.get("{site.path}/revisits")
+    expect left.int_at("stretches.size") == 1 and left.int_at("stretches.0.from_mm") == 50_000
+  })
+}
+
 fn set_up_customer(name: Str) -> Customer {
   site = designed_site(name)
   expect upload(site.crew, site, [good_stake("{name} stake", 0)]).status() == 200

@@ -8,10 +8,14 @@ import ./design { Place, Tolerance }
 import ./merge { Record }
 import ./review { Finding }
 import ./state { database, State }
+import ./stretches { Gap, Stretch }
 import ./units { Station, max_station }
 
 pub fn add_routes(edit router: http.Router<Text>) {
-  router.with(http.Options { cpu: 5s }, group => { group.read("GET /roads/:road/stakes", list) })
+  router.with(http.Options { cpu: 5s }, group => {
+    group.read("GET /roads/:road/stakes", list)
+    group.read("GET /roads/:road/revisits", list_revisits)
+  })
 }
 
 // Some of a road's stakes, and the revision that they were compared with.
@@ -66,4 +70,32 @@ fn list(caller: SignedIn<Text>, request: Request, road: Str, span: Span) -> Surv
     request,
     state => survey_span(state, access.viewer_for(state, caller.id, road), span),
   )
+}
+
+data Grouping is http.Query { max_gap_mm: Gap = 50_000 }
+
+data Revisits is Json {
+  revision: Int,
+  tolerance_mm: Tolerance,
+  stretches: List<Stretch>,
+  off_design: List<Finding>,
+}
+
+fn list_revisits(
+  caller: SignedIn<Text>,
+  request: Request,
+  road: Str,
+  span: Span,
+  grouping: Grouping,
+) -> Revisits {
+  database.read(request, state => {
+    Survey { revision, tolerance_mm, stakes } =
+      survey_span(state, access.viewer_for(state, caller.id, road), span)
+    Revisits {
+      revision,
+      tolerance_mm,
+      stretches: stretches.to_revisit(stakes, grouping.max_gap_mm),
+      off_design: stakes.filter(stake => stake.status == :off_design),
+    }
+  })
 }
