@@ -373,6 +373,112 @@ test "a revision sends crews back to stretches, which shrink as stakes are marke
   })
 }
 
+test "uploads and a revision at the same time give one answer, in any order" with scenarios {
+  with_server(() => {
+    site = designed_site()
+    newer = Sent { id: "new", station_mm: 0, at: "08:30:00", action: planted(1, 100_200, cut(200)) }
+    statuses = simulate(only: [], () => tasks.map_index(3, i => match i {
+      0 => upload(site.crew, site, [good_stake("old", 0)]).status()
+      1 => upload(site.manager, site, [newer]).status()
+      else => site.publish(2, drawing(100_500)).status()
+    }))
+
+    expect statuses == [200, 200, 201]
+
+    listed = site.crew.get("{site.path}/revisits")
+    expect listed.int_at("stretches.0.stakes.size") == 1
+    expect listed.int_at("stretches.0.stakes.0.ground_mm") == 100_200
+    expect listed.json_at("stretches.0.stakes.0.fresh_marking") == fill(300)
+  })
+}
+
+// These ranges are small, so that visits share places and errors land on the tolerance.
+type Spot = Int where 0 <= it <= 4
+type Minute = Int where 0 <= it <= 59
+type Small = Int where -12 <= it <= 12
+type Step = revise(Small) | plant(Spot, Minute, Small, Small) | pull(Spot, Minute)
+
+// What the model remembers of a place. `rise` is the written fill, or the cut if it's negative.
+data Known { minute: Int, is_standing: Bool, ground: Int = 0, rise: Int = 0 }
+
+// The model is written from the spec's words, for a level road with a spot every 25 m.
+test "the server lists what a plain model does" (steps: List<Step>) with scenarios {
+  set_time_limit(120s)
+  with_server(() => {
+    site = new_site()
+    expect site.publish(1, drawing(0)).status() == 201
+    var level = 0, revision = 1, known = Map<Int, Known>()
+    for at, step in steps {
+      (spot, visit) = match step {
+        :revise(height) => {
+          level = height
+          revision += 1
+          expect site.publish(revision, drawing(level)).status() == 201
+          continue
+        }
+        :plant(where_at, minute, ground, rise) =>
+          (where_at, Known { minute, is_standing: true, ground, rise })
+        :pull(where_at, minute) => (where_at, Known { minute, is_standing: false })
+      }
+
+      marking = if visit.rise < 0 { cut(-visit.rise) } else { fill(visit.rise) }
+      action = if visit.is_standing {
+        planted(1 + at % revision, visit.ground, marking)
+      } else {
+        pulled
+      }
+
+      sent = Sent {
+        id: at.zero_pad(6),
+        station_mm: spot * 25_000,
+        at: "08:{visit.minute.zero_pad(2)}:00",
+        action,
+      }
+
+      expect upload(site.crew, site, [sent]).status() == 200
+
+      is_stale = known.get(spot) is some(kept)
+        and (kept.minute > visit.minute
+          or (kept.minute == visit.minute and kept.is_standing and not visit.is_standing))
+      if not is_stale { known[spot] = visit }
+    }
+
+    // Each stretch is a list of its stakes' stations and ground heights.
+    var expected = List<List<(Int, Int)>>(), last_wrong = -9
+    for spot in 0..=4 {
+      stake = known.get(spot) else continue
+      if not stake.is_standing or (stake.rise - (level - stake.ground)).abs() <= 10 { continue }
+      if spot - last_wrong > 2 { expected.push([]) }
+      expected[expected.size - 1].push((spot * 25_000, stake.ground))
+      last_wrong = spot
+    }
+
+    listed = json.parse(site.crew.get("{site.path}/revisits").body)
+    actual = listed.at("stretches").items().map(stretch => {
+      stretch.at("stakes")
+        .items()
+        .map(stake => (stake.at("station_mm").int(), stake.at("ground_mm").int()))
+    })
+
+    expect actual == expected
+  })
+}
+
+test "someone who isn't on the team can't read or change a road" with scenarios {
+  with_server(() => {
+    site = designed_site()
+    stranger = designed_site("b2").manager
+    for part in ["team", "designs", "designs/1", "records", "stakes", "revisits"] {
+      expect site.crew.get("{site.path}/{part}").status() == 200
+      expect stranger.get("{site.path}/{part}").status() == 404
+      expect anonymous().get("{site.path}/{part}").status() == 401
+    }
+
+    expect stranger.put("{site.path}/designs/2", drawing(0)).status() == 404
+    expect upload(stranger, site, [good_stake("r1", 0)]).status() == 404
+  })
+}
+
 fn set_up_customer(name: Str) -> Customer {
   site = designed_site(name)
   expect upload(site.crew, site, [good_stake("{name} stake", 0)]).status() == 200
