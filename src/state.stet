@@ -80,35 +80,44 @@ pub State is saved_state.Stored {
         and after.role(id, tx.user_id) == :manager
     })
 
-    tx.guard_rule("only a manager changes a road, and they stay its manager", by_manager)
+    kept_by_manager =
+      tx.keeps_rule("only a manager changes a road, and they stay its manager", by_manager)
+    proved require kept_by_manager
 
     revisions_fixed = revisions.all_old_rows(before.revisions, _ => false)
-    tx.guard_rule("a revision is never changed or removed", revisions_fixed)
+    kept_revisions_fixed = tx.keeps_rule("a revision is never changed or removed", revisions_fixed)
+    proved require kept_revisions_fixed
 
     by_designer = revisions.all_changes(before.revisions, ((road, _), _, row) => {
       row?.owner == road and before.may_work_as(road, tx.user_id, :designer)
     })
 
-    tx.guard_rule("only a road's designer publishes its revisions", by_designer)
+    kept_by_designer = tx.keeps_rule("only a road's designer publishes its revisions", by_designer)
+    proved require kept_by_designer
 
     in_turn = revisions.all_changes(before.revisions, ((road, number), _, _) => {
       number == before.current_revision(road) + 1
     })
 
-    tx.guard_rule("a revision takes the next number", in_turn)
+    kept_in_turn = tx.keeps_rule("a revision takes the next number", in_turn)
+    proved require kept_in_turn
 
     records_fixed = records.all_old_rows(before.records, _ => false)
-    tx.guard_rule("a record is never changed or removed", records_fixed)
+    kept_records_fixed = tx.keeps_rule("a record is never changed or removed", records_fixed)
+    proved require kept_records_fixed
 
     // A new record could supersede a measurement, so the last rule isn't enough.
     ground_left_alone = revisions.all_changes(before.revisions, (_, _, _) => false)
       or records.all_changes(before.records, (_, _, _) => false)
-    tx.guard_rule("publishing a revision touches no record", ground_left_alone)
+    kept_ground_left_alone =
+      tx.keeps_rule("publishing a revision touches no record", ground_left_alone)
+    proved require kept_ground_left_alone
 
     by_crew = records.all_changes(before.records, ((road, crew, _), _, row) => {
       row?.owner == road and crew == tx.user_id and before.may_work_as(road, crew, :crew)
     })
 
-    tx.guard_rule("only a road's crew adds records, under their own name", by_crew)
+    kept_by_crew = tx.keeps_rule("only a road's crew adds records, under their own name", by_crew)
+    proved require kept_by_crew
   }
 }
