@@ -78,6 +78,20 @@ test "only a manager changes the team, and not their own role" with scenarios {
   })
 }
 
+test "a team may have 500 members" with scenarios {
+  set_time_limit(120s)
+  with_server(() => {
+    Site { path, manager, .. } = new_site()
+    for number in 4..=501 {
+      member = sign_up("member{number}").id
+      expected = if number <= 500 { 204 } else { 409 }
+      expect manager.put("{path}/team/{member}", `{"role":"crew"}`).status() == expected
+    }
+
+    expect manager.get("{path}/team").int_at("team.size") == 500
+  })
+}
+
 test "when two managers dismiss each other at once, one stays" with scenarios {
   with_server(() => {
     Site { path, manager, .. } = new_site()

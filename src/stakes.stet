@@ -1,7 +1,7 @@
 // The routes that say how the stakes in the ground compare with the current design.
 import error
 import json { Json }
-import server/http { Request, SignedIn }
+import server/http { Request, Response, SignedIn }
 import server/verbs { Verbs }
 import ./access { Viewer }
 import ./design { Place, Tolerance }
@@ -65,11 +65,12 @@ fn survey_span(state: State, viewer: Viewer, span: Span) -> Survey {
   survey(state, viewer, rows.map(row => viewer.record(row.key(), row.value())))
 }
 
-fn list(caller: SignedIn<Text>, request: Request, road: Str, span: Span) -> Survey {
-  database.read(
-    request,
-    state => survey_span(state, access.viewer_for(state, caller.id, road), span),
-  )
+// This and `list_revisits` encode the reply inside the read, where a long one doesn't hold up other
+// requests.
+fn list(caller: SignedIn<Text>, request: Request, road: Str, span: Span) -> Response {
+  database.read(request, state => {
+    http.json_of(200, survey_span(state, access.viewer_for(state, caller.id, road), span))
+  })
 }
 
 data Grouping is http.Query { max_gap_mm: Gap = 50_000 }
@@ -87,15 +88,17 @@ fn list_revisits(
   road: Str,
   span: Span,
   grouping: Grouping,
-) -> Revisits {
+) -> Response {
   database.read(request, state => {
-    Survey { revision, tolerance_mm, stakes } =
-      survey_span(state, access.viewer_for(state, caller.id, road), span)
-    Revisits {
+    viewer = access.viewer_for(state, caller.id, road)
+    Survey { revision, tolerance_mm, stakes } = survey_span(state, viewer, span)
+    revisits = Revisits {
       revision,
       tolerance_mm,
       stretches: stretches.to_revisit(stakes, grouping.max_gap_mm),
       off_design: stakes.filter(stake => stake.status == :off_design),
     }
+
+    http.json_of(200, revisits)
   })
 }

@@ -1,0 +1,123 @@
+// Runs the built server at its limits: the largest design, a road that's full of records, and a
+// revision that makes every stake wrong. It kills the server on the way, to show that all was
+// saved.
+import exec
+import json { Json }
+import settings
+import web
+
+const list_size = 5_000  // points, sections, and records in an upload
+const uploads = 40
+const stake_count = list_size * uploads
+
+data Joined is Json { token: Text }
+data Road is Json { id: Text }
+data Stake is Json { ground_mm: Int, error_mm: Int }
+data Stakes is Json { stakes: List<Stake> }
+data Revisits is Json { stretches: List<Stakes> }
+
+fn start() -> exec.Child {
+  program = settings.program("PROGRAM") else panic("PROGRAM isn't set")
+  options = exec.Start { output: :pipe, error: :inherit, overrides: exec.any_environment() }
+  :started(server) = exec.start(program, options) else panic("the server didn't start")
+  if Exec.stream(server, :output)?.next() is none { panic("the server didn't start") }
+  server
+}
+
+fn verify(holds: Bool, what: Str) {
+  if not holds { panic("it isn't so that {what}") }
+}
+
+// A level road with a point and a section every 100 m. Its surface is 70 mm lower at 3.5 m out.
+fn design(elevation: Int, size: Int) -> Text {
+  side = `{"lane_width_mm":3500,"lane_slope_percent":-2,"shoulder_width_mm":1500,`
+    + `"shoulder_slope_percent":-4,"side_slope_percent":-33.333}`
+  points = List.filled_by(size, at => {
+    curve = if at == 0 or at == size - 1 { 0 } else { 100_000 }
+    json.object()
+      .put("station_mm", at * 100_000)
+      .put("elevation_mm", elevation)
+      .put("curve_length_mm", curve)
+      .finish()
+  })
+
+  sections = List.filled_by(
+    size,
+    at => `{"station_mm":` + "{at * 100_000}" + `,"left":` + side + `,"right":` + side + "}",
+  )
+  `{"tolerance_mm":10,"profile":[` + points.join(",") + `],"sections":[` + sections.join(",") + "]}"
+}
+
+// Stakes 2 m apart with the longest ids, marked rightly for a design at 100,000.
+fn records(first: Int, count: Int) -> Text {
+  entries = List.filled_by(count, at => {
+    `{"id":"`
+      + (first + at).zero_pad(64)
+      + `","station_mm":`
+      + "{(first + at) * 2_000}"
+      + `,"offset_mm":3500,"recorded_at":"2020-01-01T00:00:00Z",`
+      + `"action":{"planted":{"revision":1,"ground_mm":100280,"marking":{"cut_mm":350}}}}`
+  })
+
+  `{"records":[` + entries.join(",") + "]}"
+}
+
+// Fails unless the server answers with `status`.
+fn write(api: web.Client, method: Str, path: Url, body: Str, status: u16) {
+  answer = api.send(path, web.Request { method, body: :json(body) })
+  verify(answer.status() == status, "a write gets {status}: {answer}")
+}
+
+fn read<T: Json + Owned>(api: web.Client, path: Url) -> T {
+  json.decode<T>(api.request(path, web.Request { max_body: 200 << 20 }).body)
+}
+
+fn fill_road(api: web.Client, road: Str) {
+  write(api, "PUT", "/roads/{road}/designs/1", design(100_000, list_size), 201)
+  for batch in 0..uploads {
+    write(api, "POST", "/roads/{road}/records", records(batch * list_size, list_size), 200)
+  }
+
+  // A full road takes a repeat, but nothing new.
+  write(api, "POST", "/roads/{road}/records", records(0, list_size), 200)
+  write(api, "POST", "/roads/{road}/records", records(stake_count, 1), 409)
+  verify(read<Revisits>(api, "/roads/{road}/revisits").stretches.is_empty(), "every stake is good")
+}
+
+fn verify_all_wrong(api: web.Client, road: Str) {
+  joined = read<Revisits>(api, "/roads/{road}/revisits").stretches
+  verify(joined.size == 1 and joined[0].stakes.size == stake_count, "every stake is listed")
+  expected = Stake { ground_mm: 100_280, error_mm: -11 }
+  verify(joined[0].stakes.all(stake => stake == expected), "only the error has changed")
+
+  split = read<Revisits>(api, "/roads/{road}/revisits?max_gap_mm=0").stretches
+  verify(split.size == stake_count, "each stake can be a stretch")
+  verify(read<Stakes>(api, "/roads/{road}/stakes").stakes.size == stake_count, "all are shown")
+}
+
+fn reach_quotas(api: web.Client, road: Str) {
+  for revision in 3..=1_000 {
+    write(api, "PUT", "/roads/{road}/designs/{revision}", design(0, 2), 201)
+  }
+
+  write(api, "PUT", "/roads/{road}/designs/1001", design(0, 2), 409)
+  for _ in 2..=1_000 { write(api, "POST", "/roads", `{"name":"B"}`, 201) }
+  write(api, "POST", "/roads", `{"name":"B"}`, 409)
+}
+
+fn main() {
+  url = settings.url("URL") else panic("URL isn't set")
+  var api = web.Client { site: web.site(url) }, server = start()
+  token = api.post_json<Joined>("/join", `{"name":"mia","password":"a long password"}`).token
+  api.auth = web.bearer_from_secret(copy token, url)
+  road = api.post_json<Road>("/roads", `{"name":"A1"}`).id
+
+  fill_road(api, road)
+  write(api, "PUT", "/roads/{road}/designs/2", design(100_011, list_size), 201)
+  _ = exec.stop(server, :kill, 0s)
+  server = start()
+
+  verify_all_wrong(api, road)
+  reach_quotas(api, road)
+  verify(exec.stop(server, :term, 20s) is :exited(0), "the server stops cleanly")
+}
