@@ -32,3 +32,7 @@
   later visits to its stake.
 - Of two records made at the same place and instant, a planting beats a pulling. Otherwise the
   greater member id wins, and then the greater record id.
+- A record is taken even if its marking was wrong from the start, or its revision doesn't reach its
+  place, since the stake is in the ground all the same. It's refused if that revision doesn't exist.
+- Stakes a millimeter apart are different stakes. To move one, a crew pulls it and plants another.
+- Asking for stakes, or uploading, before a road has a design is refused.

@@ -1,4 +1,124 @@
 # Highway Stakeout Book
 
 An HTTP service that merges road design revisions with crews' offline staking records, and works out
-which stakes in the ground are now wrong.
+which stakes in the ground are now wrong. It gives each stake a fresh marking, and groups those to
+revisit into continuous stretches of road.
+
+## Running it
+
+    stet build
+    tmp/main
+
+It listens on 127.0.0.1:8080 and keeps its data in data/. `HOST`, `PORT` and `DATA` change those, and
+`HOSTS` lists the names that it answers to.
+
+## An example
+
+Sign up, start a road, and publish a design that climbs at 3% to a crest and falls at 2%:
+
+```sh
+field() { sed "s/.*\"$1\":\"\([^\"]*\)\".*/\1/"; }
+TOKEN=$(curl -s 127.0.0.1:8080/join --json '{"name": "mia", "password": "a long password"}' | field token)
+api() { curl -s -w '\n' -H "Authorization: Bearer $TOKEN" "$@"; }
+ROAD=127.0.0.1:8080/roads/$(api 127.0.0.1:8080/roads --json '{"name": "A1 bypass"}' | field id)
+
+SIDE='{"lane_width_mm": 3500, "lane_slope_percent": -2, "shoulder_width_mm": 1500,
+       "shoulder_slope_percent": -4, "side_slope_percent": -25}'
+design() { echo '{"tolerance_mm": 10,
+  "profile": [{"station_mm": 0, "elevation_mm": 100000},
+              {"station_mm": 300000, "elevation_mm": 109000, "curve_length_mm": '$1'},
+              {"station_mm": 600000, "elevation_mm": 103000}],
+  "sections": [{"station_mm": 0, "left": '"$SIDE"', "right": '"$SIDE"'}]}'; }
+api -X PUT $ROAD/designs/1 --json "$(design 200000)"
+```
+
+The designer lengthens the curve, and then a crew uploads two stakes from the old design:
+
+```sh
+api -X PUT $ROAD/designs/2 --json "$(design 240000)"
+api $ROAD/records --json '{"records": [
+  {"id": "1", "station_mm": 100000, "offset_mm": 3500, "recorded_at": "2026-12-01T08:00:00Z",
+   "action": {"planted": {"revision": 1, "ground_mm": 102800, "marking": {"fill_mm": 130}}}},
+  {"id": "2", "station_mm": 300000, "offset_mm": 3500, "recorded_at": "2026-12-01T08:20:00Z",
+   "action": {"planted": {"revision": 1, "ground_mm": 108000, "marking": {"cut_mm": 320}}}}]}'
+api $ROAD/revisits
+```
+
+Only the stake on the crest is wrong:
+
+```json
+{"revision": 2, "tolerance_mm": 10,
+ "stretches": [{"from_mm": 300000, "to_mm": 300000, "stakes": [
+   {"station_mm": 300000, "offset_mm": 3500, "crew": "m06…", "record_id": "2",
+    "recorded_at": "2026-12-01T08:20:00.000Z", "ground_mm": 108000,
+    "written_marking": {"cut_mm": 320}, "staked_revision": 1, "staked_height_mm": 107680,
+    "current_height_mm": 107430, "fresh_marking": {"cut_mm": 570}, "error_mm": 250,
+    "status": "revisit"}]}],
+ "off_design": []}
+```
+
+## Routes
+
+| Route | Who | What it does |
+|-|-|-|
+| `POST /join`, `POST /login` | anyone | Take `name` and `password`, and return the member's `id` and a `token` |
+| `POST /logout` | a member | Ends the session |
+| `POST /roads`, `GET /roads` | a member | Start a road as its manager, or list your roads |
+| `GET /roads/:road/team` | the team | Lists its members |
+| `PUT`, `DELETE /roads/:road/team/:member` | a manager | Set a member's `role` to `manager`, `designer` or `crew`, or take them off the team |
+| `PUT /roads/:road/designs/:revision` | a designer | Publishes the next revision, from 1. Sending a saved one again gets 200, and any other number 409 |
+| `GET /roads/:road/designs`, `…/designs/:revision` | the team | List the revisions, or show one |
+| `POST /roads/:road/records` | a crew | Saves all of the records or none, and returns the stakes now at their places |
+| `GET /roads/:road/records` | the team | Lists every record, `limit` at a time. Pass a page's `next` as `cursor` |
+| `GET /roads/:road/stakes` | the team | Lists the standing stakes, from `from_mm` to `to_mm` if given |
+| `GET /roads/:road/revisits` | the team | Lists the wrong ones in stretches, which end at a gap of over `max_gap_mm` (50,000). It takes `from_mm` and `to_mm` too |
+| `GET /healthz` | anyone | Says whether the server is ready |
+
+A manager may also design and stake. A refusal has an `error` code, a `message`, and the `field` at
+fault if there is one.
+
+**Designs.** Lengths are whole millimeters. A station is the distance along the centerline, and an
+offset is to its right, or to its left if negative. The `profile` is straight grades between points,
+and a point's `curve_length_mm` rounds it off with a parabola that's centered on it. Curves can't
+overlap. Each side of a section has a lane, a shoulder and an endless side slope, in percent with up
+to three places, and a positive slope rises away from the centerline. Widths and slopes change evenly
+from one section to the next, and stay the same before the first and after the last. A height is
+rounded once, to the nearest millimeter, with halves going away from zero.
+
+**Records.** A stake is known by its station and offset, and the record there with the latest
+`recorded_at` counts. Its `action` is `{"planted": …}`, which also serves for marking a stake afresh,
+or `"pulled"`. A marking is `{"cut_mm": n}`, `{"fill_mm": n}` or `"on_grade"`, from the measured
+ground. A crew gives each of its records its own `id`, so an upload is safe to send again.
+
+**Stakes.** `error_mm` is how far above the current design the written marking would leave the road.
+`status` is `revisit` if that's more than the tolerance either way, `good` if it isn't, and
+`off_design` if the stake is beyond the profile's ends.
+
+**Limits.** A design may have 5,000 points and 5,000 sections, and an upload 5,000 records, in 4 MiB.
+A road may have 1,000 revisions, 200,000 records and 500 members, and a member may start 1,000 roads.
+Listing all of the stakes of a full road takes about a second, and 80 MB of JSON.
+
+## What's proved and what's tested
+
+Proved:
+- No route changes or removes a record or a revision, and publishing a revision adds no record. A
+  stake's comparison with a design shows its ground height and written marking unchanged.
+- Given the design's height at a stake, the stake is to be revisited exactly when its marking is off
+  by more than the tolerance. Its fresh marking leads to just that height, and would be found good.
+- Of the records that are merged, each stake comes from the latest at its place, no place has two
+  stakes, and a planting that nothing supersedes leaves a stake.
+- The stretches hold each stake to revisit once and no other, and break at just the gaps that are
+  too long.
+- Only a road's managers change its team, only its designers or managers publish, and only its crews
+  or managers add records. These rules, and those against changing what's saved, are also checked on
+  every write.
+
+Only tested:
+- The design's heights, against examples worked by hand and a model of the textbook's formulas.
+- Fetching the right records and revisions for those steps, and writing the JSON, against a plain
+  model of the whole server.
+- That the order of uploads makes no difference, even for ties, and that a repeat adds nothing.
+- That strangers and former members can't read a road.
+- That an acknowledged upload survives crashes, power cuts and a full disk, and that callers who act
+  at once get a consistent answer.
+- The limits on records, revisions, members and roads, and the largest design and upload.
