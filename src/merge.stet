@@ -60,6 +60,11 @@ pub data Stake {
 }
 
 pub fn Record.stake(self) -> Stake? {
+  claim match result {
+    some(stake) => stake.place == @visit.place and @visit.action == :planted(stake.planting)
+    none => @visit.action is :pulled
+  }
+
   :planted(planting) = @visit.action else return none
   Stake {
     place: @visit.place,
