@@ -4,6 +4,9 @@ import tasks
 import server/access_test { Customer }
 import server/request_search
 import server/scenarios { Reply, TestClient, anonymous, as_user, kill, power_loss, start }
+import ./profile { Pvi }
+import ./samples { pvi }
+import ./sections { Section, Side }
 
 fn with_server(scenario: fn()) { scenarios.run(main, scenario) }
 
@@ -403,6 +406,120 @@ test "uploads and a revision at the same time give one answer, in any order" wit
     expect listed.int_at("stretches.0.stakes.size") == 1
     expect listed.int_at("stretches.0.stakes.0.ground_mm") == 100_200
     expect listed.json_at("stretches.0.stakes.0.fresh_marking") == fill(300)
+  })
+}
+
+const plain_side = Side {
+  lane_width_mm: 3_500,
+  lane_slope_percent: -2,
+  shoulder_width_mm: 1_500,
+  shoulder_slope_percent: -4,
+  side_slope_percent: -25,
+}
+
+const plain: List<Section> = [Section { station_mm: 0, left: plain_side, right: plain_side }]
+
+// The right lane widens and is banked.
+const taper: List<Section> = [
+  Section { station_mm: 240_000, left: plain_side, right: plain_side },
+  Section {
+    station_mm: 300_000,
+    left: plain_side,
+    right: Side { ..plain_side, lane_width_mm: 4_500, lane_slope_percent: 2.5 },
+  },
+]
+
+fn crest() -> List<Pvi> {
+  [pvi(0, 100_000), pvi(300_000, 102_000, 150_000), pvi(450_000, 97_900)]
+}
+
+fn drawing_of(points: List<Pvi>, sections: List<Section>, tolerance_mm: Int = 10) -> Text {
+  json.object()
+    .put("tolerance_mm", tolerance_mm)
+    .put("profile", points)
+    .put("sections", sections)
+    .finish()
+}
+
+// Plants a stake from revision 1.
+fn Site.plant(self, station_mm: Int, offset_mm: Int, ground_mm: Int, marking: Str) {
+  action = planted(1, ground_mm, marking)
+  sent = Sent { id: "{station_mm} {offset_mm}", station_mm, offset_mm, action }
+  expect upload(@crew, self, [sent]).status() == 200
+}
+
+// Each stake's staked height, current height and status.
+fn Site.heights(self) -> List<(Int, Int, Text)> {
+  listed = json.parse(@crew.get("{@path}/stakes").body)
+  listed.at("stakes").items().map(stake => {
+    (
+      stake.at("staked_height_mm").int(),
+      stake.at("current_height_mm").int(),
+      stake.at("status").text(),
+    )
+  })
+}
+
+test "a half on a crest rounds up, and that decides which stakes are listed" with scenarios {
+  with_server(() => {
+    site = new_site()
+    expect site.publish(1, drawing_of(crest(), plain)).status() == 201
+    site.plant(230_000, 0, 101_000, fill(541))      // The exact height is 101,530.5,
+    site.plant(230_000, 3_500, 101_000, fill(450))  // and here it's 101,460.5.
+    expect site.heights() == [(101_531, 101_531, "good"), (101_461, 101_461, "revisit")]
+
+    shown = site.crew.get("{site.path}/stakes")
+    expect shown.json_at("stakes.0.fresh_marking") == fill(531)
+    expect shown.json_at("stakes.1.fresh_marking") == fill(461)
+    expect shown.int_at("stakes.0.error_mm") == 10 and shown.int_at("stakes.1.error_mm") == -11
+
+    listed = site.crew.get("{site.path}/revisits")
+    expect listed.int_at("stretches.size") == 1 and listed.int_at("stretches.0.stakes.size") == 1
+    expect listed.int_at("stretches.0.from_mm") == 230_000
+    expect listed.int_at("stretches.0.to_mm") == 230_000
+    expect listed.json_at("stretches.0.stakes.0") == shown.json_at("stakes.1")
+  })
+}
+
+test "a half rounds up under the staked revision too" with scenarios {
+  with_server(() => {
+    site = new_site()
+    expect site.publish(1, drawing_of(crest(), plain)).status() == 201
+    level = drawing_of([pvi(0, 101_531), pvi(450_000, 101_531)], plain)
+    expect site.publish(2, level).status() == 201
+    site.plant(230_000, 0, 101_000, fill(531))
+    expect site.heights() == [(101_531, 101_531, "good")]
+  })
+}
+
+test "a half rounds up where a lane widens" with scenarios {
+  with_server(() => {
+    site = new_site()
+    widening = drawing_of([pvi(0, 100_000), pvi(600_000, 100_400)], taper, tolerance_mm: 0)
+    expect site.publish(1, widening).status() == 201
+    site.plant(260_000, 5_000, 100_108, `"on_grade"`)  // 100,107.5
+    site.plant(290_000, 8_000, 100_000, cut(332))      // 99,667.5
+    expect site.heights() == [(100_108, 100_108, "good"), (99_668, 99_668, "good")]
+  })
+}
+
+test "a half below the datum rounds down" with scenarios {
+  with_server(() => {
+    site = new_site()
+    points = [pvi(0, -100_000), pvi(300_000, -97_100, 60_000), pvi(600_000, -99_700)]
+    expect site.publish(1, drawing_of(points, taper)).status() == 201
+    site.plant(250_000, 5_000, -97_683, `"on_grade"`)  // -97,682.5
+    expect site.heights() == [(-97_683, -97_683, "good")]
+  })
+}
+
+test "a height just short of a half rounds down, and one just over rounds up" with scenarios {
+  with_server(() => {
+    site = new_site()
+    gentle = drawing_of([pvi(0, 100_000), pvi(10_000_001, 100_001)], plain)
+    expect site.publish(1, gentle).status() == 201
+    for station in [5_000_000, 5_000_001] { site.plant(station, 0, 100_000, `"on_grade"`) }
+    expect site.heights() == [(100_000, 100_000, "good"), (100_001, 100_001, "good")]
   })
 }
 

@@ -1,6 +1,4 @@
-fn pvi(station_mm: Station, elevation_mm: Elevation, curve_length_mm: CurveLength = 0) -> Pvi {
-  Pvi { station_mm, elevation_mm, curve_length_mm }
-}
+import ./samples { pvi }
 
 // Up at 3% and then down at 2%, with a 200 m curve between.
 fn crest() -> Profile {

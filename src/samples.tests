@@ -1,8 +1,12 @@
 // Values that several modules' tests use.
 import ./design { Design }
-import ./profile { Profile, Pvi }
+import ./profile { CurveLength, Profile, Pvi }
 import ./sections { Section, Sections, Side }
-import ./units { Elevation }
+import ./units { Elevation, Station }
+
+pub fn pvi(station_mm: Station, elevation_mm: Elevation, curve_length_mm: CurveLength = 0) -> Pvi {
+  Pvi { station_mm, elevation_mm, curve_length_mm }
+}
 
 // A flat road of 1 km, with a tolerance of 10 mm.
 pub fn level_design(elevation_mm: Elevation) -> Design {
