@@ -1,5 +1,7 @@
+import big { Integer }
 import ./profile { CurveLength, Pvi }
-import ./sections { Section, Side, Slope }
+import ./samples { pvi }
+import ./sections { Percent, Section, Side, Slope }
 import ./units { Elevation }
 
 fn plain_side(slope: Slope) -> Side {
@@ -46,60 +48,94 @@ test "the most extreme design has a height" {
     == 20_000_000 * sign
 }
 
-// The model below is the surveying textbook's, in floats. It measures each curve from its start,
-// where the code measures from the nearer end, and shares no function with the code.
+// The model below is the surveying textbook's, in fractions of any size, so it loses nothing until
+// it rounds. It measures each curve from its start, and shares no function with the code.
 
-fn grade(from: Pvi, to: Pvi) -> F64 {
-  F64(to.elevation_mm - from.elevation_mm) / F64(to.station_mm - from.station_mm)
+data Ratio { top: Integer, bottom: Integer } where bottom.sign() > 0
+
+fn Ratio.new(top: Int, bottom: Int = 1) -> Ratio {
+  Ratio { top: Integer.from_int(top), bottom: Integer.from_int(bottom) }
 }
 
-fn model_centerline(points: [Pvi], station: Int) -> F64? {
+fn Ratio.plus(self, other: Ratio) -> Ratio {
+  top = @top.mul(other.bottom).add(other.top.mul(@bottom))
+  Ratio { top, bottom: @bottom.mul(other.bottom) }
+}
+
+fn Ratio.times(self, other: Ratio) -> Ratio {
+  Ratio { top: @top.mul(other.top), bottom: @bottom.mul(other.bottom) }
+}
+
+fn Ratio.minus(self, other: Ratio) -> Ratio { @plus(other.times(Ratio(-1))) }
+fn Ratio.is_at_most(self, other: Ratio) -> Bool { @minus(other).top.sign() <= 0 }
+
+// Moves half a unit away from zero, and drops the fraction.
+fn Ratio.rounded(self) -> Int {
+  moved = @plus(Ratio(@top.sign(), 2))
+  moved.top.div_rem_truncated(moved.bottom)?.quotient.to_int() else panic("a height is an Int")
+}
+
+fn grade(from: Pvi, to: Pvi) -> Ratio {
+  Ratio(to.elevation_mm - from.elevation_mm, to.station_mm - from.station_mm)
+}
+
+fn model_centerline(points: [Pvi], station: Int) -> Ratio? {
   for at, point in points {
-    length = F64(point.curve_length_mm)
-    x = F64(station - point.station_mm) + length / 2.0
-    if 0.0 < x < length {
+    length = point.curve_length_mm
+    if 2 * (station - point.station_mm).abs() < length {
+      x = Ratio(station - point.station_mm).plus(Ratio(length, 2))
       (grade_in, grade_out) = (grade(points[at - 1], point), grade(point, points[at + 1]))
-      start = F64(point.elevation_mm) - grade_in * length / 2.0
-      return start + grade_in * x + (grade_out - grade_in) * x * x / (2.0 * length)
+      start = Ratio(point.elevation_mm).minus(grade_in.times(Ratio(length, 2)))
+      bend = grade_out.minus(grade_in).times(x).times(x).times(Ratio(1, 2 * length))
+      return start.plus(grade_in.times(x)).plus(bend)
     }
   }
 
   for at in 1..points.size {
     (from, to) = (points[at - 1], points[at])
     if from.station_mm <= station <= to.station_mm {
-      return F64(from.elevation_mm) + grade(from, to) * F64(station - from.station_mm)
+      return Ratio(from.elevation_mm).plus(grade(from, to).times(Ratio(station - from.station_mm)))
     }
   }
 
   none
 }
 
-fn model_value(list: [Section], place: Place, field: fn(Side) -> Int) -> F64 {
-  values =
-    list.map(section => F64(field(if place.offset_mm < 0 { section.left } else { section.right })))
+fn model_value(list: [Section], place: Place, field: fn(Side) -> Int) -> Ratio {
+  values = list.map(
+    section => Ratio(field(if place.offset_mm < 0 { section.left } else { section.right }))
+  )
   if place.station_mm <= list[0].station_mm { return values[0] }
   for at in 1..list.size {
     (from, to) = (list[at - 1].station_mm, list[at].station_mm)
     if place.station_mm <= to {
-      t = F64(place.station_mm - from) / F64(to - from)
-      return values[at - 1] * (1.0 - t) + values[at] * t
+      t = Ratio(place.station_mm - from, to - from)
+      return values[at - 1].plus(values[at].minus(values[at - 1]).times(t))
     }
   }
 
   values[list.size - 1]
 }
 
-fn model_rise(list: [Section], place: Place) -> F64 {
+fn model_rise(list: [Section], place: Place) -> Ratio {
   lane_edge = model_value(list, place, side => side.lane_width_mm)
-  hinge = lane_edge + model_value(list, place, side => side.shoulder_width_mm)
-  lane = model_value(list, place, side => side.lane_slope_percent.units) / 100_000.0
-  shoulder = model_value(list, place, side => side.shoulder_slope_percent.units) / 100_000.0
-  beyond = model_value(list, place, side => side.side_slope_percent.units) / 100_000.0
+  hinge = lane_edge.plus(model_value(list, place, side => side.shoulder_width_mm))
+  unit = Ratio(1, 100_000)
+  lane = model_value(list, place, side => side.lane_slope_percent.units).times(unit)
+  shoulder = model_value(list, place, side => side.shoulder_slope_percent.units).times(unit)
+  beyond = model_value(list, place, side => side.side_slope_percent.units).times(unit)
 
-  out = F64(place.offset_mm.abs())
-  if out <= lane_edge { return out * lane }
-  if out <= hinge { return lane_edge * lane + (out - lane_edge) * shoulder }
-  lane_edge * lane + (hinge - lane_edge) * shoulder + (out - hinge) * beyond
+  out = Ratio(place.offset_mm.abs())
+  if out.is_at_most(lane_edge) { return out.times(lane) }
+  at_edge = lane_edge.times(lane)
+  if out.is_at_most(hinge) { return at_edge.plus(out.minus(lane_edge).times(shoulder)) }
+  at_edge.plus(hinge.minus(lane_edge).times(shoulder)).plus(out.minus(hinge).times(beyond))
+}
+
+fn expect_exact_height(design: Design, place: Place) {
+  exact = model_centerline(design.profile.points, place.station_mm)
+    .map(centerline => centerline.plus(model_rise(design.sections.list, place)))
+  expect design.height_mm(place) == exact.map(height => height.rounded())
 }
 
 // Makes a valid profile of any points, by ordering them and shortening curves until they fit.
@@ -121,40 +157,100 @@ fn fitted(drawn: [Pvi]) -> List<Pvi> {
   points
 }
 
-test "heights agree with the textbook's formulas" (
-  drawn_points: List<Pvi>,
-  first: Section,
-  more: List<Section>,
-  drawn_place: Place,
-) {
+// Returns none if there are too few points or sections for a design.
+fn fitted_design(drawn_points: [Pvi], drawn_sections: [Section]) -> Design? {
   points = fitted(drawn_points)
-  if points.size < 2 { return }
-  var list = (more + [first]).sorted_by(section => section.station_mm)
+  var list = drawn_sections.sorted_by(section => section.station_mm)
   list.dedup_by(section => section.station_mm)
-  design = Design { tolerance_mm: 0, profile: Profile { points }, sections: Sections { list } }
+  if points.size < 2 or list.is_empty() { return none }
+  Design { tolerance_mm: 0, profile: Profile { points }, sections: Sections { list } }
+}
 
-  // A drawn station is seldom on a curve, so also try around each point and section.
-  var stations: List<Int> = [drawn_place.station_mm]
-  for point in points {
+// A drawn station is seldom on a curve, so these are around each point and between the sections.
+fn landmarks(design: Design) -> List<Station> {
+  var stations = List<Station>()
+  for point in design.profile.points {
     for sixths in -4..=4 {
-      stations.push(point.station_mm + point.curve_length_mm * sixths / 6)
+      stations.push(Station.of(point.station_mm + point.curve_length_mm * sixths / 6) else continue)
     }
   }
 
+  list = design.sections.list
   for at in 1..list.size {
     stations.push((list[at - 1].station_mm * 2 + list[at].station_mm) / 3)
   }
 
-  for station in stations {
-    place = Place { ..drawn_place, station_mm: Station.of(station) else continue }
-    match model_centerline(points, station) {
-      none => expect design.height_mm(place) is none
-      some(centerline) => {
-        height = design.height_mm(place) else panic("the model has a height here")
+  stations.sorted()
+}
 
-        // Half a millimeter of rounding, and a tenth of a micrometer before it.
-        expect (F64(height) - centerline - model_rise(list, place)).abs() <= 0.5001
-      }
+test "heights agree with the textbook's formulas" (
+  points: List<Pvi>,
+  first: Section,
+  more: List<Section>,
+  place: Place,
+) {
+  design = fitted_design(points, more + [first]) else return
+  for station_mm in landmarks(design) + [place.station_mm] {
+    expect_exact_height(design, Place { ..place, station_mm })
+  }
+}
+
+// A design that's drawn from the whole of its ranges hardly ever has a height near a half. A
+// miniature has many, made of parts such as a third and a sixth.
+type Spot = Int where 0 <= it <= 12
+type Few = Int where -3 <= it <= 3
+data MiniPoint { station: Spot, elevation: Few, curve_length: Spot }
+data MiniSection { station: Spot, widths: [Few; 2], slopes: [Few; 3] }
+data Miniature { points: [MiniPoint; 4], sections: [MiniSection; 3] }
+
+// `stretch` turns a length along the miniature into one along the road.
+fn Miniature.design(self, stretch: fn(Spot) -> Int) -> Design? {
+  points = @points.map(point => {
+    curve_length = min(stretch(point.curve_length), 10_000_000)  // the longest that's allowed
+    pvi(stretch(point.station), point.elevation, curve_length)
+  })
+
+  sections = @sections.map(section => {
+    side = Side {
+      lane_width_mm: section.widths[0].abs(),
+      lane_slope_percent: Percent(section.slopes[0] * 50),
+      shoulder_width_mm: section.widths[1].abs(),
+      shoulder_slope_percent: Percent(section.slopes[1] * 50),
+      side_slope_percent: Percent(section.slopes[2] * 50),
+    }
+
+    Section { station_mm: stretch(section.station), left: side, right: side }
+  })
+
+  fitted_design(points, sections)
+}
+
+test "every height of a miniature is exact, though many end in just a half" (miniature: Miniature) {
+  design = miniature.design(length => length) else return
+  for station_mm in 0..=12 {
+    for offset_mm in 0..=7 { expect_exact_height(design, Place { station_mm, offset_mm }) }
+  }
+}
+
+// Stretched to thousands of kilometers, a miniature is so flat that its height is within a sliver
+// of a half on both sides of each step to the next millimeter.
+test "a height steps to the next millimeter at just the right station" (
+  miniature: Miniature,
+  offset_mm: Spot,
+  nudge: Few,
+) {
+  factor = each(800_011, 800_000_011)  // The smaller one leaves room for whole curves.
+  design = miniature.design(length => length * (factor + nudge * length)) else return
+  stations = landmarks(design)
+  for at in 1..stations.size {
+    from = stations[at - 1]
+    height = design.height_mm(Place { station_mm: from, offset_mm })
+    step = from + (stations[at] - from).partition_point(along => {
+      design.height_mm(Place { station_mm: from + along, offset_mm }) == height
+    })
+
+    for station_mm in [step - 1, step] {
+      expect_exact_height(design, Place { station_mm, offset_mm })
     }
   }
 }
