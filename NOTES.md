@@ -15,14 +15,16 @@
 
 ## Rules that must always hold
 1. A design revision never alters a ground height that a crew measured.
-2. A stake is listed for revisiting exactly when its written marking differs from the current design
-   by more than the tolerance, in whole millimeters.
-3. Digging or filling as a fresh marking says brings the measured ground to the design's height.
-4. Each stake to revisit is in exactly one stretch, and a stretch is never split or joined wrongly.
-5. A record or a revision that was accepted is never lost or changed, and sending it again doesn't
+2. Each height is the design's exact height, rounded once to the nearest millimeter, with halves
+   going away from zero.
+3. A stake is listed for revisiting exactly when its written marking is further from that height,
+   under the current design, than the tolerance.
+4. Digging or filling as a fresh marking says brings the measured ground to the design's height.
+5. Each stake to revisit is in exactly one stretch, and a stretch is never split or joined wrongly.
+6. A record or a revision that was accepted is never lost or changed, and sending it again doesn't
    add it twice.
-6. The order in which crews upload makes no difference: an old record never hides a newer one.
-7. Only a road's team can see it, and each member can change only what their role allows.
+7. The order in which crews upload makes no difference: an old record never hides a newer one.
+8. Only a road's team can see it, and each member can change only what their role allows.
 
 ## Other rules
 - A manager can add any account whose id they know. There are no invitations.

@@ -83,7 +83,7 @@ and a point's `curve_length_mm` rounds it off with a parabola that's centered on
 overlap. Each side of a section has a lane, a shoulder and an endless side slope, in percent with up
 to three places, and a positive slope rises away from the centerline. Widths and slopes change evenly
 from one section to the next, and stay the same before the first and after the last. A height is
-rounded once, to the nearest millimeter, with halves going away from zero.
+worked out exactly and rounded once, to the nearest millimeter, with halves going away from zero.
 
 **Records.** A stake is known by its station and offset, and the record there with the latest
 `recorded_at` counts. Its `action` is `{"planted": …}`, which also serves for marking a stake afresh,
@@ -103,6 +103,8 @@ Listing all of the stakes of a full road takes about a second, and 80 MB of JSON
 Proved:
 - No route changes or removes a record or a revision, and publishing a revision adds no record. A
   stake's comparison with a design shows its ground height and written marking unchanged.
+- The step that adds the centerline's height to the rise across the road gives the millimeter nearest
+  to their exact sum, with halves going away from zero. Working out those two parts is only tested.
 - Given the design's height at a stake, the stake is to be revisited exactly when its marking is off
   by more than the tolerance. Its fresh marking leads to just that height, and would be found good.
 - Of the records that are merged, each stake comes from the latest at its place, no place has two
@@ -114,7 +116,8 @@ Proved:
   every write.
 
 Only tested:
-- The design's heights, against examples worked by hand and a model of the textbook's formulas.
+- That each height, and each of its two parts, is exactly what the textbook's formulas give, against
+  examples worked by hand and a model in fractions. The drawn places include halves and near halves.
 - Fetching the right records and revisions for those steps, and writing the JSON, against a plain
   model of the whole server.
 - That the order of uploads makes no difference, even for ties, and that a repeat adds nothing.

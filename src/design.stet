@@ -1,7 +1,8 @@
 // One revision of a road's design, and the height that it intends at each place.
+import ./fraction
 import ./profile { Profile }
 import ./sections { Sections }
-import ./units { Height, Offset, Station, nm_per_mm, scale }
+import ./units { Height, Offset, Station }
 
 // How far a marking may be from the design before its stake has to be revisited.
 pub type Tolerance = Int where 0 <= it <= 1_000_000
@@ -10,8 +11,9 @@ pub data Design { tolerance_mm: Tolerance, profile: Profile, sections: Sections 
 
 pub data Place { station_mm: Station, offset_mm: Offset }
 
-// Returns the height to the nearest millimeter, or none beyond the ends of the profile.
+// Returns the exact height, rounded once to the nearest millimeter with a half going away from
+// zero, or none beyond the ends of the profile.
 pub fn Design.height_mm(self, place: Place) -> Height? {
-  centerline = try @profile.height_nm(place.station_mm)
-  scale(centerline + @sections.rise_nm(place.station_mm, place.offset_mm), 1, nm_per_mm)
+  centerline = try @profile.height_mm(place.station_mm)
+  fraction.round_sum(centerline, @sections.rise_mm(place.station_mm, place.offset_mm))
 }

@@ -1,4 +1,5 @@
 import big { Integer }
+import ./fraction { Fraction }
 import ./profile { CurveLength, Pvi }
 import ./samples { pvi }
 import ./sections { Percent, Section, Side, Slope }
@@ -69,6 +70,11 @@ fn Ratio.times(self, other: Ratio) -> Ratio {
 fn Ratio.minus(self, other: Ratio) -> Ratio { @plus(other.times(Ratio(-1))) }
 fn Ratio.is_at_most(self, other: Ratio) -> Bool { @minus(other).top.sign() <= 0 }
 
+fn Ratio.equals(self, fraction: Fraction) -> Bool {
+  @top.mul(Integer.from_i128(fraction.denominator))
+    == @bottom.mul(Integer.from_i128(fraction.numerator))
+}
+
 // Moves half a unit away from zero, and drops the fraction.
 fn Ratio.rounded(self) -> Int {
   moved = @plus(Ratio(@top.sign(), 2))
@@ -133,9 +139,17 @@ fn model_rise(list: [Section], place: Place) -> Ratio {
 }
 
 fn expect_exact_height(design: Design, place: Place) {
-  exact = model_centerline(design.profile.points, place.station_mm)
-    .map(centerline => centerline.plus(model_rise(design.sections.list, place)))
-  expect design.height_mm(place) == exact.map(height => height.rounded())
+  centerline = model_centerline(design.profile.points, place.station_mm) else {
+    expect design.height_mm(place) is none
+    return
+  }
+
+  rise = model_rise(design.sections.list, place)
+  expect design.height_mm(place) == centerline.plus(rise).rounded()
+
+  // Comparing the parts shows a loss of precision even where it doesn't change the millimeter.
+  expect design.profile.height_mm(place.station_mm) is some(part) and centerline.equals(part)
+  expect rise.equals(design.sections.rise_mm(place.station_mm, place.offset_mm))
 }
 
 // Makes a valid profile of any points, by ordering them and shortening curves until they fit.
@@ -192,6 +206,25 @@ test "heights agree with the textbook's formulas" (
   design = fitted_design(points, more + [first]) else return
   for station_mm in landmarks(design) + [place.station_mm] {
     expect_exact_height(design, Place { ..place, station_mm })
+  }
+}
+
+test "the longest curve, on the longest grades and taper, has exact heights" {
+  (top, bottom) = each((10_000_000, -10_000_000), (-10_000_000, 10_000_000))
+  points: List<Pvi> = [
+    pvi(-10_000_000_000, bottom),
+    pvi(1, top, 10_000_000),
+    pvi(10_000_000_000, bottom),
+  ]
+  wide = Side { ..plain_side(1_000), lane_width_mm: 1_000_000 }
+  design = fitted_design(points, [
+    Section { station_mm: -10_000_000_000, left: wide, right: plain_side(-1_000) },
+    Section { station_mm: 10_000_000_000, left: plain_side(999.999), right: wide },
+  ]) else panic("it has enough of both")
+
+  offset_mm = each(-1_000_000, 1_000_000)
+  for station_mm in landmarks(design) {
+    expect_exact_height(design, Place { station_mm, offset_mm })
   }
 }
 

@@ -1,7 +1,8 @@
 // The height of the centerline: straight grades that meet at points of vertical intersection
 // (PVIs), each of which may be rounded off by a symmetric parabola.
 import json { Json }
-import ./units { Elevation, Progress, Station, nm_per_mm, scale }
+import ./fraction { Fraction }
+import ./units { Elevation, Progress, Station }
 
 // The horizontal length of a curve, up to 10 km. Half of it lies on each side of its PVI.
 pub type CurveLength = Int where 0 <= it <= 10_000_000
@@ -30,33 +31,39 @@ pub fn find_flaw(points: [Pvi]) -> Flaw? {
 
 pub data Profile { points: List<Pvi> } where find_flaw(points) is none
 
-// Returns none before the first point and after the last.
-pub fn Profile.height_nm(self, station: Station) -> Int? {
+// Returns the exact height, or none before the first point and after the last.
+pub fn Profile.height_mm(self, station: Station) -> Fraction? {
   if not (@points[0].station_mm <= station <= @points[@points.size - 1].station_mm) { return none }
 
   next = max(@points.partition_point(point => point.station_mm < station), 1)
+
+  // Curves don't overlap, so at most one reaches the station, from a point on either side of it.
+  for at in [next - 1, next] {
+    if 2 * (station - @points[at].station_mm).abs() < @points[at].curve_length_mm {
+      return height_on_curve(@points[at - 1], @points[at], @points[at + 1], station)
+    }
+  }
+
   (from, to) = (@points[next - 1], @points[next])
-  on_grade = Progress.of(station, from.station_mm, to.station_mm)
-    .between(from.elevation_mm * nm_per_mm, to.elevation_mm * nm_per_mm)
-
-  // Curves don't overlap, so no other point's can reach this far.
-  on_grade + @curve_rise_nm(next - 1, station) + @curve_rise_nm(next, station)
+  progress = Progress.of(station, from.station_mm, to.station_mm)
+  Fraction {
+    numerator: progress.scaled_between(from.elevation_mm, to.elevation_mm),
+    denominator: progress.whole,
+  }
 }
 
-// How far one point's curve is above the straight grades, which is negative on a crest. That's
-// (grade out - grade in) * x^2 / (2 * length), where x is the distance from the curve's nearer end.
-fn Profile.curve_rise_nm(self, at: Int, station: Station) -> Int {
-  point = @points[at]
-  length = point.curve_length_mm
-  twice_x = length - 2 * (station - point.station_mm).abs()  // Doubled, as a length may be odd.
-  if twice_x <= 0 { return 0 }
+// The parabola is (grade out * x^2 - grade in * y^2) / (2 * length) above its point, where x and y
+// are the distances from its start and its end.
+fn height_on_curve(before: Pvi, point: Pvi, after: Pvi, station: Station) -> Fraction {
+  (run_in, run_out) = (point.station_mm - before.station_mm, after.station_mm - point.station_mm)
+  rise_in = point.elevation_mm - before.elevation_mm
+  rise_out = after.elevation_mm - point.elevation_mm
 
-  grade_times(point, @points[at + 1], twice_x * twice_x, 8 * length)
-    - grade_times(@points[at - 1], point, twice_x * twice_x, 8 * length)
-}
+  // These are doubled, as a length may be odd.
+  twice_x = i128(point.curve_length_mm + 2 * (station - point.station_mm))
+  twice_y = 2 * point.curve_length_mm - twice_x
 
-// The rise in nanometers of the grade between two points, over `numerator / denominator` mm.
-fn grade_times(from: Pvi, to: Pvi, numerator: Int, denominator: Int) -> Int {
-  rise_nm = (to.elevation_mm - from.elevation_mm) * nm_per_mm
-  scale(rise_nm, numerator, denominator * (to.station_mm - from.station_mm))
+  above = twice_x * twice_x * rise_out * run_in - twice_y * twice_y * rise_in * run_out
+  denominator = i128(8 * point.curve_length_mm) * run_in * run_out
+  Fraction { numerator: point.elevation_mm * denominator + above, denominator }
 }

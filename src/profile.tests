@@ -1,4 +1,4 @@
-import ./samples { pvi }
+import ./samples { is_exactly, pvi }
 
 // Up at 3% and then down at 2%, with a 200 m curve between.
 fn crest() -> Profile {
@@ -16,17 +16,17 @@ test "a crest has the heights that were worked out by hand" {
     (400_000, 107_000),  // the curve's end
     (600_000, 103_000),
   )
-  expect crest().height_nm(station) == height_mm * nm_per_mm
+  expect is_exactly(crest().height_mm(station), height_mm)
 }
 
 test "a sag lies above its PVI, and may fill the whole profile" {
   sag = Profile { points: [pvi(-50_000, 2_000), pvi(0, 0, 100_000), pvi(50_000, 2_000)] }
-  expect sag.height_nm(0) == 1_000 * nm_per_mm
-  expect sag.height_nm(each(-50_000, 50_000)) == 2_000 * nm_per_mm
+  expect is_exactly(sag.height_mm(0), 1_000)
+  expect is_exactly(sag.height_mm(each(-50_000, 50_000)), 2_000)
 }
 
-expect crest().height_nm(-1) is none
-expect crest().height_nm(600_001) is none
+expect crest().height_mm(-1) is none
+expect crest().height_mm(600_001) is none
 
 test "a flaw names the point at fault" {
   expect find_flaw([]) == :too_few and find_flaw([pvi(0, 0)]) == :too_few

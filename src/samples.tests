@@ -1,11 +1,16 @@
 // Values that several modules' tests use.
 import ./design { Design }
+import ./fraction { Fraction }
 import ./profile { CurveLength, Profile, Pvi }
 import ./sections { Section, Sections, Side }
 import ./units { Elevation, Station }
 
 pub fn pvi(station_mm: Station, elevation_mm: Elevation, curve_length_mm: CurveLength = 0) -> Pvi {
   Pvi { station_mm, elevation_mm, curve_length_mm }
+}
+
+pub fn is_exactly(actual: Fraction?, whole: Int) -> Bool {
+  actual is some(fraction) and fraction.numerator == whole * fraction.denominator
 }
 
 // A flat road of 1 km, with a tolerance of 10 mm.

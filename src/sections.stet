@@ -1,7 +1,8 @@
 // The road's shape from side to side. Each width and slope changes evenly from one cross section to
 // the next, which is how a lane tapers and a bend is banked.
 import json { Json }
-import ./units { Offset, Progress, Station, nm_per_mm, scale }
+import ./fraction { Fraction }
+import ./units { Offset, Progress, Station }
 
 pub type Width = Int where 0 <= it <= 1_000_000
 
@@ -33,9 +34,9 @@ pub fn find_out_of_order(sections: [Section]) -> Int? {
 pub data Sections { list: List<Section> }
   where not list.is_empty() and find_out_of_order(list) is none
 
-// How far the surface is above the centerline. The first section also applies before its station,
-// and the last one after.
-pub fn Sections.rise_nm(self, station: Station, offset: Offset) -> Int {
+// Exactly how far the surface is above the centerline. The first section also applies before its
+// station, and the last one after.
+pub fn Sections.rise_mm(self, station: Station, offset: Offset) -> Fraction {
   next = @list.partition_point(section => section.station_mm < station)
   (from, to) = (@list[max(next - 1, 0)], @list[min(next, @list.size - 1)])
   progress = if from.station_mm == to.station_mm {
@@ -45,31 +46,27 @@ pub fn Sections.rise_nm(self, station: Station, offset: Offset) -> Int {
   }
 
   (start, end) = if offset < 0 { (from.left, to.left) } else { (from.right, to.right) }
-  side_rise_nm(start, end, progress, offset.abs() * nm_per_mm)
-}
-
-fn side_rise_nm(start: Side, end: Side, progress: Progress, distance_nm: Int) -> Int {
-  lane = min(distance_nm, width_nm(start.lane_width_mm, end.lane_width_mm, progress))
-  shoulder =
-    min(distance_nm - lane, width_nm(start.shoulder_width_mm, end.shoulder_width_mm, progress))
-  beyond = distance_nm - lane - shoulder
-
-  rise_over(lane, start.lane_slope_percent, end.lane_slope_percent, progress)
-    + rise_over(shoulder, start.shoulder_slope_percent, end.shoulder_slope_percent, progress)
-    + rise_over(beyond, start.side_slope_percent, end.side_slope_percent, progress)
-}
-
-fn width_nm(start: Width, end: Width, progress: Progress) -> Int {
-  progress.between(start * nm_per_mm, end * nm_per_mm)
+  side_rise_mm(start, end, progress, offset.abs())
 }
 
 const units_in_100_percent = 100_000
 
-// A slope between two sections keeps this many extra digits, so that rounding it costs less than a
-// nanometer at any offset.
-const fineness = 1_000_000_000
+// Each run and each slope here is multiplied by `progress.whole`, which the denominator undoes.
+fn side_rise_mm(start: Side, end: Side, progress: Progress, distance_mm: Width) -> Fraction {
+  distance = i128(distance_mm) * progress.whole
+  lane = min(distance, progress.scaled_between(start.lane_width_mm, end.lane_width_mm))
+  shoulder =
+    min(distance - lane, progress.scaled_between(start.shoulder_width_mm, end.shoulder_width_mm))
+  beyond = distance - lane - shoulder
 
-fn rise_over(run_nm: Int, start: Slope, end: Slope, progress: Progress) -> Int {
-  slope = progress.between(start.units * fineness, end.units * fineness)
-  scale(run_nm, slope, units_in_100_percent * fineness)
+  Fraction {
+    numerator: lane * scaled_slope(start.lane_slope_percent, end.lane_slope_percent, progress)
+      + shoulder * scaled_slope(start.shoulder_slope_percent, end.shoulder_slope_percent, progress)
+      + beyond * scaled_slope(start.side_slope_percent, end.side_slope_percent, progress),
+    denominator: i128(progress.whole) * progress.whole * units_in_100_percent,
+  }
+}
+
+fn scaled_slope(start: Slope, end: Slope, progress: Progress) -> i128 {
+  progress.scaled_between(start.units, end.units)
 }

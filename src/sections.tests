@@ -1,3 +1,5 @@
+import ./samples { is_exactly }
+
 fn side(lane_width_mm: Width, lane_slope_percent: Slope) -> Side {
   Side {
     lane_width_mm,
@@ -28,13 +30,13 @@ test "the surface crosses the lane, the shoulder and the side slope" {
     (-3_500, -80),  // The left lane is narrower.
     (-7_000, -640),
   )
-  expect bend().rise_nm(each(0, -50_000), offset) == rise_mm * nm_per_mm
+  expect is_exactly(bend().rise_mm(each(0, -50_000), offset), rise_mm)
 }
 
 test "widths and slopes change evenly between sections" {
-  expect bend().rise_nm(50_000, 4_000) == 40 * nm_per_mm
-  expect bend().rise_nm(50_000, 6_000) == -40 * nm_per_mm
-  expect bend().rise_nm(each(100_000, 900_000), 4_500) == 180 * nm_per_mm
+  expect is_exactly(bend().rise_mm(50_000, 4_000), 40)
+  expect is_exactly(bend().rise_mm(50_000, 6_000), -40)
+  expect is_exactly(bend().rise_mm(each(100_000, 900_000), 4_500), 180)
 }
 
 test "sections have to be in order" {

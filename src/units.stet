@@ -16,18 +16,6 @@ pub type Elevation = Int where -10_000_000 <= it <= 10_000_000
 // Offset.
 pub type Height = Int where -20_000_000 <= it <= 20_000_000
 
-// The parts of a design height are worked out in nanometers, so that it's only rounded to
-// millimeters once, at the end.
-pub const nm_per_mm = 1_000_000
-
-// Returns `value * numerator / denominator`, to the nearest whole number.
-pub fn scale(value: Int, numerator: Int, denominator: Int) -> Int {
-  require denominator > 0
-
-  value.mul_div(numerator, denominator, :half_up)
-    else panic("the units' ranges keep this in an Int")
-}
-
 // How far a station is along the way from one station to a later one.
 pub data Progress { done: Int, whole: Int } where 0 <= done <= whole and whole > 0
 
@@ -35,7 +23,8 @@ pub fn Progress.of(station: Station, from: Station, to: Station) -> Progress {
   Progress { done: station - from, whole: to - from }
 }
 
-// The value here of something that changes evenly from `start` to `end`.
-pub fn Progress.between(self, start: Int, end: Int) -> Int {
-  start + scale(end - start, @done, @whole)
+// The value here of something that changes evenly from `start` to `end`. It's multiplied by
+// `whole`, which leaves nothing to round.
+pub fn Progress.scaled_between(self, start: Int, end: Int) -> i128 {
+  i128(start) * (@whole - @done) + i128(end) * @done
 }
