@@ -104,7 +104,8 @@ Proved:
 - No route changes or removes a record or a revision, and publishing a revision adds no record. A
   stake's comparison with a design shows its ground height and written marking unchanged.
 - The step that adds the centerline's height to the rise across the road gives the millimeter nearest
-  to their exact sum, with halves going away from zero. Working out those two parts is only tested.
+  to their exact sum, with halves going away from zero. Neither part overflows, for any design and
+  place within the limits. That the parts have the right values is only tested.
 - Given the design's height at a stake, the stake is to be revisited exactly when its marking is off
   by more than the tolerance. Its fresh marking leads to just that height, and would be found good.
 - Of the records that are merged, each stake comes from the latest at its place, no place has two

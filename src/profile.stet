@@ -33,6 +33,8 @@ pub data Profile { points: List<Pvi> } where find_flaw(points) is none
 
 // Returns the exact height, or none before the first point and after the last.
 pub fn Profile.height_mm(self, station: Station) -> Fraction? {
+  claim never panics  // So no design overflows the fraction.
+
   if not (@points[0].station_mm <= station <= @points[@points.size - 1].station_mm) { return none }
 
   next = max(@points.partition_point(point => point.station_mm < station), 1)
@@ -55,6 +57,8 @@ pub fn Profile.height_mm(self, station: Station) -> Fraction? {
 // The parabola is (grade out * x^2 - grade in * y^2) / (2 * length) above its point, where x and y
 // are the distances from its start and its end.
 fn height_on_curve(before: Pvi, point: Pvi, after: Pvi, station: Station) -> Fraction {
+  require 2 * (station - point.station_mm).abs() < point.curve_length_mm
+
   (run_in, run_out) = (point.station_mm - before.station_mm, after.station_mm - point.station_mm)
   rise_in = point.elevation_mm - before.elevation_mm
   rise_out = after.elevation_mm - point.elevation_mm
@@ -63,7 +67,15 @@ fn height_on_curve(before: Pvi, point: Pvi, after: Pvi, station: Station) -> Fra
   twice_x = i128(point.curve_length_mm + 2 * (station - point.station_mm))
   twice_y = 2 * point.curve_length_mm - twice_x
 
+  proof term_fits(twice_x, rise_out, run_in)
+  proof term_fits(twice_y, rise_in, run_out)
   above = twice_x * twice_x * rise_out * run_in - twice_y * twice_y * rise_in * run_out
   denominator = i128(8 * point.curve_length_mm) * run_in * run_out
   Fraction { numerator: point.elevation_mm * denominator + above, denominator }
+}
+
+// The units' ranges leave each term of `above` well inside an i128.
+proof fn term_fits(twice: Int, rise: Int, run: Int) {
+  require 0 <= twice <= 20_000_000, rise.abs() <= 20_000_000, run.abs() <= 20_000_000_000
+  claim -(1 << 110) < twice * twice * rise * run < 1 << 110
 }

@@ -37,6 +37,8 @@ pub data Sections { list: List<Section> }
 // Exactly how far the surface is above the centerline. The first section also applies before its
 // station, and the last one after.
 pub fn Sections.rise_mm(self, station: Station, offset: Offset) -> Fraction {
+  claim never panics  // So no design overflows the fraction.
+
   next = @list.partition_point(section => section.station_mm < station)
   (from, to) = (@list[max(next - 1, 0)], @list[min(next, @list.size - 1)])
   progress = if from.station_mm == to.station_mm {
