@@ -40,6 +40,26 @@ test "a height is rounded once, and a half goes away from zero" {
   expect dip.height_mm(Place { station_mm: 5, offset_mm: 0 }) == -1
 }
 
+test "a height that's under a nanometer short of a half rounds toward zero" {
+  dip = straight(pvi(0, 0), pvi(800_000_011, -1), 0)
+  expect dip.height_mm(Place { station_mm: 400_000_005, offset_mm: 0 }) == 0
+
+  crest = Design { ..dip, profile: Profile { points: [pvi(-500_001, 1), pvi(0, 2, 2), pvi(1, 0)] } }
+  expect crest.height_mm(Place { station_mm: 0, offset_mm: 0 }) == 1
+}
+
+test "a rise of 5/18 across a taper's lane and 4/18 beyond it makes a half" {
+  narrow = Side { ..plain_side(50), lane_width_mm: 0 }
+  wide = Side { ..plain_side(0), lane_width_mm: 1, lane_slope_percent: 150 }
+  list: List<Section> = [
+    Section { station_mm: 3, left: narrow, right: narrow },
+    Section { station_mm: 6, left: wide, right: wide },
+  ]
+
+  taper = Design { ..straight(pvi(0, 0), pvi(4, 0), 0), sections: Sections { list } }
+  expect taper.height_mm(Place { station_mm: 4, offset_mm: 1 }) == 1
+}
+
 test "the most extreme design has a height" {
   sign = each(1, -1)
   from = Pvi { station_mm: -10_000_000_000, elevation_mm: -10_000_000 * sign }
