@@ -1,18 +1,5 @@
 # Notes
 
-## Open questions about the spec
-- **What is a "continuous" stretch?** Here, wrong stakes share a stretch while each is within 50 m
-  of the next along the centerline, on either side of the road, even if good stakes lie between
-  them. A caller can ask for another distance.
-- **What about a stake that the current design doesn't reach,** as when the road is shortened? There
-  is no height to compare its marking with, so it isn't in a stretch. It's listed beside the
-  stretches as off the design, so that nobody takes it for a good stake.
-- **Whose record counts when two crews visit the same stake?** The one that was made later, by the
-  crews' own clocks, and not the one that was uploaded later. A slow clock can so make a new record
-  lose to an older one.
-- **Who sets the tolerance?** The designer, in each revision. The current revision's applies to
-  every stake.
-
 ## Rules that must always hold
 1. A design revision never alters a ground height that a crew measured.
 2. Each height is the design's exact height, rounded once to the nearest millimeter, with halves
@@ -27,6 +14,12 @@
 8. Only a road's team can see it, and each member can change only what their role allows.
 
 ## Other rules
+- A stretch ends at a gap of over 50 m between wrong stakes, unless the caller gives another. The gap
+  is along the centerline, on either side of the road, and good stakes in it make no difference.
+- A stake beyond the current design's ends is listed apart, as off the design, and is in no stretch.
+- Of two visits to a stake, the later record by the crews' own clocks counts, whichever was uploaded
+  first. So a slow clock can make a new record lose to an older one.
+- The current revision's tolerance applies to every stake.
 - A manager can add any account whose id they know. There are no invitations.
 - A manager can't change their own role or leave, so a road always has one.
 - Accounts and roads can't be deleted, since the book has to say who measured what.
