@@ -1,8 +1,11 @@
 // The parts of a design height are kept as exact fractions of millimeters, and only their sum is
 // rounded. Rounding a part first, however finely, could carry the sum across a half.
 import big { Integer }
+import ./rational { Rational, ratio }
 
 pub data Fraction { numerator: i128, denominator: i128 } where denominator > 0
+
+pub spec fn Fraction.value(self) -> Rational { ratio(@numerator, @denominator) }
 
 // Whether `whole` is the nearest whole number to the quotient, with a half going away from zero.
 spec fn is_nearest(whole: Int, numerator: Int, denominator: Int) -> Bool {

@@ -1,0 +1,28 @@
+// Exact fractions of any size, in which claims state the textbook's formulas. None of this runs.
+
+// `bottom` is positive wherever a claim uses one.
+pub spec data Rational { top: Int, bottom: Int }
+
+pub spec fn ratio(top: Int, bottom: Int) -> Rational { Rational { top, bottom } }
+pub spec fn exactly(whole: Int) -> Rational { ratio(whole, 1) }
+
+pub spec fn Rational.plus(self, other: Rational) -> Rational {
+  ratio(@top * other.bottom + other.top * @bottom, @bottom * other.bottom)
+}
+
+pub spec fn Rational.minus(self, other: Rational) -> Rational {
+  @plus(ratio(-other.top, other.bottom))
+}
+
+pub spec fn Rational.times(self, other: Rational) -> Rational {
+  ratio(@top * other.top, @bottom * other.bottom)
+}
+
+pub spec fn Rational.equals(self, other: Rational) -> Bool {
+  @bottom > 0 and other.bottom > 0 and @top * other.bottom == other.top * @bottom
+}
+
+pub proof fn same_when_scaled(plain: Rational, scaled: Rational, factor: Int) {
+  require scaled.top == plain.top * factor, scaled.bottom == plain.bottom * factor
+  claim if plain.bottom > 0 and factor > 0 { plain.equals(scaled) }
+}
