@@ -22,7 +22,23 @@ pub spec fn Rational.equals(self, other: Rational) -> Bool {
   @bottom > 0 and other.bottom > 0 and @top * other.bottom == other.top * @bottom
 }
 
+pub spec fn Rational.is_at_most(self, other: Rational) -> Bool {
+  @top * other.bottom <= other.top * @bottom
+}
+
+pub spec fn Rational.is_within(self, limit: Int) -> Bool {
+  -limit * @bottom <= @top <= limit * @bottom
+}
+
 pub proof fn same_when_scaled(plain: Rational, scaled: Rational, factor: Int) {
   require scaled.top == plain.top * factor, scaled.bottom == plain.bottom * factor
   claim if plain.bottom > 0 and factor > 0 { plain.equals(scaled) }
+}
+
+pub proof fn tops_add_up(a_top: Int, b_top: Int, bottom: Int, a: Rational, b: Rational) {
+  require ratio(a_top, bottom).equals(a), ratio(b_top, bottom).equals(b)
+  claim ratio(a_top + b_top, bottom).equals(a.plus(b))
+
+  multiply_both_sides(a_top * a.bottom, a.top * bottom, b.bottom)
+  multiply_both_sides(b_top * b.bottom, b.top * bottom, a.bottom)
 }
