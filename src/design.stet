@@ -1,6 +1,7 @@
 // One revision of a road's design, and the height that it intends at each place.
 import ./fraction
 import ./profile { Profile }
+import ./rational { Rational }
 import ./sections { Sections }
 import ./units { Height, Offset, Station }
 
@@ -11,9 +12,34 @@ pub data Design { tolerance_mm: Tolerance, profile: Profile, sections: Sections 
 
 pub data Place { station_mm: Station, offset_mm: Offset }
 
+// The height of the design's surface by the textbook's formulas, with nothing rounded.
+pub spec fn Design.exact_height(self, place: Place) -> Rational? {
+  centerline = try @profile.exact_height(place.station_mm)
+  centerline.plus(@sections.exact_rise(place.station_mm, place.offset_mm))
+}
+
 // Returns the exact height, rounded once to the nearest millimeter with a half going away from
 // zero, or none beyond the ends of the profile.
 pub fn Design.height_mm(self, place: Place) -> Height? {
+  // So on every design, the sum fits a Height.
+  claim never panics except ["deep recursion"]
+  claim match @exact_height(place) {
+    some(exact) => result is some(height) and exact.rounds_to(height)
+    none => result is none
+  }
+
+  claim (result is not none) == @profile.reaches(place.station_mm)
+
   centerline = try @profile.height_mm(place.station_mm)
-  fraction.round_sum(centerline, @sections.rise_mm(place.station_mm, place.offset_mm))
+  rise = @sections.rise_mm(place.station_mm, place.offset_mm)
+
+  proof rational.sum_is_within(centerline.value(), rise.value(), 10_000_000, 10_000_000)
+  spec exact_centerline = @profile.exact_height(place.station_mm) else rational.exactly(0)
+  spec exact_rise = @sections.exact_rise(place.station_mm, place.offset_mm)
+  proof rational.sums_are_equal(centerline.value(), rise.value(), exact_centerline, exact_rise)
+  proof rational.equals_round_alike(
+    centerline.value().plus(rise.value()),
+    exact_centerline.plus(exact_rise),
+  )
+  fraction.round_sum(centerline, rise)
 }

@@ -7,22 +7,10 @@ pub data Fraction { numerator: i128, denominator: i128 } where denominator > 0
 
 pub spec fn Fraction.value(self) -> Rational { ratio(@numerator, @denominator) }
 
-// Whether `whole` is the nearest whole number to the quotient, with a half going away from zero.
-spec fn is_nearest(whole: Int, numerator: Int, denominator: Int) -> Bool {
-  (half_below, half_above) = ((2 * whole - 1) * denominator, (2 * whole + 1) * denominator)
-  if numerator >= 0 {
-    half_below <= 2 * numerator < half_above
-  } else {
-    half_below < 2 * numerator <= half_above
-  }
-}
-
 pub fn round_sum(a: Fraction, b: Fraction) -> Int {
-  claim is_nearest(
-    result,
-    a.numerator * b.denominator + b.numerator * a.denominator,
-    a.denominator * b.denominator,
-  )
+  proved require a.value().plus(b.value()).is_within(1 << 62)
+  claim never panics except ["deep recursion"]  // `big` recurses on far longer numbers.
+  claim a.value().plus(b.value()).rounds_to(result)
 
   // On a long road these outgrow an i128.
   numerator = product(a.numerator, b.denominator).add(product(b.numerator, a.denominator))

@@ -94,6 +94,7 @@ spec fn parabola(elevation: Int, length: Int, g1: Rational, g2: Rational, x: Rat
 pub fn Profile.height_mm(self, station: Station) -> Fraction? {
   claim never panics  // So no design overflows the fraction.
   claim (result is not none) == @reaches(station)
+  claim if result is some(height) { height.value().is_within(10_000_000) }  // as an Elevation is
   claim if result is some(height) {
     @exact_height(station) is some(exact) and height.value().equals(exact)
   }
@@ -106,12 +107,17 @@ pub fn Profile.height_mm(self, station: Station) -> Fraction? {
   // Curves don't overlap, so at most one reaches the station, from a point on either side of it.
   for at in [next - 1, next] {
     if 2 * (station - @points[at].station_mm).abs() < @points[at].curve_length_mm {
+      prove @points.find_where(point => point.curve_covers(station)) == at
       return height_on_curve(@points[at - 1], @points[at], @points[at + 1], station)
     }
   }
 
   (from, to) = (@points[next - 1], @points[next])
   progress = Progress.of(station, from.station_mm, to.station_mm)
+  prove @points.find_where(point => point.curve_covers(station)) is none
+  prove @exact_height(station) == textbook_grade(from, to, station)
+  prove textbook_grade(from, to, station)
+    == ratio(progress.scaled_between(from.elevation_mm, to.elevation_mm), progress.whole)
   Fraction {
     numerator: progress.scaled_between(from.elevation_mm, to.elevation_mm),
     denominator: progress.whole,
@@ -124,6 +130,13 @@ fn height_on_curve(before: Pvi, point: Pvi, after: Pvi, station: Station) -> Fra
   require 2 * (station - point.station_mm).abs() < point.curve_length_mm
   claim if before.is_clear_of(point) and point.is_clear_of(after) {
     result.value().equals(textbook_curve(before, point, after, station))
+  }
+
+  // A curve never rises above all three of its points, or dips below them.
+  spec lowest = min(point.elevation_mm, min(before.elevation_mm, after.elevation_mm))
+  spec highest = max(point.elevation_mm, max(before.elevation_mm, after.elevation_mm))
+  claim if before.is_clear_of(point) and point.is_clear_of(after) {
+    lowest * result.denominator <= result.numerator <= highest * result.denominator
   }
 
   (run_in, run_out) = (point.station_mm - before.station_mm, after.station_mm - point.station_mm)
@@ -145,6 +158,17 @@ fn height_on_curve(before: Pvi, point: Pvi, after: Pvi, station: Station) -> Fra
     grade_between(point, after),
     twice_x,
   )
+  proof weighted_mean(
+    before.elevation_mm,
+    point.elevation_mm,
+    after.elevation_mm,
+    twice_y * twice_y * run_out,
+    twice_x * twice_x * run_in,
+    denominator,
+    lowest,
+    highest,
+  )
+  proof weights_fit(twice_x, twice_y, point.curve_length_mm, run_in, run_out)
   Fraction { numerator: point.elevation_mm * denominator + above, denominator }
 }
 
@@ -181,4 +205,36 @@ proof fn parabola_about_its_point(
   prove textbook.bottom == denominator * factor
   prove textbook.top == (elevation * denominator + above) * factor
   same_when_scaled(ratio(elevation * denominator + above, denominator), textbook, factor)
+}
+
+// A height on a curve is a weighted mean of its three points' elevations.
+proof fn weighted_mean(
+  a: Int,
+  b: Int,
+  c: Int,
+  a_weight: Int,
+  c_weight: Int,
+  total: Int,
+  low: Int,
+  high: Int,
+) {
+  require low <= a <= high, low <= b <= high, low <= c <= high
+  claim if a_weight >= 0 and c_weight >= 0 and a_weight + c_weight <= total {
+    low * total <= b * total + c_weight * (c - b) - a_weight * (b - a) <= high * total
+  }
+}
+
+proof fn weights_fit(twice_x: Int, twice_y: Int, length: Int, run_in: Int, run_out: Int) {
+  require twice_x >= 0, twice_y >= 0, twice_x + twice_y == 2 * length
+
+  spec (weight_in, weight_out) = (twice_y * twice_y * run_out, twice_x * twice_x * run_in)
+  claim if length <= 2 * run_in and length <= 2 * run_out {
+    weight_in >= 0 and weight_out >= 0 and weight_in + weight_out <= 8 * length * run_in * run_out
+  }
+
+  if length <= 2 * run_in and length <= 2 * run_out {
+    mul_monotonic(twice_y, 4 * run_in, twice_y * run_out)
+    mul_monotonic(twice_x, 4 * run_out, twice_x * run_in)
+    multiply_both_sides(twice_x + twice_y, 2 * length, 4 * run_in * run_out)
+  }
 }

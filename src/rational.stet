@@ -30,6 +30,12 @@ pub spec fn Rational.is_within(self, limit: Int) -> Bool {
   -limit * @bottom <= @top <= limit * @bottom
 }
 
+// Whether `whole` is the nearest whole number, with a half going away from zero.
+pub spec fn Rational.rounds_to(self, whole: Int) -> Bool {
+  (half_below, half_above) = ((2 * whole - 1) * @bottom, (2 * whole + 1) * @bottom)
+  if @top >= 0 { half_below <= 2 * @top < half_above } else { half_below < 2 * @top <= half_above }
+}
+
 pub proof fn same_when_scaled(plain: Rational, scaled: Rational, factor: Int) {
   require scaled.top == plain.top * factor, scaled.bottom == plain.bottom * factor
   claim if plain.bottom > 0 and factor > 0 { plain.equals(scaled) }
@@ -41,4 +47,24 @@ pub proof fn tops_add_up(a_top: Int, b_top: Int, bottom: Int, a: Rational, b: Ra
 
   multiply_both_sides(a_top * a.bottom, a.top * bottom, b.bottom)
   multiply_both_sides(b_top * b.bottom, b.top * bottom, a.bottom)
+}
+
+pub proof fn sums_are_equal(a: Rational, b: Rational, same_a: Rational, same_b: Rational) {
+  require a.equals(same_a), b.equals(same_b)
+  claim a.plus(b).equals(same_a.plus(same_b))
+
+  multiply_both_sides(a.top * same_a.bottom, same_a.top * a.bottom, b.bottom * same_b.bottom)
+  multiply_both_sides(b.top * same_b.bottom, same_b.top * b.bottom, a.bottom * same_a.bottom)
+}
+
+pub proof fn equals_round_alike(a: Rational, b: Rational) {
+  require a.equals(b)
+  claim every whole: Int {
+    if a.rounds_to(whole) { b.rounds_to(whole) }
+  }
+}
+
+pub proof fn sum_is_within(a: Rational, b: Rational, a_limit: Int, b_limit: Int) {
+  require a.bottom > 0, b.bottom > 0, a.is_within(a_limit), b.is_within(b_limit)
+  claim a.plus(b).is_within(a_limit + b_limit)
 }
