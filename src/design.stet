@@ -18,15 +18,19 @@ pub spec fn Design.exact_height(self, place: Place) -> Rational? {
   centerline.plus(@sections.exact_rise(place.station_mm, place.offset_mm))
 }
 
+pub spec fn Design.has_height(self, place: Place, height: Height?) -> Bool {
+  match @exact_height(place) {
+    some(exact) => height is some(whole) and exact.rounds_to(whole)
+    none => height is none
+  }
+}
+
 // Returns the exact height, rounded once to the nearest millimeter with a half going away from
 // zero, or none beyond the ends of the profile.
 pub fn Design.height_mm(self, place: Place) -> Height? {
   // So on every design, the sum fits a Height.
   claim never panics except ["deep recursion"]
-  claim match @exact_height(place) {
-    some(exact) => result is some(height) and exact.rounds_to(height)
-    none => result is none
-  }
+  claim @has_height(place, result)
 
   claim (result is not none) == @profile.reaches(place.station_mm)
 

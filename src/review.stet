@@ -26,24 +26,40 @@ pub data Finding {
 
 pub Finding is Json { writes_null = true }
 
+// What the crew reported is shown unchanged, whatever the design is.
+pub spec fn Finding.shows(self, stake: Stake) -> Bool {
+  @station_mm == stake.place.station_mm
+    and @offset_mm == stake.place.offset_mm
+    and @crew == stake.crew
+    and @record_id == stake.record_id
+    and @recorded_at == stake.recorded_at
+    and @ground_mm == stake.planting.ground_mm
+    and @written_marking == stake.planting.marking
+    and @staked_revision == stake.planting.revision
+}
+
+// The status, the error and the fresh marking follow from the current height.
+pub spec fn Finding.is_judged_rightly(self, tolerance: Int) -> Bool {
+  height = @current_height_mm
+    else return @status == :off_design and @fresh_marking is none and @error_mm is none
+
+  built = @written_marking.leads_to(@ground_mm)
+  is_wrong = built > height + tolerance or built < height - tolerance
+  @status == (if is_wrong { Status.revisit } else { Status.good })
+    and @error_mm is some(error)
+    and error == built - height
+    and @fresh_marking is some(fresh)
+    and fresh.leads_to(@ground_mm) == height
+}
+
 // `staked_height` is the height under the revision that the crew worked from. It's only shown, so
 // that they can tell a changed design from a slip of the pen.
 pub fn assess(stake: Stake, staked_height: Height?, current: Design) -> Finding {
-  spec ground = stake.planting.ground_mm
-  spec built = stake.planting.marking.leads_to(ground)
-
-  // What the crew reported is shown unchanged, whatever the design is.
-  claim result.ground_mm == ground and result.written_marking == stake.planting.marking
-  claim result.station_mm == stake.place.station_mm and result.offset_mm == stake.place.offset_mm
-
+  claim result.shows(stake)
+  claim result.staked_height_mm == staked_height
   claim result.current_height_mm == current.height_mm(stake.place)
-  claim (result.status == :off_design) == (result.current_height_mm is none)
-  claim if result.current_height_mm is some(height) {
-    (result.status == :revisit)
-        == (built > height + current.tolerance_mm or built < height - current.tolerance_mm)
-      and result.fresh_marking is some(fresh)
-      and fresh.leads_to(ground) == height
-  }
+  claim current.has_height(stake.place, result.current_height_mm)
+  claim result.is_judged_rightly(current.tolerance_mm)
 
   planting = stake.planting
   height = current.height_mm(stake.place)
