@@ -23,9 +23,21 @@ pub data Record { crew: Text, id: Text, visit: Visit }
 pub fn Record.supersedes(self, other: Record) -> Bool {
   claim if @visit.recorded_at > other.visit.recorded_at { result }
   claim if @visit.recorded_at < other.visit.recorded_at { not result }
+  claim if @visit.recorded_at == other.visit.recorded_at {
+    result == match (@visit.action, other.visit.action) {
+      (:planted(_), :pulled) => true
+      (:pulled, :planted(_)) => false
+      else => if @crew == other.crew { @id > other.id } else { @crew > other.crew }
+    }
+  }
 
   (@visit.recorded_at, @visit.action is :planted(_), @crew[..], @id[..])
     > (other.visit.recorded_at, other.visit.action is :planted(_), other.crew[..], other.id[..])
+}
+
+// Of two records with different names, just one wins, so a tie is never left to the upload.
+pub proof fn one_record_wins(a: Record, b: Record) {
+  claim if a.crew != b.crew or a.id != b.id { a.supersedes(b) != b.supersedes(a) }
 }
 
 // Whether no other record at this one's place supersedes it.
@@ -59,9 +71,17 @@ pub data Stake {
   planting: Planting,
 }
 
+pub spec fn Stake.is_from(self, record: Record) -> Bool {
+  @place == record.visit.place
+    and @crew == record.crew
+    and @record_id == record.id
+    and @recorded_at == record.visit.recorded_at
+    and record.visit.action == :planted(@planting)
+}
+
 pub fn Record.stake(self) -> Stake? {
   claim match result {
-    some(stake) => stake.place == @visit.place and @visit.action == :planted(stake.planting)
+    some(stake) => stake.is_from(self)
     none => @visit.action is :pulled
   }
 
@@ -75,7 +95,7 @@ pub fn Record.stake(self) -> Stake? {
   }
 }
 
-spec fn comes_before(a: Place, b: Place) -> Bool {
+pub spec fn comes_before(a: Place, b: Place) -> Bool {
   a.station_mm < b.station_mm or (a.station_mm == b.station_mm and a.offset_mm < b.offset_mm)
 }
 
@@ -106,4 +126,25 @@ pub fn standing_stakes(records: [Record]) -> List<Stake> {
   }
 
   stakes.sorted_by(stake => (stake.place.station_mm, stake.place.offset_mm))
+}
+
+// The order of the records makes no difference, and nor does a repeat of one.
+pub proof fn order_makes_no_difference(records: [Record], reordered: [Record]) {
+  require every record in records { reordered.has(record) }
+  require every record in reordered { records.has(record) }
+
+  // The store has one record for each crew and id.
+  require every a in records {
+    every b in records {
+      if a.crew == b.crew and a.id == b.id { a == b }
+    }
+  }
+
+  claim standing_stakes(records) == standing_stakes(reordered)
+
+  if standing_stakes(records) returns first and standing_stakes(reordered) returns second {
+    prove every stake in first { second.has(stake) }
+    prove every stake in second { first.has(stake) }
+    same_members_sorted(first, second, (a, b) => comes_before(a.place, b.place))
+  }
 }
