@@ -1,6 +1,7 @@
 // Who may do what. Handlers look inside a road's rows only through these functions.
 import error
 import server/private_rows { Private, Reader }
+import ./design { Design }
 import ./merge { Record, Visit }
 import ./state { RecordKey, Revision, Road, Role, State }
 
@@ -45,5 +46,35 @@ pub fn Viewer.record(self, key: RecordKey, stored: Private<Visit>) -> Record {
     crew,
     id,
     visit: stored.read(@reader) else panic("a record belongs to the road in its key"),
+  }
+}
+
+// What the store holds for the viewer's road, for claims about what a route fetches.
+
+pub spec fn Viewer.saved_design(self, state: State, number: Int) -> Design? {
+  stored = try state.revisions.row((@road_id(), number))
+  stored.read(@reader)?.design
+}
+
+pub spec fn Viewer.current_design(self, state: State) -> Design? {
+  @saved_design(state, state.current_revision(@road_id()))
+}
+
+pub spec fn Viewer.saved_record(self, state: State, key: RecordKey) -> Record? {
+  if key.0 != @road_id() { return none }
+  stored = try state.records.row(key)
+  Record { crew: key.1, id: key.2, visit: try stored.read(@reader) }
+}
+
+pub spec fn Viewer.has_saved(self, state: State, record: Record) -> Bool {
+  @saved_record(state, (@road_id(), record.crew, record.id)) == record
+}
+
+// Whether no saved record at this one's place supersedes it.
+pub spec fn Viewer.is_latest_saved(self, state: State, record: Record) -> Bool {
+  every key: RecordKey {
+    if @saved_record(state, key) is some(other) and other.visit.place == record.visit.place {
+      not other.supersedes(record)
+    }
   }
 }

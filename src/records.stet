@@ -9,8 +9,8 @@ import server/verbs { Verbs }
 import ./access
 import ./design { Place }
 import ./merge { Action, Record, Visit }
-import ./stakes { Survey }
 import ./state { database, State }
+import ./surveys { Survey }
 import ./units { Offset, Station }
 
 const max_upload_size = 5_000
@@ -71,7 +71,7 @@ fn upload(caller: SignedIn<Text>, request: Request, road: Str, sent: Upload) -> 
     }
 
     places = Set.of(sent.records.map(entry => entry.visit().place))
-    survey = stakes.survey_places(state, viewer, places)
+    survey = surveys.survey_places(state, viewer, places)
     http.json_of(200, Receipt {
       added,
       repeated: sent.records.size - added,

@@ -1,6 +1,6 @@
 // Compares what's written on a stake with the current design.
 import json { Json }
-import ./design { Design }
+import ./design { Design, Place }
 import ./marking { Marking }
 import ./merge { Stake }
 import ./units { Elevation, Height, Offset, Station }
@@ -25,6 +25,10 @@ pub data Finding {
 }
 
 pub Finding is Json { writes_null = true }
+
+pub spec fn Finding.place(self) -> Place {
+  Place { station_mm: @station_mm, offset_mm: @offset_mm }
+}
 
 // What the crew reported is shown unchanged, whatever the design is.
 pub spec fn Finding.shows(self, stake: Stake) -> Bool {

@@ -1,4 +1,3 @@
-import ./design { Place }
 import ./merge { Planting }
 import ./samples { level_design }
 
