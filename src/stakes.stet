@@ -43,14 +43,27 @@ fn list_revisits(
 ) -> Response {
   database.read(request, state => {
     viewer = access.viewer_for(state, caller.id, road)
-    Survey { revision, tolerance_mm, stakes } = survey_span(state, viewer, span)
-    revisits = Revisits {
-      revision,
-      tolerance_mm,
-      stretches: stretches.to_revisit(stakes, grouping.max_gap_mm),
-      off_design: stakes.filter(stake => stake.status == :off_design),
-    }
-
-    http.json_of(200, revisits)
+    http.json_of(200, revisits_in(survey_span(state, viewer, span), grouping.max_gap_mm))
   })
+}
+
+fn revisits_in(survey: Survey, max_gap: Gap) -> Revisits {
+  proved require survey.is_in_order()
+  claim result.revision == survey.revision and result.tolerance_mm == survey.tolerance_mm
+  claim result.stretches == stretches.to_revisit(survey.stakes, max_gap)
+  claim result.off_design == survey.stakes.filter(stake => stake.status == :off_design)
+
+  // No stake that could mislead a builder goes unreported, and no crew is sent to a good one.
+  claim every stake in survey.stakes {
+    (stake.status != :good)
+      == (result.off_design.has(stake)
+        or result.stretches.flat_map(stretch => stretch.stakes).has(stake))
+  }
+
+  Revisits {
+    revision: survey.revision,
+    tolerance_mm: survey.tolerance_mm,
+    stretches: stretches.to_revisit(survey.stakes, max_gap),
+    off_design: survey.stakes.filter(stake => stake.status == :off_design),
+  }
 }

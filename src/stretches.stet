@@ -19,6 +19,9 @@ spec fn Stretch.is_continuous(self, max_gap: Int) -> Bool {
 
 pub fn to_revisit(findings: [Finding], max_gap: Gap) -> List<Stretch> {
   require every at in 1..findings.size { findings[at - 1].station_mm <= findings[at].station_mm }
+  proved require every at in 1..findings.size {
+    findings[at - 1].station_mm <= findings[at].station_mm
+  }
 
   // The stretches hold each wrong stake once, in order, and no other stake.
   claim result.flat_map(stretch => stretch.stakes)
