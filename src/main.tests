@@ -242,6 +242,33 @@ test "a record is kept as it was sent, and sending it again adds nothing" with s
   })
 }
 
+test "a time finer than a millisecond is kept, and still decides which record is later"
+    with scenarios {
+  with_server(() => {
+    site = designed_site()
+    early = Sent { ..good_stake("z", 0), at: "08:00:00.000001" }
+    late = Sent { ..good_stake("a", 0), at: "08:00:00.000002" }
+    expect upload(site.crew, site, [late, early]).int_at("added") == 2
+
+    power_loss()
+    start([])
+    again = upload(site.crew, site, [early, late])
+    expect again.int_at("added") == 0 and again.text_at("stakes.0.record_id") == "a"
+  })
+}
+
+test "an upload before the first design is refused, and saves nothing" with scenarios {
+  with_server(() => {
+    site = new_site()
+    pull = Sent { id: "r1", station_mm: 0, action: pulled }
+    expect upload(site.crew, site, [pull]).text_at("error") == "no_design"
+    expect upload(site.crew, site, []).text_at("error") == "no_design"
+    expect upload(site.crew, site, [good_stake("r2", 0)]).text_at("error") == "unknown_revision"
+    expect site.crew.get("{site.path}/revisits").text_at("error") == "no_design"
+    expect site.record_count() == 0
+  })
+}
+
 test "two crews may use the same id" with scenarios {
   with_server(() => {
     site = designed_site()

@@ -6,10 +6,10 @@ import server/http { Request, Response, SignedIn }
 import server/private_rows { Private }
 import server/saved_state { Tx }
 import server/verbs { Verbs }
-import ./access
+import ./access { Viewer }
 import ./design { Place }
 import ./merge { Action, Record, Visit }
-import ./state { database, State }
+import ./state { database, RecordKey, State }
 import ./surveys { Survey }
 import ./units { Offset, Station }
 
@@ -51,21 +51,7 @@ fn upload(caller: SignedIn<Text>, request: Request, road: Str, sent: Upload) -> 
   database.write(request, caller, (state, tx) => {
     viewer = access.viewer_for(state, tx.user_id, road)
     viewer.require_role(:crew)
-
-    var added = 0
-    for at, entry in sent.records {
-      key = (road, tx.user_id, entry.id)
-      if state.records.get(key) is some(saved) {
-        if viewer.record(key, saved).visit != entry.visit() {
-          fail blame(error.conflict("is the id of a different record", code: "id_reused"), at, "id")
-        }
-      } else {
-        check_new(state, tx, road, at, entry)
-        state.records.insert(key, Private(road, entry.visit()))
-        added += 1
-      }
-    }
-
+    added = save_entries(edit state, tx, viewer, sent.records)
     if state.records.count_under(road) > max_records {
       fail error.conflict("a road may have {max_records} records", code: "too_many_records")
     }
@@ -78,6 +64,85 @@ fn upload(caller: SignedIn<Text>, request: Request, road: Str, sent: Upload) -> 
       survey: format.Flat { value: survey },
     })
   })
+}
+
+spec fn Entry.is_sent_as(self, record: Record, crew: Str) -> Bool {
+  record.crew == crew
+    and record.id == @id
+    and record.visit.place == Place { station_mm: @station_mm, offset_mm: @offset_mm }
+    and record.visit.recorded_at == @recorded_at
+    and record.visit.action == @action
+}
+
+spec fn Entry.is_saved(self, state: State, viewer: Viewer, crew: Str) -> Bool {
+  viewer.saved_record(state, (viewer.road_id(), crew, @id)) is some(record)
+    and @is_sent_as(record, crew)
+}
+
+// A repeat, or a record with an unused id, a believable time and a published revision.
+spec fn Entry.is_acceptable(self, state: State, viewer: Viewer, tx: Tx) -> Bool {
+  @is_saved(state, viewer, tx.user_id)
+    or (state.records.row((viewer.road_id(), tx.user_id, @id)) is none
+      and @recorded_at <= tx.now + 5m
+      and if @action is :planted(planting) {
+        state.revisions.row((viewer.road_id(), planting.revision)) is not none
+      })
+}
+
+spec fn are_acceptable(entries: [Entry], state: State, viewer: Viewer, tx: Tx) -> Bool {
+  every entry in entries {
+    entry.is_acceptable(state, viewer, tx) and every other in entries {
+      if other.id == entry.id { other == entry }
+    }
+  }
+}
+
+// Returns how many of them were new.
+fn save_entries(edit state: State, tx: Tx, viewer: Viewer, entries: [Entry]) -> Int {
+  spec road_id = viewer.road_id()
+  claim succeeds == are_acceptable(entries, old state, viewer, tx)
+  claim if succeeds {
+    every entry in entries { entry.is_saved(state, viewer, tx.user_id) }
+  }
+
+  // Nothing else is added or changed, so a repeat adds nothing.
+  claim every key: RecordKey {
+    identical(state.records.row(key), (old state).records.row(key))
+      or ((old state).records.row(key) is none
+        and any entry in entries { key == (road_id, tx.user_id, entry.id) })
+  }
+
+  claim if succeeds {
+    result == state.records.count_in(:all) - (old state).records.count_in(:all)
+  }
+
+  road = viewer.road_id()
+  var added = 0
+  for at, entry in entries {
+    invariant added == state.records.count_in(:all) - (old state).records.count_in(:all)
+    invariant every done in entries[..at] {
+      done.is_saved(state, viewer, tx.user_id) and done.is_acceptable(old state, viewer, tx)
+    }
+
+    invariant every key: RecordKey {
+      identical(state.records.row(key), (old state).records.row(key))
+        or ((old state).records.row(key) is none
+          and any done in entries[..at] { key == (road_id, tx.user_id, done.id) })
+    }
+
+    key = (road, tx.user_id, entry.id)
+    if state.records.get(key) is some(saved) {
+      if viewer.record(key, saved).visit != entry.visit() {
+        fail blame(error.conflict("is the id of a different record", code: "id_reused"), at, "id")
+      }
+    } else {
+      check_new(state, tx, road, at, entry)
+      state.records.insert(key, Private(road, entry.visit()))
+      added += 1
+    }
+  }
+
+  added
 }
 
 fn check_new(state: State, tx: Tx, road: Str, at: Int, entry: Entry) {
