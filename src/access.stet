@@ -57,7 +57,7 @@ pub spec fn Viewer.saved_design(self, state: State, number: Int) -> Design? {
 }
 
 pub spec fn Viewer.current_design(self, state: State) -> Design? {
-  @saved_design(state, state.current_revision(@road_id()))
+  @saved_design(state, state.revision_count(@road_id()))
 }
 
 pub spec fn Viewer.saved_record(self, state: State, key: RecordKey) -> Record? {

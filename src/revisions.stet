@@ -3,12 +3,13 @@ import error { Sentence }
 import json { Json }
 import server/http { Reply, Request, Response, SignedIn }
 import server/private_rows { Private }
+import server/saved_state { Tx }
 import server/verbs { Verbs }
-import ./access
+import ./access { Viewer }
 import ./design { Design, Tolerance }
 import ./profile { Profile, Pvi }
 import ./sections { Section, Sections }
-import ./state { database, Revision }
+import ./state { database, Revision, State }
 
 const max_revisions = 1_000
 const max_list_size = 5_000
@@ -30,6 +31,13 @@ type SectionList = List<Section>
 data Drawing is Json { tolerance_mm: Tolerance, profile: PviList, sections: SectionList }
 
 fn Drawing.to_design(self) -> Design {
+  claim succeeds == (profile.is_profile(@profile) and sections.are_in_order(@sections))
+  claim if succeeds {
+    result.tolerance_mm == @tolerance_mm
+      and result.profile.points == @profile
+      and result.sections.list == @sections
+  }
+
   if profile.find_flaw(@profile) is some(flaw) {
     fail match flaw {
       :too_few => invalid("profile", "must have at least 2 points")
@@ -79,24 +87,50 @@ fn publish(
   database.write(request, caller, (state, tx) => {
     viewer = access.viewer_for(state, tx.user_id, road)
     viewer.require_role(:designer)
-    if viewer.read_revision(state, revision, saved => saved) is some(saved)
-        and saved.design == design {
-      return http.json_of(200, summarize(revision, saved))
-    }
-
-    next = state.current_revision(road) + 1
-    if revision != next {
-      fail error.conflict("the next revision is {next}", code: "wrong_revision")
-    }
-
-    if revision > max_revisions {
-      fail error.conflict("a road may have {max_revisions} revisions", code: "too_many_revisions")
-    }
-
-    published = Revision { design, published_by: tx.user_id, published_at: tx.now }
-    state.revisions.insert((road, revision), Private(road, published))
-    http.json_of(201, summarize(revision, published))
+    Publication { is_new, summary } = save_revision(edit state, tx, viewer, revision, design)
+    http.json_of(if is_new { 201 } else { 200 }, summary)
   })
+}
+
+data Publication { is_new: Bool, summary: Summary }
+
+fn save_revision(
+  edit state: State,
+  tx: Tx,
+  viewer: Viewer,
+  number: Int,
+  design: Design,
+) -> Publication {
+  spec is_repeat = viewer.saved_design(old state, number) == design
+  spec is_next = number == (old state).revision_count(viewer.road_id()) + 1 and number <= 1_000
+  claim succeeds == (is_repeat or is_next)
+  claim if succeeds {
+    viewer.saved_design(state, number) == design
+      and result.is_new == not is_repeat
+      and result.summary.revision == number
+  }
+
+  // A new revision is the one that stakes are compared with from now on.
+  claim if succeeds and not is_repeat { viewer.current_design(state) == design }
+  claim if fails or is_repeat { identical(state, old state) }
+
+  if viewer.read_revision(state, number, saved => saved) is some(saved) and saved.design == design {
+    return Publication { is_new: false, summary: summarize(number, saved) }
+  }
+
+  road = viewer.road_id()
+  next = state.current_revision(road) + 1
+  if number != next {
+    fail error.conflict("the next revision is {next}", code: "wrong_revision")
+  }
+
+  if number > max_revisions {
+    fail error.conflict("a road may have {max_revisions} revisions", code: "too_many_revisions")
+  }
+
+  published = Revision { design, published_by: tx.user_id, published_at: tx.now }
+  state.revisions.insert((road, number), Private(road, published))
+  Publication { is_new: true, summary: summarize(number, published) }
 }
 
 data SummaryList is Json { designs: List<Summary> }

@@ -61,7 +61,13 @@ pub fn State.role(self, road_id: Str, member: Str) -> Role? {
 }
 
 // Revisions are numbered from 1, so this is 0 for a road that has no design yet.
-pub fn State.current_revision(self, road_id: Str) -> Int { @revisions.count_under(road_id) }
+pub fn State.current_revision(self, road_id: Str) -> Int {
+  claim result == @revision_count(road_id)
+
+  @revisions.count_under(road_id)
+}
+
+pub spec fn State.revision_count(self, road_id: Str) -> Int { @revisions.count_in(:under(road_id)) }
 
 fn State.may_work_as(self, road_id: Str, member: Str, needed: Role) -> Bool {
   @role(road_id, member) is some(role) and role.covers(needed)

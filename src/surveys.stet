@@ -39,7 +39,7 @@ pub spec fn Survey.is_right(
 }
 
 spec fn Survey.is_current(self, state: State, viewer: Viewer) -> Bool {
-  @revision == state.current_revision(viewer.road_id())
+  @revision == state.revision_count(viewer.road_id())
     and viewer.current_design(state)?.tolerance_mm == @tolerance_mm
 }
 
