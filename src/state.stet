@@ -125,5 +125,18 @@ pub State is saved_state.Stored {
 
     kept_by_crew = tx.keeps_rule("only a road's crew adds records, under their own name", by_crew)
     proved require kept_by_crew
+
+    // One that didn't would stop every listing of its road, and could never be removed.
+    revision_exists = records.all_changes(before.records, ((road, _, _), _, row) => {
+      action = row?.read(private_rows.read_as(road))?.action
+      if action is some(:planted(planting)) {
+        revisions.has((road, planting.revision))
+      } else {
+        true
+      }
+    })
+
+    kept_revision_exists = tx.keeps_rule("a planting names a published revision", revision_exists)
+    proved require kept_revision_exists
   }
 }

@@ -16,11 +16,18 @@ fn put_revision(edit state: State, number: Int, elevation_mm: Elevation = 0, own
   state.revisions.put(("a1", number), Private(owner, revision))
 }
 
-fn put_record(edit state: State, crew: Str, id: Str, ground_mm: Elevation = 0, owner: Str = "a1") {
+fn put_record(
+  edit state: State,
+  crew: Str,
+  id: Str,
+  ground_mm: Elevation = 0,
+  owner: Str = "a1",
+  revision: Int = 1,
+) {
   visit = Visit {
     place: Place { station_mm: 0, offset_mm: 0 },
     recorded_at: Moment.epoch(),
-    action: :planted(Planting { revision: 1, ground_mm, marking: :on_grade }),
+    action: :planted(Planting { revision, ground_mm, marking: :on_grade }),
   }
 
   state.records.put(("a1", crew, id), Private(owner, visit))
@@ -80,4 +87,10 @@ test "only a crew adds records, under their own name" {
   expect is_allowed(user, state => put_record(edit state, user, "r2")) == (user is "mia" | "cy")
   expect not is_allowed("mia", state => put_record(edit state, "cy", "r2"))
   expect not is_allowed("cy", state => put_record(edit state, "cy", "r2", owner: "b2"))
+}
+
+test "a planting names a published revision" {
+  revision = each(0, 1, 2)
+  expect is_allowed("cy", state => put_record(edit state, "cy", "r2", revision: revision))
+    == (revision == 1)
 }
