@@ -1,6 +1,8 @@
 // Who may do what. Handlers look inside a road's rows only through these functions.
 import error
+import server/http { SignedIn }
 import server/private_rows { Private, Reader }
+import server/saved_state { Tx }
 import ./design { Design }
 import ./merge { Record, Visit }
 import ./state { RecordKey, Revision, Road, Role, State }
@@ -8,8 +10,25 @@ import ./state { RecordKey, Revision, Road, Role, State }
 // A member of one road's team. All of them may read everything about that road.
 pub check Viewer { reader: Reader, pub role: Role }
 
+// These take the caller or the change, and not an id, so a handler can't ask as someone else.
+pub fn viewer_for(state: State, caller: SignedIn<Text>, road_id: Str) -> Viewer {
+  claim succeeds == state.is_on_team(road_id, caller.id)
+  claim if succeeds { result.road_id() == road_id }
+
+  admit(state, caller.id, road_id)
+}
+
+pub fn writer_for(state: State, tx: Tx, road_id: Str) -> Viewer {
+  claim succeeds == state.is_on_team(road_id, tx.user_id)
+  claim if succeeds {
+    result.road_id() == road_id and state.role(road_id, tx.user_id) == result.role
+  }
+
+  admit(state, tx.user_id, road_id)
+}
+
 // Someone else's road gets 404, as if it didn't exist.
-pub fn viewer_for(state: State, member: Str, road_id: Str) -> Viewer {
+fn admit(state: State, member: Str, road_id: Str) -> Viewer {
   claim succeeds == (state.role(road_id, member) is not none)
   claim if succeeds {
     result.reader.owner == road_id and state.role(road_id, member) == result.role

@@ -1,4 +1,5 @@
 import server/private_rows { Private }
+import server/saved_state
 import ./merge { Visit }
 import ./state { Road, Role }
 
@@ -33,7 +34,7 @@ test "a span has its own road's records from one end to the other, and no others
   }
 
   for road in roads {
-    viewer = access.viewer_for(state, "cy", road)
+    viewer = access.writer_for(state, saved_state.fake_tx("cy", Moment.epoch()), road)
     for from_mm in stations {
       for to_mm in stations {
         expect records_in(state, viewer, Span { from_mm, to_mm })

@@ -19,11 +19,8 @@ import ./stakes
 import ./state { database }
 
 // Only these can look inside a road's rows.
-claim never uses private_rows.read_as except [
-  access.viewer_for,
-  state.State.role,
-  state.State.rules,
-]
+claim never uses private_rows.read_as except [access.admit, state.State.role, state.State.rules]
+claim never uses state.State.role except [access.admit, state.State.rules]
 
 fn add_routes(edit router: http.Router<Text>) {
   accounts.add_routes(edit router)

@@ -49,7 +49,7 @@ data Receipt is Json { added: Int, repeated: Int, survey: format.Flat<Survey> }
 // Saves all of the records or none. A crew that got no reply can send them all again.
 fn upload(caller: SignedIn<Text>, request: Request, road: Str, sent: Upload) -> Response {
   database.write(request, caller, (state, tx) => {
-    viewer = access.viewer_for(state, tx.user_id, road)
+    viewer = access.writer_for(state, tx, road)
     viewer.require_role(:crew)
     added = save_entries(edit state, tx, viewer, sent.records)
     if state.records.count_under(road) > max_records {
@@ -170,7 +170,7 @@ Listing is Json { writes_null = true }
 // Every record in order along the road, including those that were superseded.
 fn list(caller: SignedIn<Text>, request: Request, road: Str, paging: Paging) -> Listing {
   database.read(request, state => {
-    viewer = access.viewer_for(state, caller.id, road)
+    viewer = access.viewer_for(state, caller, road)
     rows = state.records.all_by(it => it.place).under(road)
     page = rows.page(paging.cursor, paging.limit, (key, stored) => {
       Record { crew, id, visit } = viewer.record(key, stored)

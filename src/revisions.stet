@@ -85,7 +85,7 @@ fn publish(
 ) -> Response {
   design = drawing.to_design()
   database.write(request, caller, (state, tx) => {
-    viewer = access.viewer_for(state, tx.user_id, road)
+    viewer = access.writer_for(state, tx, road)
     viewer.require_role(:designer)
     Publication { is_new, summary } = save_revision(edit state, tx, viewer, revision, design)
     http.json_of(if is_new { 201 } else { 200 }, summary)
@@ -137,7 +137,7 @@ data SummaryList is Json { designs: List<Summary> }
 
 fn list(caller: SignedIn<Text>, request: Request, road: Str) -> SummaryList {
   database.read(request, state => {
-    viewer = access.viewer_for(state, caller.id, road)
+    viewer = access.viewer_for(state, caller, road)
     var designs = List<Summary>()
     for number in 1..=state.current_revision(road) {
       summary = viewer.read_revision(state, number, saved => summarize(number, saved))
@@ -150,7 +150,7 @@ fn list(caller: SignedIn<Text>, request: Request, road: Str) -> SummaryList {
 
 fn show(caller: SignedIn<Text>, request: Request, road: Str, revision: Int) -> Drawing {
   database.read(request, state => {
-    viewer = access.viewer_for(state, caller.id, road)
+    viewer = access.viewer_for(state, caller, road)
     design = error.found(viewer.read_revision(state, revision, saved => saved.design))
     Drawing {
       tolerance_mm: design.tolerance_mm,

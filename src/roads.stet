@@ -43,7 +43,7 @@ fn list(caller: SignedIn<Text>, request: Request) -> RoadList {
     ids = state.roads.all_with_key(it => it.member, caller.id).keys()
     RoadList {
       roads: ids.map(id => {
-        viewer = access.viewer_for(state, caller.id, id)
+        viewer = access.viewer_for(state, caller, id)
         RoadSummary { id, name: viewer.road(state).name, role: viewer.role }
       }),
     }
@@ -54,8 +54,7 @@ data Teammate is Json { member: Text, name: Text, role: Role }
 data Team is Json { team: List<Teammate> }
 
 fn show_team(caller: SignedIn<Text>, request: Request, road: Str) -> Team {
-  roles =
-    database.read(request, state => access.viewer_for(state, caller.id, road).road(state).team)
+  roles = database.read(request, state => access.viewer_for(state, caller, road).road(state).team)
   accounts = database.members()
   Team {
     team: roles.map((member, role) => {
@@ -102,7 +101,7 @@ fn dismiss(caller: SignedIn<Text>, request: Request, road: Str, member: Str) -> 
 
 // Fails unless the caller may change `member`'s place on the road's team.
 fn road_to_manage(state: State, tx: Tx, road_id: Str, member: Str) -> Road {
-  viewer = access.viewer_for(state, tx.user_id, road_id)
+  viewer = access.writer_for(state, tx, road_id)
   viewer.require_role(:manager)
   if member == tx.user_id {
     fail error.conflict("only another manager can change your role", code: "own_role")

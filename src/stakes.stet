@@ -21,7 +21,7 @@ pub fn add_routes(edit router: http.Router<Text>) {
 // requests.
 fn list(caller: SignedIn<Text>, request: Request, road: Str, span: Span) -> Response {
   database.read(request, state => {
-    http.json_of(200, survey_span(state, access.viewer_for(state, caller.id, road), span))
+    http.json_of(200, survey_span(state, access.viewer_for(state, caller, road), span))
   })
 }
 
@@ -42,7 +42,7 @@ fn list_revisits(
   grouping: Grouping,
 ) -> Response {
   database.read(request, state => {
-    viewer = access.viewer_for(state, caller.id, road)
+    viewer = access.viewer_for(state, caller, road)
     http.json_of(200, revisits_in(survey_span(state, viewer, span), grouping.max_gap_mm))
   })
 }

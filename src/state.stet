@@ -54,6 +54,13 @@ pub State is store.Tables
 
 pub const database = saved_state.Database<State>.new()
 
+// Claims use this and not `role`, so that a slip there doesn't change them too.
+pub spec fn State.is_on_team(self, road_id: Str, member: Str) -> Bool {
+  @roads.row(road_id) is some(stored)
+    and stored.read(private_rows.read_as(road_id)) is some(road)
+    and road.team.has(member)
+}
+
 // Returns none if the member isn't on the road's team, or there is no such road.
 pub fn State.role(self, road_id: Str, member: Str) -> Role? {
   stored = try @roads.get(road_id)
