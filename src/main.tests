@@ -4,6 +4,7 @@ import tasks
 import server/access_test { Customer }
 import server/request_search
 import server/scenarios { Reply, TestClient, anonymous, as_user, kill, power_loss, start }
+import server/two_worlds
 import ./profile { Pvi }
 import ./samples { pvi }
 import ./sections { Section, Side }
@@ -637,8 +638,63 @@ test "someone who isn't on the team can't read or change a road" with scenarios 
   })
 }
 
+type Secret = revision | upload | teammate
+
+test "a stranger or a former member can't tell what happens on a road" with scenarios {
+  set_time_limit(5m)
+  secret = each(Secret.all)
+  two_worlds.run(with_server, worlds => {
+    (site, stranger) = (designed_site(), designed_site("b2").manager)
+    former = hire(site.manager, site.path, "bo", "manager")
+    expect site.manager.delete("{site.path}/team/{former.id}").status() == 204
+    newcomer = sign_up("cy").id
+    outsiders = [stranger, former.client, anonymous()]
+    _ = worlds.secretly(owner: site.manager, outsiders: outsiders, () => match secret {
+      :revision => site.publish(2, drawing(100_500))
+      :upload => upload(site.crew, site, [good_stake("r1", 0)])
+      :teammate => site.manager.put("{site.path}/team/{newcomer}", `{"role":"crew"}`)
+    })
+
+    worlds.also_get(["{site.path}/designs/2"])
+  })
+}
+
+test "a former member isn't shown the road by repeating an upload" with scenarios {
+  with_server(() => {
+    site = designed_site()
+    bo = hire(site.manager, site.path, "bo", "crew")
+    keyed = bo.client.with_header("idempotency-key", "first upload")
+    expect upload(keyed, site, [good_stake("r1", 0)]).int_at("stakes.size") == 1
+    expect site.manager.delete("{site.path}/team/{bo.id}").status() == 204
+    again = upload(keyed, site, [good_stake("r1", 0)])
+    expect again.text_at("error") == "already_done" and not again.contains("100350")
+  })
+}
+
+test "a cursor from one road shows nothing of it on another" with scenarios {
+  with_server(() => {
+    sites = [designed_site("a1"), designed_site("b2")]
+    for site in sites {
+      expect upload(site.crew, site, [
+        good_stake("{site.path} 1", 0),
+        good_stake("{site.path} 2", 1),
+      ]).status() == 200
+    }
+
+    for i, site in sites {
+      other = sites[1 - i]
+      cursor = other.crew.get("{other.path}/records?limit=1").text_at("next")
+      page = site.crew.get("{site.path}/records?cursor={cursor}")
+      expect page.status() == 200 and not page.contains(other.path)
+    }
+  })
+}
+
 fn set_up_customer(name: Str) -> Customer {
-  site = designed_site(name)
+  // A design has no text, so its length is what shows whose it is.
+  site = new_site(name)
+  length_mm = 1_234_567_890 + name.bytes.sum(byte => Int(byte))
+  expect site.publish(1, drawing(100_000, end_mm: length_mm)).status() == 201
   expect upload(site.crew, site, [good_stake("{name} stake", 0)]).status() == 200
 
   Site { path, manager, designer, crew } = site

@@ -161,23 +161,25 @@ fn blame(take failure: Error, at: Int, field: Str) -> Error {
 }
 
 type PageSize = Int where 1 <= it <= 1_000
-data Paging is http.Query { cursor: Text = "", limit: PageSize = 200 }
+pub data Paging is http.Query { cursor: Text = "", limit: PageSize = 200 }
 
 data Listed is Json { crew: Text, record: Entry }
-data Listing { records: List<Listed>, next: Text? }
+pub data Listing { records: List<Listed>, next: Text? }
 Listing is Json { writes_null = true }
 
-// Every record in order along the road, including those that were superseded.
 fn list(caller: SignedIn<Text>, request: Request, road: Str, paging: Paging) -> Listing {
-  database.read(request, state => {
-    viewer = access.viewer_for(state, caller, road)
-    rows = state.records.all_by(it => it.place).under(road)
-    page = rows.page(paging.cursor, paging.limit, (key, stored) => {
-      Record { crew, id, visit } = viewer.record(key, stored)
-      Visit { place: Place { station_mm, offset_mm }, recorded_at, action } = visit
-      Listed { crew, record: Entry { id, station_mm, offset_mm, recorded_at, action } }
-    })
+  database.read(request, state => page_for(state, caller, road, paging))
+}
 
-    Listing { records: page.items, next: page.next }
+// Every record in order along the road, including those that were superseded.
+pub fn page_for(state: State, caller: SignedIn<Text>, road: Str, paging: Paging) -> Listing {
+  viewer = access.viewer_for(state, caller, road)
+  rows = state.records.all_by(it => it.place).under(road)
+  page = rows.page(paging.cursor, paging.limit, (key, stored) => {
+    Record { crew, id, visit } = viewer.record(key, stored)
+    Visit { place: Place { station_mm, offset_mm }, recorded_at, action } = visit
+    Listed { crew, record: Entry { id, station_mm, offset_mm, recorded_at, action } }
   })
+
+  Listing { records: page.items, next: page.next }
 }

@@ -28,7 +28,7 @@ type SectionList = List<Section>
   where 1 <= it.size <= max_list_size, "must have 1 to 5,000 sections"
 
 // A design as it's sent and shown.
-data Drawing is Json { tolerance_mm: Tolerance, profile: PviList, sections: SectionList }
+pub data Drawing is Json { tolerance_mm: Tolerance, profile: PviList, sections: SectionList }
 
 fn Drawing.to_design(self) -> Design {
   claim succeeds == (profile.is_profile(@profile) and sections.are_in_order(@sections))
@@ -133,29 +133,33 @@ fn save_revision(
   Publication { is_new: true, summary: summarize(number, published) }
 }
 
-data SummaryList is Json { designs: List<Summary> }
+pub data SummaryList is Json { designs: List<Summary> }
 
 fn list(caller: SignedIn<Text>, request: Request, road: Str) -> SummaryList {
-  database.read(request, state => {
-    viewer = access.viewer_for(state, caller, road)
-    var designs = List<Summary>()
-    for number in 1..=state.current_revision(road) {
-      summary = viewer.read_revision(state, number, saved => summarize(number, saved))
-      designs.push(summary else panic("revisions are numbered without gaps"))
-    }
+  database.read(request, state => summaries_for(state, caller, road))
+}
 
-    SummaryList { designs }
-  })
+pub fn summaries_for(state: State, caller: SignedIn<Text>, road: Str) -> SummaryList {
+  viewer = access.viewer_for(state, caller, road)
+  var designs = List<Summary>()
+  for number in 1..=state.current_revision(road) {
+    summary = viewer.read_revision(state, number, saved => summarize(number, saved))
+    designs.push(summary else panic("revisions are numbered without gaps"))
+  }
+
+  SummaryList { designs }
 }
 
 fn show(caller: SignedIn<Text>, request: Request, road: Str, revision: Int) -> Drawing {
-  database.read(request, state => {
-    viewer = access.viewer_for(state, caller, road)
-    design = error.found(viewer.read_revision(state, revision, saved => saved.design))
-    Drawing {
-      tolerance_mm: design.tolerance_mm,
-      profile: design.profile.points,
-      sections: design.sections.list,
-    }
-  })
+  database.read(request, state => drawing_for(state, caller, road, revision))
+}
+
+pub fn drawing_for(state: State, caller: SignedIn<Text>, road: Str, revision: Int) -> Drawing {
+  viewer = access.viewer_for(state, caller, road)
+  design = error.found(viewer.read_revision(state, revision, saved => saved.design))
+  Drawing {
+    tolerance_mm: design.tolerance_mm,
+    profile: design.profile.points,
+    sections: design.sections.list,
+  }
 }

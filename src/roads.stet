@@ -53,8 +53,12 @@ fn list(caller: SignedIn<Text>, request: Request) -> RoadList {
 data Teammate is Json { member: Text, name: Text, role: Role }
 data Team is Json { team: List<Teammate> }
 
+pub fn team_for(state: State, caller: SignedIn<Text>, road: Str) -> Map<Text, Role> {
+  access.viewer_for(state, caller, road).road(state).team
+}
+
 fn show_team(caller: SignedIn<Text>, request: Request, road: Str) -> Team {
-  roles = database.read(request, state => access.viewer_for(state, caller, road).road(state).team)
+  roles = database.read(request, state => team_for(state, caller, road))
   accounts = database.members()
   Team {
     team: roles.map((member, role) => {

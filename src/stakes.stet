@@ -6,7 +6,7 @@ import ./access
 import ./design { Tolerance }
 import ./fetch { Span }
 import ./review { Finding }
-import ./state { database }
+import ./state { database, State }
 import ./stretches { Gap, Stretch }
 import ./surveys { Survey, survey_span }
 
@@ -20,9 +20,13 @@ pub fn add_routes(edit router: http.Router<Text>) {
 // This and `list_revisits` encode the reply inside the read, where a long one doesn't hold up other
 // requests.
 fn list(caller: SignedIn<Text>, request: Request, road: Str, span: Span) -> Response {
-  database.read(request, state => {
-    http.json_of(200, survey_span(state, access.viewer_for(state, caller, road), span))
-  })
+  database.read(request, state => http.json_of(200, survey_for(state, caller, road, span)))
+}
+
+pub fn survey_for(state: State, caller: SignedIn<Text>, road: Str, span: Span) -> Survey {
+  claim if succeeds { result.is_in_order() }
+
+  survey_span(state, access.viewer_for(state, caller, road), span)
 }
 
 data Grouping is http.Query { max_gap_mm: Gap = 50_000 }
@@ -42,8 +46,7 @@ fn list_revisits(
   grouping: Grouping,
 ) -> Response {
   database.read(request, state => {
-    viewer = access.viewer_for(state, caller, road)
-    http.json_of(200, revisits_in(survey_span(state, viewer, span), grouping.max_gap_mm))
+    http.json_of(200, revisits_in(survey_for(state, caller, road, span), grouping.max_gap_mm))
   })
 }
 
