@@ -7,7 +7,7 @@ import server/scenarios { Reply, TestClient, anonymous, as_user, kill, power_los
 import server/two_worlds
 import ./profile { Pvi }
 import ./samples { pvi }
-import ./sections { Section, Side }
+import ./sections { Percent, Section, Side }
 
 fn with_server(scenario: fn()) { scenarios.run(main, scenario) }
 
@@ -621,6 +621,228 @@ test "the server lists what a plain model does" (steps: List<Step>) with scenari
 
     expect actual == expected
   })
+}
+
+// A fuller model, of the whole of each reply. It shares no type or function with the server. Its
+// road has five spots 25 m apart, from -25 m, each with a stake on the centerline and 1 m either
+// side. Its heights are small, so that errors land on the tolerance, and often end in a half.
+type Few = Int where -3 <= it <= 3
+type Lateral = Int where -1 <= it <= 1
+type Third = Int where 0 <= it <= 2
+
+// `climb` is in half millimeters for each spot, and `left` and `right` for each meter.
+data Plan { level: Few, climb: Few, left: Few, right: Few, lost_spots: Third, tolerance: Spot }
+
+fn Plan.drawing(self) -> Text {
+  sides = [@left, @right].map(halves => {
+    Side { ..plain_side, lane_slope_percent: Percent.units(halves * 50) }
+  })
+
+  // The road ends at spot 4, 2 or, just reaching it, 0.
+  last_spot = 4 - 2 * @lost_spots
+  points: List<Pvi> = [
+    pvi(station_of(-2), @level - @climb),
+    pvi(station_of(last_spot), @level + @climb * last_spot / 2),
+  ]
+  drawing_of(points, [Section { station_mm: 0, left: sides[0], right: sides[1] }], @tolerance)
+}
+
+fn station_of(spot: Int) -> Int { (spot - 1) * 25_000 }
+
+fn Plan.height(self, spot: Int, lateral: Int) -> Int? {
+  if spot > 4 - 2 * @lost_spots { return none }
+  across = if lateral < 0 { @left } else { @right * lateral }
+  halves = 2 * @level + @climb * spot + across
+  (halves + halves.sign()) / 2
+}
+
+// A stake is pulled if there's no `planting`, which has the ground and the written rise.
+data Note { spot: Spot, lateral: Lateral, minute: Third, prefix: Third, planting: (Few, Few)? }
+data Entered { note: Note, crew: Text, id: Text, revision: Int }
+
+fn marking_of(rise: Int) -> Text {
+  if rise == 0 { `"on_grade"` } else if rise < 0 { cut(-rise) } else { fill(rise) }
+}
+
+fn Entered.sent(self) -> Sent {
+  action = @note.planting.map(((ground, rise)) => planted(@revision, ground, marking_of(rise)))
+  Sent {
+    id: @id,
+    station_mm: station_of(@note.spot),
+    offset_mm: @note.lateral * 1_000,
+    at: "08:0{@note.minute}:00.000",
+    action: action else pulled,
+  }
+}
+
+data ShownStake {
+  station_mm: Int,
+  offset_mm: Int,
+  crew: Text,
+  record_id: Text,
+  recorded_at: Text,
+  ground_mm: Int,
+  written_marking: json.RawJson,
+  staked_revision: Int,
+  staked_height_mm: Int?,
+  current_height_mm: Int?,
+  fresh_marking: json.RawJson?,
+  error_mm: Int?,
+  status: Text,
+}
+
+ShownStake is Json { writes_null = true }
+data ShownStretch is Json { from_mm: Int, to_mm: Int, stakes: List<ShownStake> }
+
+data Book { plans: List<Plan>, entered: List<Entered> = [] }
+
+fn raw_marking(rise: Int) -> json.RawJson { json.decode<json.RawJson>(marking_of(rise)) }
+
+fn Book.stake_at(self, spot: Int, lateral: Int) -> ShownStake? {
+  here = @entered.filter(entry => entry.note.spot == spot and entry.note.lateral == lateral)
+  latest = try here.max_by(entry => {
+    (entry.note.minute, entry.note.planting is not none, entry.crew[..], entry.id[..])
+  })
+
+  (ground, rise) = try latest.note.planting
+  current = @plans[@plans.size - 1]
+  height = current.height(spot, lateral)
+  error = height.map(design => ground + rise - design)
+  ShownStake {
+    station_mm: station_of(spot),
+    offset_mm: lateral * 1_000,
+    crew: latest.crew,
+    record_id: latest.id,
+    recorded_at: "2027-03-01T08:0{latest.note.minute}:00.000Z",
+    ground_mm: ground,
+    written_marking: raw_marking(rise),
+    staked_revision: latest.revision,
+    staked_height_mm: @plans[latest.revision - 1].height(spot, lateral),
+    current_height_mm: height,
+    fresh_marking: height.map(design => raw_marking(design - ground)),
+    error_mm: error,
+    status: match error {
+      none => "off_design"
+      some(off) => if off.abs() > current.tolerance { "revisit" } else { "good" }
+    },
+  }
+}
+
+fn Book.stakes(self, is_asked: fn(Int, Int) -> Bool) -> List<ShownStake> {
+  var stakes = List<ShownStake>()
+  for spot in 0..=4 {
+    for lateral in -1..=1 {
+      if is_asked(spot, lateral) and @stake_at(spot, lateral) is some(stake) { stakes.push(stake) }
+    }
+  }
+
+  stakes
+}
+
+fn Book.expect_survey(self, reply: Reply, is_asked: fn(Int, Int) -> Bool) {
+  @expect_revision(reply)
+  expect reply.json_at("stakes") == json.encode(@stakes(is_asked))
+}
+
+fn Book.expect_revision(self, reply: Reply) {
+  expect reply.int_at("revision") == @plans.size
+  expect reply.int_at("tolerance_mm") == @plans[@plans.size - 1].tolerance
+}
+
+fn Book.expect_lists(self, site: Site, query: Str, first: Int, last: Int, max_gap: Int) {
+  @expect_survey(site.crew.get("{site.path}/stakes?{query}"), (spot, _) => first <= spot <= last)
+
+  stakes = @stakes((spot, _) => first <= spot <= last)
+  var expected = List<ShownStretch>()
+  for stake in stakes.filter(shown => shown.status == "revisit") {
+    at = stake.station_mm
+    if expected.all(stretch => at - stretch.to_mm > max_gap) {
+      expected.push(ShownStretch { from_mm: at, to_mm: at, stakes: [] })
+    }
+
+    expected[expected.size - 1].to_mm = at
+    expected[expected.size - 1].stakes.push(stake)
+  }
+
+  listed = site.designer.get("{site.path}/revisits?{query}")
+  @expect_revision(listed)
+  expect listed.json_at("stretches") == json.encode(expected)
+  expect listed.json_at("off_design")
+    == json.encode(stakes.filter(shown => shown.status == "off_design"))
+}
+
+fn Book.send(edit self, site: Site, person: Person, batch: [Entered]) {
+  new = batch.filter(entry => not @entered.has(entry))
+  @entered.extend(new)
+  reply = upload(person.client, site, batch.map(entry => entry.sent()))
+  expect reply.int_at("added") == new.size and reply.int_at("repeated") == batch.size - new.size
+  @expect_survey(reply, (spot, lateral) => {
+    batch.any(entry => entry.note.spot == spot and entry.note.lateral == lateral)
+  })
+}
+
+type Notes = List<Note> where it.size <= 8
+type Crew = ann | bo
+type Event = publish(Plan) | send(Crew, Notes) | resend(Crew) | ask(Spot, Spot, Third) | lose_power
+type Events = List<Event> where it.size <= 12
+
+fn expect_model_agrees(first: Plan, events: [Event]) {
+  with_server(() => {
+    site = new_site()
+    crews = ["ann", "bo"].map(name => hire(site.manager, site.path, name, "crew"))
+    expect site.publish(1, first.drawing()).status() == 201
+
+    // Another road has a later record at one of the same places.
+    other = designed_site("b2")
+    expect upload(other.crew, other, [Sent { ..good_stake("r1", 0), at: "08:30:00" }]).status()
+      == 200
+
+    var book = Book { plans: [first] }
+    for at, event in events {
+      match event {
+        :publish(plan) => {
+          book.plans.push(plan)
+          expect site.publish(book.plans.size, plan.drawing()).status() == 201
+        }
+        :send(crew, notes) => {
+          person = crews[Int(crew)]
+          batch = List.filled_by(notes.size, i => Entered {
+            note: notes[i],
+            crew: person.id,
+            id: "{notes[i].prefix}-{at}-{i}",  // So the ids aren't in the order of upload.
+            revision: 1 + (at + i) % book.plans.size,
+          })
+
+          book.send(site, person, batch)
+        }
+        :resend(crew) => {
+          person = crews[Int(crew)]
+          book.send(site, person, book.entered.filter(entry => entry.crew == person.id).reversed())
+        }
+        :ask(a, b, spots) => {
+          (from, to, gap) = (min(a, b), max(a, b), spots * 25_000)
+          query = "from_mm={station_of(from)}&to_mm={station_of(to)}&max_gap_mm={gap}"
+          book.expect_lists(site, query, from, to, gap)
+        }
+        :lose_power => {
+          power_loss()
+          start([])
+        }
+      }
+
+      book.expect_lists(site, "", 0, 4, 50_000)
+    }
+
+    listed = json.parse(site.crew.get("{site.path}/records").body).at("records").items()
+    expect listed.map(item => (item.at("crew").text(), item.at("record").json())).sorted()
+      == book.entered.map(entry => (entry.crew, entry.sent().text())).sorted()
+  })
+}
+
+test "every field of every reply is what a fuller model gives" (first: Plan, events: Events)
+    with scenarios {
+  set_time_limit(120s)
+  expect_model_agrees(first, events)
 }
 
 test "someone who isn't on the team can't read or change a road" with scenarios {
