@@ -845,6 +845,18 @@ test "every field of every reply is what a fuller model gives" (first: Plan, eve
   expect_model_agrees(first, events)
 }
 
+// Drawn records seldom tie between two crews.
+test "a tie goes to a planting, then the crew and then the id, whichever is uploaded first"
+    with scenarios {
+  plan = Plan { level: 0, climb: 1, left: -1, right: 1, lost_spots: 0, tolerance: 0 }
+  high = Note { spot: 1, lateral: 0, minute: 0, prefix: 2, planting: (1, 1) }
+  low = Note { ..high, prefix: 0, planting: (2, 2) }
+  pull = Note { ..high, planting: none }
+  (one, other) = each((Crew.ann, Crew.bo), (Crew.bo, Crew.ann), (Crew.ann, Crew.ann))
+  (first, second) = each((high, low), (low, high), (pull, low), (low, pull))
+  expect_model_agrees(plan, [:send(one, [first]), :send(other, [second])])
+}
+
 test "someone who isn't on the team can't read or change a road" with scenarios {
   with_server(() => {
     site = designed_site()
