@@ -41,6 +41,8 @@ fn admit(state: State, member: Str, road_id: Str) -> Viewer {
 pub fn Viewer.road_id(self) -> Str { @reader.owner }
 
 pub fn Viewer.require_role(self, needed: Role) {
+  claim succeeds == @role.covers(needed)
+
   if not @role.covers(needed) {
     fail error.forbidden("this needs the {needed} role", code: "not_allowed")
   }

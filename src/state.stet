@@ -8,7 +8,16 @@ import ./merge { Visit }
 pub type Role = manager | designer | crew
 
 // A manager may do the other roles' work too.
-pub fn Role.covers(self, needed: Role) -> Bool { self == needed or self == :manager }
+pub fn Role.covers(self, needed: Role) -> Bool {
+  // The routes and the rules both ask this, so a slip here would get past the rules' proofs.
+  claim result == match needed {
+    :manager => self is :manager
+    :designer => self is :manager | :designer
+    :crew => self is :manager | :crew
+  }
+
+  self == needed or self == :manager
+}
 
 pub type RoadName = Text
   where not it.is_blank() and it.char_count() <= 200, "must be 1 to 200 characters"
@@ -65,6 +74,11 @@ pub spec fn State.is_on_team(self, road_id: Str, member: Str) -> Bool {
 pub fn State.role(self, road_id: Str, member: Str) -> Role? {
   stored = try @roads.get(road_id)
   stored.read(private_rows.read_as(road_id))?.team.get(member)
+}
+
+pub proof fn role_is_as_saved(state: State, road_id: Str, member: Str) {
+  claim state.role(road_id, member)
+    == state.roads.row(road_id)?.read(private_rows.read_as(road_id))?.team.get(member)
 }
 
 // Revisions are numbered from 1, so this is 0 for a road that has no design yet.
