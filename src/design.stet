@@ -40,6 +40,8 @@ pub fn Design.height_mm(self, place: Place) -> Height? {
   proof rational.sum_is_within(centerline.value(), rise.value(), 10_000_000, 10_000_000)
   spec exact_centerline = @profile.exact_height(place.station_mm) else rational.exactly(0)
   spec exact_rise = @sections.exact_rise(place.station_mm, place.offset_mm)
+
+  // Each part equals the textbook's, so their sum does, and so it rounds to the same millimeter.
   proof rational.sums_are_equal(centerline.value(), rise.value(), exact_centerline, exact_rise)
   proof rational.equals_round_alike(
     centerline.value().plus(rise.value()),

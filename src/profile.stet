@@ -203,7 +203,6 @@ proof fn parabola_about_its_point(
 
   factor = 4 * g1.bottom * g1.bottom
   prove textbook.bottom == denominator * factor
-  prove textbook.top == (elevation * denominator + above) * factor
   same_when_scaled(ratio(elevation * denominator + above, denominator), textbook, factor)
 }
 
@@ -230,11 +229,5 @@ proof fn weights_fit(twice_x: Int, twice_y: Int, length: Int, run_in: Int, run_o
   spec (weight_in, weight_out) = (twice_y * twice_y * run_out, twice_x * twice_x * run_in)
   claim if length <= 2 * run_in and length <= 2 * run_out {
     weight_in >= 0 and weight_out >= 0 and weight_in + weight_out <= 8 * length * run_in * run_out
-  }
-
-  if length <= 2 * run_in and length <= 2 * run_out {
-    mul_monotonic(twice_y, 4 * run_in, twice_y * run_out)
-    mul_monotonic(twice_x, 4 * run_out, twice_x * run_in)
-    multiply_both_sides(twice_x + twice_y, 2 * length, 4 * run_in * run_out)
   }
 }

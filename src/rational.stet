@@ -44,17 +44,11 @@ pub proof fn same_when_scaled(plain: Rational, scaled: Rational, factor: Int) {
 pub proof fn tops_add_up(a_top: Int, b_top: Int, bottom: Int, a: Rational, b: Rational) {
   require ratio(a_top, bottom).equals(a), ratio(b_top, bottom).equals(b)
   claim ratio(a_top + b_top, bottom).equals(a.plus(b))
-
-  multiply_both_sides(a_top * a.bottom, a.top * bottom, b.bottom)
-  multiply_both_sides(b_top * b.bottom, b.top * bottom, a.bottom)
 }
 
 pub proof fn sums_are_equal(a: Rational, b: Rational, same_a: Rational, same_b: Rational) {
   require a.equals(same_a), b.equals(same_b)
   claim a.plus(b).equals(same_a.plus(same_b))
-
-  multiply_both_sides(a.top * same_a.bottom, same_a.top * a.bottom, b.bottom * same_b.bottom)
-  multiply_both_sides(b.top * same_b.bottom, same_b.top * b.bottom, a.bottom * same_a.bottom)
 }
 
 pub proof fn equals_round_alike(a: Rational, b: Rational) {

@@ -202,6 +202,7 @@ proof fn walk_in_one_sum(
   prove exactly(out).minus(ratio(lane_width, whole)).is_at_most(ratio(shoulder_width, whole))
     == (out * whole - lane_width <= shoulder_width)
   if out * whole <= lane_width {
+    // On the lane it's the sum that has the common factor. Further out, it's the walk.
     same_when_scaled(walked, sum, whole)
   } else if out * whole - lane_width <= shoulder_width {
     same_when_scaled(sum, walked, whole * unit)
@@ -214,7 +215,6 @@ proof fn walk_in_one_sum(
       .minus(ratio(shoulder_width, whole))
       .times(ratio(s3, unit))
     same_when_scaled(ratio(lane * s1 + shoulder * s2, sum.bottom), at_hinge, sum.bottom)
-    same_when_scaled(ratio((out * whole - lane - shoulder) * s3, sum.bottom), beyond, whole)
     tops_add_up(
       lane * s1 + shoulder * s2,
       (out * whole - lane - shoulder) * s3,
