@@ -100,29 +100,47 @@ Listing all of the stakes of a full road takes about a second, and 80 MB of JSON
 
 ## What's proved and what's tested
 
-Proved:
-- No route changes or removes a record or a revision, and publishing a revision adds no record. A
-  stake's comparison with a design shows its ground height and written marking unchanged.
-- The step that adds the centerline's height to the rise across the road gives the millimeter nearest
-  to their exact sum, with halves going away from zero. Neither part overflows, for any design and
-  place within the limits. That the parts have the right values is only tested.
-- Given the design's height at a stake, the stake is to be revisited exactly when its marking is off
-  by more than the tolerance. Its fresh marking leads to just that height, and would be found good.
-- Of the records that are merged, each stake comes from the latest at its place, no place has two
-  stakes, and a planting that nothing supersedes leaves a stake.
-- The stretches hold each stake to revisit once and no other, and break at just the gaps that are
-  too long.
-- Only a road's managers change its team, only its designers or managers publish, and only its crews
-  or managers add records. These rules, and those against changing what's saved, are also checked on
-  every write.
+Proved, for calls that return, and taking the store and the other libraries at their word:
+- **Heights.** A design's height at a place is what the textbook's formulas give for its grades,
+  curves and cross sections, rounded once to the nearest millimeter, with halves going away from
+  zero. There is one at just the stations from the profile's start to its end, and no design
+  overflows it. The formulas are `exact_height` in src/profile.stet and `exact_rise` in
+  src/sections.stet.
+- **A stake.** It shows its record's place, crew, id, time, ground, marking and revision unchanged.
+  It's to be revisited exactly when its marking is off by more than the tolerance, and `error_mm` is
+  how far. Its fresh marking leads to just the design's height, and would be found good. A stake off
+  the design has no error and no fresh marking.
+- **Merging.** The later record at a place wins, and a tie goes to a planting, then to the greater
+  member id and then to the greater record id. The order of the records makes no difference.
+- **From the store to the stakes.** For a whole road, and for the places of an upload, there is one
+  stake at each place whose latest saved record is a planting, and no other. Each has its heights
+  under the revision that it was staked from and the current one, and is judged by the current
+  tolerance. For part of a road this holds if the right records were fetched, which is only tested.
+- **Revisits.** Given those stakes, the stretches hold each one to revisit once and no other, and
+  break at just the gaps that are too long. `off_design` has just those that are off the design.
+- **Saving.** The step that saves an upload saves each record as it was sent and nothing else, so a
+  repeat adds nothing. It refuses just a reused id, a time too far ahead or an unpublished revision.
+  The step that saves a revision takes just a repeat or the next number, up to 1,000, and a new one
+  becomes the current design. A well-formed design is refused only if its points or sections are out
+  of order, or it has too few points, or a curve that overlaps another or an end.
+- **Stored data.** No route changes or removes a record or a revision, publishing a revision adds no
+  record, and a planting names a published revision. Only a road's managers change its team, only
+  its designers or managers publish, and only its crews or managers add records. These rules are also
+  checked on every write.
+- **Privacy.** A route can look inside a road's rows only for a signed-in member of its team. Anyone
+  else who reads its team, designs, records, stakes or revisits gets the same refusal whatever is
+  stored, even if there is no such road. That covers the reads listed in src/privacy.stet, and says
+  nothing of timing.
 
 Only tested:
-- That each height, and each of its two parts, is exactly what the textbook's formulas give, against
-  examples worked by hand and a model in fractions. The drawn places include halves and near halves.
-- Fetching the right records and revisions for those steps, and writing the JSON, against a plain
-  model of the whole server.
-- That the order of uploads makes no difference, even for ties, and that a repeat adds nothing.
-- That strangers and former members can't read a road.
-- That an acknowledged upload survives crashes, power cuts and a full disk, and that callers who act
-  at once get a consistent answer.
-- The limits on records, revisions, members and roads, and the largest design and upload.
+- That each route passes its inputs to those steps and writes their answer as JSON, against two plain
+  models of the whole server. The fuller one compares every field of the stakes, the revisits, an
+  upload's reply and the list of records.
+- Fetching the records between `from_mm` and `to_mm`.
+- That the textbook's formulas were written down rightly, since the same heights also match examples
+  worked by hand and a separate model in fractions.
+- That sign-in finds the right member. That a stranger's or a former member's writes, repeated
+  requests and list of roads show nothing of a road, and nor does a cursor on another road.
+- That a refused upload saves nothing, that an acknowledged one survives crashes, power cuts and a
+  full disk, and that callers who act at once get a consistent answer.
+- The limits on records, members and roads, and the largest design and upload.
