@@ -67,6 +67,36 @@ test "a member sees a road only while they're on its team" with scenarios {
   })
 }
 
+// The ids of a member's roads, a page at a time.
+fn road_pages(client: TestClient, query: Str = "") -> List<List<Text>> {
+  var pages = List<List<Text>>(), cursor = ""
+  loop {
+    page = json.parse(client.get("/roads?{query}&cursor={cursor}").body)
+    pages.push(page.at("roads").items().map(road => road.at("id").text()))
+    cursor = page.at("next").opt_text() else return pages
+  }
+}
+
+// Nothing limits how many accounts do this, and a reply with all of their roads would be too large.
+test "strangers who put a member on their teams can't make one reply grow without end"
+    with scenarios {
+  set_time_limit(120s)
+  with_server(() => {
+    mia = sign_up("mia")
+    var roads: List<Text> = [mia.client.post("/roads", `{"name":"A1"}`).text_at("id")]
+    stranger = sign_up("eve").client
+    for _ in 0..1_000 {
+      road = stranger.post("/roads", `{"name":"junk"}`).text_at("id")
+      expect stranger.put("/roads/{road}/team/{mia.id}", `{"role":"crew"}`).status() == 204
+      roads.push(road)
+    }
+
+    pages = road_pages(mia.client)
+    expect pages.map(page => page.size) == [1_000, 1]
+    expect pages.flat_map(page => page) == roads
+  })
+}
+
 test "only a manager changes the team, and not their own role" with scenarios {
   with_server(() => {
     Site { path, manager, designer, crew } = new_site()
