@@ -97,6 +97,37 @@ test "strangers who put a member on their teams can't make one reply grow withou
   })
 }
 
+type Membership = founded | added | dismissed | never_added
+type Memberships = List<Membership> where it.size <= 8
+type Limit = Int where 1 <= it <= 4
+
+test "the pages of a member's roads keep to the limit, and have each of theirs once and no other" (
+  memberships: Memberships,
+  limit: Limit,
+) with scenarios {
+  set_time_limit(120s)
+  with_server(() => {
+    (mia, eve) = (sign_up("mia"), sign_up("eve").client)
+    var roads = List<Text>()
+    for membership in memberships {
+      founder = if membership is :founded { mia.client } else { eve }
+      road = founder.post("/roads", `{"name":"A1"}`).text_at("id")
+      seat = "/roads/{road}/team/{mia.id}"
+      if membership is :added | :dismissed {
+        expect eve.put(seat, `{"role":"crew"}`).status() == 204
+      }
+
+      if membership is :dismissed { expect eve.delete(seat).status() == 204 }
+      if membership is :founded | :added { roads.push(road) }
+    }
+
+    pages = road_pages(mia.client, "limit={limit}")
+    expect pages.all(page => page.size <= limit)
+    expect pages.size == max(roads.size.ceil_div(limit), 1)
+    expect pages.flat_map(page => page) == roads
+  })
+}
+
 test "only a manager changes the team, and not their own role" with scenarios {
   with_server(() => {
     Site { path, manager, designer, crew } = new_site()

@@ -39,15 +39,20 @@ fn create(caller: SignedIn<Text>, request: Request, new: NewRoad) -> Response {
 data RoadList is Json { roads: List<RoadSummary> }
 
 fn list(caller: SignedIn<Text>, request: Request) -> RoadList {
-  database.read(request, state => {
-    ids = state.roads.all_with_key(it => it.member, caller.id).keys()
-    RoadList {
-      roads: ids.map(id => {
-        viewer = access.viewer_for(state, caller, id)
-        RoadSummary { id, name: viewer.road(state).name, role: viewer.role }
-      }),
-    }
-  })
+  database.read(request, state => roads_for(state, caller))
+}
+
+fn roads_for(state: State, caller: SignedIn<Text>) -> RoadList {
+  // Anyone can put the caller on a team, so no quota limits how many roads they have.
+  claim if succeeds { result.roads.size <= 1_000 }
+
+  ids = state.roads.all_with_key(it => it.member, caller.id).keys()
+  RoadList {
+    roads: ids.map(id => {
+      viewer = access.viewer_for(state, caller, id)
+      RoadSummary { id, name: viewer.road(state).name, role: viewer.role }
+    }),
+  }
 }
 
 data Teammate is Json { member: Text, name: Text, role: Role }
