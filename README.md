@@ -63,13 +63,14 @@ Only the stake on the crest is wrong:
 |-|-|-|
 | `POST /join`, `POST /login` | anyone | Take `name` and `password`, and return the member's `id` and a `token` |
 | `POST /logout` | a member | Ends the session |
-| `POST /roads`, `GET /roads` | a member | Start a road as its manager, or list your roads |
+| `POST /roads` | a member | Starts a road, with you as its manager |
+| `GET /roads` | a member | Lists your roads, oldest first, `limit` (1,000) at a time. Pass a page's `next` as `cursor` |
 | `GET /roads/:road/team` | the team | Lists its members |
 | `PUT`, `DELETE /roads/:road/team/:member` | a manager | Set a member's `role` to `manager`, `designer` or `crew`, or take them off the team |
 | `PUT /roads/:road/designs/:revision` | a designer | Publishes the next revision, from 1. Sending a saved one again gets 200, and any other number 409 |
 | `GET /roads/:road/designs`, `…/designs/:revision` | the team | List the revisions, or show one |
 | `POST /roads/:road/records` | a crew | Saves all of the records or none, and returns the stakes now at their places |
-| `GET /roads/:road/records` | the team | Lists every record, `limit` at a time. Pass a page's `next` as `cursor` |
+| `GET /roads/:road/records` | the team | Lists every record, `limit` (200) at a time, with a `cursor` as above |
 | `GET /roads/:road/stakes` | the team | Lists the standing stakes, from `from_mm` to `to_mm` if given |
 | `GET /roads/:road/revisits` | the team | Lists the wrong ones in stretches, which end at a gap of over `max_gap_mm` (50,000). It takes `from_mm` and `to_mm` too |
 | `GET /healthz` | anyone | Says whether the server is ready |
@@ -131,6 +132,8 @@ Proved, for calls that return, and taking the store and the other libraries at t
   else who reads its team, designs, records, stakes or revisits gets the same refusal whatever is
   stored, even if there is no such road. That covers the reads listed in src/privacy.stet, and says
   nothing of timing.
+- **Your roads.** A page has at most 1,000, however many teams others have put you on. That the
+  pages have each of your roads once is only tested.
 
 Only tested:
 - That each route passes its inputs to those steps and writes their answer as JSON, against two plain

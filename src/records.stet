@@ -160,7 +160,7 @@ fn blame(take failure: Error, at: Int, field: Str) -> Error {
   error.with_field(failure, "records[{at}].{field}")
 }
 
-type PageSize = Int where 1 <= it <= 1_000
+pub type PageSize = Int where 1 <= it <= 1_000
 pub data Paging is http.Query { cursor: Text = "", limit: PageSize = 200 }
 
 data Listed is Json { crew: Text, record: Entry }

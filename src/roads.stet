@@ -6,6 +6,7 @@ import server/private_rows { Private }
 import server/saved_state { Tx }
 import server/verbs { Verbs }
 import ./access
+import ./records { PageSize }
 import ./state { database, Road, RoadName, Role, State }
 
 const max_roads_founded = 1_000
@@ -36,23 +37,27 @@ fn create(caller: SignedIn<Text>, request: Request, new: NewRoad) -> Response {
   })
 }
 
-data RoadList is Json { roads: List<RoadSummary> }
+data Paging is http.Query { cursor: Text = "", limit: PageSize = 1_000 }
 
-fn list(caller: SignedIn<Text>, request: Request) -> RoadList {
-  database.read(request, state => roads_for(state, caller))
+data RoadList { roads: List<RoadSummary>, next: Text? }
+RoadList is Json { writes_null = true }
+
+fn list(caller: SignedIn<Text>, request: Request, paging: Paging) -> RoadList {
+  database.read(request, state => roads_for(state, caller, paging))
 }
 
-fn roads_for(state: State, caller: SignedIn<Text>) -> RoadList {
+// The oldest roads come first.
+fn roads_for(state: State, caller: SignedIn<Text>, paging: Paging) -> RoadList {
   // Anyone can put the caller on a team, so no quota limits how many roads they have.
   claim if succeeds { result.roads.size <= 1_000 }
 
-  ids = state.roads.all_with_key(it => it.member, caller.id).keys()
-  RoadList {
-    roads: ids.map(id => {
-      viewer = access.viewer_for(state, caller, id)
-      RoadSummary { id, name: viewer.road(state).name, role: viewer.role }
-    }),
-  }
+  rows = state.roads.all_with_key(it => it.member, caller.id)
+  page = rows.page(paging.cursor, paging.limit, (id, _) => {
+    viewer = access.viewer_for(state, caller, id)
+    RoadSummary { id, name: viewer.road(state).name, role: viewer.role }
+  })
+
+  RoadList { roads: page.items, next: page.next }
 }
 
 data Teammate is Json { member: Text, name: Text, role: Role }
