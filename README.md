@@ -97,7 +97,9 @@ ground. A crew gives each of its records its own `id`, so an upload is safe to s
 
 **Limits.** A design may have 5,000 points and 5,000 sections, and an upload 5,000 records, in 4 MiB.
 A road may have 1,000 revisions, 200,000 records and 500 members, and a member may start 1,000 roads.
-Listing all of the stakes of a full road takes about a second, and 80 MB of JSON.
+Listing all of the stakes of a full road takes about a second, and 80 MB of JSON. Anyone may sign up,
+and these limits don't stop one account from filling the server's memory, so let only people whom you
+trust reach it.
 
 ## What's proved and what's tested
 
@@ -111,8 +113,9 @@ Proved, for calls that return, and taking the store and the other libraries at t
   It's to be revisited exactly when its marking is off by more than the tolerance, and `error_mm` is
   how far. Its fresh marking leads to just the design's height, and would be found good. A stake off
   the design has no error and no fresh marking.
-- **Merging.** The later record at a place wins, and a tie goes to a planting, then to the greater
-  member id and then to the greater record id. The order of the records makes no difference.
+- **Merging.** The record with the later `recorded_at` at a place wins, even if a crew's clock was
+  wrong. A tie goes to a planting, then to the greater member id and then to the greater record id,
+  compared as text. The order of the records makes no difference.
 - **From the store to the stakes.** For a whole road, and for the places of an upload, there is one
   stake at each place whose latest saved record is a planting, and no other. Each has its heights
   under the revision that it was staked from and the current one, and is judged by the current
@@ -120,18 +123,20 @@ Proved, for calls that return, and taking the store and the other libraries at t
 - **Revisits.** Given those stakes, the stretches hold each one to revisit once and no other, and
   break at just the gaps that are too long. `off_design` has just those that are off the design.
 - **Saving.** The step that saves an upload saves each record as it was sent and nothing else, so a
-  repeat adds nothing. It refuses just a reused id, a time too far ahead or an unpublished revision.
-  The step that saves a revision takes just a repeat or the next number, up to 1,000, and a new one
-  becomes the current design. A well-formed design is refused only if its points or sections are out
-  of order, or it has too few points, or a curve that overlaps another or an end.
+  repeat adds nothing. It refuses just a reused id, a time too far ahead or an unpublished revision,
+  though the route also refuses an upload to a road that's full or has no design. The step that
+  saves a revision takes just a repeat or the next number, up to 1,000, and a new one becomes the
+  current design. A well-formed design is refused only if its points or sections are out of order,
+  or it has too few points, or a curve that overlaps another or an end.
 - **Stored data.** No route changes or removes a record or a revision, publishing a revision adds no
   record, and a planting names a published revision. Only a road's managers change its team, only
   its designers or managers publish, and only its crews or managers add records. These rules are also
   checked on every write.
-- **Privacy.** A route can look inside a road's rows only for a signed-in member of its team. Anyone
-  else who reads its team, designs, records, stakes or revisits gets the same refusal whatever is
-  stored, even if there is no such road. That covers the reads listed in src/privacy.stet, and says
-  nothing of timing.
+- **Privacy.** The steps that read a road's team, designs, records, stakes and revisits give anyone
+  who isn't on its team the same refusal whatever is stored, even if there is no such road. That
+  says nothing of timing. And no route can open a road's rows, except for a signed-in member of its
+  team. But the store's keys and indexes aren't covered, and they hold who is on each team, and each
+  record's place, crew and id. That no route shows those to a stranger is only tested.
 - **Your roads.** A page has at most 1,000, however many teams others have put you on. That the
   pages have each of your roads once is only tested.
 
