@@ -1,5 +1,22 @@
 # Notes
 
+## Open questions for the owner
+1. **Should crews' clocks be trusted?** They are, so rule 7 fails when one is wrong. If a stake is
+   pulled at 10:00 and planted again by a crew whose clock says 09:58, the upload succeeds, and that
+   stake is never listed, however wrong its marking. A clock that was reset to 1970 does the same.
+   A reply could name the records that lost, or a record could name the one that it replaces.
+2. **Who may sign up?** Anyone may, and nothing can be deleted. In 6 seconds, one new account filled
+   a server that had 512 MB with designs, and other teams' uploads then got 507. A quota wouldn't
+   stop someone who makes more accounts, but sign-up by invitation would.
+3. **Should joining a team need the member's consent?** Anyone who knows their id can add them, see
+   their name, and bury their newer roads under pages of junk, and they can't leave. Being taken off
+   any team also makes their retries with an earlier `idempotency-key` get 409, on every road.
+   Invitations would stop this.
+4. **What should happen when a road has 200,000 records?** Replaced records count too, and from then
+   on no stake there can be marked afresh or pulled. The limit could count standing stakes instead.
+5. **Should a pull where no stake stands be reported?** It's taken without a word, since its planting
+   may be uploaded later. So a pull that's a millimeter out leaves its stake listed.
+
 ## Rules that must always hold
 1. A design revision never alters a ground height that a crew measured.
 2. Each height is the design's exact height, rounded once to the nearest millimeter, with halves
@@ -16,6 +33,7 @@
 ## Other rules
 - A stretch ends at a gap of over 50 m between wrong stakes, unless the caller gives another. The gap
   is along the centerline, on either side of the road, and good stakes in it make no difference.
+- Asking for part of a road cuts a stretch off at that part's ends.
 - A stake beyond the current design's ends is listed apart, as off the design, and is in no stretch.
 - Of two visits to a stake, the later record by the crews' own clocks counts, whichever was uploaded
   first. So a slow clock can make a new record lose to an older one.
@@ -24,9 +42,12 @@
 - A manager can't change their own role or leave, so a road always has one.
 - Accounts and roads can't be deleted, since the book has to say who measured what.
 - A record that's dated over 5 minutes ahead of the server's clock is refused, since it would outrank
-  later visits to its stake.
+  later visits to its stake. The rest of its upload is refused with it.
+- A record's time is kept to the microsecond, and shown in UTC.
 - Of two records made at the same place and instant, a planting beats a pulling. Otherwise the
-  greater member id wins, and then the greater record id.
+  greater member id wins, and then the greater record id. Ids are compared as text, so "9" beats "10".
+- If an upload with a large reply is sent again with the same `idempotency-key`, it gets 409
+  `already_done`. Sent again without a key, it gets its stakes.
 - A record is taken even if its marking was wrong from the start, or its revision doesn't reach its
   place, since the stake is in the ground all the same. It's refused if that revision doesn't exist.
 - Stakes a millimeter apart are different stakes. To move one, a crew pulls it and plants another.
