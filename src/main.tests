@@ -237,15 +237,22 @@ test "when two designers publish at once, one is told to look again" with scenar
   })
 }
 
-// A record as a crew sends it. A scene begins just after 09:00 on the day of `at`.
-data Sent { id: Text, station_mm: Int, offset_mm: Int = 0, at: Text = "08:00:00", action: Text }
+// A record as a crew sends it. A scene begins just after 09:00 on the default `day`.
+data Sent {
+  id: Text,
+  station_mm: Int,
+  offset_mm: Int = 0,
+  day: Text = "2027-03-01",
+  at: Text = "08:00:00",
+  action: Text,
+}
 
 fn Sent.text(self) -> Text {
   json.object()
     .put("id", @id)
     .put("station_mm", @station_mm)
     .put("offset_mm", @offset_mm)
-    .put("recorded_at", "2027-03-01T{@at}Z")
+    .put("recorded_at", "{@day}T{@at}Z")
     .put("action", "ACTION")
     .finish()
     .replace(`"ACTION"`, @action)
@@ -495,6 +502,130 @@ test "uploads and a revision at the same time give one answer, in any order" wit
     expect listed.int_at("stretches.0.stakes.size") == 1
     expect listed.int_at("stretches.0.stakes.0.ground_mm") == 100_200
     expect listed.json_at("stretches.0.stakes.0.fresh_marking") == fill(300)
+  })
+}
+
+// A designed site, with Ann and Bob as crews.
+fn site_with_crews() -> (Site, Person, Person) {
+  site = designed_site()
+  (site, hire(site.manager, site.path, "ann", "crew"), hire(site.manager, site.path, "bob", "crew"))
+}
+
+fn pull_at(time: Str, id: Str, station_mm: Int = 20_000) -> Sent {
+  Sent { id, station_mm, day: "2026-12-01", at: "{time}:00", action: pulled }
+}
+
+// Its marking is 500 mm wrong.
+fn planting_at(time: Str, id: Str, station_mm: Int = 20_000) -> Sent {
+  Sent { ..pull_at(time, id, station_mm), action: planted(1, 99_000, fill(1_500)) }
+}
+
+data ShownWinner { crew: Text, record_id: Text, recorded_at: Text }
+data ShownWarning is Json { record_id: Text, warning: Text, by: ShownWinner? = none }
+
+fn superseded(record_id: Str, crew: Str, winner: Sent) -> ShownWarning {
+  by = ShownWinner { crew, record_id: winner.id, recorded_at: "{winner.day}T{winner.at}.000Z" }
+  ShownWarning { record_id, warning: "superseded", by }
+}
+
+fn nothing_to_pull(record_id: Str) -> ShownWarning {
+  ShownWarning { record_id, warning: "nothing_to_pull" }
+}
+
+fn expect_warnings(reply: Reply, warnings: List<ShownWarning>) {
+  expect reply.status() == 200 and reply.json_at("warnings") == json.encode(warnings)
+}
+
+test "a crew whose slow clock loses to a pull is warned, and can plant again" with scenarios {
+  with_server(() => {
+    (site, ann, bob) = site_with_crews()
+    pull = pull_at("10:00", "2")
+    expect_warnings(upload(ann.client, site, [planting_at("08:00", "1"), pull]), [])
+
+    first = upload(bob.client, site, [planting_at("09:58", "1")])
+    expect first.int_at("added") == 1 and first.json_at("stakes") == "[]"
+    expect first.json_at("warnings").replace(ann.id, "ANN")
+      == `[{"record_id":"1","warning":"superseded",`
+        + `"by":{"crew":"ANN","record_id":"2","recorded_at":"2026-12-01T10:00:00.000Z"}}]`
+
+    again = upload(bob.client, site, [planting_at("09:58", "1")])
+    expect again.int_at("added") == 0 and again.int_at("repeated") == 1
+    expect_warnings(again, [superseded("1", ann.id, pull)])
+
+    expect_warnings(upload(bob.client, site, [planting_at("10:05", "2")]), [])
+    expect site.crew.get("{site.path}/revisits").int_at("stretches.0.stakes.0.error_mm") == 500
+  })
+}
+
+test "nobody is warned if the slow clock's record is uploaded first" with scenarios {
+  with_server(() => {
+    (site, ann, bob) = site_with_crews()
+    expect_warnings(upload(bob.client, site, [planting_at("09:58", "1")]), [])
+    both = upload(ann.client, site, [planting_at("08:00", "1"), pull_at("10:00", "2")])
+    expect_warnings(both, [])
+    expect site.crew.get("{site.path}/stakes").json_at("stakes") == "[]"
+  })
+}
+
+test "a pull that's a millimeter out is warned of, until a planting turns up there" with scenarios {
+  with_server(() => {
+    (site, ann, bob) = site_with_crews()
+    expect_warnings(upload(ann.client, site, [planting_at("08:00", "1")]), [])
+    pull = pull_at("10:00", "2", 20_001)
+    expect_warnings(upload(ann.client, site, [pull]), [nothing_to_pull("2")])
+    expect site.crew.get("{site.path}/revisits").int_at("stretches.0.from_mm") == 20_000
+
+    late = upload(bob.client, site, [planting_at("09:00", "1", 20_001)])
+    expect_warnings(late, [superseded("1", ann.id, pull)])
+    expect_warnings(upload(ann.client, site, [pull]), [])
+  })
+}
+
+test "a pull that loses a tie to another crew's record of the same id is warned of" with scenarios {
+  with_server(() => {
+    (site, ann, bob) = site_with_crews()
+    planting = planting_at("10:00", "1")
+    expect_warnings(upload(ann.client, site, [planting]), [])
+    reply = upload(bob.client, site, [pull_at("10:00", "1")])
+    expect_warnings(reply, [superseded("1", ann.id, planting)])
+    expect reply.int_at("stakes.size") == 1 and reply.text_at("stakes.0.crew") == ann.id
+  })
+}
+
+test "a crew is warned in the order sent, and once of a record that's sent twice" with scenarios {
+  with_server(() => {
+    (site, ann, bob) = site_with_crews()
+    far = planting_at("12:00", "3", 40_000)
+    anns = upload(ann.client, site, [planting_at("08:00", "1"), pull_at("09:00", "2"), far])
+    expect_warnings(anns, [])
+
+    twice = pull_at("11:00", "z", 40_000)
+    batch = [twice, pull_at("10:00", "m"), twice, planting_at("10:00", "a", 40_000)]
+    reply = upload(bob.client, site, batch)
+    expect reply.int_at("added") == 3 and reply.int_at("repeated") == 1
+    expect_warnings(reply, [
+      superseded("z", ann.id, far),
+      nothing_to_pull("m"),
+      superseded("a", ann.id, far),
+    ])
+  })
+}
+
+test "when two crews pull one stake at once, just one of them is warned" with scenarios {
+  with_server(() => {
+    (site, ann, bob) = site_with_crews()
+    expect_warnings(upload(site.crew, site, [planting_at("08:00", "1")]), [])
+    (crews, pulls) = ([ann, bob], [pull_at("09:00", "early"), pull_at("10:00", "late")])
+    replies = simulate(only: [], () => {
+      tasks.map_index(2, i => upload(crews[i].client, site, [pulls[i]]))
+    })
+
+    if replies[0].json_at("warnings") == "[]" {
+      expect_warnings(replies[1], [nothing_to_pull("late")])
+    } else {
+      expect_warnings(replies[0], [superseded("early", bob.id, pulls[1])])
+      expect_warnings(replies[1], [])
+    }
   })
 }
 
