@@ -890,12 +890,15 @@ data Book { plans: List<Plan>, entered: List<Entered> = [] }
 
 fn raw_marking(rise: Int) -> json.RawJson { json.decode<json.RawJson>(marking_of(rise)) }
 
-fn Book.stake_at(self, spot: Int, lateral: Int) -> ShownStake? {
+fn Book.counting_at(self, spot: Int, lateral: Int) -> Entered? {
   here = @entered.filter(entry => entry.note.spot == spot and entry.note.lateral == lateral)
-  latest = try here.max_by(entry => {
+  here.max_by(entry => {
     (entry.note.minute, entry.note.planting is not none, entry.crew[..], entry.id[..])
   })
+}
 
+fn Book.stake_at(self, spot: Int, lateral: Int) -> ShownStake? {
+  latest = try @counting_at(spot, lateral)
   (ground, rise) = try latest.note.planting
   current = @plans[@plans.size - 1]
   height = current.height(spot, lateral)
@@ -963,11 +966,31 @@ fn Book.expect_lists(self, site: Site, query: Str, first: Int, last: Int, max_ga
     == json.encode(stakes.filter(shown => shown.status == "off_design"))
 }
 
+fn Book.warning_of(self, entry: Entered, batch: [Entered]) -> ShownWarning? {
+  Note { spot, lateral, planting, .. } = entry.note
+  counting = @counting_at(spot, lateral) else panic("the batch has been entered")
+  if not batch.has(counting) {
+    winner = Sent { ..counting.sent(), at: "08:0{counting.note.minute}:00" }
+    return superseded(entry.id, counting.crew, winner)
+  }
+
+  without_it = Book { plans: @plans, entered: @entered.filter(other => other != entry) }
+  if planting is none and counting == entry and without_it.stake_at(spot, lateral) is none {
+    return nothing_to_pull(entry.id)
+  }
+
+  none
+}
+
 fn Book.send(edit self, site: Site, person: Person, batch: [Entered]) {
-  new = batch.filter(entry => not @entered.has(entry))
+  var once_each = List<Entered>()
+  for entry in batch { once_each.push_unique(entry) }
+
+  new = once_each.filter(entry => not @entered.has(entry))
   @entered.extend(new)
   reply = upload(person.client, site, batch.map(entry => entry.sent()))
   expect reply.int_at("added") == new.size and reply.int_at("repeated") == batch.size - new.size
+  expect_warnings(reply, once_each.filter_map(entry => @warning_of(entry, batch)))
   @expect_survey(reply, (spot, lateral) => {
     batch.any(entry => entry.note.spot == spot and entry.note.lateral == lateral)
   })
@@ -1047,6 +1070,45 @@ test "a tie goes to a planting, then the crew and then the id, whichever is uplo
   (one, other) = each((Crew.ann, Crew.bo), (Crew.bo, Crew.ann), (Crew.ann, Crew.ann))
   (first, second) = each((high, low), (low, high), (pull, low), (low, pull))
   expect_model_agrees(plan, [:send(one, [first]), :send(other, [second])])
+}
+
+// Each crew has records "0" to "4", which are crowded onto two places. An upload is any of its
+// crew's records, so it may mix new ones with old ones, or have one twice.
+data Jotting { is_left: Bool, minute: Third, is_pull: Bool }
+type Picks = List<Spot> where it.size <= 4
+type Uploads = List<(Crew, Picks)> where it.size <= 10
+
+test "a crew is warned of just the records that the model says had no effect" (
+  jottings: [[Jotting; 5]; 2],
+  uploads: Uploads,
+) with scenarios {
+  set_time_limit(120s)
+  with_server(() => {
+    site = new_site()
+    crews = ["ann", "bo"].map(name => hire(site.manager, site.path, name, "crew"))
+    plan = Plan { level: 0, climb: 0, left: 0, right: 0, lost_spots: 0, tolerance: 0 }
+    expect site.publish(1, plan.drawing()).status() == 201
+
+    var book = Book { plans: [plan] }
+    for (crew, picks) in uploads {
+      person = crews[Int(crew)]
+      batch = picks.map(pick => {
+        Jotting { is_left, minute, is_pull } = jottings[Int(crew)][pick]
+        note = Note {
+          spot: 1,
+          lateral: if is_left { -1 } else { 0 },
+          minute,
+          prefix: 0,
+          planting: if is_pull { none } else { (1, 1) },
+        }
+
+        Entered { note, crew: person.id, id: "{pick}", revision: 1 }
+      })
+
+      book.send(site, person, batch)
+      book.expect_lists(site, "", 0, 4, 50_000)
+    }
+  })
 }
 
 test "someone who isn't on the team can't read or change a road" with scenarios {
