@@ -1,21 +1,15 @@
 # Notes
 
 ## Open questions for the owner
-1. **Should crews' clocks be trusted?** They are, so rule 7 fails when one is wrong. If a stake is
-   pulled at 10:00 and planted again by a crew whose clock says 09:58, the upload succeeds, and that
-   stake is never listed, however wrong its marking. A clock that was reset to 1970 does the same.
-   A reply could name the records that lost, or a record could name the one that it replaces.
-2. **Who may sign up?** Anyone may, and nothing can be deleted. In 6 seconds, one new account filled
+1. **Who may sign up?** Anyone may, and nothing can be deleted. In 6 seconds, one new account filled
    a server that had 512 MB with designs, and other teams' uploads then got 507. A quota wouldn't
    stop someone who makes more accounts, but sign-up by invitation would.
-3. **Should joining a team need the member's consent?** Anyone who knows their id can add them, see
+2. **Should joining a team need the member's consent?** Anyone who knows their id can add them, see
    their name, and bury their newer roads under pages of junk, and they can't leave. Being taken off
    any team also makes their retries with an earlier `idempotency-key` get 409, on every road.
    Invitations would stop this.
-4. **What should happen when a road has 200,000 records?** Replaced records count too, and from then
+3. **What should happen when a road has 200,000 records?** Replaced records count too, and from then
    on no stake there can be marked afresh or pulled. The limit could count standing stakes instead.
-5. **Should a pull where no stake stands be reported?** It's taken without a word, since its planting
-   may be uploaded later. So a pull that's a millimeter out leaves its stake listed.
 
 ## Rules that must always hold
 1. A design revision never alters a ground height that a crew measured.
@@ -27,8 +21,12 @@
 5. Each stake to revisit is in exactly one stretch, and a stretch is never split or joined wrongly.
 6. A record or a revision that was accepted is never lost or changed, and sending it again doesn't
    add it twice.
-7. The order in which crews upload makes no difference: an old record never hides a newer one.
+7. The order in which crews upload makes no difference to the stakes: a record never hides one that's
+   later by the crews' own clocks.
 8. Only a road's team can see it, and each member can change only what their role allows.
+9. A crew is warned of exactly these records of an upload: one at a place where a record from outside
+   the upload counts, and a pull that counts where no stake would stand without it. A warning never
+   changes what's saved or which stakes are listed.
 
 ## Other rules
 - A stretch ends at a gap of over 50 m between wrong stakes, unless the caller gives another. The gap
@@ -46,8 +44,9 @@
 - A record's time is kept to the microsecond, and shown in UTC.
 - Of two records made at the same place and instant, a planting beats a pulling. Otherwise the
   greater member id wins, and then the greater record id. Ids are compared as text, so "9" beats "10".
-- If an upload with a large reply is sent again with the same `idempotency-key`, it gets 409
-  `already_done`. Sent again without a key, it gets its stakes.
+- An upload that's sent again with the same `idempotency-key` gets its first reply, or 409
+  `already_done` if that was large. Sent again without a key, it gets its stakes and warnings as they
+  are now.
 - A record is taken even if its marking was wrong from the start, or its revision doesn't reach its
   place, since the stake is in the ground all the same. It's refused if that revision doesn't exist.
 - Stakes a millimeter apart are different stakes. To move one, a crew pulls it and plants another.

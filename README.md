@@ -69,7 +69,7 @@ Only the stake on the crest is wrong:
 | `PUT`, `DELETE /roads/:road/team/:member` | a manager | Set a member's `role` to `manager`, `designer` or `crew`, or take them off the team |
 | `PUT /roads/:road/designs/:revision` | a designer | Publishes the next revision, from 1. Sending a saved one again gets 200, and any other number 409 |
 | `GET /roads/:road/designs`, `…/designs/:revision` | the team | List the revisions, or show one |
-| `POST /roads/:road/records` | a crew | Saves all of the records or none, and returns the stakes now at their places |
+| `POST /roads/:road/records` | a crew | Saves all of the records or none, and returns `warnings` and the stakes now at their places |
 | `GET /roads/:road/records` | the team | Lists every record, `limit` (200) at a time, with a `cursor` as above |
 | `GET /roads/:road/stakes` | the team | Lists the standing stakes, from `from_mm` to `to_mm` if given |
 | `GET /roads/:road/revisits` | the team | Lists the wrong ones in stretches, which end at a gap of over `max_gap_mm` (50,000). It takes `from_mm` and `to_mm` too |
@@ -90,6 +90,19 @@ worked out exactly and rounded once, to the nearest millimeter, with halves goin
 `recorded_at` counts. Its `action` is `{"planted": …}`, which also serves for marking a stake afresh,
 or `"pulled"`. A marking is `{"cut_mm": n}`, `{"fill_mm": n}` or `"on_grade"`, from the measured
 ground. A crew gives each of its records its own `id`, so an upload is safe to send again.
+
+**Warnings.** A record that has no effect is still saved, and the reply's `warnings` names it by its
+`record_id`. Each record sent, new or repeated, is judged once the whole upload is saved, and gets at
+most one `warning`, in the order sent:
+- `superseded`: the record that counts at its place isn't one of this upload's. `by` has that one's
+  `crew`, `record_id` and `recorded_at`. If that visit really came after yours, do nothing. If not,
+  check your clock, and send your record again under a new `id`, with a time later than that one's.
+- `nothing_to_pull`: it's a pull that counts, but no stake would stand there without it. Check the
+  station and offset against the listed stakes, and if they're out, send a pull at the right place
+  under a new `id`. If the stake was already pulled, or its planting is yet to be uploaded, do nothing.
+
+If a slow clock's record is uploaded before the one that it loses to, nothing can show that the clock
+was slow, and nobody is warned.
 
 **Stakes.** `error_mm` is how far above the current design the written marking would leave the road.
 `status` is `revisit` if that's more than the tolerance either way, `good` if it isn't, and

@@ -47,7 +47,7 @@ pub spec fn is_latest(record: Record, records: [Record]) -> Bool {
   }
 }
 
-fn latest_by_place(records: [Record]) -> Map<Place, Record> {
+pub fn latest_by_place(records: [Record]) -> Map<Place, Record> {
   claim every place, kept in result { kept.visit.place == place and records.has(kept) }
   claim every record in records {
     result.get(record.visit.place) is some(kept) and not record.supersedes(kept)

@@ -8,10 +8,12 @@ import server/saved_state { Tx }
 import server/verbs { Verbs }
 import ./access { Viewer }
 import ./design { Place }
+import ./fetch
 import ./merge { Action, Record, Visit }
 import ./state { database, RecordKey, State }
 import ./surveys { Survey }
 import ./units { Offset, Station }
+import ./warnings { Warning }
 
 const max_upload_size = 5_000
 const max_records = 200_000
@@ -44,7 +46,13 @@ fn Entry.visit(self) -> Visit {
 
 type Entries = List<Entry> where it.size <= max_upload_size, "may have 5,000 records"
 data Upload is Json { records: Entries }
-data Receipt is Json { added: Int, repeated: Int, survey: format.Flat<Survey> }
+
+data Receipt is Json {
+  added: Int,
+  repeated: Int,
+  warnings: List<Warning>,
+  survey: format.Flat<Survey>,
+}
 
 // Saves all of the records or none. A crew that got no reply can send them all again.
 fn upload(caller: SignedIn<Text>, request: Request, road: Str, sent: Upload) -> Response {
@@ -56,15 +64,30 @@ fn upload(caller: SignedIn<Text>, request: Request, road: Str, sent: Upload) -> 
       fail error.conflict("a road may have {max_records} records", code: "too_many_records")
     }
 
-    places = Set.of(sent.records.map(entry => entry.visit().place))
-    survey = surveys.survey_places(state, viewer, places)
-    http.json_of(200, Receipt {
-      added,
-      repeated: sent.records.size - added,
-      survey: format.Flat { value: survey },
-    })
+    records =
+      sent.records.map(entry => Record { crew: tx.user_id, id: entry.id, visit: entry.visit() })
+    http.json_of(200, receipt_for(state, viewer, records, added))
   })
 }
+
+// Judges an upload once the whole of it is saved.
+fn receipt_for(state: State, viewer: Viewer, sent: [Record], added: Int) -> Receipt {
+  claim succeeds == (viewer.current_design(state) is not none)
+  claim if succeeds {
+    result.survey.value.is_right(state, viewer, place => places_of(sent).has(place))
+  }
+
+  places = places_of(sent)
+  saved = fetch.records_at(state, viewer, places)
+  Receipt {
+    added,
+    repeated: sent.size - added,
+    warnings: warnings.for_upload(sent, saved),
+    survey: format.Flat { value: surveys.survey_places(state, viewer, places, saved) },
+  }
+}
+
+fn places_of(records: [Record]) -> Set<Place> { Set.of(records.map(record => record.visit.place)) }
 
 spec fn Entry.is_sent_as(self, record: Record, crew: Str) -> Bool {
   record.crew == crew

@@ -3,7 +3,7 @@ import error
 import json { Json }
 import ./access { Viewer }
 import ./design { Place, Tolerance }
-import ./fetch { Span, are_saved_at, records_at, records_in }
+import ./fetch { Span, are_saved_at, records_in }
 import ./merge { Record }
 import ./review { Finding }
 import ./state { RecordKey, State }
@@ -99,11 +99,16 @@ fn survey(state: State, viewer: Viewer, records: [Record]) -> Survey {
   Survey { revision, tolerance_mm: current.tolerance_mm, stakes }
 }
 
-pub fn survey_places(state: State, viewer: Viewer, places: Set<Place>) -> Survey {
+pub fn survey_places(
+  state: State,
+  viewer: Viewer,
+  places: Set<Place>,
+  records: [Record],
+) -> Survey {
+  proved require are_saved_at(records, state, viewer, place => places.has(place))
   claim succeeds == (viewer.current_design(state) is not none)
   claim if succeeds { result.is_right(state, viewer, place => places.has(place)) }
 
-  records = records_at(state, viewer, places)
   found = survey(state, viewer, records)
   proof saved_records_suffice(found, records, state, viewer, place => places.has(place))
   found
