@@ -72,9 +72,21 @@ fn upload(caller: SignedIn<Text>, request: Request, road: Str, sent: Upload) -> 
 
 // Judges an upload once the whole of it is saved.
 fn receipt_for(state: State, viewer: Viewer, sent: [Record], added: Int) -> Receipt {
+  proved require every record in sent { viewer.has_saved(state, record) }
   claim succeeds == (viewer.current_design(state) is not none)
   claim if succeeds {
     result.survey.value.is_right(state, viewer, place => places_of(sent).has(place))
+      and result.warnings
+        == warnings.all_due(sent, fetch.records_at(state, viewer, places_of(sent)))
+  }
+
+  // A crew that isn't warned can trust that no other upload's record counts in place of theirs.
+  claim if succeeds {
+    every record in sent {
+      result.warnings.any(warning => warning.record_id == record.id) or any own in sent {
+        own.visit.place == record.visit.place and viewer.is_latest_saved(state, own)
+      }
+    }
   }
 
   places = places_of(sent)
@@ -87,7 +99,13 @@ fn receipt_for(state: State, viewer: Viewer, sent: [Record], added: Int) -> Rece
   }
 }
 
-fn places_of(records: [Record]) -> Set<Place> { Set.of(records.map(record => record.visit.place)) }
+fn places_of(records: [Record]) -> Set<Place> {
+  claim every place: Place {
+    result.has(place) == any record in records { record.visit.place == place }
+  }
+
+  Set.of(records.map(record => record.visit.place))
+}
 
 spec fn Entry.is_sent_as(self, record: Record, crew: Str) -> Bool {
   record.crew == crew

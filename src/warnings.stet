@@ -10,15 +10,91 @@ pub data Winner { crew: Text, record_id: Text, recorded_at: Moment }
 
 pub data Warning is Json { record_id: Text, warning: Reason, by: Winner? = none }
 
-// `saved` has to have every record at the places of `sent`, including those that were sent.
+// The store has one record for each crew and id.
+pub spec fn have_own_names(records: [Record]) -> Bool {
+  every a in records {
+    every b in records {
+      if a.crew == b.crew and a.id == b.id { a == b }
+    }
+  }
+}
+
+spec fn counting_at(place: Place, records: [Record]) -> Record? {
+  records.first_where(record => record.visit.place == place and merge.is_latest(record, records))
+}
+
+spec fn warning_due(record: Record, sent: [Record], saved: [Record]) -> Warning? {
+  winner = try counting_at(record.visit.place, saved)
+  without_it = counting_at(record.visit.place, saved.filter(other => other != record))
+  if not sent.has(winner) {
+    by = Winner { crew: winner.crew, record_id: winner.id, recorded_at: winner.visit.recorded_at }
+    Warning { record_id: record.id, warning: :superseded, by }
+  } else if winner == record
+      and record.visit.action is :pulled
+      and without_it?.visit.action is none | some(:pulled) {
+    Warning { record_id: record.id, warning: :nothing_to_pull }
+  } else {
+    none
+  }
+}
+
+spec fn first_of_each(records: [Record]) -> [Record] {
+  last = records.last() else return []
+  earlier = records[..records.size - 1]
+  if earlier.has(last) { first_of_each(earlier) } else { first_of_each(earlier) + [last] }
+}
+
+pub spec fn all_due(sent: [Record], saved: [Record]) -> [Warning] {
+  first_of_each(sent).filter_map(record => warning_due(record, sent, saved))
+}
+
+// `saved` has to have every record at the places of `sent`.
 pub fn for_upload(sent: [Record], saved: [Record]) -> List<Warning> {
+  proved require every record in sent { saved.has(record) }
+  proved require have_own_names(saved)
+  claim result == all_due(sent, saved)
+  claim every record in sent {
+    result.any(warning => warning.record_id == record.id) or any own in sent {
+      own.visit.place == record.visit.place and merge.is_latest(own, saved)
+    }
+  }
+
   latest = latest_by_place(saved)
-  runners_up = latest_by_place(saved.filter(record => is_under_pull(record, latest)))
-  upload = Set.of(sent)  // This keeps each record's first position.
-  upload.filter_map(record => {
-    winner = latest.get(record.visit.place) else panic("the upload has been saved")
-    judge(record, upload, winner, runners_up.get(record.visit.place))
-  })
+  under_pulls = saved.filter(record => is_under_pull(record, latest))
+  runners_up = latest_by_place(under_pulls)
+  upload = Set.of(sent)
+  var warnings = List<Warning>(), judged = Set<Record>()
+  for at, record in sent {
+    invariant every other: Record { judged.has(other) == sent[..at].has(other) }
+    invariant warnings
+      == first_of_each(sent[..at]).filter_map(done => warning_due(done, sent, saved))
+
+    invariant every done in sent[..at] {
+      warnings.any(warning => warning.record_id == done.id)
+        or (latest.get(done.visit.place) is some(own) and sent.has(own))
+    }
+
+    if judged.has(record) { continue }
+    judged.add(record)
+    place = record.visit.place
+    winner = latest.get(place) else panic("the upload has been saved")
+    prove counting_at(place, saved) == winner
+    prove if winner == record and record.visit.action is :pulled {
+      counting_at(place, saved.filter(other => other != record)) == runners_up.get(place)
+    } by {
+      prove every other in saved {
+        if other.visit.place == place { under_pulls.has(other) == (other != record) }
+      }
+
+      counts_if_unbeaten(runners_up.get(place), place, saved.filter(other => other != record))
+    }
+
+    if judge(record, upload, winner, runners_up.get(place)) is some(warning) {
+      warnings.push(warning)
+    }
+  }
+
+  warnings
 }
 
 // Whether another record counts at this one's place, and is a pull.
@@ -38,4 +114,14 @@ fn judge(record: Record, upload: Set<Record>, winner: Record, runner_up: Record?
   if record != winner or record.visit.action is not :pulled { return none }
   if runner_up?.visit.action is some(:planted(_)) { return none }
   Warning { record_id: record.id, warning: :nothing_to_pull }
+}
+
+proof fn counts_if_unbeaten(found: Record?, place: Place, records: [Record]) {
+  require have_own_names(records)
+  require if found is some(kept) { kept.visit.place == place and records.has(kept) }
+  require every record in records {
+    if record.visit.place == place { found is some(kept) and not record.supersedes(kept) }
+  }
+
+  claim counting_at(place, records) == found
 }
