@@ -3,30 +3,16 @@
 // saved.
 import exec
 import json { Json }
-import settings
 import web
+import ./driver { new_road, read, sign_up, start, verify, write }
 
 const list_size = 5_000  // points, sections, and records in an upload
 const uploads = 40
 const stake_count = list_size * uploads
 
-data Joined is Json { token: Text }
-data Road is Json { id: Text }
 data Stake is Json { ground_mm: Int, error_mm: Int }
 data Stakes is Json { stakes: List<Stake> }
 data Revisits is Json { stretches: List<Stakes> }
-
-fn start() -> exec.Child {
-  program = settings.program("PROGRAM") else panic("PROGRAM isn't set")
-  options = exec.Start { output: :pipe, error: :inherit, overrides: exec.any_environment() }
-  :started(server) = exec.start(program, options) else panic("the server didn't start")
-  if Exec.stream(server, :output)?.next() is none { panic("the server didn't start") }
-  server
-}
-
-fn verify(holds: Bool, what: Str) {
-  if not holds { panic("it isn't so that {what}") }
-}
 
 // A level road with a point and a section every 100 m. Its surface is 70 mm lower at 3.5 m out.
 fn design(elevation: Int, size: Int) -> Text {
@@ -60,16 +46,6 @@ fn records(first: Int, count: Int) -> Text {
   })
 
   `{"records":[` + entries.join(",") + "]}"
-}
-
-// Fails unless the server answers with `status`.
-fn write(api: web.Client, method: Str, path: Url, body: Str, status: u16) {
-  answer = api.send(path, web.Request { method, body: :json(body) })
-  verify(answer.status() == status, "a write gets {status}: {answer}")
-}
-
-fn read<T: Json + Owned>(api: web.Client, path: Url) -> T {
-  json.decode<T>(api.request(path, web.Request { max_body: 200 << 20 }).body)
 }
 
 fn fill_road(api: web.Client, road: Str) {
@@ -106,11 +82,9 @@ fn reach_quotas(api: web.Client, road: Str) {
 }
 
 fn main() {
-  url = settings.url("URL") else panic("URL isn't set")
-  var api = web.Client { site: web.site(url) }, server = start()
-  token = api.post_json<Joined>("/join", `{"name":"mia","password":"a long password"}`).token
-  api.auth = web.bearer_from_secret(copy token, url)
-  road = api.post_json<Road>("/roads", `{"name":"A1"}`).id
+  var server = start()
+  api = sign_up()
+  road = new_road(api)
 
   fill_road(api, road)
   write(api, "PUT", "/roads/{road}/designs/2", design(100_011, list_size), 201)

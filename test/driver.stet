@@ -1,0 +1,40 @@
+// Starts and calls the built server, for the scripts in this folder.
+import exec
+import json { Json }
+import settings
+import web
+
+data Joined is Json { token: Text }
+data Road is Json { id: Text }
+
+pub fn start() -> exec.Child {
+  program = settings.program("PROGRAM") else panic("PROGRAM isn't set")
+  options = exec.Start { output: :pipe, error: :inherit, overrides: exec.any_environment() }
+  :started(server) = exec.start(program, options) else panic("the server didn't start")
+  if Exec.stream(server, :output)?.next() is none { panic("the server didn't start") }
+  server
+}
+
+pub fn sign_up() -> web.Client {
+  url = settings.url("URL") else panic("URL isn't set")
+  var api = web.Client { site: web.site(url) }
+  token = api.post_json<Joined>("/join", `{"name":"mia","password":"a long password"}`).token
+  api.auth = web.bearer_from_secret(copy token, url)
+  api
+}
+
+pub fn new_road(api: web.Client) -> Text { api.post_json<Road>("/roads", `{"name":"A1"}`).id }
+
+pub fn verify(holds: Bool, what: Str) {
+  if not holds { panic("it isn't so that {what}") }
+}
+
+// Fails unless the server answers with `status`.
+pub fn write(api: web.Client, method: Str, path: Url, body: Str, status: u16) {
+  answer = api.send(path, web.Request { method, body: :json(body) })
+  verify(answer.status() == status, "a write gets {status}: {answer}")
+}
+
+pub fn read<T: Json + Owned>(api: web.Client, path: Url) -> T {
+  json.decode<T>(api.request(path, web.Request { max_body: 200 << 20 }).body)
+}
