@@ -59,11 +59,7 @@ fn upload(caller: SignedIn<Text>, request: Request, road: Str, sent: Upload) -> 
   database.write(request, caller, (state, tx) => {
     viewer = access.writer_for(state, tx, road)
     viewer.require_role(:crew)
-    added = save_entries(edit state, tx, viewer, sent.records)
-    if state.records.count_under(road) > max_records {
-      fail error.conflict("a road may have {max_records} records", code: "too_many_records")
-    }
-
+    added = save_upload(edit state, tx, viewer, sent.records)
     records =
       sent.records.map(entry => Record { crew: tx.user_id, id: entry.id, visit: entry.visit() })
     http.json_of(200, receipt_for(state, viewer, records, added))
@@ -138,6 +134,34 @@ spec fn are_acceptable(entries: [Entry], state: State, viewer: Viewer, tx: Tx) -
   }
 }
 
+spec fn are_at_old_places(entries: [Entry], state: State, viewer: Viewer) -> Bool {
+  every entry in entries { state.is_visited(viewer.road_id(), entry.visit().place) }
+}
+
+// Saves the entries if the road has room for them, and returns how many were new.
+fn save_upload(edit state: State, tx: Tx, viewer: Viewer, entries: [Entry]) -> Int {
+  spec count_before = (old state).record_count(viewer.road_id())
+  spec is_acceptable = are_acceptable(entries, old state, viewer, tx)
+  spec is_correction = are_at_old_places(entries, old state, viewer)
+  claim succeeds
+    == (is_acceptable
+      and (state.record_count(viewer.road_id()) == count_before
+        or state.record_count(viewer.road_id()) <= if is_correction { 400_000 } else { 200_000 }))
+
+  // A wrong stake can be put right, for as long as the road has room for any record.
+  claim if is_acceptable and is_correction and count_before + entries.size <= 400_000 { succeeds }
+
+  // A crew that got no reply can send its upload again, however full the road is.
+  claim if every entry in entries { entry.is_saved(old state, viewer, tx.user_id) } { succeeds }
+
+  added = save_entries(edit state, tx, viewer, entries)
+  if state.records.count_under(viewer.road_id()) > max_records {
+    fail error.conflict("a road may have {max_records} records", code: "too_many_records")
+  }
+
+  added
+}
+
 // Returns how many of them were new.
 fn save_entries(edit state: State, tx: Tx, viewer: Viewer, entries: [Entry]) -> Int {
   spec road_id = viewer.road_id()
@@ -155,12 +179,19 @@ fn save_entries(edit state: State, tx: Tx, viewer: Viewer, entries: [Entry]) -> 
 
   claim if succeeds {
     result == state.records.count_in(:all) - (old state).records.count_in(:all)
+      and result == state.record_count(road_id) - (old state).record_count(road_id)
+      and 0 <= result <= entries.size
+      and (result == 0) == every entry in entries { entry.is_saved(old state, viewer, tx.user_id) }
   }
 
   road = viewer.road_id()
   var added = 0
   for at, entry in entries {
     invariant added == state.records.count_in(:all) - (old state).records.count_in(:all)
+    invariant added == state.record_count(road_id) - (old state).record_count(road_id)
+    invariant 0 <= added <= at
+    invariant (added == 0)
+      == every done in entries[..at] { done.is_saved(old state, viewer, tx.user_id) }
     invariant every done in entries[..at] {
       done.is_saved(state, viewer, tx.user_id) and done.is_acceptable(old state, viewer, tx)
     }

@@ -2,7 +2,7 @@
 import server/private_rows { Private }
 import server/saved_state { Tx }
 import server/store
-import ./design { Design }
+import ./design { Design, Place }
 import ./merge { Visit }
 
 pub type Role = manager | designer | crew
@@ -89,6 +89,17 @@ pub fn State.current_revision(self, road_id: Str) -> Int {
 }
 
 pub spec fn State.revision_count(self, road_id: Str) -> Int { @revisions.count_in(:under(road_id)) }
+
+pub spec fn State.record_count(self, road_id: Str) -> Int { @records.count_in(:under(road_id)) }
+
+// Whether the road has a record at this place.
+pub spec fn State.is_visited(self, road_id: Str, place: Place) -> Bool {
+  any key: RecordKey {
+    key.0 == road_id
+      and @records.row(key) is some(stored)
+      and stored.read(private_rows.read_as(stored.owner))?.place == place
+  }
+}
 
 fn State.may_work_as(self, road_id: Str, member: Str, needed: Role) -> Bool {
   @role(road_id, member) is some(role) and role.covers(needed)
