@@ -8,8 +8,6 @@
    their name, and bury their newer roads under pages of junk, and they can't leave. Being taken off
    any team also makes their retries with an earlier `idempotency-key` get 409, on every road.
    Invitations would stop this.
-3. **What should happen when a road has 200,000 records?** Replaced records count too, and from then
-   on no stake there can be marked afresh or pulled. The limit could count standing stakes instead.
 
 ## Rules that must always hold
 1. A design revision never alters a ground height that a crew measured.
@@ -27,6 +25,7 @@
 9. A crew is warned of exactly these records of an upload: one at a place where a record from outside
    the upload counts, and a pull that counts where no stake would stand without it. A warning never
    changes what's saved or which stakes are listed.
+10. No road has over 400,000 records or over 200,000 standing stakes.
 
 ## Other rules
 - A stretch ends at a gap of over 50 m between wrong stakes, unless the caller gives another. The gap
@@ -50,4 +49,6 @@
 - A record is taken even if its marking was wrong from the start, or its revision doesn't reach its
   place, since the stake is in the ground all the same. It's refused if that revision doesn't exist.
 - Stakes a millimeter apart are different stakes. To move one, a crew pulls it and plants another.
+- On a road with 200,000 records, a stake can be planted again wherever there has been a record, even
+  a pull, but it can't be moved to a new place.
 - Asking for stakes, or uploading, before a road has a design is refused.

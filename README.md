@@ -109,7 +109,12 @@ was slow, and nobody is warned.
 `off_design` if the stake is beyond the profile's ends.
 
 **Limits.** A design may have 5,000 points and 5,000 sections, and an upload 5,000 records, in 4 MiB.
-A road may have 1,000 revisions, 200,000 records and 500 members, and a member may start 1,000 roads.
+A road may have 1,000 revisions, 400,000 records and 500 members, and a member may start 1,000 roads.
+An upload that would leave a road with over 200,000 records is taken only if each of its new records
+is at a place that had one before the upload. So a full road's stakes can still be pulled or marked
+afresh, and no road has over 200,000 standing. An upload that breaks either limit is refused whole,
+with 409 `too_many_records`, but one with nothing new never is.
+
 Listing all of the stakes of a full road takes about a second, and 80 MB of JSON. Anyone may sign up,
 and these limits don't stop one account from filling the server's memory, so let only people whom you
 trust reach it.

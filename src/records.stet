@@ -10,13 +10,12 @@ import ./access { Viewer }
 import ./design { Place }
 import ./fetch
 import ./merge { Action, Record, Visit }
-import ./state { database, RecordKey, State }
+import ./state { database, max_records, max_records_for_new_place, RecordKey, State }
 import ./surveys { Survey }
 import ./units { Offset, Station }
 import ./warnings { Warning }
 
 const max_upload_size = 5_000
-const max_records = 200_000
 
 // A record from a clock that's far ahead would outrank every later visit to its stake.
 const max_clock_lead = 5m
@@ -154,9 +153,15 @@ fn save_upload(edit state: State, tx: Tx, viewer: Viewer, entries: [Entry]) -> I
   // A crew that got no reply can send its upload again, however full the road is.
   claim if every entry in entries { entry.is_saved(old state, viewer, tx.user_id) } { succeeds }
 
+  road = viewer.road_id()
+  has_new_place = entries.any(entry => not state.has_record_at(road, entry.visit().place))
+  limit = if has_new_place { max_records_for_new_place } else { max_records }
   added = save_entries(edit state, tx, viewer, entries)
-  if state.records.count_under(viewer.road_id()) > max_records {
-    fail error.conflict("a road may have {max_records} records", code: "too_many_records")
+  if added > 0 and state.records.count_under(road) > limit {
+    fail error.conflict(
+      "a road may have {max_records} records, and no new place after {max_records_for_new_place}",
+      code: "too_many_records",
+    )
   }
 
   added

@@ -39,6 +39,11 @@ pub data Revision { design: Design, published_by: Text, published_at: Moment }
 // The road, the member who uploaded the record, and the id that they gave it.
 pub type RecordKey = (Text, Text, Text)
 
+pub const max_records = 400_000
+
+// The rest of a road's room is kept for putting its stakes right.
+pub const max_records_for_new_place = 200_000
+
 pub data RecordIndexes { place: store.Index<(Text, Int, Int)> }  // by road, station and offset
 
 pub RecordIndexes is store.Indexes<RecordKey, Private<Visit>> {
@@ -92,7 +97,12 @@ pub spec fn State.revision_count(self, road_id: Str) -> Int { @revisions.count_i
 
 pub spec fn State.record_count(self, road_id: Str) -> Int { @records.count_in(:under(road_id)) }
 
-// Whether the road has a record at this place.
+pub fn State.has_record_at(self, road_id: Str, place: Place) -> Bool {
+  claim result == @is_visited(road_id, place)
+
+  @records.count_by(it => it.place, (road_id, place.station_mm, place.offset_mm)) > 0
+}
+
 pub spec fn State.is_visited(self, road_id: Str, place: Place) -> Bool {
   any key: RecordKey {
     key.0 == road_id
