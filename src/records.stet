@@ -22,7 +22,9 @@ const max_clock_lead = 5m
 
 pub fn add_routes(edit router: http.Router<Text>) {
   router.read("GET /roads/:road/records", list)
-  router.with(http.Options { max_body: 4 << 20, cpu: 1s }, group => {
+
+  // An upload reads every record at its places, which may be all that the road has.
+  router.with(http.Options { max_body: 4 << 20, cpu: 15s, memory: 512 << 20 }, group => {
     group.write("POST /roads/:road/records", upload)
   })
 }

@@ -11,7 +11,7 @@ import ./stretches { Gap, Stretch }
 import ./surveys { Survey, survey_span }
 
 pub fn add_routes(edit router: http.Router<Text>) {
-  router.with(http.Options { cpu: 5s }, group => {
+  router.with(http.Options { cpu: 5s, memory: 512 << 20 }, group => {
     group.read("GET /roads/:road/stakes", list)
     group.read("GET /roads/:road/revisits", list_revisits)
   })

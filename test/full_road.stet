@@ -2,69 +2,20 @@
 import exec
 import json { Json }
 import web
-import ./driver { new_road, read, sign_up, start, verify, write }
+import ./driver { read, sign_up, start, verify }
+import ./staking { Receipt, Stake, Stakes, add_all, pull, record, right, verify_listed, wrong }
 
-const upload_size = 5_000
-
-data Stake is Json { station_mm: Int, status: Text }
-data Stakes is Json { stakes: List<Stake> }
-data Revisits is Json { stretches: List<Stakes> }
-data Receipt is Json { added: Int, repeated: Int }
 data Refusal is Json { error: Text }
 
-const pull = `"pulled"`
-const right = `{"planted":{"revision":1,"ground_mm":99000,"marking":{"fill_mm":1000}}}`
-const wrong = `{"planted":{"revision":1,"ground_mm":99000,"marking":{"fill_mm":1500}}}`
-
-// Its id is as long as one may be.
-fn record(id: Int, station_mm: Int, time: Str, action: Str) -> Text {
-  json.object()
-    .put("id", id.zero_pad(64))
-    .put("station_mm", station_mm)
-    .put("offset_mm", 0)
-    .put("recorded_at", "2026-12-01T{time}:00Z")
-    .put("action", json.decode<json.RawJson>(action))
-    .finish()
-}
-
-fn body_of(records: [Text]) -> Text { `{"records":[` + records.join(",") + "]}" }
-
-fn level_road(api: web.Client) -> Text {
-  side = `{"lane_width_mm":3500,"lane_slope_percent":0,"shoulder_width_mm":0,`
-    + `"shoulder_slope_percent":0,"side_slope_percent":0}`
-  design = `{"tolerance_mm":10,"profile":[{"station_mm":0,"elevation_mm":100000},`
-    + `{"station_mm":1000000,"elevation_mm":100000}],`
-    + `"sections":[{"station_mm":0,"left":SIDE,"right":SIDE}]}`
-  road = new_road(api)
-  write(api, "PUT", "/roads/{road}/designs/1", design.replace("SIDE", side), 201)
-  road
-}
-
-fn upload(api: web.Client, road: Str, records: [Text]) -> Receipt {
-  api.post_json<Receipt>("/roads/{road}/records", body_of(records))
-}
-
-fn add_all(api: web.Client, road: Str, records: [Text]) {
-  for batch in records.chunks(upload_size) {
-    verify(upload(api, road, batch).added == batch.size, "every record is added")
-  }
-}
-
 fn verify_no_room(api: web.Client, road: Str, records: [Text]) {
-  request = web.Request { method: "POST", body: :json(body_of(records)) }
+  request = web.Request { method: "POST", body: :json(staking.body_of(records)) }
   :response(response) = api.send("/roads/{road}/records", request) else panic("there was no reply")
   verify(response.status == 409, "the upload is refused")
   verify(json.decode<Refusal>(response.body).error == "too_many_records", "the road is full")
 }
 
-fn verify_listed(api: web.Client, road: Str, standing: Int, to_revisit: Int) {
-  verify(read<Stakes>(api, "/roads/{road}/stakes").stakes.size == standing, "every stake is shown")
-  split = read<Revisits>(api, "/roads/{road}/revisits?max_gap_mm=0").stretches
-  verify(split.size == to_revisit, "every wrong stake is listed")
-}
-
 fn correct_full_road(api: web.Client) {
-  road = level_road(api)
+  road = staking.level_road(api)
   add_all(api, road, List.filled_by(200_000, id => record(id, id * 5, "08:00", wrong)))
 
   corrections = [record(200_000, 0, "10:00", pull), record(200_001, 5, "10:00", right)]
@@ -86,7 +37,10 @@ fn correct_full_road(api: web.Client) {
     List.filled_by(199_998, at => record(200_002 + at, 10 + at * 5, "10:00", wrong)),
   )
   verify_no_room(api, road, [record(400_000, 10, "10:00", wrong)])
-  verify(upload(api, road, corrections) == Receipt { added: 0, repeated: 2 }, "a repeat is taken")
+  verify(
+    staking.upload(api, road, corrections) == Receipt { added: 0, repeated: 2 },
+    "a repeat is taken",
+  )
   verify_listed(api, road, standing: 199_999, to_revisit: 199_998)
 }
 
