@@ -180,5 +180,16 @@ pub State is saved_state.Stored {
 
     kept_revision_exists = tx.keeps_rule("a planting names a published revision", revision_exists)
     proved require kept_revision_exists
+
+    // Each place takes a record and has at most one stake, so this limits the standing stakes too.
+    has_room = records.all_changes(before.records, ((road, _, _), _, row) => {
+      visit = row?.read(private_rows.read_as(road))
+      is_old_place = visit?.place is some(place) and before.has_record_at(road, place)
+      limit = if is_old_place { max_records } else { max_records_for_new_place }
+      records.count_under(road) <= limit
+    })
+
+    kept_has_room = tx.keeps_rule("a road has room for each new record", has_room)
+    proved require kept_has_room
   }
 }

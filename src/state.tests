@@ -4,7 +4,7 @@
 import ./design { Place }
 import ./merge { Planting }
 import ./samples
-import ./units { Elevation }
+import ./units { Elevation, Offset, Station }
 
 fn put_road(edit state: State, id: Str, team: [(Text, Role)]) {
   state.roads.put(id, Private(id, Road { name: "A1", founder: "mia", team: Map.of_pairs(team) }))
@@ -23,9 +23,10 @@ fn put_record(
   ground_mm: Elevation = 0,
   owner: Str = "a1",
   revision: Int = 1,
+  place: Place = Place { station_mm: 0, offset_mm: 0 },
 ) {
   visit = Visit {
-    place: Place { station_mm: 0, offset_mm: 0 },
+    place,
     recorded_at: Moment.epoch(),
     action: :planted(Planting { revision, ground_mm, marking: :on_grade }),
   }
@@ -33,12 +34,21 @@ fn put_record(
   state.records.put(("a1", crew, id), Private(owner, visit))
 }
 
-// Returns whether the rules let `user_id` make this edit to a State that has the road "a1".
+// A State with the road "a1", whose records are all at one place.
+fn state_with(record_count: Int) -> State {
+  var state = State {}
+  put_road(edit state, "a1", [("mia", :manager), ("dee", :designer), ("cy", :crew)])
+  put_revision(edit state, 1)
+  for number in 1..=record_count { put_record(edit state, "cy", "r{number}") }
+  state
+}
+
 fn is_allowed(user_id: Str, make_edit: fn(edit State)) -> Bool {
-  var before = State {}
-  put_road(edit before, "a1", [("mia", :manager), ("dee", :designer), ("cy", :crew)])
-  put_revision(edit before, 1)
-  put_record(edit before, "cy", "r1")
+  is_allowed_in(state_with(1), user_id, make_edit)
+}
+
+// Returns whether the rules let `user_id` make this edit.
+fn is_allowed_in(before: State, user_id: Str, make_edit: fn(edit State)) -> Bool {
   var after = copy before, tx = saved_state.fake_tx(user_id, Moment.epoch())
   make_edit(edit after)
   saved_state.run_rules(before, after, edit tx)
@@ -93,4 +103,29 @@ test "a planting names a published revision" {
   revision = each(0, 1, 2)
   expect is_allowed("cy", state => put_record(edit state, "cy", "r2", revision: revision))
     == (revision == 1)
+}
+
+// Whether the rules let a crew add a record at each of these stations and offsets.
+fn has_room_for(before: State, places: [(Station, Offset)]) -> Bool {
+  is_allowed_in(before, "cy", state => {
+    for at, (station_mm, offset_mm) in places {
+      put_record(edit state, "cy", "new {at}", place: Place { station_mm, offset_mm })
+    }
+  })
+}
+
+test "a road has room for a new place only up to 200,000 records" {
+  set_time_limit(120s)
+  before = state_with(199_999)
+  expect has_room_for(before, [(1, 0)])
+  expect has_room_for(before, [(0, 0), (0, 0)])
+  expect not has_room_for(before, [(1, 0), (1, 0)])
+  expect not has_room_for(before, [(0, 1), (0, 0)])
+}
+
+test "a road has room for 400,000 records" {
+  set_time_limit(120s)
+  before = state_with(399_999)
+  expect has_room_for(before, [(0, 0)])
+  expect not has_room_for(before, [(0, 0), (0, 0)])
 }
