@@ -37,6 +37,58 @@ fn new_site(name: Str = "a1") -> Site {
   Site { path, manager, designer, crew }
 }
 
+const code = "north-bypass-2027"
+
+fn credentials(name: Str) -> Text {
+  json.object().put("name", name).put("password", "{name} password").finish()
+}
+
+fn join_with(name: Str, sent_code: Str) -> Reply {
+  body =
+    json.object().put("name", name).put("password", "{name} password").put("join_code", sent_code)
+  anonymous().post("/join", body.finish())
+}
+
+fn is_wrong_code(reply: Reply) -> Bool {
+  reply.status() == 403 and reply.text_at("error") == "wrong_join_code"
+}
+
+test "a join code keeps strangers from signing up, and members need none" with scenarios {
+  with_server(() => {
+    joined = join_with("mia", "anything")
+    expect joined.status() == 200
+
+    start(["JOIN_CODE={code}"])
+    expect as_user("mia").with_login(joined).get("/roads").status() == 200
+    expect anonymous().post("/login", credentials("mia")).status() == 200
+
+    expect is_wrong_code(anonymous().post("/join", credentials("zed")))
+    expect is_wrong_code(join_with("zed", "north-bypass-202"))
+    expect is_wrong_code(join_with("zed", "North-bypass-2027"))
+    expect anonymous().post("/login", credentials("zed")).status() == 401
+    expect is_wrong_code(anonymous().post("/join", credentials("mia")))
+
+    taken = join_with("mia", code)
+    expect taken.status() == 409 and taken.text_at("error") == "taken"
+    zed = join_with("zed", code)
+    expect zed.status() == 200 and as_user("zed").with_login(zed).get("/roads").status() == 200
+  })
+}
+
+test "a join code of under 16 bytes stops the server before it makes any data" with scenarios {
+  short = each("", "123456789012345")
+  long_enough = each("1234567890123456", "éééééééé")
+  scenarios.run(main, autostart: false, () => {
+    ended = scenarios.run_command("JOIN_CODE={short}")
+    expect ended.exit_code == 2 and ended.stderr.contains("JOIN_CODE: must be at least 16 bytes")
+    expect not ended.stderr.contains("12345")
+    expect scenarios.main_host().edit_disk(disk => disk.files.is_empty())
+
+    start(["JOIN_CODE={long_enough}"])
+    expect join_with("zed", long_enough).status() == 200
+  })
+}
+
 test "whoever starts a road is its manager" with scenarios {
   with_server(() => {
     mia = sign_up("mia").client
