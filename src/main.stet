@@ -12,6 +12,7 @@ import server/private_rows
 import server/saved_state
 import ./access
 import ./accounts
+import ./join_code
 import ./privacy
 import ./records
 import ./revisions
@@ -22,6 +23,11 @@ import ./state { database }
 // Only these can look inside a road's rows.
 claim never uses private_rows.read_as except [access.admit, state.State.role, state.State.rules]
 claim never uses state.State.role except [access.admit, state.State.rules]
+
+// No account is made without the join code. package.stet rules out the other ways to make one.
+claim before members.sign_up_by_name(request, _) inside accounts.join {
+  join_code.require_in(request) returned _
+}
 
 fn add_routes(edit router: http.Router<Text>) {
   accounts.add_routes(edit router)

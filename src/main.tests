@@ -89,6 +89,60 @@ test "a join code of under 16 bytes stops the server before it makes any data" w
   })
 }
 
+type CodePosition = Int where 0 <= it <= 17
+
+// What's sent is the code with any part of it replaced, so it's often a near miss.
+test "just the join code's exact text makes an account" (
+  from: CodePosition,
+  to: CodePosition,
+  inserted: Text,
+) with scenarios {
+  set_time_limit(120s)
+  scenarios.run(main, settings: ["JOIN_CODE={code}"], () => {
+    sent = code[..from] + inserted + code[to..]
+    reply = join_with("zed", sent)
+    expect if sent == code { reply.status() == 200 } else { is_wrong_code(reply) }
+    expect anonymous().post("/login", credentials("zed")).status()
+      == if sent == code { 200 } else { 401 }
+  })
+}
+
+test "a join code that isn't plain text is wrong, or is ignored if none is set" with scenarios {
+  odd = [`null`, `2027`, `true`, `{}`, `["CODE"]`, `"CODE\u0000"`, `" CODE"`, `"CODE\n"`, `""`]
+  is_set = each(false, true)
+  with_server(() => {
+    if is_set { start(["JOIN_CODE={code}"]) }
+    for at, value in odd {
+      body = credentials("zed{at}").trim_suffix("}")
+        + `,"join_code":`
+        + value.replace("CODE", code)
+        + "}"
+      reply = anonymous().post("/join", body)
+      expect if is_set { is_wrong_code(reply) } else { reply.status() == 200 }
+    }
+  })
+}
+
+test "the join code is in no reply, log or file" with scenarios {
+  scenarios.run(main, autostart: false, () => {
+    since = scenarios.checkpoint()
+    start(["JOIN_CODE={code}"])
+    replies = [
+      join_with("zed", code),
+      anonymous().post("/join", "name=amy&password=amy+password&join_code={code}", :form),
+      join_with("zed", code),
+      join_with("", code),
+      anonymous().post("/join", `{"join_code":` + code + "}"),
+      join_with("eve", "{code}!"),
+      anonymous().post("/join?join_code={code}", credentials("eve")),
+    ]
+
+    expect replies.map(reply => reply.status()) == [200, 200, 409, 400, 400, 403, 403]
+    expect not replies.any(reply => reply.contains(code))
+    expect since.places_reached(code).is_empty() and scenarios.count_writes_containing(code) == 0
+  })
+}
+
 test "whoever starts a road is its manager" with scenarios {
   with_server(() => {
     mia = sign_up("mia").client
