@@ -1,10 +1,7 @@
 # Notes
 
 ## Open questions for the owner
-1. **Who may sign up?** Anyone may, and nothing can be deleted. In 6 seconds, one new account filled
-   a server that had 512 MB with designs, and other teams' uploads then got 507. A quota wouldn't
-   stop someone who makes more accounts, but sign-up by invitation would.
-2. **Should joining a team need the member's consent?** Anyone who knows their id can add them, see
+1. **Should joining a team need the member's consent?** Anyone who knows their id can add them, see
    their name, and bury their newer roads under pages of junk, and they can't leave. Being taken off
    any team also makes their retries with an earlier `idempotency-key` get 409, on every road.
    Invitations would stop this.
@@ -26,6 +23,7 @@
    the upload counts, and a pull that counts where no stake would stand without it. A warning never
    changes what's saved or which stakes are listed.
 10. No road has over 400,000 records or over 200,000 standing stakes.
+11. While a join code is set, no account is made without it. The code is in no reply or log.
 
 ## Other rules
 - A stretch ends at a gap of over 50 m between wrong stakes, unless the caller gives another. The gap
@@ -35,6 +33,8 @@
 - Of two visits to a stake, the later record by the crews' own clocks counts, whichever was uploaded
   first. So a slow clock can make a new record lose to an older one.
 - The current revision's tolerance applies to every stake.
+- A `join_code` that isn't text is a wrong one. A sign-up that's malformed, or lacks its name or
+  password, gets 400 whatever its code.
 - A manager can add any account whose id they know. There are no invitations.
 - A manager can't change their own role or leave, so a road always has one.
 - Accounts and roads can't be deleted, since the book has to say who measured what.

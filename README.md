@@ -12,6 +12,12 @@ revisit into continuous stretches of road.
 It listens on 127.0.0.1:8080 and keeps its data in data/. `HOST`, `PORT` and `DATA` change those, and
 `HOSTS` lists the names that it answers to.
 
+Set `JOIN_CODE` to keep strangers from signing up. `POST /join` then needs exactly that text as the
+`join_code` in its body, or it gets 403 `wrong_join_code`. Logging in, and existing accounts and
+sessions, need no code. If it's set to fewer than 16 bytes, even to none, the server won't start.
+Wrong guesses aren't limited, so choose it at random. Whoever has the code can still fill the server.
+If it isn't set, anyone may sign up.
+
 ## An example
 
 Sign up, start a road, and publish a design that climbs at 3% to a crest and falls at 2%:
@@ -61,7 +67,7 @@ Only the stake on the crest is wrong:
 
 | Route | Who | What it does |
 |-|-|-|
-| `POST /join`, `POST /login` | anyone | Take `name` and `password`, and return the member's `id` and a `token` |
+| `POST /join`, `POST /login` | anyone | Take `name` and `password`, and return the member's `id` and a `token`. Joining also takes the `join_code`, if one is set |
 | `POST /logout` | a member | Ends the session |
 | `POST /roads` | a member | Starts a road, with you as its manager |
 | `GET /roads` | a member | Lists your roads, oldest first, `limit` (1,000) at a time. Pass a page's `next` as `cursor` |
@@ -117,9 +123,8 @@ with 409 `too_many_records`, but one with nothing new never is.
 
 Listing all of the stakes of a full road takes up to two seconds, and 80 MB of JSON. An upload reads
 every record at its places, so if those hold all 400,000, it takes over a second, while other writes
-wait. Anyone may sign up,
-and these limits don't stop one account from filling the server's memory, so let only people whom you
-trust reach it.
+wait. These limits don't stop one account from filling the server's memory, so set a join code, and
+give it only to people whom you trust.
 
 ## What's proved and what's tested
 

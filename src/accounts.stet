@@ -2,6 +2,7 @@
 import server/http { Anyone, NoLimit, Request, Response, SignedIn }
 import server/members
 import server/verbs { Verbs }
+import ./join_code
 import ./state { database }
 
 pub fn add_routes(edit router: http.Router<Text>) {
@@ -14,8 +15,13 @@ pub fn add_routes(edit router: http.Router<Text>) {
   })
 }
 
-// server/members limits the rate of these two itself.
+// server/members limits the rate of these two itself, but never sees a wrong join code.
 fn join(_: Anyone<NoLimit>, request: Request) -> Response {
+  // A malformed body gets its 400 here, and isn't blamed on the code.
+  _ = members.login_in(request, "name")
+
+  // This comes before the sign-up, whose 409 would tell a stranger that a name is taken.
+  join_code.require_in(request)
   members.sign_up_by_name(request, database)
 }
 

@@ -5,8 +5,22 @@ import sha256
 import server/account
 import server/http { Request }
 
+const min_bytes = 16
+
 // With no secret, anyone may sign up.
 pub type JoinCode { secret: settings.Secret? }
+
+pub fn from_settings() -> JoinCode {
+  claim if succeeds and result.secret is none { Env.get("JOIN_CODE") returned none }
+
+  // `settings` counts an empty variable as unset, which here would let everyone in.
+  text = Env.get("JOIN_CODE") else return JoinCode { secret: none }
+  if text.exact_bytes().size < min_bytes {
+    fail settings.invalid("JOIN_CODE", "must be at least {min_bytes} bytes")
+  }
+
+  JoinCode { secret: settings.Secret.of(text) }
+}
 
 fn JoinCode.admits(self, sent: Text?) -> Bool {
   claim result == match @secret {
