@@ -1,11 +1,5 @@
 # Notes
 
-## Open questions for the owner
-1. **Should joining a team need the member's consent?** Anyone who knows their id can add them, see
-   their name, and bury their newer roads under pages of junk, and they can't leave. Being taken off
-   any team also makes their retries with an earlier `idempotency-key` get 409, on every road.
-   Invitations would stop this.
-
 ## Rules that must always hold
 1. A design revision never alters a ground height that a crew measured.
 2. Each height is the design's exact height, rounded once to the nearest millimeter, with halves
@@ -31,11 +25,15 @@
 - Asking for part of a road cuts a stretch off at that part's ends.
 - A stake beyond the current design's ends is listed apart, as off the design, and is in no stretch.
 - Of two visits to a stake, the later record by the crews' own clocks counts, whichever was uploaded
-  first. So a slow clock can make a new record lose to an older one.
+  first. So a slow clock can make a new record lose to an older one. It's saved all the same, and
+  so is a pull where no stake stands, since its planting may be uploaded later.
 - The current revision's tolerance applies to every stake.
 - A `join_code` that isn't text is a wrong one. A sign-up that's malformed, or lacks its name or
   password, gets 400 whatever its code.
-- A manager can add any account whose id they know. There are no invitations.
+- A manager can add any account whose id they know. There are no invitations, and a member can't
+  leave a team, since the join code keeps strangers out.
+- Once a member is taken off any team, their retry with an earlier `idempotency-key` may get 409, on
+  every road. An upload can be sent again without its key.
 - A manager can't change their own role or leave, so a road always has one.
 - Accounts and roads can't be deleted, since the book has to say who measured what.
 - A record that's dated over 5 minutes ahead of the server's clock is refused, since it would outrank
