@@ -148,11 +148,23 @@ Proved, for calls that return, and taking the store and the other libraries at t
 - **Revisits.** Given those stakes, the stretches hold each one to revisit once and no other, and
   break at just the gaps that are too long. `off_design` has just those that are off the design.
 - **Saving.** The step that saves an upload saves each record as it was sent and nothing else, so a
-  repeat adds nothing. It refuses just a reused id, a time too far ahead or an unpublished revision,
-  though the route also refuses an upload to a road that's full or has no design. The step that
-  saves a revision takes just a repeat or the next number, up to 1,000, and a new one becomes the
-  current design. A well-formed design is refused only if its points or sections are out of order,
-  or it has too few points, or a curve that overlaps another or an end.
+  repeat adds nothing. It refuses just a reused id, a time too far ahead, an unpublished revision or
+  an upload that the road has no room for, though the route also refuses one to a road with no
+  design. The step that saves a revision takes just a repeat or the next number, up to 1,000, and a
+  new one becomes the current design. A well-formed design is refused only if its points or sections
+  are out of order, or it has too few points, or a curve that overlaps another or an end.
+- **Room.** That step never refuses a repeat, nor a valid upload at old places that leaves the road
+  with at most 400,000 records. No route takes a road over that, or gives it a new place while
+  leaving it with over 200,000. Each place takes a record and has at most one stake, so no road has
+  over 200,000 standing, but that last step is our own reasoning, and isn't proved.
+- **Warnings.** The step that makes an upload's reply gives just the warnings described above, going
+  by all of the saved records at the upload's places, in the order sent and once for each record. If
+  a record has no warning, then one of that upload's own counts at its place. That step can only
+  read the store.
+- **Joining.** The library's sign-up is called only for a request that has passed the check of its
+  join code. The check's comparison accepts just the same text, or anything if `JOIN_CODE` isn't
+  set. That it's given the setting and the body's `join_code` is only tested. package.stet rules out
+  the library's other ways to make an account.
 - **Stored data.** No route changes or removes a record or a revision, publishing a revision adds no
   record, and a planting names a published revision. Only a road's managers change its team, only
   its designers or managers publish, and only its crews or managers add records. These rules are also
@@ -176,4 +188,7 @@ Only tested:
   requests and list of roads show nothing of a road, and nor does a cursor on another road.
 - That a refused upload saves nothing, that an acknowledged one survives crashes, power cuts and a
   full disk, and that callers who act at once get a consistent answer.
-- The limits on records, members and roads, and the largest design and upload.
+- That a short join code stops the server before it makes any data, and that the code is in no
+  reply, log or file.
+- The limits on members and roads, the largest design and upload, and that a road with 400,000
+  records still takes a repeat and lists its stakes and revisits.
