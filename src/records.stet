@@ -135,6 +135,15 @@ spec fn are_acceptable(entries: [Entry], state: State, viewer: Viewer, tx: Tx) -
   }
 }
 
+// Nothing else is added or changed, so a repeat adds nothing.
+spec fn adds_only(entries: [Entry], before: State, after: State, road_id: Str, crew: Str) -> Bool {
+  every key: RecordKey {
+    identical(after.records.row(key), before.records.row(key))
+      or (before.records.row(key) is none
+        and any entry in entries { key == (road_id, crew, entry.id) })
+  }
+}
+
 spec fn are_at_old_places(entries: [Entry], state: State, viewer: Viewer) -> Bool {
   every entry in entries { state.is_visited(viewer.road_id(), entry.visit().place) }
 }
@@ -148,6 +157,20 @@ fn save_upload(edit state: State, tx: Tx, viewer: Viewer, entries: [Entry]) -> I
     == (is_acceptable
       and (state.record_count(viewer.road_id()) == count_before
         or state.record_count(viewer.road_id()) <= if is_correction { 400_000 } else { 200_000 }))
+  claim adds_only(entries, old state, state, viewer.road_id(), tx.user_id)
+  claim if succeeds {
+    every entry in entries { entry.is_saved(state, viewer, tx.user_id) }
+  }
+
+  // A full road gets no new place, and no record past its last limit.
+  claim if succeeds and state.record_count(viewer.road_id()) > 200_000 {
+    every key: RecordKey {
+      if (old state).records.row(key) is none and viewer.saved_record(state, key) is some(record) {
+        (old state).is_visited(viewer.road_id(), record.visit.place)
+          and state.record_count(viewer.road_id()) <= 400_000
+      }
+    }
+  }
 
   // A wrong stake can be put right, for as long as the road has room for any record.
   claim if is_acceptable and is_correction and count_before + entries.size <= 400_000 { succeeds }
@@ -177,13 +200,7 @@ fn save_entries(edit state: State, tx: Tx, viewer: Viewer, entries: [Entry]) -> 
     every entry in entries { entry.is_saved(state, viewer, tx.user_id) }
   }
 
-  // Nothing else is added or changed, so a repeat adds nothing.
-  claim every key: RecordKey {
-    identical(state.records.row(key), (old state).records.row(key))
-      or ((old state).records.row(key) is none
-        and any entry in entries { key == (road_id, tx.user_id, entry.id) })
-  }
-
+  claim adds_only(entries, old state, state, road_id, tx.user_id)
   claim if succeeds {
     result == state.records.count_in(:all) - (old state).records.count_in(:all)
       and result == state.record_count(road_id) - (old state).record_count(road_id)
@@ -203,11 +220,7 @@ fn save_entries(edit state: State, tx: Tx, viewer: Viewer, entries: [Entry]) -> 
       done.is_saved(state, viewer, tx.user_id) and done.is_acceptable(old state, viewer, tx)
     }
 
-    invariant every key: RecordKey {
-      identical(state.records.row(key), (old state).records.row(key))
-        or ((old state).records.row(key) is none
-          and any done in entries[..at] { key == (road_id, tx.user_id, done.id) })
-    }
+    invariant adds_only(entries[..at], old state, state, road_id, tx.user_id)
 
     key = (road, tx.user_id, entry.id)
     if state.records.get(key) is some(saved) {

@@ -44,6 +44,7 @@ spec fn first_of_each(records: [Record]) -> [Record] {
   if earlier.has(last) { first_of_each(earlier) } else { first_of_each(earlier) + [last] }
 }
 
+// The warnings that README.md promises, worked out slowly and plainly.
 pub spec fn all_due(sent: [Record], saved: [Record]) -> [Warning] {
   first_of_each(sent).filter_map(record => warning_due(record, sent, saved))
 }
