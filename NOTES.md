@@ -1,12 +1,15 @@
 # Notes
 
 ## Rules that must always hold
-1. A design revision never alters a ground height that a crew measured.
-2. Each height is the design's exact height, rounded once to the nearest millimeter, with halves
-   going away from zero.
-3. A stake is listed for revisiting exactly when its written marking is further from that height,
-   under the current design, than the tolerance.
-4. Digging or filling as a fresh marking says brings the measured ground to the design's height.
+1. No design revision changes a stake's place, its measured ground, its layer or anything written on
+   it.
+2. Each height is the design's exact height at the exact offset of the stake's point (or of the stake,
+   if it names none), less its layer's depth. That's rounded once to the nearest millimeter, with
+   halves going away from zero, and so is a point's offset.
+3. A stake is listed for revisiting exactly when its written cut or fill, or its written distance, is
+   off by more than its tolerance, for the point and layer that it names in the current design.
+4. Following a fresh marking and distance leads to the current design's point and layer. Uploading
+   them is never refused as out of range, and makes the stake good.
 5. Each stake to revisit is in exactly one stretch, and a stretch is never split or joined wrongly.
 6. A record or a revision that was accepted is never lost or changed, and sending it again doesn't
    add it twice.
@@ -18,16 +21,25 @@
    changes what's saved or which stakes are listed.
 10. No road has over 400,000 records or over 200,000 standing stakes.
 11. While a join code is set, no account is made without it. The code is in no reply or log.
+12. A planting's layer is one that its own revision has, and no revision has two of the same name.
 
 ## Other rules
 - A stretch ends at a gap of over 50 m between wrong stakes, unless the caller gives another. The gap
   is along the centerline, on either side of the road, and good stakes in it make no difference.
 - Asking for part of a road cuts a stretch off at that part's ends.
-- A stake beyond the current design's ends is listed apart, as off the design, and is in no stretch.
+- A stake that's beyond the current design's ends, or whose layer that design lacks, is listed apart,
+  as off the design, and is in no stretch.
 - Of two visits to a stake, the later record by the crews' own clocks counts, whichever was uploaded
   first. So a slow clock can make a new record lose to an older one. It's saved all the same, and
   so is a pull where no stake stands, since its planting may be uploaded later.
-- The current revision's tolerance applies to every stake.
+- A stake's tolerance is the current revision's: its layer's, or the general one if it names none.
+  The same tolerance applies to its height and to its distance.
+- A planting's `layer` or `point` that's null is the same as one that's left out, and is listed as
+  left out. A layer's name that's empty or too long gets `unknown_layer`, like any that isn't there.
+- A revision that has no layers is shown with `"layers": []`. The order of its layers is part of a
+  revision, so sending a saved one again with them in another order gets 409.
+- A cut or a fill may be up to 40,010,000 on any stake, since the farthest point of the deepest layer
+  can need that much.
 - A `join_code` that isn't text is a wrong one. A sign-up that's malformed, or lacks its name or
   password, gets 400 whatever its code.
 - A manager can add any account whose id they know. There are no invitations, and a member can't
@@ -45,7 +57,8 @@
   `already_done` if that was large. Sent again without a key, it gets its stakes and warnings as they
   are now.
 - A record is taken even if its marking was wrong from the start, or its revision doesn't reach its
-  place, since the stake is in the ground all the same. It's refused if that revision doesn't exist.
+  place, since the stake is in the ground all the same. It's refused if that revision doesn't exist,
+  or lacks its layer.
 - Stakes a millimeter apart are different stakes. To move one, a crew pulls it and plants another.
 - On a road with 200,000 records, a stake can be planted again wherever there has been a record, even
   a pull, but it can't be moved to a new place.
