@@ -1,5 +1,6 @@
 // One revision of a road's design, and the height that it intends at each place.
 import ./fraction
+import ./layers { Layers }
 import ./profile { Profile }
 import ./rational { Rational }
 import ./sections { Sections }
@@ -8,7 +9,13 @@ import ./units { Height, Offset, Station }
 // How far a marking may be from the design before its stake has to be revisited.
 pub type Tolerance = Int where 0 <= it <= 1_000_000
 
-pub data Design { tolerance_mm: Tolerance, profile: Profile, sections: Sections }
+// `tolerance_mm` is the finished surface's. Each layer has its own.
+pub data Design {
+  tolerance_mm: Tolerance,
+  profile: Profile,
+  sections: Sections,
+  layers: Layers = Layers { list: [] },
+}
 
 pub data Place { station_mm: Station, offset_mm: Offset }
 

@@ -284,7 +284,7 @@ fn drawing(elevation_mm: Int, lane_mm: Int = 3_500, end_mm: Int = 1_000_000) -> 
   whole =
     `{"tolerance_mm":10,"profile":[{"station_mm":0,"elevation_mm":HEIGHT,"curve_length_mm":0},`
       + `{"station_mm":END,"elevation_mm":HEIGHT,"curve_length_mm":0}],`
-      + `"sections":[{"station_mm":0,"left":SIDE,"right":SIDE}]}`
+      + `"sections":[{"station_mm":0,"left":SIDE,"right":SIDE}],"layers":[]}`
   whole
     .replace("SIDE", side)
     .replace("LANE", "{lane_mm}")
@@ -849,6 +849,70 @@ test "a height just short of a half rounds down, and one just over rounds up" wi
   })
 }
 
+// A layer as a designer sends it.
+data SentLayer is Json { name: Text, depth_mm: Int, tolerance_mm: Int }
+
+const subgrade = SentLayer { name: "subgrade", depth_mm: 450, tolerance_mm: 30 }
+const base = SentLayer { name: "base", depth_mm: 150, tolerance_mm: 15 }
+
+// A level road of 1 km, with a tolerance of 10 mm.
+fn layered(
+  layers: List<SentLayer> = [subgrade, base],
+  sections: List<Section> = plain,
+  elevation_mm: Int = 100_000,
+) -> Text {
+  level = drawing_of([pvi(0, elevation_mm), pvi(1_000_000, elevation_mm)], sections)
+  level.trim_suffix("}") + `,"layers":` + json.encode(layers) + "}"
+}
+
+test "layers are part of a revision, and are shown in the order sent" with scenarios {
+  with_server(() => {
+    site = new_site()
+    expect site.publish(1, layered()).status() == 201
+    expect site.publish(1, layered()).status() == 200
+    expect site.publish(1, layered([base, subgrade])).text_at("error") == "wrong_revision"
+    expect site.publish(2, layered([]).replace(`,"layers":[]`, "")).status() == 201
+    expect site.publish(2, layered([])).status() == 200
+
+    power_loss()
+    start([])
+    expect site.crew.get("{site.path}/designs/1").body == layered()
+    expect site.crew.get("{site.path}/designs/2").body == layered([])
+  })
+}
+
+fn numbered_layers(count: Int) -> List<SentLayer> {
+  List.filled_by(count, at => SentLayer { ..base, name: "{at}" })
+}
+
+test "layers are taken up to their limits, and refused past them" with scenarios {
+  with_server(() => {
+    site = new_site()
+    for (bad, field) in [
+      (layered([base, SentLayer { ..subgrade, name: "base" }]), "layers[1].name"),
+      (layered([base, subgrade, base]), "layers[2].name"),
+      (layered(numbered_layers(17)), "layers"),
+      (layered([SentLayer { ..base, name: "" }]), "layers[0].name"),
+      (layered([SentLayer { ..base, name: "é".repeat(32) + "e" }]), "layers[0].name"),
+      (layered([SentLayer { ..base, depth_mm: -1 }]), "layers[0].depth_mm"),
+      (layered([SentLayer { ..base, depth_mm: 10_001 }]), "layers[0].depth_mm"),
+      (layered([SentLayer { ..base, tolerance_mm: -1 }]), "layers[0].tolerance_mm"),
+      (layered([base]).replace(`,"tolerance_mm":15`, ""), "layers[0].tolerance_mm"),
+      (layered([base]).replace(`,"depth_mm":150`, ""), "layers[0].depth_mm"),
+    ] {
+      reply = site.publish(1, bad)
+      expect reply.status() == 400 and reply.text_at("field") == field
+    }
+
+    expect site.publish(1, layered(numbered_layers(16))).status() == 201
+    expect site.publish(2, layered([
+      SentLayer { name: "é".repeat(32), depth_mm: 10_000, tolerance_mm: 1_000_000 },
+      SentLayer { name: "Base", depth_mm: 0, tolerance_mm: 0 },
+      base,
+    ])).status() == 201
+  })
+}
+
 // These ranges are small, so that visits share places and errors land on the tolerance.
 type Spot = Int where 0 <= it <= 4
 type Minute = Int where 0 <= it <= 59
@@ -1285,11 +1349,13 @@ test "a cursor from one road shows nothing of it on another" with scenarios {
 }
 
 fn set_up_customer(name: Str) -> Customer {
-  // A design has no text, so its length is what shows whose it is.
+  // A design without layers has no text, so its length is what shows whose it is.
   site = new_site(name)
   length_mm = 1_234_567_890 + name.bytes.sum(byte => Int(byte))
   expect site.publish(1, drawing(100_000, end_mm: length_mm)).status() == 201
   expect upload(site.crew, site, [good_stake("{name} stake", 0)]).status() == 200
+  own_layer = SentLayer { ..subgrade, name: "{name} layer" }
+  expect site.publish(2, layered([own_layer, base], elevation_mm: 100_500)).status() == 201
 
   Site { path, manager, designer, crew } = site
   spare = hire(manager, path, "{name}-spare", "manager")

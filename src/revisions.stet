@@ -7,12 +7,14 @@ import server/saved_state { Tx }
 import server/verbs { Verbs }
 import ./access { Viewer }
 import ./design { Design, Tolerance }
+import ./layers { Layer, Layers }
 import ./profile { Profile, Pvi }
 import ./sections { Section, Sections }
 import ./state { database, Revision, State }
 
 const max_revisions = 1_000
 const max_list_size = 5_000
+const max_layers = 16
 
 pub fn add_routes(edit router: http.Router<Text>) {
   router.read("GET /roads/:road/designs", list)
@@ -27,15 +29,26 @@ type PviList = List<Pvi> where it.size <= max_list_size, "may have 5,000 points"
 type SectionList = List<Section>
   where 1 <= it.size <= max_list_size, "must have 1 to 5,000 sections"
 
+type LayerList = List<Layer> where it.size <= max_layers, "may have 16 layers"
+
 // A design as it's sent and shown.
-pub data Drawing is Json { tolerance_mm: Tolerance, profile: PviList, sections: SectionList }
+pub data Drawing is Json {
+  tolerance_mm: Tolerance,
+  profile: PviList,
+  sections: SectionList,
+  layers: LayerList = [],
+}
 
 fn Drawing.to_design(self) -> Design {
-  claim succeeds == (profile.is_profile(@profile) and sections.are_in_order(@sections))
+  claim succeeds
+    == (profile.is_profile(@profile)
+      and sections.are_in_order(@sections)
+      and layers.have_own_names(@layers))
   claim if succeeds {
     result.tolerance_mm == @tolerance_mm
       and result.profile.points == @profile
       and result.sections.list == @sections
+      and result.layers.list == @layers
   }
 
   if profile.find_flaw(@profile) is some(flaw) {
@@ -53,10 +66,15 @@ fn Drawing.to_design(self) -> Design {
     fail invalid("sections[{at}].station_mm", "must be beyond the section before it")
   }
 
+  if layers.find_repeated_name(@layers) is some(at) {
+    fail invalid("layers[{at}].name", "is the name of an earlier layer")
+  }
+
   Design {
     tolerance_mm: @tolerance_mm,
     profile: Profile { points: @profile },
     sections: Sections { list: @sections },
+    layers: Layers { list: @layers },
   }
 }
 
@@ -161,5 +179,6 @@ pub fn drawing_for(state: State, caller: SignedIn<Text>, road: Str, revision: In
     tolerance_mm: design.tolerance_mm,
     profile: design.profile.points,
     sections: design.sections.list,
+    layers: design.layers.list,
   }
 }
