@@ -1,5 +1,6 @@
 import big { Integer }
 import ./fraction { Fraction }
+import ./layers { Layer }
 import ./profile { CurveLength, Pvi }
 import ./samples { pvi }
 import ./sections { Percent, Section, Side, Slope }
@@ -127,15 +128,13 @@ fn model_centerline(points: [Pvi], station: Int) -> Ratio? {
   none
 }
 
-fn model_value(list: [Section], place: Place, field: fn(Side) -> Int) -> Ratio {
-  values = list.map(
-    section => Ratio(field(if place.offset_mm < 0 { section.left } else { section.right }))
-  )
-  if place.station_mm <= list[0].station_mm { return values[0] }
+fn model_value(list: [Section], station: Int, is_left: Bool, field: fn(Side) -> Int) -> Ratio {
+  values = list.map(section => Ratio(field(if is_left { section.left } else { section.right })))
+  if station <= list[0].station_mm { return values[0] }
   for at in 1..list.size {
     (from, to) = (list[at - 1].station_mm, list[at].station_mm)
-    if place.station_mm <= to {
-      t = Ratio(place.station_mm - from, to - from)
+    if station <= to {
+      t = Ratio(station - from, to - from)
       return values[at - 1].plus(values[at].minus(values[at - 1]).times(t))
     }
   }
@@ -143,15 +142,28 @@ fn model_value(list: [Section], place: Place, field: fn(Side) -> Int) -> Ratio {
   values[list.size - 1]
 }
 
-fn model_rise(list: [Section], place: Place) -> Ratio {
-  lane_edge = model_value(list, place, side => side.lane_width_mm)
-  hinge = lane_edge.plus(model_value(list, place, side => side.shoulder_width_mm))
-  unit = Ratio(1, 100_000)
-  lane = model_value(list, place, side => side.lane_slope_percent.units).times(unit)
-  shoulder = model_value(list, place, side => side.shoulder_slope_percent.units).times(unit)
-  beyond = model_value(list, place, side => side.side_slope_percent.units).times(unit)
+fn model_offset(list: [Section], station: Int, point: PointName) -> Ratio {
+  if point is :centerline { return Ratio(0) }
+  is_left = point.name.starts_with("left")
+  var out = model_value(list, station, is_left, side => side.lane_width_mm)
+  if point.name.contains("shoulder") {
+    out = out.plus(model_value(list, station, is_left, side => side.shoulder_width_mm))
+  }
 
-  out = Ratio(place.offset_mm.abs())
+  if is_left { out.times(Ratio(-1)) } else { out }
+}
+
+fn model_rise(list: [Section], station: Int, offset: Ratio) -> Ratio {
+  is_left = offset.top.sign() < 0
+  lane_edge = model_value(list, station, is_left, side => side.lane_width_mm)
+  hinge = lane_edge.plus(model_value(list, station, is_left, side => side.shoulder_width_mm))
+  unit = Ratio(1, 100_000)
+  lane = model_value(list, station, is_left, side => side.lane_slope_percent.units).times(unit)
+  shoulder =
+    model_value(list, station, is_left, side => side.shoulder_slope_percent.units).times(unit)
+  beyond = model_value(list, station, is_left, side => side.side_slope_percent.units).times(unit)
+
+  out = offset.times(Ratio(offset.top.sign()))
   if out.is_at_most(lane_edge) { return out.times(lane) }
   at_edge = lane_edge.times(lane)
   if out.is_at_most(hinge) { return at_edge.plus(out.minus(lane_edge).times(shoulder)) }
@@ -164,12 +176,30 @@ fn expect_exact_height(design: Design, place: Place) {
     return
   }
 
-  rise = model_rise(design.sections.list, place)
+  rise = model_rise(design.sections.list, place.station_mm, Ratio(place.offset_mm))
   expect design.height_mm(place) == centerline.plus(rise).rounded()
 
   // Comparing the parts shows a loss of precision even where it doesn't change the millimeter.
   expect design.profile.height_mm(place.station_mm) is some(part) and centerline.equals(part)
   expect rise.equals(design.sections.rise_mm(place.station_mm, place.offset_mm))
+}
+
+fn expect_exact_points(surface: Design, place: Place, depth_mm: LayerDepth) {
+  layer = Layer { name: "base", depth_mm, tolerance_mm: 0 }
+  design = Design { ..surface, layers: Layers { list: [layer] } }
+  (list, station) = (design.sections.list, place.station_mm)
+  centerline = model_centerline(design.profile.points, station)
+  for point in PointName.all.map(name => some(name)) + [none] {
+    offset = point.map(name => model_offset(list, station, name)) else Ratio(place.offset_mm)
+    rise = model_rise(list, station, offset)
+    expect rise.equals(design.sections.rise_mm(station, place.offset_mm, point))
+    expect design.height_mm(place, "base", point)
+      == centerline.map(height => height.plus(rise).minus(Ratio(depth_mm)).rounded())
+
+    if point is some(name) {
+      expect design.across_mm(place, name) == offset.rounded() - place.offset_mm
+    }
+  }
 }
 
 // Makes a valid profile of any points, by ordering them and shortening curves until they fit.
@@ -222,10 +252,12 @@ test "heights agree with the textbook's formulas" (
   first: Section,
   more: List<Section>,
   place: Place,
+  depth_mm: LayerDepth,
 ) {
   design = fitted_design(points, more + [first]) else return
   for station_mm in landmarks(design) + [place.station_mm] {
     expect_exact_height(design, Place { ..place, station_mm })
+    expect_exact_points(design, Place { ..place, station_mm }, depth_mm)
   }
 }
 
@@ -245,6 +277,7 @@ test "the longest curve, on the longest grades and taper, has exact heights" {
   offset_mm = each(-1_000_000, 1_000_000)
   for station_mm in landmarks(design) {
     expect_exact_height(design, Place { station_mm, offset_mm })
+    expect_exact_points(design, Place { station_mm, offset_mm }, 10_000)
   }
 }
 
@@ -282,6 +315,17 @@ test "every height of a miniature is exact, though many end in just a half" (min
   design = miniature.design(length => length) else return
   for station_mm in 0..=12 {
     for offset_mm in 0..=7 { expect_exact_height(design, Place { station_mm, offset_mm }) }
+  }
+}
+
+test "every point of a miniature's layers is exact" (
+  miniature: Miniature,
+  offset_mm: Few,
+  depth_mm: Spot,
+) {
+  design = miniature.design(length => length) else return
+  for station_mm in 0..=12 {
+    expect_exact_points(design, Place { station_mm, offset_mm }, depth_mm)
   }
 }
 

@@ -28,3 +28,13 @@ pub fn find_repeated_name(layers: [Layer]) -> Int? {
 }
 
 pub data Layers { list: List<Layer> } where find_repeated_name(list) is none
+
+// Returns the layer with just this name.
+pub fn Layers.named(self, name: Str) -> read Layer? {
+  claim if result is some(layer) { @list.has(layer) and layer.name == name }
+  claim every layer in @list {
+    if layer.name == name { result == layer }
+  }
+
+  @list.first_where(layer => layer.name == name)
+}

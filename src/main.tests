@@ -913,6 +913,85 @@ test "layers are taken up to their limits, and refused past them" with scenarios
   })
 }
 
+// A planting as a crew sends it.
+data SentPlanting is Json {
+  revision: Int = 1,
+  ground_mm: Int = 99_000,
+  marking: json.RawJson,
+  layer: Text? = none,
+}
+
+// `rise` is the written fill, or the cut if it's negative.
+fn marked(rise: Int, take layer: Text? = none) -> SentPlanting {
+  SentPlanting { marking: raw_marking(rise), layer }
+}
+
+fn SentPlanting.at(self, station_mm: Int, offset_mm: Int = 8_000) -> Sent {
+  action = json.object().put("planted", self).finish()
+  Sent { id: "{station_mm} {offset_mm}", station_mm, offset_mm, at: "08:00:00.000", action }
+}
+
+fn layered_site(design: Str = layered()) -> Site {
+  site = new_site()
+  expect site.publish(1, design).status() == 201
+  site
+}
+
+// Uploads the records, and returns the stakes at their places.
+fn Site.send(self, records: [Sent]) -> List<ShownStake> {
+  json.decode<List<ShownStake>>(upload(@crew, self, records).json_at("stakes"))
+}
+
+fn Site.stakes(self) -> List<ShownStake> {
+  json.decode<List<ShownStake>>(@crew.get("{@path}/stakes").json_at("stakes"))
+}
+
+test "a stake is judged by its layer's depth and tolerance" with scenarios {
+  with_server(() => {
+    shown = layered_site().send([
+      marked(825, "base").at(0, 2_000),
+      marked(826, "base").at(20_000, 2_000),
+      marked(540, "subgrade").at(40_000, 2_000),
+      marked(971).at(60_000, 2_000),
+      marked(540, "subgrade").at(1_000_001, 2_000),
+    ])
+
+    expect shown.map(stake => stake.layer) == ["base", "base", "subgrade", none, "subgrade"]
+    expect shown.map(stake => stake.current_height_mm) == [99_810, 99_810, 99_510, 99_960, none]
+    expect shown.map(stake => stake.error_mm) == [15, 16, 30, 11, none]
+    expect shown.map(stake => stake.tolerance_mm) == [15, 15, 30, 10, none]
+    expect shown.map(stake => stake.status) == ["good", "revisit", "good", "revisit", "off_design"]
+  })
+}
+
+test "a layer's depth is taken off before its height is rounded" with scenarios {
+  with_server(() => {
+    // The surface is at 99.5, which alone would round up. The layer is at -350.5.
+    shown = layered_site(layered(elevation_mm: 100)).send([marked(0, "subgrade").at(20_000, 25)])
+    expect shown[0].staked_height_mm == -351 and shown[0].current_height_mm == -351
+  })
+}
+
+test "a layer that isn't in the planting's own revision refuses the whole upload" with scenarios {
+  with_server(() => {
+    site = layered_site()
+    expect site.publish(2, layered([SentLayer { ..base, name: "topsoil" }])).status() == 201
+    for unknown in [
+      SentPlanting { ..marked(0, "subgrade"), revision: 2 },
+      marked(0, "topsoil"),
+      marked(0, "Subgrade"),
+      marked(0, ""),
+      marked(0, "e".repeat(65)),
+    ] {
+      reply = upload(site.crew, site, [marked(120).at(0), unknown.at(20_000)])
+      expect reply.status() == 400 and reply.text_at("error") == "unknown_layer"
+      expect reply.text_at("field") == "records[1].action.planted.layer"
+    }
+
+    expect site.record_count() == 0
+  })
+}
+
 // These ranges are small, so that visits share places and errors land on the tolerance.
 type Spot = Int where 0 <= it <= 4
 type Minute = Int where 0 <= it <= 59
@@ -1051,6 +1130,8 @@ data ShownStake {
   fresh_marking: json.RawJson?,
   error_mm: Int?,
   status: Text,
+  layer: Text?,
+  tolerance_mm: Int?,
 }
 
 ShownStake is Json { writes_null = true }
@@ -1058,7 +1139,9 @@ data ShownStretch is Json { from_mm: Int, to_mm: Int, stakes: List<ShownStake> }
 
 data Book { plans: List<Plan>, entered: List<Entered> = [] }
 
-fn raw_marking(rise: Int) -> json.RawJson { json.decode<json.RawJson>(marking_of(rise)) }
+fn raw_marking(rise: Int) -> json.RawJson {
+  json.try_decode<json.RawJson>(marking_of(rise)) else panic("a marking is JSON")
+}
 
 fn Book.counting_at(self, spot: Int, lateral: Int) -> Entered? {
   here = @entered.filter(entry => entry.note.spot == spot and entry.note.lateral == lateral)
@@ -1090,6 +1173,8 @@ fn Book.stake_at(self, spot: Int, lateral: Int) -> ShownStake? {
       none => "off_design"
       some(off) => if off.abs() > current.tolerance { "revisit" } else { "good" }
     },
+    layer: none,
+    tolerance_mm: height.map(_ => current.tolerance),
   }
 }
 
@@ -1356,6 +1441,8 @@ fn set_up_customer(name: Str) -> Customer {
   expect upload(site.crew, site, [good_stake("{name} stake", 0)]).status() == 200
   own_layer = SentLayer { ..subgrade, name: "{name} layer" }
   expect site.publish(2, layered([own_layer, base], elevation_mm: 100_500)).status() == 201
+  on_layer = SentPlanting { ..marked(0, own_layer.name), revision: 2 }
+  expect upload(site.crew, site, [on_layer.at(20_000)]).status() == 200
 
   Site { path, manager, designer, crew } = site
   spare = hire(manager, path, "{name}-spare", "manager")

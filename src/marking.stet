@@ -3,7 +3,7 @@ import json { Json }
 import ./units { Elevation, Height }
 
 // Enough to reach any Height from any Elevation.
-pub type Depth = Int where 0 <= it <= 30_000_000
+pub type Depth = Int where 0 <= it <= 40_010_000
 
 // The direction is a word and not a sign, since crews and programs disagree on which is negative.
 pub type Marking = cut(Depth) | fill(Depth) | on_grade

@@ -6,7 +6,8 @@ import ./marking { Marking }
 import ./units { Elevation }
 
 // `revision` is the design that the crew worked from, and `marking` is what they really wrote.
-pub data Planting { revision: Int, ground_mm: Elevation, marking: Marking }
+// It leads to `layer`, or to the finished surface if they named none.
+pub data Planting { revision: Int, ground_mm: Elevation, marking: Marking, layer: Text? = none }
 
 // Marking a stake afresh counts as planting it again.
 pub type Action = planted(Planting) | pulled

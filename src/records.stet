@@ -117,13 +117,15 @@ spec fn Entry.is_saved(self, state: State, viewer: Viewer, crew: Str) -> Bool {
     and @is_sent_as(record, crew)
 }
 
-// A repeat, or a record with an unused id, a believable time and a published revision.
+// A repeat, or a record with an unused id, a believable time and a published revision that has its
+// layer.
 spec fn Entry.is_acceptable(self, state: State, viewer: Viewer, tx: Tx) -> Bool {
   @is_saved(state, viewer, tx.user_id)
     or (state.records.row((viewer.road_id(), tx.user_id, @id)) is none
       and @recorded_at <= tx.now + 5m
       and if @action is :planted(planting) {
-        state.revisions.row((viewer.road_id(), planting.revision)) is not none
+        viewer.saved_design(state, planting.revision) is some(design)
+          and design.has_layer(planting.layer)
       })
 }
 
@@ -228,7 +230,7 @@ fn save_entries(edit state: State, tx: Tx, viewer: Viewer, entries: [Entry]) -> 
         fail blame(error.conflict("is the id of a different record", code: "id_reused"), at, "id")
       }
     } else {
-      check_new(state, tx, road, at, entry)
+      check_new(state, tx, viewer, at, entry)
       state.records.insert(key, Private(road, entry.visit()))
       added += 1
     }
@@ -237,14 +239,24 @@ fn save_entries(edit state: State, tx: Tx, viewer: Viewer, entries: [Entry]) -> 
   added
 }
 
-fn check_new(state: State, tx: Tx, road: Str, at: Int, entry: Entry) {
+fn check_new(state: State, tx: Tx, viewer: Viewer, at: Int, entry: Entry) {
   if entry.recorded_at > tx.now + max_clock_lead {
     fail blame(error.bad_request("is in the future", code: "in_future"), at, "recorded_at")
   }
 
-  if entry.action is :planted(planting) and not state.revisions.has((road, planting.revision)) {
+  :planted(planting) = entry.action else return
+  has_layer = viewer.read_revision(
+    state,
+    planting.revision,
+    saved => saved.design.has_layer(planting.layer),
+  ) else {
     unknown = error.bad_request("hasn't been published", code: "unknown_revision")
     fail blame(unknown, at, "action.planted.revision")
+  }
+
+  if not has_layer {
+    unknown = error.bad_request("isn't a layer of that revision", code: "unknown_layer")
+    fail blame(unknown, at, "action.planted.layer")
   }
 }
 

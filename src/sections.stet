@@ -41,35 +41,66 @@ pub fn find_out_of_order(sections: [Section]) -> Int? {
 pub data Sections { list: List<Section> }
   where not list.is_empty() and find_out_of_order(list) is none
 
-// How far the surface is above the centerline, as a surveying textbook gives it.
-pub spec fn Sections.exact_rise(self, station: Int, offset: Int) -> Rational {
-  next = @list.find_where(section => section.station_mm >= station) else {
-    last = @list[@list.size - 1].side_at(offset)
-    return textbook_rise(last, last, exactly(0), offset.abs())
-  }
+// A point of the road that a stake may be marked for. An edge is the strip's outer one.
+pub type PointName =
+  | centerline
+  | left_lane_edge
+  | right_lane_edge
+  | left_shoulder_edge
+  | right_shoulder_edge
+
+// The sections on each side of a station, and how far it is from the first to the second.
+spec fn Sections.around(self, station: Int) -> (Section, Section, Rational) {
+  last = @list[@list.size - 1]
+  next =
+    @list.find_where(section => section.station_mm >= station) else return (last, last, exactly(0))
 
   to = @list[next]
-  if next == 0 {
-    return textbook_rise(to.side_at(offset), to.side_at(offset), exactly(0), offset.abs())
-  }
+  if next == 0 { return (to, to, exactly(0)) }
 
   from = @list[next - 1]
-  along = ratio(station - from.station_mm, to.station_mm - from.station_mm)
-  textbook_rise(from.side_at(offset), to.side_at(offset), along, offset.abs())
+  (from, to, ratio(station - from.station_mm, to.station_mm - from.station_mm))
 }
 
-spec fn Section.side_at(self, offset: Int) -> Side {
-  if offset < 0 { @left } else { @right }
+// Where a point is at this station, with nothing rounded.
+pub spec fn Sections.exact_offset(self, station: Int, point: PointName) -> Rational {
+  (from, to, along) = @around(station)
+  blend(from.textbook_offset(point), to.textbook_offset(point), along)
+}
+
+spec fn Section.textbook_offset(self, point: PointName) -> Int {
+  match point {
+    :centerline => 0
+    :left_lane_edge => -@left.lane_width_mm
+    :right_lane_edge => @right.lane_width_mm
+    :left_shoulder_edge => -(@left.lane_width_mm + @left.shoulder_width_mm)
+    :right_shoulder_edge => @right.lane_width_mm + @right.shoulder_width_mm
+  }
+}
+
+// The offset that a stake's marking is for: its point's, or its own if it names none.
+pub spec fn Sections.marked_offset(self, station: Int, offset: Int, point: PointName?) -> Rational {
+  if point is some(name) { @exact_offset(station, name) } else { exactly(offset) }
+}
+
+// How far the surface is above the centerline, as a surveying textbook gives it.
+pub spec fn Sections.exact_rise(self, station: Int, offset: Rational) -> Rational {
+  (from, to, along) = @around(station)
+  if offset.top < 0 {
+    textbook_rise(from.left, to.left, along, ratio(-offset.top, offset.bottom))
+  } else {
+    textbook_rise(from.right, to.right, along, offset)
+  }
 }
 
 // `along` goes from 0 at the side `a` to 1 at the side `b`.
-spec fn textbook_rise(a: Side, b: Side, along: Rational, distance: Int) -> Rational {
+spec fn textbook_rise(a: Side, b: Side, along: Rational, distance: Rational) -> Rational {
   lane_width = blend(a.lane_width_mm, b.lane_width_mm, along)
   shoulder_width = blend(a.shoulder_width_mm, b.shoulder_width_mm, along)
   lane = blend_slopes(a.lane_slope_percent, b.lane_slope_percent, along)
   shoulder = blend_slopes(a.shoulder_slope_percent, b.shoulder_slope_percent, along)
   side = blend_slopes(a.side_slope_percent, b.side_slope_percent, along)
-  walk_out(exactly(distance), lane_width, shoulder_width, lane, shoulder, side)
+  walk_out(distance, lane_width, shoulder_width, lane, shoulder, side)
 }
 
 spec fn walk_out(
@@ -97,12 +128,15 @@ spec fn blend_slopes(start: Slope, end: Slope, along: Rational) -> Rational {
   blend(start.units, end.units, along).times(ratio(1, 1_000 * 100))
 }
 
-// Exactly how far the surface is above the centerline. The first section also applies before its
-// station, and the last one after.
-pub fn Sections.rise_mm(self, station: Station, offset: Offset) -> Fraction {
-  claim never panics  // So no design overflows the fraction.
-  claim result.value().equals(@exact_rise(station, offset))
-  claim result.value().is_within(10 * offset.abs())
+// The road's shape at one station, on its way from one section to the next.
+data Slice { from: Section, to: Section, progress: Progress }
+
+// The first section also applies before its station, and the last one after.
+fn Sections.slice_at(self, station: Station) -> Slice {
+  claim never panics
+  claim result.progress.whole <= 2 * max_station
+  claim @around(station)
+    == (result.from, result.to, ratio(result.progress.done, result.progress.whole))
 
   next = @list.partition_point(section => section.station_mm < station)
   (from, to) = (@list[max(next - 1, 0)], @list[min(next, @list.size - 1)])
@@ -112,19 +146,78 @@ pub fn Sections.rise_mm(self, station: Station, offset: Offset) -> Fraction {
     Progress.of(station, from.station_mm, to.station_mm)
   }
 
-  (start, end) = if offset < 0 { (from.left, to.left) } else { (from.right, to.right) }
-  side_rise_mm(start, end, progress, offset.abs())
+  Slice { from, to, progress }
+}
+
+// A point's offset, multiplied by `progress.whole`.
+fn Slice.scaled_offset(self, point: PointName) -> i128 {
+  claim never panics
+  claim result.abs() <= 2_000_000 * @progress.whole
+  claim ratio(result, @progress.whole) == blend(
+    @from.textbook_offset(point),
+    @to.textbook_offset(point),
+    ratio(@progress.done, @progress.whole),
+  )
+
+  @progress.scaled_between(@from.offset_of(point), @to.offset_of(point))
+}
+
+fn Section.offset_of(self, point: PointName) -> Int {
+  side = if point is :left_lane_edge | :left_shoulder_edge { @left } else { @right }
+  distance = match point {
+    :centerline => 0
+    :left_lane_edge | :right_lane_edge => side.lane_width_mm
+    :left_shoulder_edge | :right_shoulder_edge => side.lane_width_mm + side.shoulder_width_mm
+  }
+
+  if point is :left_lane_edge | :left_shoulder_edge { -distance } else { distance }
+}
+
+// Exactly where a point is at this station.
+pub fn Sections.offset_mm(self, station: Station, point: PointName) -> Fraction {
+  claim never panics
+  claim result.value() == @exact_offset(station, point)
+  claim result.value().is_within(2_000_000)
+
+  slice = @slice_at(station)
+  Fraction { numerator: slice.scaled_offset(point), denominator: slice.progress.whole }
+}
+
+// Exactly how far the surface is above the centerline at `point`, or at `offset` if there's none.
+pub fn Sections.rise_mm(
+  self,
+  station: Station,
+  offset: Offset,
+  point: PointName? = none,
+) -> Fraction {
+  claim never panics  // So no design overflows the fraction.
+  claim result.value().equals(@exact_rise(station, @marked_offset(station, offset, point)))
+  claim result.value().is_within(20_000_000), result.denominator <= 1 << 90
+
+  slice = @slice_at(station)
+  Slice { from, to, progress } = slice
+  scaled = if point is some(name) {
+    slice.scaled_offset(name)
+  } else {
+    i128(offset) * progress.whole
+  }
+
+  (start, end) = if scaled < 0 { (from.left, to.left) } else { (from.right, to.right) }
+  side_rise_mm(start, end, progress, scaled.abs())
 }
 
 const units_in_100_percent = 100_000
 
-// Each run and each slope here is multiplied by `progress.whole`, which the denominator undoes.
-fn side_rise_mm(start: Side, end: Side, progress: Progress, distance_mm: Width) -> Fraction {
-  proved require progress.whole <= 2 * max_station
+// `distance`, and each run and slope here, is multiplied by `progress.whole`, which the denominator
+// undoes.
+fn side_rise_mm(start: Side, end: Side, progress: Progress, distance: i128) -> Fraction {
+  proved require progress.whole <= 2 * max_station and 0 <= distance <= 2_000_000 * progress.whole
   claim never panics
-  claim result.value().is_within(10 * distance_mm)  // No slope is over 1,000%.
-  claim result.value()
-    .equals(textbook_rise(start, end, ratio(progress.done, progress.whole), distance_mm))
+  claim result.value().is_within(20_000_000)  // No slope is over 1,000%.
+  claim result.denominator <= 1 << 90
+  claim result.value().equals(
+    textbook_rise(start, end, ratio(progress.done, progress.whole), ratio(distance, progress.whole))
+  )
 
   lane_width = progress.scaled_between(start.lane_width_mm, end.lane_width_mm)
   shoulder_width = progress.scaled_between(start.shoulder_width_mm, end.shoulder_width_mm)
@@ -132,7 +225,6 @@ fn side_rise_mm(start: Side, end: Side, progress: Progress, distance_mm: Width) 
   shoulder_slope = scaled_slope(start.shoulder_slope_percent, end.shoulder_slope_percent, progress)
   side_slope = scaled_slope(start.side_slope_percent, end.side_slope_percent, progress)
 
-  distance = i128(distance_mm) * progress.whole
   lane = min(distance, lane_width)
   shoulder = min(distance - lane, shoulder_width)
   beyond = distance - lane - shoulder
@@ -151,7 +243,7 @@ fn side_rise_mm(start: Side, end: Side, progress: Progress, distance_mm: Width) 
   prove blend_slopes(start.side_slope_percent, end.side_slope_percent, along)
     == ratio(side_slope, progress.whole * 100_000)
   proof walk_in_one_sum(
-    distance_mm, progress.whole, lane_width, shoulder_width, lane_slope, shoulder_slope, side_slope,
+    distance, progress.whole, lane_width, shoulder_width, lane_slope, shoulder_slope, side_slope,
   )
   Fraction {
     numerator: lane * lane_slope + shoulder * shoulder_slope + beyond * side_slope,
@@ -184,13 +276,13 @@ proof fn walk_in_one_sum(
 ) {
   require whole > 0, shoulder_width >= 0
 
-  spec lane = min(out * whole, lane_width)
-  spec shoulder = min(out * whole - lane, shoulder_width)
+  spec lane = min(out, lane_width)
+  spec shoulder = min(out - lane, shoulder_width)
   spec sum =
-    ratio(lane * s1 + shoulder * s2 + (out * whole - lane - shoulder) * s3, whole * whole * 100_000)
+    ratio(lane * s1 + shoulder * s2 + (out - lane - shoulder) * s3, whole * whole * 100_000)
   spec unit = whole * 100_000
   spec walked = walk_out(
-    exactly(out),
+    ratio(out, whole),
     ratio(lane_width, whole),
     ratio(shoulder_width, whole),
     ratio(s1, unit),
@@ -199,25 +291,25 @@ proof fn walk_in_one_sum(
   )
   claim sum.equals(walked)
 
-  prove exactly(out).minus(ratio(lane_width, whole)).is_at_most(ratio(shoulder_width, whole))
-    == (out * whole - lane_width <= shoulder_width)
-  if out * whole <= lane_width {
+  prove ratio(out, whole).minus(ratio(lane_width, whole)).is_at_most(ratio(shoulder_width, whole))
+    == (out - lane_width <= shoulder_width)
+  if out <= lane_width {
     // On the lane it's the sum that has the common factor. Further out, it's the walk.
     same_when_scaled(walked, sum, whole)
-  } else if out * whole - lane_width <= shoulder_width {
+  } else if out - lane_width <= shoulder_width {
     same_when_scaled(sum, walked, whole * unit)
   } else {
     at_hinge = ratio(lane_width, whole)
       .times(ratio(s1, unit))
       .plus(ratio(shoulder_width, whole).times(ratio(s2, unit)))
-    beyond = exactly(out)
+    beyond = ratio(out, whole)
       .minus(ratio(lane_width, whole))
       .minus(ratio(shoulder_width, whole))
       .times(ratio(s3, unit))
     same_when_scaled(ratio(lane * s1 + shoulder * s2, sum.bottom), at_hinge, sum.bottom)
     tops_add_up(
       lane * s1 + shoulder * s2,
-      (out * whole - lane - shoulder) * s3,
+      (out - lane - shoulder) * s3,
       sum.bottom,
       at_hinge,
       beyond,

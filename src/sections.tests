@@ -39,6 +39,18 @@ test "widths and slopes change evenly between sections" {
   expect is_exactly(bend().rise_mm(each(100_000, 900_000), 4_500), 180)
 }
 
+test "a point follows its strip's outer edge, whatever the stake's offset" {
+  (point, offset_mm, rise_mm) = each(
+    (PointName.centerline, 0, 0),
+    (PointName.left_lane_edge, -3_000, -60),
+    (PointName.left_shoulder_edge, -5_000, -140),
+    (PointName.right_lane_edge, 4_000, 40),
+    (PointName.right_shoulder_edge, 6_000, -40),
+  )
+  expect is_exactly(bend().offset_mm(50_000, point), offset_mm)
+  expect is_exactly(bend().rise_mm(50_000, each(-8_000, 0, 8_000), point), rise_mm)
+}
+
 test "sections have to be in order" {
   [first, second] = bend().list else panic("the bend has two")
   expect find_out_of_order([first, second]) is none

@@ -181,6 +181,17 @@ pub State is saved_state.Stored {
     kept_revision_exists = tx.keeps_rule("a planting names a published revision", revision_exists)
     proved require kept_revision_exists
 
+    layer_exists = records.all_changes(before.records, ((road, _, _), _, row) => {
+      reader = private_rows.read_as(road)
+      some(:planted(planting)) = row?.read(reader)?.action else return true
+      revisions.read((road, planting.revision), stored => {
+        stored.read(reader) is some(revision) and revision.design.has_layer(planting.layer)
+      }) == true
+    })
+
+    kept_layer_exists = tx.keeps_rule("a planting's layer is in its revision", layer_exists)
+    proved require kept_layer_exists
+
     // Each place takes a record and has at most one stake, so this limits the standing stakes too.
     has_room = records.all_changes(before.records, ((road, _, _), _, row) => {
       visit = row?.read(private_rows.read_as(road))

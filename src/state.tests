@@ -2,6 +2,7 @@
 // would notice if a rule were weakened or removed.
 
 import ./design { Place }
+import ./layers { Layer, Layers }
 import ./merge { Planting }
 import ./samples
 import ./units { Elevation, Offset, Station }
@@ -11,7 +12,8 @@ fn put_road(edit state: State, id: Str, team: [(Text, Role)]) {
 }
 
 fn put_revision(edit state: State, number: Int, elevation_mm: Elevation = 0, owner: Str = "a1") {
-  design = samples.level_design(elevation_mm)
+  base = Layer { name: "base {number}", depth_mm: 150, tolerance_mm: 15 }
+  design = Design { ..samples.level_design(elevation_mm), layers: Layers { list: [base] } }
   revision = Revision { design, published_by: "dee", published_at: Moment.epoch() }
   state.revisions.put(("a1", number), Private(owner, revision))
 }
@@ -24,11 +26,12 @@ fn put_record(
   owner: Str = "a1",
   revision: Int = 1,
   place: Place = Place { station_mm: 0, offset_mm: 0 },
+  layer: Text? = none,
 ) {
   visit = Visit {
     place,
     recorded_at: Moment.epoch(),
-    action: :planted(Planting { revision, ground_mm, marking: :on_grade }),
+    action: :planted(Planting { revision, ground_mm, marking: :on_grade, layer }),
   }
 
   state.records.put(("a1", crew, id), Private(owner, visit))
@@ -103,6 +106,14 @@ test "a planting names a published revision" {
   revision = each(0, 1, 2)
   expect is_allowed("cy", state => put_record(edit state, "cy", "r2", revision: revision))
     == (revision == 1)
+}
+
+test "a planting's layer is in its own revision" {
+  var before = state_with(1)
+  put_revision(edit before, 2)
+  layer: Text = each("base 1", "base 2", "Base 1", "")
+  expect is_allowed_in(before, "cy", state => put_record(edit state, "cy", "r2", layer: layer))
+    == (layer == "base 1")
 }
 
 // Whether the rules let a crew add a record at each of these stations and offsets.

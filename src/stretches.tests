@@ -15,6 +15,8 @@ fn finding(station_mm: Station, status: Status) -> Finding {
     fresh_marking: none,
     error_mm: none,
     status,
+    layer: none,
+    tolerance_mm: none,
   }
 }
 

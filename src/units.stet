@@ -12,9 +12,13 @@ pub type Offset = Int where -1_000_000 <= it <= 1_000_000
 // A height above the project's datum, up to 10 km.
 pub type Elevation = Int where -10_000_000 <= it <= 10_000_000
 
-// A height on the design's surface: an Elevation, and what the steepest slope adds at the widest
-// Offset.
-pub type Height = Int where -20_000_000 <= it <= 20_000_000
+// A height in the design: an Elevation, and what the steepest slope adds across the widest lane and
+// shoulder, less a layer's depth.
+pub type Height = Int where -30_010_000 <= it <= 30_000_000
+
+// The distance from a stake to a point of the road, which is positive to the right. It's enough to
+// reach the edge of the widest shoulder from the farthest Offset on the other side.
+pub type Across = Int where -3_000_000 <= it <= 3_000_000
 
 // How far a station is along the way from one station to a later one.
 pub data Progress { done: Int, whole: Int } where 0 <= done <= whole and whole > 0
