@@ -913,17 +913,24 @@ test "layers are taken up to their limits, and refused past them" with scenarios
   })
 }
 
+data SentPoint { name: Text, across_mm: Int }
+
 // A planting as a crew sends it.
 data SentPlanting is Json {
   revision: Int = 1,
   ground_mm: Int = 99_000,
   marking: json.RawJson,
   layer: Text? = none,
+  point: SentPoint? = none,
 }
 
 // `rise` is the written fill, or the cut if it's negative.
 fn marked(rise: Int, take layer: Text? = none) -> SentPlanting {
   SentPlanting { marking: raw_marking(rise), layer }
+}
+
+fn SentPlanting.to(self, name: Str, across_mm: Int) -> SentPlanting {
+  SentPlanting { ..self, point: SentPoint { name, across_mm } }
 }
 
 fn SentPlanting.at(self, station_mm: Int, offset_mm: Int = 8_000) -> Sent {
@@ -989,6 +996,224 @@ test "a layer that isn't in the planting's own revision refuses the whole upload
     }
 
     expect site.record_count() == 0
+  })
+}
+
+// As it's given, this is right for a stake at offset 8,000.
+fn set_back(fill_mm: Int = 420, across_mm: Int = -3_000) -> SentPlanting {
+  marked(fill_mm, "subgrade").to("right_shoulder_edge", across_mm)
+}
+
+// The planting that writes a stake's fresh marking and distance on it, in a later visit.
+fn ShownStake.marked_afresh(self, revision: Int) -> Sent {
+  planting = SentPlanting {
+    revision,
+    ground_mm: @ground_mm,
+    marking: @fresh_marking else panic("it's on the design"),
+    layer: @layer,
+    point: @point.map(point => {
+      SentPoint {
+        name: point.name,
+        across_mm: point.fresh_across_mm else panic("it's on the design"),
+      }
+    }),
+  }
+
+  Sent { ..planting.at(@station_mm, @offset_mm), id: "{@record_id} again", at: "08:30:00" }
+}
+
+fn ShownStake.heights(self) -> (Int?, Int?) { (@staked_height_mm, @current_height_mm) }
+fn ShownStake.errors(self) -> (Int?, Int?) { (@error_mm, @point?.across_error_mm) }
+
+test "a stake that's set back is judged at its point, and a plain one where it stands"
+    with scenarios {
+  with_server(() => {
+    site = layered_site()
+    reply = upload(site.crew, site, [set_back().at(20_000), marked(420).at(40_000)])
+    expect reply.int_at("tolerance_mm") == 10
+    expect reply.json_at("stakes.0.point")
+      == `{"name":"right_shoulder_edge","written_across_mm":-3000,`
+        + `"fresh_across_mm":-3000,"across_error_mm":0}`
+    expect reply.json_at("stakes.1.layer") == "null" and reply.json_at("stakes.1.point") == "null"
+
+    shown = site.stakes()
+    expect shown[0].heights() == (99_420, 99_420) and shown[0].fresh_marking == raw_marking(420)
+    expect shown[0].error_mm == 0 and shown[0].status == "good"
+    expect shown[0].layer == "subgrade" and shown[0].tolerance_mm == 30
+    expect shown[1].heights() == (99_120, 99_120) and shown[1].error_mm == 300
+    expect shown[1].tolerance_mm == 10 and shown[1].status == "revisit"
+  })
+}
+
+test "either error alone sends a crew back, and all kinds of stake share stretches" with scenarios {
+  with_server(() => {
+    site = layered_site()
+    shown = site.send([
+      set_back(450, -3_030).at(20_000),
+      set_back(451, -3_000).at(40_000),
+      set_back(420, -3_031).at(60_000),
+      marked(826, "base").at(200_000, 2_000),
+      marked(1_000).to("centerline", -7_989).at(220_000),
+    ])
+
+    expect shown.map(stake => stake.errors()) == [(30, -30), (31, 0), (0, -31), (16, none), (0, 11)]
+    expect shown[0].status == "good" and shown[3].current_height_mm == 99_810
+    expect site.crew.get("{site.path}/revisits").json_at("stretches") == json.encode([
+      ShownStretch { from_mm: 40_000, to_mm: 60_000, stakes: shown[1..3] },
+      ShownStretch { from_mm: 200_000, to_mm: 220_000, stakes: shown[3..] },
+    ])
+  })
+}
+
+fn with_right_lane(lane_width_mm: Int) -> Text {
+  right = Side { ..plain_side, lane_width_mm }
+  layered(sections: [Section { station_mm: 0, left: plain_side, right }])
+}
+
+test "a point moves when its lane widens, even past the stake" with scenarios {
+  with_server(() => {
+    site = layered_site()
+    first = site.send([set_back().at(20_000), marked(930).to("left_lane_edge", -11_500).at(40_000)])
+    expect first[1].status == "good"
+
+    expect site.publish(2, with_right_lane(4_000)).status() == 201
+    wider = site.stakes()
+    expect wider[0].heights() == (99_420, 99_410) and wider[0].fresh_marking == raw_marking(410)
+    expect wider[0].point?.fresh_across_mm == -2_500 and wider[0].errors() == (10, -500)
+    expect wider[0].status == "revisit" and wider[1] == first[1]
+
+    expect site.publish(3, with_right_lane(9_500)).status() == 201
+    widest = site.stakes()
+    expect widest[0].fresh_marking == raw_marking(300) and widest[0].point?.fresh_across_mm == 3_000
+    expect site.send([widest[0].marked_afresh(3)])[0].status == "good" and widest[1] == first[1]
+  })
+}
+
+test "a stake follows its layer's depth, and is off the design while that layer is gone"
+    with scenarios {
+  with_server(() => {
+    site = layered_site()
+    first = site.send([set_back().at(20_000)])
+    expect site.publish(2, layered([SentLayer { ..subgrade, depth_mm: 600 }, base])).status() == 201
+    deeper = site.stakes()
+    expect deeper[0].heights() == (99_420, 99_270) and deeper[0].fresh_marking == raw_marking(270)
+    expect deeper[0].error_mm == 150 and deeper[0].status == "revisit"
+
+    expect site.publish(3, layered([])).status() == 201
+    off_design = ShownStake {
+      ..first[0],
+      current_height_mm: none,
+      fresh_marking: none,
+      error_mm: none,
+      status: "off_design",
+      tolerance_mm: none,
+      point: ShownPoint {
+        name: "right_shoulder_edge",
+        written_across_mm: -3_000,
+        fresh_across_mm: none,
+        across_error_mm: none,
+      },
+    }
+
+    listed = site.crew.get("{site.path}/revisits")
+    expect listed.json_at("off_design") == json.encode([off_design])
+      and listed.json_at("stretches") == "[]"
+
+    refused = upload(site.crew, site, [
+      SentPlanting { ..marked(120), revision: 3 }.at(60_000),
+      SentPlanting { ..set_back(), revision: 3 }.at(80_000),
+    ])
+    expect refused.text_at("error") == "unknown_layer" and site.record_count() == 1
+    expect site.send([set_back().at(40_000)])[0].status == "off_design"
+
+    expect site.publish(4, layered()).status() == 201
+    expect site.stakes().map(stake => stake.status) == ["good", "good"]
+  })
+}
+
+test "an edge that's half a millimeter out rounds away from the centerline" with scenarios {
+  with_server(() => {
+    wide = Side { ..plain_side, lane_width_mm: 3_549 }
+    widening = plain + [Section { station_mm: 40_000, left: wide, right: wide }]
+    shown = layered_site(layered(sections: widening, elevation_mm: 100)).send([
+      marked(0).to("left_lane_edge", 0).at(20_000, -8_000),
+      marked(0, "subgrade").at(20_000, 25),
+      marked(0).to("right_lane_edge", 0).at(20_000, 8_000),
+    ])
+
+    // The edges are 3,524.5 out, at a height of 29.51.
+    expect shown.map(stake => stake.heights()) == [(30, 30), (-351, -351), (30, 30)]
+    expect shown.map(stake => stake.point?.fresh_across_mm) == [4_475, none, -4_475]
+  })
+}
+
+test "a layer and a point are part of a record, and not of a stake's place" with scenarios {
+  with_server(() => {
+    site = layered_site()
+    first = set_back().at(20_000)
+    expect upload(site.crew, site, [first]).int_at("added") == 1
+
+    power_loss()
+    start([])
+    expect upload(site.crew, site, [first]).int_at("repeated") == 1
+    for changed in [
+      SentPlanting { ..set_back(), layer: "base" },
+      set_back(across_mm: -3_001),
+      marked(420, "subgrade"),
+    ] {
+      reply = upload(site.crew, site, [changed.at(20_000)])
+      expect reply.status() == 409 and reply.text_at("error") == "id_reused"
+    }
+
+    expect site.crew.get("{site.path}/records").json_at("records.0.record") == first.text()
+    _ = site.send([set_back(across_mm: -4_000).at(20_000, 9_000)])
+    expect site.stakes().map(stake => stake.status) == ["good", "good"]
+
+    _ = site.send([Sent { ..marked(120).at(20_000), id: "later", at: "08:30:00" }])
+    expect site.stakes().map(stake => (stake.status, stake.layer, stake.point is none))
+      == [("good", none, true), ("good", "subgrade", false)]
+  })
+}
+
+test "a bad point is refused, with the field at fault" with scenarios {
+  with_server(() => {
+    site = layered_site()
+    good = set_back().at(0)
+    for (bad, field) in [
+      (marked(0).to("ditch", 0).at(0), "name"),
+      (Sent { ..good, action: good.action.replace(`,"across_mm":-3000`, "") }, "across_mm"),
+      (set_back(across_mm: 3_000_001).at(0), "across_mm"),
+      (set_back(across_mm: -3_000_001).at(0), "across_mm"),
+    ] {
+      reply = upload(site.crew, site, [bad])
+      expect reply.status() == 400
+      expect reply.text_at("field") == "records[0].action.planted.point.{field}"
+    }
+  })
+}
+
+test "the largest fresh marking and distance can be uploaded, and make the stake good"
+    with scenarios {
+  (sign, point, depth_mm, height) =
+    each((-1, "right_shoulder_edge", 10_000, -30_010_000), (1, "left_shoulder_edge", 0, 30_000_000))
+  with_server(() => {
+    slope = Percent(sign * 1_000)
+    side = Side {
+      lane_width_mm: 1_000_000,
+      lane_slope_percent: slope,
+      shoulder_width_mm: 1_000_000,
+      shoulder_slope_percent: slope,
+      side_slope_percent: slope,
+    }
+
+    sections: List<Section> = [Section { station_mm: 0, left: side, right: side }]
+    site = layered_site(layered([SentLayer { ..subgrade, depth_mm }], sections, sign * 10_000_000))
+    planting = SentPlanting { ..marked(0, "subgrade").to(point, 0), ground_mm: -sign * 10_000_000 }
+    shown = site.send([planting.at(20_000, sign * 1_000_000)])
+    expect shown[0].current_height_mm == height
+    expect shown[0].fresh_marking == raw_marking(if sign < 0 { -40_010_000 } else { 40_000_000 })
+    expect shown[0].point?.fresh_across_mm == -sign * 3_000_000
+    expect site.send([shown[0].marked_afresh(1)])[0].status == "good"
   })
 }
 
@@ -1116,6 +1341,9 @@ fn Entered.sent(self) -> Sent {
   }
 }
 
+data ShownPoint { name: Text, written_across_mm: Int, fresh_across_mm: Int?, across_error_mm: Int? }
+ShownPoint is Json { writes_null = true }
+
 data ShownStake {
   station_mm: Int,
   offset_mm: Int,
@@ -1132,6 +1360,7 @@ data ShownStake {
   status: Text,
   layer: Text?,
   tolerance_mm: Int?,
+  point: ShownPoint?,
 }
 
 ShownStake is Json { writes_null = true }
@@ -1175,6 +1404,7 @@ fn Book.stake_at(self, spot: Int, lateral: Int) -> ShownStake? {
     },
     layer: none,
     tolerance_mm: height.map(_ => current.tolerance),
+    point: none,
   }
 }
 
@@ -1441,7 +1671,7 @@ fn set_up_customer(name: Str) -> Customer {
   expect upload(site.crew, site, [good_stake("{name} stake", 0)]).status() == 200
   own_layer = SentLayer { ..subgrade, name: "{name} layer" }
   expect site.publish(2, layered([own_layer, base], elevation_mm: 100_500)).status() == 201
-  on_layer = SentPlanting { ..marked(0, own_layer.name), revision: 2 }
+  on_layer = SentPlanting { ..marked(0, own_layer.name).to("centerline", 0), revision: 2 }
   expect upload(site.crew, site, [on_layer.at(20_000)]).status() == 200
 
   Site { path, manager, designer, crew } = site

@@ -3,11 +3,21 @@
 import json { Json }
 import ./design { Place }
 import ./marking { Marking }
-import ./units { Elevation }
+import ./sections { PointName }
+import ./units { Across, Elevation }
 
-// `revision` is the design that the crew worked from, and `marking` is what they really wrote.
-// It leads to `layer`, or to the finished surface if they named none.
-pub data Planting { revision: Int, ground_mm: Elevation, marking: Marking, layer: Text? = none }
+// A point of the road, and the distance to it that's written on a stake.
+pub data Point { name: PointName, across_mm: Across }
+
+// `revision` is the design that the crew worked from, and `marking` is what they really wrote. It
+// leads to `layer` at `point`, which default to the finished surface at the stake itself.
+pub data Planting {
+  revision: Int,
+  ground_mm: Elevation,
+  marking: Marking,
+  layer: Text? = none,
+  point: Point? = none,
+}
 
 // Marking a stake afresh counts as planting it again.
 pub type Action = planted(Planting) | pulled

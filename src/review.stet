@@ -2,10 +2,21 @@
 import json { Json }
 import ./design { Design, Place, Tolerance }
 import ./marking { Marking }
-import ./merge { Stake }
-import ./units { Elevation, Height, Offset, Station }
+import ./merge { Point, Stake }
+import ./sections { PointName }
+import ./units { Across, Elevation, Height, Offset, Station }
 
 pub type Status = good | revisit | off_design
+
+// The point that a stake is marked for. It has no fresh distance if the stake is off the design.
+pub data PointFinding {
+  name: PointName,
+  written_across_mm: Across,
+  fresh_across_mm: Across?,
+  across_error_mm: Int?,
+}
+
+pub PointFinding is Json { writes_null = true }
 
 // A stake as callers are shown it. A height is none where that revision doesn't reach the stake, or
 // lacks its layer.
@@ -25,6 +36,7 @@ pub data Finding {
   status: Status,
   layer: Text?,
   tolerance_mm: Tolerance?,
+  point: PointFinding?,
 }
 
 pub Finding is Json { writes_null = true }
@@ -44,25 +56,50 @@ pub spec fn Finding.shows(self, stake: Stake) -> Bool {
     and @written_marking == stake.planting.marking
     and @staked_revision == stake.planting.revision
     and @layer == stake.planting.layer
+    and @point?.name == stake.planting.point?.name
+    and @point?.written_across_mm == stake.planting.point?.across_mm
 }
 
-// The status, the error and the fresh marking follow from the current height.
+// The status, the errors and what's to be written afresh follow from the current height and design.
 pub spec fn Finding.is_judged_rightly(self, current: Design) -> Bool {
   height = @current_height_mm
     else return @status == :off_design
       and @fresh_marking is none
       and @error_mm is none
       and @tolerance_mm is none
+      and @point?.fresh_across_mm is none
+      and @point?.across_error_mm is none
 
   tolerance = current.tolerance_of(@layer) else return false
   built = @written_marking.leads_to(@ground_mm)
-  is_wrong = built > height + tolerance or built < height - tolerance
+  is_wrong = built > height + tolerance
+    or built < height - tolerance
+    or (@point?.across_error_mm is some(miss) and (miss > tolerance or miss < -tolerance))
   @status == (if is_wrong { Status.revisit } else { Status.good })
     and @tolerance_mm == tolerance
     and @error_mm is some(error)
     and error == built - height
     and @fresh_marking is some(fresh)
     and fresh.leads_to(@ground_mm) == height
+    and if @point is some(point) { point.is_measured_rightly(@place(), current) }
+}
+
+spec fn PointFinding.is_measured_rightly(self, place: Place, current: Design) -> Bool {
+  @fresh_across_mm is some(fresh)
+    and current.has_point_at(place, @name, fresh)
+    and @across_error_mm is some(error)
+    and error == @written_across_mm - fresh
+}
+
+// Whether this is the height that the design has for the stake's point and layer.
+pub spec fn is_height_for(stake: Stake, design: Design, height: Height?) -> Bool {
+  design.has_height(stake.place, stake.planting.layer, stake.planting.point?.name, height)
+}
+
+pub fn height_for(stake: Stake, design: Design) -> Height? {
+  claim is_height_for(stake, design, result)
+
+  design.height_mm(stake.place, stake.planting.layer, stake.planting.point?.name)
 }
 
 // `staked_height` is the height under the revision that the crew worked from. It's only shown, so
@@ -70,14 +107,18 @@ pub spec fn Finding.is_judged_rightly(self, current: Design) -> Bool {
 pub fn assess(stake: Stake, staked_height: Height?, current: Design) -> Finding {
   claim result.shows(stake)
   claim result.staked_height_mm == staked_height
-  claim result.current_height_mm == current.height_mm(stake.place, stake.planting.layer)
-  claim current.has_height(stake.place, stake.planting.layer, none, result.current_height_mm)
+  claim result.current_height_mm == height_for(stake, current)
+  claim is_height_for(stake, current, result.current_height_mm)
   claim result.is_judged_rightly(current)
 
   planting = stake.planting
-  height = current.height_mm(stake.place, planting.layer)
-  tolerance_mm = if height is none { none } else { current.tolerance_of(planting.layer) }
+  height = height_for(stake, current)
   error_mm = height.map(design => planting.marking.error_mm(planting.ground_mm, design))
+  tolerance_mm = if height is none { none } else { current.tolerance_of(planting.layer) }
+  point = planting.point.map(written => {
+    compare(written, height.map(_ => current.across_mm(stake.place, written.name)))
+  })
+
   Finding {
     station_mm: stake.place.station_mm,
     offset_mm: stake.place.offset_mm,
@@ -91,21 +132,39 @@ pub fn assess(stake: Stake, staked_height: Height?, current: Design) -> Finding 
     current_height_mm: height,
     fresh_marking: height.map(design => Marking.between(planting.ground_mm, design)),
     error_mm,
-    status: match (error_mm, tolerance_mm) {
-      (some(error), some(tolerance)) => if error.abs() > tolerance { :revisit } else { :good }
-      else => :off_design
+    status: match tolerance_mm {
+      none => :off_design
+      some(limit) if exceeds(error_mm, limit) or exceeds(point?.across_error_mm, limit) => :revisit
+      some(_) => :good
     },
     layer: planting.layer,
     tolerance_mm,
+    point,
   }
 }
 
-// A crew that writes the fresh marking isn't sent back to that stake while the design stands.
+fn compare(written: Point, fresh_across_mm: Across?) -> PointFinding {
+  PointFinding {
+    name: written.name,
+    written_across_mm: written.across_mm,
+    fresh_across_mm,
+    across_error_mm: fresh_across_mm.map(fresh => written.across_mm - fresh),
+  }
+}
+
+fn exceeds(error_mm: Int?, tolerance: Tolerance) -> Bool {
+  error_mm is some(error) and error.abs() > tolerance
+}
+
+// A crew that writes the fresh marking and distance isn't sent back to that stake while the design
+// stands.
 pub proof fn fresh_marking_is_good(before: Stake, after: Stake, current: Design) {
   require after.place == before.place and after.planting.ground_mm == before.planting.ground_mm
   require after.planting.layer == before.planting.layer
+  require after.planting.point?.name == before.planting.point?.name
 
-  claim if assess(before, none, current).fresh_marking == after.planting.marking {
+  claim if assess(before, none, current).fresh_marking == after.planting.marking
+      and assess(before, none, current).point?.fresh_across_mm == after.planting.point?.across_mm {
     assess(after, none, current).status == :good
   }
 }

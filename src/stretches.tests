@@ -17,6 +17,7 @@ fn finding(station_mm: Station, status: Status) -> Finding {
     status,
     layer: none,
     tolerance_mm: none,
+    point: none,
   }
 }
 

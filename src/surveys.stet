@@ -56,9 +56,9 @@ spec fn is_finding_of(finding: Finding, record: Record, state: State, viewer: Vi
   record.stake() is some(stake)
     and finding.shows(stake)
     and viewer.saved_design(state, stake.planting.revision) is some(staked)
-    and staked.has_height(stake.place, stake.planting.layer, none, finding.staked_height_mm)
+    and review.is_height_for(stake, staked, finding.staked_height_mm)
     and viewer.current_design(state) is some(current)
-    and current.has_height(stake.place, stake.planting.layer, none, finding.current_height_mm)
+    and review.is_height_for(stake, current, finding.current_height_mm)
     and finding.is_judged_rightly(current)
 }
 
@@ -91,7 +91,7 @@ fn survey(state: State, viewer: Viewer, records: [Record]) -> Survey {
     staked = viewer.read_revision(
       state,
       stake.planting.revision,
-      saved => saved.design.height_mm(stake.place, stake.planting.layer),
+      saved => review.height_for(stake, saved.design),
     )
     review.assess(stake, staked else panic("a record names a published revision"), current)
   })
