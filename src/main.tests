@@ -861,8 +861,11 @@ fn layered(
   sections: List<Section> = plain,
   elevation_mm: Int = 100_000,
 ) -> Text {
-  level = drawing_of([pvi(0, elevation_mm), pvi(1_000_000, elevation_mm)], sections)
-  level.trim_suffix("}") + `,"layers":` + json.encode(layers) + "}"
+  with_layers(drawing_of([pvi(0, elevation_mm), pvi(1_000_000, elevation_mm)], sections), layers)
+}
+
+fn with_layers(design: Str, layers: List<SentLayer>) -> Text {
+  design.trim_suffix("}") + `,"layers":` + json.encode(layers) + "}"
 }
 
 test "layers are part of a revision, and are shown in the order sent" with scenarios {
@@ -933,8 +936,10 @@ fn SentPlanting.to(self, name: Str, across_mm: Int) -> SentPlanting {
   SentPlanting { ..self, point: SentPoint { name, across_mm } }
 }
 
+fn SentPlanting.action(self) -> Text { json.object().put("planted", self).finish() }
+
 fn SentPlanting.at(self, station_mm: Int, offset_mm: Int = 8_000) -> Sent {
-  action = json.object().put("planted", self).finish()
+  action = @action()
   Sent { id: "{station_mm} {offset_mm}", station_mm, offset_mm, at: "08:00:00.000", action }
 }
 
@@ -1296,34 +1301,99 @@ type Few = Int where -3 <= it <= 3
 type Lateral = Int where -1 <= it <= 1
 type Third = Int where 0 <= it <= 2
 
-// `climb` is in half millimeters for each spot, and `left` and `right` for each meter.
-data Plan { level: Few, climb: Few, left: Few, right: Few, lost_spots: Third, tolerance: Spot }
+type Course = upper | lower
+type Line = centerline | left_lane_edge | right_lane_edge | left_shoulder_edge | right_shoulder_edge
 
-fn Plan.drawing(self) -> Text {
-  sides = [@left, @right].map(halves => {
-    Side { ..plain_side, lane_slope_percent: Percent.units(halves * 50) }
+// `climb` is in half millimeters for each spot, and `left` and `right` for each meter. At spot 0
+// the lanes are 2 m wide, and at each spot the right one gains `widen` half millimeters from the
+// left. The shoulders are 1 m wide, and fall 1 mm. `courses` has each layer's depth and tolerance.
+data Plan {
+  level: Few,
+  climb: Few,
+  left: Few,
+  right: Few,
+  lost_spots: Third,
+  tolerance: Spot,
+  widen: Few = 0,
+  courses: [(Third, Spot)?; 2] = [none, none],
+}
+
+fn Plan.section_at(self, spot: Int) -> Section {
+  sides = [(@left, -@widen), (@right, @widen)].map(((halves, gain)) => Side {
+    ..plain_side,
+    lane_width_mm: 2_000 + gain * spot / 2,
+    lane_slope_percent: Percent.units(halves * 50),
+    shoulder_width_mm: 1_000,
+    shoulder_slope_percent: -0.1,
   })
 
+  Section { station_mm: station_of(spot), left: sides[0], right: sides[1] }
+}
+
+fn Plan.drawing(self) -> Text {
   // The road ends at spot 4, 2 or, just reaching it, 0.
   last_spot = 4 - 2 * @lost_spots
   points: List<Pvi> = [
     pvi(station_of(-2), @level - @climb),
     pvi(station_of(last_spot), @level + @climb * last_spot / 2),
   ]
-  drawing_of(points, [Section { station_mm: 0, left: sides[0], right: sides[1] }], @tolerance)
+  layers = Course.all.filter_map(course => {
+    (depth_mm, tolerance_mm) = try @courses[Int(course)]
+    SentLayer { name: course.name, depth_mm, tolerance_mm }
+  })
+
+  with_layers(drawing_of(points, [@section_at(-2), @section_at(4)], @tolerance), layers)
 }
 
 fn station_of(spot: Int) -> Int { (spot - 1) * 25_000 }
 
-fn Plan.height(self, spot: Int, lateral: Int) -> Int? {
-  if spot > 4 - 2 * @lost_spots { return none }
-  across = if lateral < 0 { @left } else { @right * lateral }
-  halves = 2 * @level + @climb * spot + across
-  (halves + halves.sign()) / 2
+fn Plan.depth_and_tolerance(self, course: Course?) -> (Third, Spot)? {
+  if course is some(named) { @courses[Int(named)] } else { (0, @tolerance) }
 }
 
-// A stake is pulled if there's no `planting`, which has the ground and the written rise.
-data Note { spot: Spot, lateral: Lateral, minute: Third, prefix: Third, planting: (Few, Few)? }
+// A line's offset, in half millimeters.
+fn Plan.offset_of(self, line: Line, spot: Int) -> Int {
+  @widen * spot + match line {
+    :centerline => return 0
+    :left_lane_edge => -4_000
+    :right_lane_edge => 4_000
+    :left_shoulder_edge => -6_000
+    :right_shoulder_edge => 6_000
+  }
+}
+
+fn nearest(top: Int, bottom: Int) -> Int { (2 * top + bottom * top.sign()) / (2 * bottom) }
+
+fn Plan.height(self, note: Note) -> Int? {
+  if note.spot > 4 - 2 * @lost_spots { return none }
+  (depth, _) = try @depth_and_tolerance(note.course)
+  offset = note.aim.map(((line, _)) => @offset_of(line, note.spot)) else note.lateral * 2_000
+  shoulders = if note.aim is some((:left_shoulder_edge | :right_shoulder_edge, _)) { 1 } else { 0 }
+  on_lane = offset.abs() - shoulders * 2_000
+  across = on_lane * if offset < 0 { @left } else { @right }
+  nearest(2_000 * (2 * (@level - depth - shoulders) + @climb * note.spot) + across, 4_000)
+}
+
+// A stake is pulled if there's no `planting`, which has the ground and the written rise. `aim` has
+// the line that it's marked for, and what its distance adds to the one for lanes of 2 m.
+data Note {
+  spot: Spot,
+  lateral: Lateral,
+  minute: Third,
+  prefix: Third,
+  planting: (Few, Few)?,
+  course: Course? = none,
+  aim: (Line, Few)? = none,
+}
+
+fn Note.point(self) -> SentPoint? {
+  (line, extra) = try @aim
+  offset_mm = [0, -2_000, 2_000, -3_000, 3_000][Int(line)]
+  SentPoint { name: line.name, across_mm: offset_mm - @lateral * 1_000 + extra }
+}
+
+fn Note.layer(self) -> Text? { @course.map(course => copy course.name) }
+
 data Entered { note: Note, crew: Text, id: Text, revision: Int }
 
 fn marking_of(rise: Int) -> Text {
@@ -1331,7 +1401,15 @@ fn marking_of(rise: Int) -> Text {
 }
 
 fn Entered.sent(self) -> Sent {
-  action = @note.planting.map(((ground, rise)) => planted(@revision, ground, marking_of(rise)))
+  action = @note.planting.map(((ground_mm, rise)) => {
+    SentPlanting {
+      ..marked(rise, @note.layer()),
+      revision: @revision,
+      ground_mm,
+      point: @note.point(),
+    }.action()
+  })
+
   Sent {
     id: @id,
     station_mm: station_of(@note.spot),
@@ -1383,8 +1461,22 @@ fn Book.stake_at(self, spot: Int, lateral: Int) -> ShownStake? {
   latest = try @counting_at(spot, lateral)
   (ground, rise) = try latest.note.planting
   current = @plans[@plans.size - 1]
-  height = current.height(spot, lateral)
+  height = current.height(latest.note)
   error = height.map(design => ground + rise - design)
+  (_, tolerance) = current.depth_and_tolerance(latest.note.course) else (0, 0)
+  fresh_across = match (height, latest.note.aim) {
+    (some(_), some((line, _))) => some(nearest(current.offset_of(line, spot), 2) - lateral * 1_000)
+    else => none
+  }
+
+  point = latest.note.point().map(written => ShownPoint {
+    name: written.name,
+    written_across_mm: written.across_mm,
+    fresh_across_mm: fresh_across,
+    across_error_mm: fresh_across.map(fresh => written.across_mm - fresh),
+  })
+
+  across_error = point?.across_error_mm else 0
   ShownStake {
     station_mm: station_of(spot),
     offset_mm: lateral * 1_000,
@@ -1394,17 +1486,17 @@ fn Book.stake_at(self, spot: Int, lateral: Int) -> ShownStake? {
     ground_mm: ground,
     written_marking: raw_marking(rise),
     staked_revision: latest.revision,
-    staked_height_mm: @plans[latest.revision - 1].height(spot, lateral),
+    staked_height_mm: @plans[latest.revision - 1].height(latest.note),
     current_height_mm: height,
     fresh_marking: height.map(design => raw_marking(design - ground)),
     error_mm: error,
     status: match error {
       none => "off_design"
-      some(off) => if off.abs() > current.tolerance { "revisit" } else { "good" }
+      some(off) => if max(off.abs(), across_error.abs()) > tolerance { "revisit" } else { "good" }
     },
-    layer: none,
-    tolerance_mm: height.map(_ => current.tolerance),
-    point: none,
+    layer: latest.note.layer(),
+    tolerance_mm: height.map(_ => tolerance),
+    point,
   }
 }
 
@@ -1481,6 +1573,26 @@ fn Book.send(edit self, site: Site, person: Person, batch: [Entered]) {
   })
 }
 
+fn Book.lacks_layer(self, entry: Entered) -> Bool {
+  entry.note.planting is not none
+    and @plans[entry.revision - 1].depth_and_tolerance(entry.note.course) is none
+}
+
+// If the batch is refused for its layers, the crew sends it again without those that are unknown.
+fn Book.send_new(edit self, site: Site, person: Person, take batch: List<Entered>) {
+  if batch.find_where(entry => @lacks_layer(entry)) is some(at) {
+    reply = upload(person.client, site, batch.map(entry => entry.sent()))
+    expect reply.status() == 400 and reply.text_at("error") == "unknown_layer"
+    expect reply.text_at("field") == "records[{at}].action.planted.layer"
+  }
+
+  for edit entry in batch {
+    if @lacks_layer(entry) { entry.note.course = none }
+  }
+
+  @send(site, person, batch)
+}
+
 type Notes = List<Note> where it.size <= 8
 type Crew = ann | bo
 type Event = publish(Plan) | send(Crew, Notes) | resend(Crew) | ask(Spot, Spot, Third) | lose_power
@@ -1513,7 +1625,7 @@ fn expect_model_agrees(first: Plan, events: [Event]) {
             revision: 1 + (at + i) % book.plans.size,
           })
 
-          book.send(site, person, batch)
+          book.send_new(site, person, batch)
         }
         :resend(crew) => {
           person = crews[Int(crew)]
