@@ -1657,6 +1657,37 @@ test "every field of every reply is what a fuller model gives" (first: Plan, eve
   expect_model_agrees(first, events)
 }
 
+// A drawn history leaves few stakes standing, so it seldom has one whose distance alone is wrong.
+// This fills the road: each offset has its own layer, and a stake for each line.
+test "a road that's full of set-back stakes is what the model gives, before and after a revision" (
+  first: Plan,
+  second: Plan,
+  courses: [(Third, Spot); 2],
+  writing: [[(Few, Few); 5]; 3],
+  shift: Spot,
+) with scenarios {
+  set_time_limit(120s)
+  uploads = List.filled_by(3, row => {
+    notes = List.filled_by(5, spot => {
+      (rise, extra) = writing[row][spot]
+      Note {
+        spot,
+        lateral: row - 1,
+        minute: 0,
+        prefix: 0,
+        planting: (0, rise),
+        course: Course.all.get(row),
+        aim: (Line.all[(spot + row + shift) % 5], extra),
+      }
+    })
+
+    Event.send(:ann, notes)
+  })
+
+  with_both = Plan { ..first, courses: [courses[0], courses[1]] }
+  expect_model_agrees(with_both, uploads + [:publish(second)])
+}
+
 // Drawn records seldom tie between two crews.
 test "a tie goes to a planting, then the crew and then the id, whichever is uploaded first"
     with scenarios {
