@@ -15,10 +15,14 @@ pub fn start() -> exec.Child {
   server
 }
 
-pub fn sign_up() -> web.Client {
+pub fn sign_up() -> web.Client { client_from("/join", "a long password") }
+pub fn log_in(password: Str) -> web.Client { client_from("/login", password) }
+
+fn client_from(path: Url, password: Str) -> web.Client {
   url = settings.url("URL") else panic("URL isn't set")
   var api = web.Client { site: web.site(url) }
-  token = api.post_json<Joined>("/join", `{"name":"mia","password":"a long password"}`).token
+  credentials = json.object().put("name", "mia").put("password", password).finish()
+  token = api.post_json<Joined>(path, credentials).token
   api.auth = web.bearer_from_secret(copy token, url)
   api
 }

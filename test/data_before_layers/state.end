@@ -1,0 +1,2 @@
+
+696673619 6020 10 2 4195
