@@ -40,5 +40,5 @@ pub fn write(api: web.Client, method: Str, path: Url, body: Str, status: u16) {
 }
 
 pub fn read<T: Json + Owned>(api: web.Client, path: Url) -> T {
-  json.decode<T>(api.request(path, web.Request { max_body: 200 << 20 }).body)
+  json.decode<T>(api.request(path, web.Request { max_body: 300 << 20 }).body)
 }
