@@ -84,6 +84,7 @@ pub fn Design.height_mm(
   rise = surface.minus(depth)
 
   proof rational.sum_is_within(centerline.value(), rise.value(), 10_000_000, 20_010_000)
+  proof rational.sum_is_at_most(centerline.value(), rise.value(), 10_000_000, 20_000_000)
   spec exact_centerline = @profile.exact_height(place.station_mm) else exactly(0)
   spec offset = @sections.marked_offset(place.station_mm, place.offset_mm, point)
   spec exact_surface = @sections.exact_rise(place.station_mm, offset)

@@ -41,6 +41,11 @@ pub proof fn same_when_scaled(plain: Rational, scaled: Rational, factor: Int) {
   claim if plain.bottom > 0 and factor > 0 { plain.equals(scaled) }
 }
 
+pub proof fn equals_unscaled(a: Rational, b: Rational, factor: Int) {
+  require factor > 0, a.equals(b.times(ratio(factor, factor)))
+  claim a.equals(b)
+}
+
 pub proof fn tops_add_up(a_top: Int, b_top: Int, bottom: Int, a: Rational, b: Rational) {
   require ratio(a_top, bottom).equals(a), ratio(b_top, bottom).equals(b)
   claim ratio(a_top + b_top, bottom).equals(a.plus(b))
@@ -61,4 +66,9 @@ pub proof fn equals_round_alike(a: Rational, b: Rational) {
 pub proof fn sum_is_within(a: Rational, b: Rational, a_limit: Int, b_limit: Int) {
   require a.bottom > 0, b.bottom > 0, a.is_within(a_limit), b.is_within(b_limit)
   claim a.plus(b).is_within(a_limit + b_limit)
+}
+
+pub proof fn sum_is_at_most(a: Rational, b: Rational, a_limit: Int, b_limit: Int) {
+  require a.bottom > 0, b.bottom > 0, a.is_at_most(exactly(a_limit)), b.is_at_most(exactly(b_limit))
+  claim a.plus(b).is_at_most(exactly(a_limit + b_limit))
 }

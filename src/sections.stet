@@ -203,7 +203,18 @@ pub fn Sections.rise_mm(
   }
 
   (start, end) = if scaled < 0 { (from.left, to.left) } else { (from.right, to.right) }
-  side_rise_mm(start, end, progress, scaled.abs())
+  rise = side_rise_mm(start, end, progress, scaled.abs())
+
+  // A stake's own offset is the same distance, whether or not it's scaled.
+  spec along = ratio(progress.done, progress.whole)
+  prove if point is none {
+    rise.value().equals(textbook_rise(start, end, along, exactly(offset.abs())))
+  } by {
+    prove scaled.abs() == offset.abs() * progress.whole
+    scaling_changes_no_rise(rise.value(), start, end, along, offset.abs(), progress.whole)
+  }
+
+  rise
 }
 
 const units_in_100_percent = 100_000
@@ -294,10 +305,9 @@ proof fn walk_in_one_sum(
   prove ratio(out, whole).minus(ratio(lane_width, whole)).is_at_most(ratio(shoulder_width, whole))
     == (out - lane_width <= shoulder_width)
   if out <= lane_width {
-    // On the lane it's the sum that has the common factor. Further out, it's the walk.
-    same_when_scaled(walked, sum, whole)
+    same_when_scaled(sum, walked, 1)
   } else if out - lane_width <= shoulder_width {
-    same_when_scaled(sum, walked, whole * unit)
+    same_when_scaled(sum, walked, whole * whole * unit)
   } else {
     at_hinge = ratio(lane_width, whole)
       .times(ratio(s1, unit))
@@ -315,4 +325,65 @@ proof fn walk_in_one_sum(
       beyond,
     )
   }
+}
+
+proof fn scaling_changes_no_rise(
+  rise: Rational,
+  a: Side,
+  b: Side,
+  along: Rational,
+  out: Int,
+  factor: Int,
+) {
+  require factor > 0, rise.equals(textbook_rise(a, b, along, ratio(out * factor, factor)))
+  claim rise.equals(textbook_rise(a, b, along, exactly(out)))
+
+  scaled_walk(
+    out,
+    factor,
+    blend(a.lane_width_mm, b.lane_width_mm, along),
+    blend(a.shoulder_width_mm, b.shoulder_width_mm, along),
+    blend_slopes(a.lane_slope_percent, b.lane_slope_percent, along),
+    blend_slopes(a.shoulder_slope_percent, b.shoulder_slope_percent, along),
+    blend_slopes(a.side_slope_percent, b.side_slope_percent, along),
+  )
+  rational.equals_unscaled(rise, textbook_rise(a, b, along, exactly(out)), factor)
+}
+
+proof fn scaled_walk(
+  out: Int,
+  factor: Int,
+  w1: Rational,
+  w2: Rational,
+  s1: Rational,
+  s2: Rational,
+  s3: Rational,
+) {
+  require factor > 0
+  claim walk_out(ratio(out * factor, factor), w1, w2, s1, s2, s3)
+    == walk_out(exactly(out), w1, w2, s1, s2, s3).times(ratio(factor, factor))
+
+  (plain, scaled, one) = (exactly(out), ratio(out * factor, factor), ratio(factor, factor))
+  prove scaled.is_at_most(w1) == plain.is_at_most(w1)
+  prove scaled.minus(w1).is_at_most(w2) == plain.minus(w1).is_at_most(w2)
+  if plain.is_at_most(w1) {
+    prove scaled.times(s1) == plain.times(s1).times(one)
+  } else if plain.minus(w1).is_at_most(w2) {
+    scaled_last_strip(w1.times(s1), plain.minus(w1), scaled.minus(w1), s2, factor)
+  } else {
+    at_hinge = w1.times(s1).plus(w2.times(s2))
+    scaled_last_strip(at_hinge, plain.minus(w1).minus(w2), scaled.minus(w1).minus(w2), s3, factor)
+  }
+}
+
+proof fn scaled_last_strip(
+  start: Rational,
+  run: Rational,
+  scaled_run: Rational,
+  slope: Rational,
+  factor: Int,
+) {
+  require scaled_run == run.times(ratio(factor, factor))
+  claim start.plus(scaled_run.times(slope))
+    == start.plus(run.times(slope)).times(ratio(factor, factor))
 }
