@@ -363,14 +363,10 @@ proof fn scaled_walk(
   claim walk_out(ratio(out * factor, factor), w1, w2, s1, s2, s3)
     == walk_out(exactly(out), w1, w2, s1, s2, s3).times(ratio(factor, factor))
 
-  (plain, scaled, one) = (exactly(out), ratio(out * factor, factor), ratio(factor, factor))
+  (plain, scaled) = (exactly(out), ratio(out * factor, factor))
   prove scaled.is_at_most(w1) == plain.is_at_most(w1)
   prove scaled.minus(w1).is_at_most(w2) == plain.minus(w1).is_at_most(w2)
-  if plain.is_at_most(w1) {
-    prove scaled.times(s1) == plain.times(s1).times(one)
-  } else if plain.minus(w1).is_at_most(w2) {
-    scaled_last_strip(w1.times(s1), plain.minus(w1), scaled.minus(w1), s2, factor)
-  } else {
+  if not plain.is_at_most(w1) and not plain.minus(w1).is_at_most(w2) {
     at_hinge = w1.times(s1).plus(w2.times(s2))
     scaled_last_strip(at_hinge, plain.minus(w1).minus(w2), scaled.minus(w1).minus(w2), s3, factor)
   }
