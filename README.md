@@ -31,6 +31,7 @@ ROAD=127.0.0.1:8080/roads/$(api 127.0.0.1:8080/roads --json '{"name": "A1 bypass
 SIDE='{"lane_width_mm": 3500, "lane_slope_percent": -2, "shoulder_width_mm": 1500,
        "shoulder_slope_percent": -4, "side_slope_percent": -25}'
 design() { echo '{"tolerance_mm": 10,
+  "layers": [{"name": "subgrade", "depth_mm": 450, "tolerance_mm": 30}],
   "profile": [{"station_mm": 0, "elevation_mm": 100000},
               {"station_mm": 300000, "elevation_mm": 109000, "curve_length_mm": '$1'},
               {"station_mm": 600000, "elevation_mm": 103000}],
@@ -59,8 +60,29 @@ Only the stake on the crest is wrong:
     "recorded_at": "2026-12-01T08:20:00.000Z", "ground_mm": 108000,
     "written_marking": {"cut_mm": 320}, "staked_revision": 1, "staked_height_mm": 107680,
     "current_height_mm": 107430, "fresh_marking": {"cut_mm": 570}, "error_mm": 250,
-    "status": "revisit"}]}],
+    "status": "revisit", "layer": null, "tolerance_mm": 10, "point": null}]}],
  "off_design": []}
+```
+
+This stake is set back from the work, and says "3 m to the shoulder's edge, fill 420 to subgrade":
+
+```sh
+api $ROAD/records --json '{"records": [
+  {"id": "3", "station_mm": 100000, "offset_mm": 8000, "recorded_at": "2026-12-01T08:40:00Z",
+   "action": {"planted": {"revision": 2, "ground_mm": 102000, "marking": {"fill_mm": 420},
+     "layer": "subgrade", "point": {"name": "right_shoulder_edge", "across_mm": -3000}}}}]}'
+```
+
+It's judged at that point and layer, so the reply's `stakes` shows it as good:
+
+```json
+{"station_mm": 100000, "offset_mm": 8000, "crew": "m06…", "record_id": "3",
+ "recorded_at": "2026-12-01T08:40:00.000Z", "ground_mm": 102000,
+ "written_marking": {"fill_mm": 420}, "staked_revision": 2, "staked_height_mm": 102420,
+ "current_height_mm": 102420, "fresh_marking": {"fill_mm": 420}, "error_mm": 0,
+ "status": "good", "layer": "subgrade", "tolerance_mm": 30,
+ "point": {"name": "right_shoulder_edge", "written_across_mm": -3000, "fresh_across_mm": -3000,
+           "across_error_mm": 0}}
 ```
 
 ## Routes
@@ -92,10 +114,23 @@ to three places, and a positive slope rises away from the centerline. Widths and
 from one section to the next, and stay the same before the first and after the last. A height is
 worked out exactly and rounded once, to the nearest millimeter, with halves going away from zero.
 
+**Layers.** A design may have up to 16 `layers`, each with a `name` of its own (1 to 64 bytes, compared
+exactly), a `depth_mm` below the finished surface (0 to 10,000) and a `tolerance_mm`. A layer has one
+depth all the way across, so the book can't describe one that has a slope of its own, is thinner under
+the shoulder or stops at an edge.
+
 **Records.** A stake is known by its station and offset, and the record there with the latest
 `recorded_at` counts. Its `action` is `{"planted": …}`, which also serves for marking a stake afresh,
 or `"pulled"`. A marking is `{"cut_mm": n}`, `{"fill_mm": n}` or `"on_grade"`, from the measured
 ground. A crew gives each of its records its own `id`, so an upload is safe to send again.
+
+A planting may also have either or both of these, which are part of its record:
+- `layer` names the layer that its marking leads to, in place of the finished surface. If the
+  planting's own revision has no such layer, the whole upload gets 400 `unknown_layer`.
+- `point` has the `name` of the point that its marking is for: `centerline`, `left_lane_edge`,
+  `right_lane_edge`, `left_shoulder_edge` or `right_shoulder_edge`. An edge is the strip's outer one,
+  at the stake's station. Its `across_mm` is the distance written on the stake, from it to the point,
+  positive to the right, within ±3,000,000.
 
 **Warnings.** A record that has no effect is still saved, and the reply's `warnings` names it by its
 `record_id`. Each record sent, new or repeated, is judged once the whole upload is saved, and gets at
@@ -110,9 +145,16 @@ most one `warning`, in the order sent:
 If a slow clock's record is uploaded before the one that it loses to, nothing can show that the clock
 was slow, and nobody is warned.
 
-**Stakes.** `error_mm` is how far above the current design the written marking would leave the road.
-`status` is `revisit` if that's more than the tolerance either way, `good` if it isn't, and
-`off_design` if the stake is beyond the profile's ends.
+**Stakes.** A stake's heights are those of its layer, at its point if it names one. Each goes by its
+own revision's widths and depths, so a point moves when a lane widens. `error_mm` is how far above the
+current design the written marking would leave the road. A point's `fresh_across_mm` is the distance
+to where it is now, and its `across_error_mm` is the written distance less that. The stake's
+`tolerance_mm` is the current revision's for its layer, or the general one if it names none.
+
+`status` is `revisit` if either error is more than that tolerance either way, and `good` if neither
+is. It's `off_design` if the stake is beyond the profile's ends, or the current revision lacks its
+layer. Such a stake still shows what was written, but its current height, fresh marking, fresh
+distance, errors and tolerance are null.
 
 **Limits.** A design may have 5,000 points and 5,000 sections, and an upload 5,000 records, in 4 MiB.
 A road may have 1,000 revisions, 400,000 records and 500 members, and a member may start 1,000 roads.
@@ -129,30 +171,35 @@ give it only to people whom you trust.
 ## What's proved and what's tested
 
 Proved, for calls that return, and taking the store and the other libraries at their word:
-- **Heights.** A design's height at a place is what the textbook's formulas give for its grades,
-  curves and cross sections, rounded once to the nearest millimeter, with halves going away from
-  zero. There is one at just the stations from the profile's start to its end, and no design
-  overflows it. The formulas are `exact_height` in src/profile.stet and `exact_rise` in
+- **Heights.** A design's height at a place, or at the exact offset of a point, is what the
+  textbook's formulas give for its grades, curves and cross sections, less the layer's depth. That's
+  rounded once to the nearest millimeter, with halves going away from zero, and so is a point's
+  offset. There is a height at just the stations from the profile's start to its end, for just the
+  finished surface and the design's own layers, and no design overflows it. The formulas are
+  `exact_height` in src/design.stet and src/profile.stet, and `exact_offset` and `exact_rise` in
   src/sections.stet.
-- **A stake.** It shows its record's place, crew, id, time, ground, marking and revision unchanged.
-  It's to be revisited exactly when its marking is off by more than the tolerance, and `error_mm` is
-  how far. Its fresh marking leads to just the design's height, and would be found good. A stake off
-  the design has no error and no fresh marking.
+- **A stake.** It shows its record's place, crew, id, time, ground, marking, revision, layer, point
+  and distance unchanged. It's to be revisited exactly when its marking or its distance is off by
+  more than its tolerance, and the two errors are how far. Its fresh marking and distance lead to
+  just the design's layer and point, are in the ranges that a planting takes, and would be found
+  good. A stake off the design has no tolerance, no errors and nothing fresh to write.
 - **Merging.** The record with the later `recorded_at` at a place wins, even if a crew's clock was
   wrong. A tie goes to a planting, then to the greater member id and then to the greater record id,
   compared as text. The order of the records makes no difference.
 - **From the store to the stakes.** For a whole road, and for the places of an upload, there is one
   stake at each place whose latest saved record is a planting, and no other. Each has its heights
   under the revision that it was staked from and the current one, and is judged by the current
-  tolerance. For part of a road this holds if the right records were fetched, which is only tested.
+  tolerance for its layer. For part of a road this holds if the right records were fetched, which is
+  only tested.
 - **Revisits.** Given those stakes, the stretches hold each one to revisit once and no other, and
   break at just the gaps that are too long. `off_design` has just those that are off the design.
 - **Saving.** The step that saves an upload saves each record as it was sent and nothing else, so a
-  repeat adds nothing. It refuses just a reused id, a time too far ahead, an unpublished revision or
-  an upload that the road has no room for, though the route also refuses one to a road with no
-  design. The step that saves a revision takes just a repeat or the next number, up to 1,000, and a
-  new one becomes the current design. A well-formed design is refused only if its points or sections
-  are out of order, or it has too few points, or a curve that overlaps another or an end.
+  repeat adds nothing. It refuses just a reused id, a time too far ahead, an unpublished revision, a
+  layer that the planting's revision lacks or an upload that the road has no room for, though the
+  route also refuses one to a road with no design. The step that saves a revision takes just a repeat
+  or the next number, up to 1,000, and a new one becomes the current design. A well-formed design is
+  refused only if its points or sections are out of order, or it has too few points, a curve that
+  overlaps another or an end, or two layers of the same name.
 - **Room.** That step never refuses a repeat, nor a valid upload at old places that leaves the road
   with at most 400,000 records. No route takes a road over that, or gives it a new place while
   leaving it with over 200,000. Each place takes a record and has at most one stake, so no road has
@@ -166,9 +213,9 @@ Proved, for calls that return, and taking the store and the other libraries at t
   set. That it's given the setting and the body's `join_code` is only tested. package.stet rules out
   the library's other ways to make an account.
 - **Stored data.** No route changes or removes a record or a revision, publishing a revision adds no
-  record, and a planting names a published revision. Only a road's managers change its team, only
-  its designers or managers publish, and only its crews or managers add records. These rules are also
-  checked on every write.
+  record, and a planting names a published revision that has its layer. Only a road's managers change
+  its team, only its designers or managers publish, and only its crews or managers add records. These
+  rules are also checked on every write.
 - **Privacy.** The steps that read a road's team, designs, records, stakes and revisits give anyone
   who isn't on its team the same refusal whatever is stored, even if there is no such road. That
   says nothing of timing. And no route can open a road's rows, except for a signed-in member of its
@@ -190,5 +237,6 @@ Only tested:
   full disk, and that callers who act at once get a consistent answer.
 - That a short join code stops the server before it makes any data, and that the code is in no
   reply, log or file.
-- The limits on members and roads, the largest design and upload, and that a road with 400,000
-  records still takes a repeat and lists its stakes and revisits.
+- That data from before there were layers and points still opens, and is judged as it was.
+- The limits on members, roads and layers, the largest design and upload, and that a road with
+  400,000 records, plain or set back, still takes a repeat and lists its stakes and revisits.
