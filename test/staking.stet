@@ -27,14 +27,15 @@ pub fn record(id: Int, station_mm: Int, time: Str, action: Str) -> Text {
 
 pub fn body_of(records: [Text]) -> Text { `{"records":[` + records.join(",") + "]}" }
 
-pub fn level_road(api: web.Client) -> Text {
+pub fn level_road(api: web.Client, layers: Str = "[]") -> Text {
   side = `{"lane_width_mm":3500,"lane_slope_percent":0,"shoulder_width_mm":0,`
     + `"shoulder_slope_percent":0,"side_slope_percent":0}`
   design = `{"tolerance_mm":10,"profile":[{"station_mm":0,"elevation_mm":100000},`
     + `{"station_mm":1000000,"elevation_mm":100000}],`
-    + `"sections":[{"station_mm":0,"left":SIDE,"right":SIDE}]}`
+    + `"sections":[{"station_mm":0,"left":SIDE,"right":SIDE}],"layers":LAYERS}`
+  body = design.replace("SIDE", side).replace("LAYERS", layers)
   road = new_road(api)
-  write(api, "PUT", "/roads/{road}/designs/1", design.replace("SIDE", side), 201)
+  write(api, "PUT", "/roads/{road}/designs/1", body, 201)
   road
 }
 
