@@ -1,5 +1,11 @@
 # Notes
 
+## Open question
+- What should a crew be given when `round_mm` is too coarse for a stake's tolerance? At 50, fill 573
+  would be fill 550, and with a tolerance of 10 a crew that wrote that would be sent back, and given
+  550 again. Rule 4 forbids that, so for now they get fill 573. A finer round figure, such as 570,
+  would keep the rule too.
+
 ## Rules that must always hold
 1. No design revision changes a stake's place, its measured ground, its layer or anything written on
    it.
@@ -8,8 +14,9 @@
    halves going away from zero, and so is a point's offset.
 3. A stake is listed for revisiting exactly when its written cut or fill, or its written distance, is
    off by more than its tolerance, for the point and layer that it names in the current design.
-4. Following a fresh marking and distance leads to the current design's point and layer. Uploading
-   them is never refused as out of range, and makes the stake good.
+4. Following a fresh marking and distance leads to the current design's point and layer, or with
+   `round_mm` to within half of that. Uploading them, rounded or not, is never refused as out of
+   range, and makes the stake good.
 5. Each stake to revisit is in exactly one stretch, and a stretch is never split or joined wrongly.
 6. A record or a revision that was accepted is never lost or changed, and sending it again doesn't
    add it twice.
@@ -22,8 +29,14 @@
 10. No road has over 400,000 records or over 200,000 standing stakes.
 11. While a join code is set, no account is made without it. The code is in no reply or log.
 12. A planting's layer is one that its own revision has, and no revision has two of the same name.
+13. `round_mm` never changes which stakes are listed, or anything about them but their fresh marking
+    and fresh distance. Leaving it out is the same as 1, which changes nothing.
 
 ## Other rules
+- With `round_mm`, a fresh marking and a fresh distance each go from the whole millimeter to the
+  nearest multiple, with a half going away from zero. But a figure stays exact if that multiple is
+  further from it than the stake's tolerance, or is more than a planting takes (rule 4). The stake's
+  other figure is still rounded.
 - A stretch ends at a gap of over 50 m between wrong stakes, unless the caller gives another. The gap
   is along the centerline, on either side of the road, and good stakes in it make no difference.
 - Asking for part of a road cuts a stretch off at that part's ends.
