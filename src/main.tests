@@ -954,8 +954,8 @@ fn Site.send(self, records: [Sent]) -> List<ShownStake> {
   json.decode<List<ShownStake>>(upload(@crew, self, records).json_at("stakes"))
 }
 
-fn Site.stakes(self) -> List<ShownStake> {
-  json.decode<List<ShownStake>>(@crew.get("{@path}/stakes").json_at("stakes"))
+fn Site.stakes(self, query: Str = "") -> List<ShownStake> {
+  json.decode<List<ShownStake>>(@crew.get("{@path}/stakes?{query}").json_at("stakes"))
 }
 
 test "a stake is judged by its layer's depth and tolerance" with scenarios {
@@ -1219,6 +1219,158 @@ test "the largest fresh marking and distance can be uploaded, and make the stake
     expect shown[0].fresh_marking == raw_marking(if sign < 0 { -40_010_000 } else { 40_000_000 })
     expect shown[0].point?.fresh_across_mm == -sign * 3_000_000
     expect site.send([shown[0].marked_afresh(1)])[0].status == "good"
+
+    // Many steps would round these figures past what a planting takes.
+    for step in 1..=100 {
+      again = site.stakes("round_mm={step}")[0].marked_afresh(1)
+      expect site.send([
+        Sent { ..again, id: "{step}", at: "08:40:00.{step.zero_pad(3)}" },
+      ])[0].status == "good"
+    }
+  })
+}
+
+// Stakes on the centerline that are marked on grade, every 20 m from station 20,000.
+fn on_grade_at(grounds: [Int]) -> List<Sent> {
+  List.filled_by(grounds.size, at => {
+    SentPlanting { ..marked(0), ground_mm: grounds[at] }.at(20_000 * (at + 1), 0)
+  })
+}
+
+// `rise` is the fresh fill, or the cut if it's negative.
+fn ShownStake.with_fresh(self, rise: Int, across_mm: Int? = none) -> ShownStake {
+  point = @point.map(shown => ShownPoint { ..shown, fresh_across_mm: across_mm })
+  ShownStake { ..self, fresh_marking: raw_marking(rise), point }
+}
+
+test "fresh markings are given in round figures, and the rest of a stake is unchanged"
+    with scenarios {
+  with_server(() => {
+    site = layered_site()
+    exact = site.send(on_grade_at([99_427, 100_573, 99_996, 99_580]))
+    expect exact.all(stake => stake.heights() == (100_000, 100_000))
+    expect exact.map(stake => stake.error_mm) == [-573, 573, -4, -420]
+    expect exact.map(stake => stake.status) == ["revisit", "revisit", "good", "revisit"]
+
+    for (query, rises) in [
+      ("round_mm=10", [570, -570, 0, 420]),
+      ("round_mm=5", [575, -575, 5, 420]),
+      ("round_mm=1", [573, -573, 4, 420]),
+      ("", [573, -573, 4, 420]),
+    ] {
+      expect site.stakes(query) == List.filled_by(4, at => exact[at].with_fresh(rises[at]))
+    }
+  })
+}
+
+test "half a step goes to the larger cut or fill, starting from the whole millimeter"
+    with scenarios {
+  with_server(() => {
+    site = layered_site()
+    off_center = SentPlanting { ..marked(0), ground_mm: 99_575 }.at(80_000, 25)  // 99,999.5
+    _ = site.send(on_grade_at([99_575, 100_425, 100_005]) + [off_center])
+    shown = site.stakes("round_mm=10")
+    expect shown.map(stake => stake.fresh_marking)
+      == [raw_marking(430), raw_marking(-430), raw_marking(-10), raw_marking(430)]
+    expect shown[3].current_height_mm == 100_000
+  })
+}
+
+test "a fresh distance is rounded too, and what was written isn't" with scenarios {
+  with_server(() => {
+    site = layered_site()
+    planting = SentPlanting { ..marked(423, "subgrade"), ground_mm: 98_997 }
+    exact = site.send([
+      planting.to("right_shoulder_edge", -3_003).at(20_000, 8_003),
+      planting.to("right_shoulder_edge", -3_005).at(40_000, 8_005),
+      planting.to("left_shoulder_edge", 3_005).at(60_000, -8_005),
+    ])
+
+    expect exact.all(stake => stake.status == "good" and stake.errors() == (0, 0))
+    expect exact.all(stake => stake.written_marking == raw_marking(423))
+    expect exact.map(stake => stake.point?.written_across_mm) == [-3_003, -3_005, 3_005]
+
+    for (step, rise, distances) in [
+      (10, 420, [-3_000, -3_010, 3_010]),
+      (50, 400, [-3_000, -3_000, 3_000]),
+    ] {
+      expect site.stakes("round_mm={step}")
+        == List.filled_by(3, at => exact[at].with_fresh(rise, distances[at]))
+    }
+  })
+}
+
+test "a stake is judged by the exact figure, and not by the round one" with scenarios {
+  with_server(() => {
+    site = layered_site()
+    _ = site.send([
+      SentPlanting { ..marked(403), ground_mm: 99_586 }.at(20_000, 0),
+      SentPlanting { ..marked(406), ground_mm: 99_584 }.at(40_000, 0),
+    ])
+
+    shown = site.stakes("round_mm=10")
+    expect shown.map(stake => stake.fresh_marking) == [raw_marking(410), raw_marking(420)]
+    expect shown.map(stake => stake.error_mm) == [-11, -10]
+    expect shown.map(stake => stake.status) == ["revisit", "good"]
+    expect site.crew.get("{site.path}/revisits?round_mm=10").json_at("stretches")
+      == json.encode([ShownStretch { from_mm: 20_000, to_mm: 20_000, stakes: [shown[0]] }])
+  })
+}
+
+test "the revisits for part of a road are rounded, and an upload's reply isn't" with scenarios {
+  with_server(() => {
+    site = layered_site()
+    beyond = marked(0).to("centerline", 0).at(1_000_001, 0)
+    records = on_grade_at([99_427; 4]) + [beyond]
+    exact = site.send(records)
+
+    listed = site.crew.get("{site.path}/revisits?round_mm=10&from_mm=40000&max_gap_mm=19999")
+    expect listed.json_at("stretches") == json.encode([1, 2, 3].map(at => {
+      station_mm = 20_000 * (at + 1)
+      ShownStretch { from_mm: station_mm, to_mm: station_mm, stakes: [exact[at].with_fresh(570)] }
+    }))
+
+    expect listed.json_at("off_design") == json.encode([exact[4]])
+    expect exact[4].fresh_marking is none and exact[4].point?.fresh_across_mm is none
+
+    expect site.send(records)[..4].all(stake => stake.fresh_marking == raw_marking(573))
+  })
+}
+
+test "round_mm has to be a whole number from 1 to 100" with scenarios {
+  with_server(() => {
+    site = layered_site()
+    for route in ["stakes", "revisits"] {
+      for bad in ["0", "-10", "101", "2.5", "ten", ""] {
+        reply = site.crew.get("{site.path}/{route}?round_mm={bad}")
+        expect reply.status() == 400 and reply.text_at("field") == "round_mm"
+      }
+
+      expect site.crew.get("{site.path}/{route}?round_mm=100").status() == 200
+    }
+  })
+}
+
+test "a crew that writes what it's given isn't sent back, though the step is too coarse"
+    with scenarios {
+  with_server(() => {
+    site = layered_site()
+    planting = marked(0).to("centerline", 0)
+    exact = site.send([
+      SentPlanting { ..planting, ground_mm: 99_427 }.at(20_000, 8_010),
+      SentPlanting { ..planting, ground_mm: 99_440 }.at(40_000, 8_011),
+      SentPlanting { ..planting, ground_mm: 98_977, layer: "subgrade" }.at(60_000, 8_011),
+    ])
+
+    // The first two have a tolerance of 10, and the third has its layer's 30.
+    shown = site.stakes("round_mm=50")
+    expect shown == [
+      exact[0].with_fresh(573, -8_000),
+      exact[1].with_fresh(550, -8_011),
+      exact[2].with_fresh(550, -8_000),
+    ]
+    expect site.send(shown.map(stake => stake.marked_afresh(1))).map(stake => stake.status)
+      == ["good", "good", "good"]
   })
 }
 

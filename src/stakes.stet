@@ -6,6 +6,7 @@ import ./access
 import ./design { Tolerance }
 import ./fetch { Span }
 import ./review { Finding }
+import ./rounding { Step }
 import ./state { database, State }
 import ./stretches { Gap, Stretch }
 import ./surveys { Survey, survey_span }
@@ -17,16 +18,31 @@ pub fn add_routes(edit router: http.Router<Text>) {
   })
 }
 
+data Figures is http.Query { round_mm: Step = 1 }
+
 // This and `list_revisits` encode the reply inside the read, where a long one doesn't hold up other
 // requests.
-fn list(caller: SignedIn<Text>, request: Request, road: Str, span: Span) -> Response {
-  database.read(request, state => http.json_of(200, survey_for(state, caller, road, span)))
+fn list(
+  caller: SignedIn<Text>,
+  request: Request,
+  road: Str,
+  span: Span,
+  figures: Figures,
+) -> Response {
+  database.read(request, state => {
+    http.json_of(200, rounded(survey_for(state, caller, road, span), figures.round_mm))
+  })
 }
 
 pub fn survey_for(state: State, caller: SignedIn<Text>, road: Str, span: Span) -> Survey {
   claim if succeeds { result.is_in_order() }
 
   survey_span(state, access.viewer_for(state, caller, road), span)
+}
+
+fn rounded(take survey: Survey, step: Step) -> Survey {
+  for edit finding in survey.stakes { rounding.round_fresh(edit finding, step) }
+  survey
 }
 
 data Grouping is http.Query { max_gap_mm: Gap = 50_000 }
@@ -44,9 +60,11 @@ fn list_revisits(
   road: Str,
   span: Span,
   grouping: Grouping,
+  figures: Figures,
 ) -> Response {
   database.read(request, state => {
-    http.json_of(200, revisits_in(survey_for(state, caller, road, span), grouping.max_gap_mm))
+    survey = rounded(survey_for(state, caller, road, span), figures.round_mm)
+    http.json_of(200, revisits_in(survey, grouping.max_gap_mm))
   })
 }
 
