@@ -1609,7 +1609,13 @@ fn Book.counting_at(self, spot: Int, lateral: Int) -> Entered? {
   })
 }
 
-fn Book.stake_at(self, spot: Int, lateral: Int) -> ShownStake? {
+// The model's figures are far too small to be rounded out of range.
+fn round_figure(exact: Int, round_mm: Int, tolerance: Int) -> Int {
+  round = nearest(exact, round_mm) * round_mm
+  if (round - exact).abs() > tolerance { exact } else { round }
+}
+
+fn Book.stake_at(self, spot: Int, lateral: Int, round_mm: Int = 1) -> ShownStake? {
   latest = try @counting_at(spot, lateral)
   (ground, rise) = try latest.note.planting
   current = @plans[@plans.size - 1]
@@ -1624,7 +1630,7 @@ fn Book.stake_at(self, spot: Int, lateral: Int) -> ShownStake? {
   point = latest.note.point().map(written => ShownPoint {
     name: written.name,
     written_across_mm: written.across_mm,
-    fresh_across_mm: fresh_across,
+    fresh_across_mm: fresh_across.map(fresh => round_figure(fresh, round_mm, tolerance)),
     across_error_mm: fresh_across.map(fresh => written.across_mm - fresh),
   })
 
@@ -1640,7 +1646,9 @@ fn Book.stake_at(self, spot: Int, lateral: Int) -> ShownStake? {
     staked_revision: latest.revision,
     staked_height_mm: @plans[latest.revision - 1].height(latest.note),
     current_height_mm: height,
-    fresh_marking: height.map(design => raw_marking(design - ground)),
+    fresh_marking: height.map(
+      design => raw_marking(round_figure(design - ground, round_mm, tolerance))
+    ),
     error_mm: error,
     status: match error {
       none => "off_design"
@@ -1652,20 +1660,22 @@ fn Book.stake_at(self, spot: Int, lateral: Int) -> ShownStake? {
   }
 }
 
-fn Book.stakes(self, is_asked: fn(Int, Int) -> Bool) -> List<ShownStake> {
+fn Book.stakes(self, round_mm: Int, is_asked: fn(Int, Int) -> Bool) -> List<ShownStake> {
   var stakes = List<ShownStake>()
   for spot in 0..=4 {
     for lateral in -1..=1 {
-      if is_asked(spot, lateral) and @stake_at(spot, lateral) is some(stake) { stakes.push(stake) }
+      if is_asked(spot, lateral) and @stake_at(spot, lateral, round_mm) is some(stake) {
+        stakes.push(stake)
+      }
     }
   }
 
   stakes
 }
 
-fn Book.expect_survey(self, reply: Reply, is_asked: fn(Int, Int) -> Bool) {
+fn Book.expect_survey(self, reply: Reply, round_mm: Int, is_asked: fn(Int, Int) -> Bool) {
   @expect_revision(reply)
-  expect reply.json_at("stakes") == json.encode(@stakes(is_asked))
+  expect reply.json_at("stakes") == json.encode(@stakes(round_mm, is_asked))
 }
 
 fn Book.expect_revision(self, reply: Reply) {
@@ -1673,10 +1683,19 @@ fn Book.expect_revision(self, reply: Reply) {
   expect reply.int_at("tolerance_mm") == @plans[@plans.size - 1].tolerance
 }
 
-fn Book.expect_lists(self, site: Site, query: Str, first: Int, last: Int, max_gap: Int) {
-  @expect_survey(site.crew.get("{site.path}/stakes?{query}"), (spot, _) => first <= spot <= last)
+fn Book.expect_lists(
+  self,
+  site: Site,
+  query: Str,
+  first: Int,
+  last: Int,
+  max_gap: Int,
+  round_mm: Int = 1,
+) {
+  survey = site.crew.get("{site.path}/stakes?{query}")
+  @expect_survey(survey, round_mm, (spot, _) => first <= spot <= last)
 
-  stakes = @stakes((spot, _) => first <= spot <= last)
+  stakes = @stakes(round_mm, (spot, _) => first <= spot <= last)
   var expected = List<ShownStretch>()
   for stake in stakes.filter(shown => shown.status == "revisit") {
     at = stake.station_mm
@@ -1720,7 +1739,7 @@ fn Book.send(edit self, site: Site, person: Person, batch: [Entered]) {
   reply = upload(person.client, site, batch.map(entry => entry.sent()))
   expect reply.int_at("added") == new.size and reply.int_at("repeated") == batch.size - new.size
   expect_warnings(reply, once_each.filter_map(entry => @warning_of(entry, batch)))
-  @expect_survey(reply, (spot, lateral) => {
+  @expect_survey(reply, 1, (spot, lateral) => {
     batch.any(entry => entry.note.spot == spot and entry.note.lateral == lateral)
   })
 }
@@ -1747,7 +1766,15 @@ fn Book.send_new(edit self, site: Site, person: Person, take batch: List<Entered
 
 type Notes = List<Note> where it.size <= 8
 type Crew = ann | bo
-type Event = publish(Plan) | send(Crew, Notes) | resend(Crew) | ask(Spot, Spot, Third) | lose_power
+type RoundMm = Int where 1 <= it <= 12
+
+type Event =
+  | publish(Plan)
+  | send(Crew, Notes)
+  | resend(Crew)
+  | ask(Spot, Spot, Third, RoundMm)
+  | lose_power
+
 type Events = List<Event> where it.size <= 12
 
 fn expect_model_agrees(first: Plan, events: [Event]) {
@@ -1783,10 +1810,10 @@ fn expect_model_agrees(first: Plan, events: [Event]) {
           person = crews[Int(crew)]
           book.send(site, person, book.entered.filter(entry => entry.crew == person.id).reversed())
         }
-        :ask(a, b, spots) => {
+        :ask(a, b, spots, round_mm) => {
           (from, to, gap) = (min(a, b), max(a, b), spots * 25_000)
           query = "from_mm={station_of(from)}&to_mm={station_of(to)}&max_gap_mm={gap}"
-          book.expect_lists(site, query, from, to, gap)
+          book.expect_lists(site, "{query}&round_mm={round_mm}", from, to, gap, round_mm)
         }
         :lose_power => {
           power_loss()
@@ -1817,6 +1844,7 @@ test "a road that's full of set-back stakes is what the model gives, before and 
   courses: [(Third, Spot); 2],
   writing: [[(Few, Few); 5]; 3],
   shift: Spot,
+  round_mm: RoundMm,
 ) with scenarios {
   set_time_limit(120s)
   uploads = List.filled_by(3, row => {
@@ -1837,7 +1865,8 @@ test "a road that's full of set-back stakes is what the model gives, before and 
   })
 
   with_both = Plan { ..first, courses: [courses[0], courses[1]] }
-  expect_model_agrees(with_both, uploads + [:publish(second)])
+  ask = Event.ask(0, 4, 2, round_mm)
+  expect_model_agrees(with_both, uploads + [ask, :publish(second), ask])
 }
 
 // Drawn records seldom tie between two crews.
