@@ -41,6 +41,14 @@ pub fn survey_for(state: State, caller: SignedIn<Text>, road: Str, span: Span) -
 }
 
 fn rounded(take survey: Survey, step: Step) -> Survey {
+  claim result.revision == old survey.revision and result.tolerance_mm == old survey.tolerance_mm
+  claim result.stakes.size == old survey.stakes.size
+  claim every at in 0..result.stakes.size {
+    rounding.is_rounded(result.stakes[at], (old survey).stakes[at], step)
+  }
+
+  claim if (old survey).is_in_order() { result.is_in_order() }
+
   for edit finding in survey.stakes { rounding.round_fresh(edit finding, step) }
   survey
 }
