@@ -11,6 +11,11 @@ const stake_count = 200_000
 const upload_size = 4_000  // Any more of these records would be over an upload's 4 MiB.
 
 data Revisits is Json { off_design: List<Stake> }
+data Cut { cut_mm: Int }
+data FreshPoint { fresh_across_mm: Int }
+data Fresh { fresh_marking: Cut, point: FreshPoint }
+data FreshStakes is Json { stakes: List<Fresh> }
+data FreshRevisits is Json { stretches: List<FreshStakes> }
 data Listed { crew: Text }
 data Listing is Json { records: List<Listed> }
 
@@ -62,12 +67,29 @@ fn fill_road(api: web.Client, road: Str) {
   )
 }
 
+// The exact cut is 20,010,000. The distance stays exact, since a planting can't take 3,000,007.
+fn verify_rounded(api: web.Client, road: Str) {
+  fresh = Fresh {
+    fresh_marking: Cut { cut_mm: 20_010_003 },
+    point: FreshPoint { fresh_across_mm: 3_000_000 },
+  }
+
+  expected = FreshStakes { stakes: List.filled(stake_count, fresh) }
+  verify(
+    read<FreshStakes>(api, "/roads/{road}/stakes?round_mm=17") == expected,
+    "every stake is rounded",
+  )
+  listed = read<FreshRevisits>(api, "/roads/{road}/revisits?round_mm=17")
+  verify(listed.stretches == [expected], "every stake to revisit is rounded")
+}
+
 fn main() {
   server = start()
   api = sign_up()
   road = new_road(api)
   fill_road(api, road)
   verify_listed(api, road, standing: stake_count, to_revisit: stake_count)
+  verify_rounded(api, road)
   page = read<Listing>(api, "/roads/{road}/records?limit=1000")
   verify(page.records.size == 1_000, "the records are listed")
 
