@@ -99,8 +99,8 @@ It's judged at that point and layer, so the reply's `stakes` shows it as good:
 | `GET /roads/:road/designs`, `…/designs/:revision` | the team | List the revisions, or show one |
 | `POST /roads/:road/records` | a crew | Saves all of the records or none, and returns `warnings` and the stakes now at their places |
 | `GET /roads/:road/records` | the team | Lists every record, `limit` (200) at a time, with a `cursor` as above |
-| `GET /roads/:road/stakes` | the team | Lists the standing stakes, from `from_mm` to `to_mm` if given |
-| `GET /roads/:road/revisits` | the team | Lists the wrong ones in stretches, which end at a gap of over `max_gap_mm` (50,000). It takes `from_mm` and `to_mm` too |
+| `GET /roads/:road/stakes` | the team | Lists the standing stakes, from `from_mm` to `to_mm` if given. With `round_mm`, their fresh markings are in round figures |
+| `GET /roads/:road/revisits` | the team | Lists the wrong ones in stretches, which end at a gap of over `max_gap_mm` (50,000). It takes `from_mm`, `to_mm` and `round_mm` too |
 | `GET /healthz` | anyone | Says whether the server is ready |
 
 A manager may also design and stake. A refusal has an `error` code, a `message`, and the `field` at
@@ -156,6 +156,19 @@ is. It's `off_design` if the stake is beyond the profile's ends, or the current 
 layer. Such a stake still shows what was written, but its current height, fresh marking, fresh
 distance, errors and tolerance are null.
 
+**Round figures.** The stakes and the revisits take a `round_mm`, which is a whole number from 1 to
+100, and is 1 if it's left out. Any other value gets 400. Each `fresh_marking` and `fresh_across_mm`
+then goes from its whole millimeters to the nearest multiple of that, on its own. A half goes away
+from zero, and a marking that comes to 0 is `"on_grade"`. Nothing else in the reply changes, so the
+errors and the status still go by the exact figures. Nothing is saved, and an upload's reply isn't
+rounded.
+
+A figure stays exact if the nearest multiple is further from it than the stake's tolerance, since a
+crew that wrote that would be sent back. So in the example, `revisits?round_mm=20` gives cut 580, but
+with 50 it's still cut 570, since 550 is 20 out. That can't happen if `round_mm` is at most twice the
+tolerance. A figure also stays exact if the multiple is more than a planting takes, which is a cut or
+a fill of 40,010,000 and a distance of 3,000,000.
+
 **Limits.** A design may have 5,000 points and 5,000 sections, and an upload 5,000 records, in 4 MiB.
 A road may have 1,000 revisions, 400,000 records and 500 members, and a member may start 1,000 roads.
 An upload that would leave a road with over 200,000 records is taken only if each of its new records
@@ -181,9 +194,14 @@ Proved, for calls that return, and taking the store and the other libraries at t
   src/sections.stet.
 - **A stake.** It shows its record's place, crew, id, time, ground, marking, revision, layer, point
   and distance unchanged. It's to be revisited exactly when its marking or its distance is off by
-  more than its tolerance, and the two errors are how far. Its fresh marking and distance lead to
-  just the design's layer and point, are in the ranges that a planting takes, and would be found
-  good. A stake off the design has no tolerance, no errors and nothing fresh to write.
+  more than its tolerance, and the two errors are how far. Before any `round_mm`, its fresh marking
+  and distance lead to just the design's layer and point, are in the ranges that a planting takes,
+  and would be found good. A stake off the design has no tolerance, no errors and nothing fresh to
+  write.
+- **Round figures.** The step that applies `round_mm` keeps the same stakes in the same order, and
+  changes only their fresh markings and distances. Each goes to the nearest multiple, or stays exact,
+  just as described above, and a `round_mm` of 1 changes nothing. The figures that it gives are in
+  the ranges that a planting takes, and would be found good too.
 - **Merging.** The record with the later `recorded_at` at a place wins, even if a crew's clock was
   wrong. A tie goes to a planting, then to the greater member id and then to the greater record id,
   compared as text. The order of the records makes no difference.
@@ -229,6 +247,8 @@ Only tested:
 - That each route passes its inputs to those steps and writes their answer as JSON, against two plain
   models of the whole server. The fuller one compares every field of the stakes, the revisits, an
   upload's reply and the list of records.
+- That a bad `round_mm` is refused, that one that's left out is 1, and that an upload's reply isn't
+  rounded.
 - Fetching the records between `from_mm` and `to_mm`.
 - That the textbook's formulas were written down rightly, since the same heights also match examples
   worked by hand and a separate model in fractions.
