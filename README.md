@@ -132,9 +132,9 @@ A planting may also have either or both of these, which are part of its record:
   at the stake's station. Its `across_mm` is the distance written on the stake, from it to the point,
   positive to the right, within ±3,000,000.
 
-**Warnings.** A record that has no effect is still saved, and the reply's `warnings` names it by its
-`record_id`. Each record sent, new or repeated, is judged once the whole upload is saved, and gets at
-most one `warning`, in the order sent:
+**Warnings.** A record that has no effect is still saved. In the two cases below, the reply's
+`warnings` names it by its `record_id`. Each record sent, new or repeated, is judged once the whole
+upload is saved, and gets at most one `warning`, in the order sent:
 - `superseded`: the record that counts at its place isn't one of this upload's. `by` has that one's
   `crew`, `record_id` and `recorded_at`. If that visit really came after yours, do nothing. If not,
   check your clock, and send your record again under a new `id`, with a time later than that one's.
@@ -142,8 +142,8 @@ most one `warning`, in the order sent:
   station and offset against the listed stakes, and if they're out, send a pull at the right place
   under a new `id`. If the stake was already pulled, or its planting is yet to be uploaded, do nothing.
 
-If a slow clock's record is uploaded before the one that it loses to, nothing can show that the clock
-was slow, and nobody is warned.
+A record that loses to another in the same upload gets no warning. Nor does one that's uploaded before
+the record that it loses to, since nothing can show that its clock was slow.
 
 **Stakes.** A stake's heights are those of its layer, at its point if it names one. Each goes by its
 own revision's widths and depths, so a point moves when a lane widens. `error_mm` is how far above the
@@ -184,69 +184,69 @@ give it only to people whom you trust.
 
 ## What's proved and what's tested
 
-Proved, for calls that return, and taking the store and the other libraries at their word:
-- **Heights.** A design's height at a place, or at the exact offset of a point, is what the
-  textbook's formulas give for its grades, curves and cross sections, less the layer's depth. That's
-  rounded once to the nearest millimeter, with halves going away from zero, and so is a point's
-  offset. There is a height at just the stations from the profile's start to its end, for just the
-  finished surface and the design's own layers, and no design overflows it. The formulas are
-  `exact_height` in src/design.stet and src/profile.stet, and `exact_offset` and `exact_rise` in
-  src/sections.stet.
-- **A stake.** It shows its record's place, crew, id, time, ground, marking, revision, layer, point
-  and distance unchanged. It's to be revisited exactly when its marking or its distance is off by
-  more than its tolerance, and the two errors are how far. Before any `round_mm`, its fresh marking
-  and distance lead to just the design's layer and point, are in the ranges that a planting takes,
-  and would be found good. A stake off the design has no tolerance, no errors and nothing fresh to
-  write.
-- **Round figures.** The step that applies `round_mm` keeps the same stakes in the same order, and
-  changes only their fresh markings and distances. Each goes to the nearest multiple, or stays exact,
-  just as described above, and a `round_mm` of 1 changes nothing. The figures that it gives are in
-  the ranges that a planting takes, and would be found good too.
+The proofs are about the steps that a route calls. That each route gives them the right inputs, and
+sends their answer, is only tested. The proofs also trust the store and the other libraries, and don't
+rule out a request failing from a panic, or for lack of time, memory or disk.
+
+Proved:
+- **Heights.** A height is what the textbook's formulas give for the design's grades, curves and cross
+  sections, less the layer's depth. For a point, it's taken at the point's exact offset. The height
+  and that offset are each rounded once to the nearest millimeter, with halves going away from zero.
+  There is a height unless the station is beyond the profile's ends or the design lacks the layer, and
+  no design overflows it. The formulas are `exact_height` in src/design.stet and src/profile.stet,
+  and `exact_offset` and `exact_rise` in src/sections.stet.
+- **A stake.** It shows what its crew recorded, unchanged. It's to be revisited exactly when its
+  marking or its distance is off by more than its tolerance, and the two errors say how far off they
+  are. Without `round_mm`, its fresh marking and distance lead exactly to the design's layer and
+  point. A stake off the design has no tolerance, no errors and nothing fresh to write.
+- **Round figures.** `round_mm` changes only the fresh markings and distances, and never which stakes
+  are listed or their order. Each figure goes to the nearest multiple, or stays exact, as described
+  above. A `round_mm` of 1 changes nothing.
+- **Marking afresh.** The fresh figures, round or not, are never too large to upload. A stake that's
+  marked with them is good under the same design.
 - **Merging.** The record with the later `recorded_at` at a place wins, even if a crew's clock was
   wrong. A tie goes to a planting, then to the greater member id and then to the greater record id,
   compared as text. The order of the records makes no difference.
-- **From the store to the stakes.** For a whole road, and for the places of an upload, there is one
-  stake at each place whose latest saved record is a planting, and no other. Each has its heights
-  under the revision that it was staked from and the current one, and is judged by the current
-  tolerance for its layer. For part of a road this holds if the right records were fetched, which is
-  only tested.
-- **Revisits.** Given those stakes, the stretches hold each one to revisit once and no other, and
-  break at just the gaps that are too long. `off_design` has just those that are off the design.
-- **Saving.** The step that saves an upload saves each record as it was sent and nothing else, so a
-  repeat adds nothing. It refuses just a reused id, a time too far ahead, an unpublished revision, a
-  layer that the planting's revision lacks or an upload that the road has no room for, though the
-  route also refuses one to a road with no design. The step that saves a revision takes just a repeat
-  or the next number, up to 1,000, and a new one becomes the current design. A well-formed design is
-  refused only if its points or sections are out of order, or it has too few points, a curve that
-  overlaps another or an end, or two layers of the same name.
-- **Room.** That step never refuses a repeat, nor a valid upload at old places that leaves the road
-  with at most 400,000 records. No route takes a road over that, or gives it a new place while
-  leaving it with over 200,000. Each place takes a record and has at most one stake, so no road has
-  over 200,000 standing, but that last step is our own reasoning, and isn't proved.
-- **Warnings.** The step that makes an upload's reply gives just the warnings described above, going
-  by all of the saved records at the upload's places, in the order sent and once for each record. If
-  a record has no warning, then one of that upload's own counts at its place. That step can only
-  read the store.
-- **Joining.** The library's sign-up is called only for a request that has passed the check of its
-  join code. The check's comparison accepts just the same text, or anything if `JOIN_CODE` isn't
-  set. That it's given the setting and the body's `join_code` is only tested. package.stet rules out
-  the library's other ways to make an account.
+- **Which stakes are listed.** There is one stake at each place whose latest saved record is a
+  planting, and no other. Each has its heights under the revision that it was staked from and the
+  current one, and is judged by the current tolerance for its layer. That's proved for a whole road
+  and for an upload's reply. With `from_mm` or `to_mm`, finding the records in that part is only
+  tested.
+- **Revisits.** The stretches hold each stake to revisit once, and no other stake. They break only
+  where a gap is too long, and always there. `off_design` has just the stakes that are off the design.
+- **Uploads.** An upload saves each record as it was sent and nothing else, so a repeat adds nothing.
+  Well-formed records are refused only for a reused id, a time too far ahead, an unpublished revision,
+  a layer that the planting's revision lacks, or a road that has no room or no design.
+- **Revisions.** A revision has to repeat a saved one or have the next number, up to 1,000, and a new
+  one becomes the current design. Beyond that, a well-formed design is refused only if its points or
+  sections are out of order, or it has too few points, a curve that overlaps another or an end, or two
+  layers of the same name.
+- **Room.** No road goes over 400,000 records, and no upload with a new place leaves it with over
+  200,000. A repeat is never refused for lack of room. Nor is an upload at places that already have
+  records, if it leaves the road with at most 400,000. It follows that no road has over 200,000
+  standing stakes, but that is our own reasoning, and isn't proved.
+- **Warnings.** An upload gets exactly the two kinds of warning described above, in the order sent and
+  at most once for each record, and giving them changes nothing that's saved. No warning means that
+  one of the upload's records counts at that place, though it may not be the last one sent.
+- **Joining.** Nobody signs up without passing the check of the join code, which accepts only the same
+  text, or anything if `JOIN_CODE` isn't set. That the check is given the setting and the body's
+  `join_code` is only tested. The library can also make an account by an invitation. No route does
+  that, but neither the proof nor package.stet rules it out.
 - **Stored data.** No route changes or removes a record or a revision, publishing a revision adds no
   record, and a planting names a published revision that has its layer. Only a road's managers change
   its team, only its designers or managers publish, and only its crews or managers add records. These
   rules are also checked on every write.
-- **Privacy.** The steps that read a road's team, designs, records, stakes and revisits give anyone
-  who isn't on its team the same refusal whatever is stored, even if there is no such road. That
-  says nothing of timing. And no route can open a road's rows, except for a signed-in member of its
-  team. But the store's keys and indexes aren't covered, and they hold who is on each team, and each
+- **Privacy.** Someone who isn't on a road's team is refused its team, designs, records, stakes and
+  revisits. The refusal is the same whatever is stored, even if there is no such road, though its
+  timing may differ. No route can look inside a road's stored data except for a signed-in member of
+  its team. That leaves out the store's keys and indexes, which hold who is on each team, and each
   record's place, crew and id. That no route shows those to a stranger is only tested.
-- **Your roads.** A page has at most 1,000, however many teams others have put you on. That the
-  pages have each of your roads once is only tested.
+- **Your roads.** A page of `GET /roads` has at most 1,000 roads, however many teams others have put
+  you on. That the pages have each of your roads once is only tested.
 
 Only tested:
-- That each route passes its inputs to those steps and writes their answer as JSON, against two plain
-  models of the whole server. The fuller one compares every field of the stakes, the revisits, an
-  upload's reply and the list of records.
+- The routes and their JSON, against two plain models of the whole server. The fuller one compares
+  every field of the stakes, the revisits, an upload's reply and the list of records.
 - That a bad `round_mm` is refused, that one that's left out is 1, and that an upload's reply isn't
   rounded.
 - Fetching the records between `from_mm` and `to_mm`.
