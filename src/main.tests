@@ -612,8 +612,8 @@ test "uploads and a revision at the same time give one answer, in any order" wit
 }
 
 // A designed site, with Ann and Bob as crews.
-fn site_with_crews() -> (Site, Person, Person) {
-  site = designed_site()
+fn site_with_crews(design: Str = drawing(100_000)) -> (Site, Person, Person) {
+  site = layered_site(design)
   (site, hire(site.manager, site.path, "ann", "crew"), hire(site.manager, site.path, "bob", "crew"))
 }
 
@@ -1371,6 +1371,63 @@ test "a crew that writes what it's given isn't sent back, though the step is too
     ]
     expect site.send(shown.map(stake => stake.marked_afresh(1))).map(stake => stake.status)
       == ["good", "good", "good"]
+  })
+}
+
+// Where this plants its stake, the ground needs fill 573, or fill 123 for "subgrade".
+fn SentPlanting.made_at(self, time: Str, id: Str) -> Sent {
+  Sent { ..pull_at(time, id), action: SentPlanting { ..self, ground_mm: 99_427 }.action() }
+}
+
+// Each stake's record and status.
+fn verdicts(reply: Reply) -> List<(Text, Text)> {
+  stakes = json.decode<List<ShownStake>>(reply.json_at("stakes"))
+  stakes.map(stake => (stake.record_id, stake.status))
+}
+
+test "a crew whose clock goes back during a shift is warned, and can plant again" with scenarios {
+  with_server(() => {
+    (site, ann, _) = site_with_crews(layered([subgrade]))
+    pull = pull_at("10:00", "1")
+    planting = Sent { ..marked(0).made_at("00:00", "2"), day: "1970-01-01" }
+    for added in [2, 0] {
+      reply = upload(ann.client, site, [pull, planting])
+      expect reply.int_at("added") == added and reply.json_at("stakes") == "[]"
+      expect_warnings(reply, [superseded("2", ann.id, pull)])
+    }
+
+    expect_warnings(upload(ann.client, site, [planting, pull]), [])
+
+    again = upload(ann.client, site, [marked(0).made_at("10:05", "3")])
+    expect_warnings(again, [])
+    expect verdicts(again) == [("3", "revisit")] and again.int_at("stakes.0.error_mm") == -573
+  })
+}
+
+test "a record that loses a tie to an earlier one of its upload is warned of" with scenarios {
+  (first, second) = each(
+    (marked(573).made_at("10:00", "9"), marked(-573).made_at("10:00", "10")),
+    (marked(573).made_at("10:00", "1"), pull_at("10:00", "2")),
+  )
+  with_server(() => {
+    (site, ann, _) = site_with_crews(layered([subgrade]))
+    reply = upload(ann.client, site, [first, second])
+    expect verdicts(reply) == [(first.id, "good")]
+    expect_warnings(reply, [superseded(second.id, ann.id, first)])
+  })
+}
+
+test "a record that's sent twice goes by its first position" with scenarios {
+  with_server(() => {
+    (site, ann, _) = site_with_crews(layered([subgrade]))
+    (first, pull) = (marked(0).made_at("08:00", "a"), pull_at("10:00", "c"))
+    second = marked(123, "subgrade").made_at("09:00", "b")
+    reply = upload(ann.client, site, [first, second, pull, first])
+    expect reply.int_at("added") == 3 and reply.int_at("repeated") == 1
+    expect reply.json_at("stakes") == "[]"
+    expect_warnings(reply, [])
+
+    expect_warnings(upload(ann.client, site, [pull, first, pull]), [superseded("a", ann.id, pull)])
   })
 }
 
