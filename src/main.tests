@@ -1774,7 +1774,8 @@ fn Book.expect_lists(
 fn Book.warning_of(self, entry: Entered, batch: [Entered]) -> ShownWarning? {
   Note { spot, lateral, planting, .. } = entry.note
   counting = @counting_at(spot, lateral) else panic("the batch has been entered")
-  if not batch.has(counting) {
+  position = batch.find(entry) else panic("it's one of the batch")
+  if not batch.has(counting) or batch[..position].has(counting) {
     winner = Sent { ..counting.sent(), at: "08:0{counting.note.minute}:00" }
     return superseded(entry.id, counting.crew, winner)
   }

@@ -77,12 +77,14 @@ fn receipt_for(state: State, viewer: Viewer, sent: [Record], added: Int) -> Rece
         == warnings.all_due(sent, fetch.records_at(state, viewer, places_of(sent)))
   }
 
-  // A crew that isn't warned can trust that no other upload's record counts in place of theirs.
+  // No record vanishes without a word.
   claim if succeeds {
-    every record in sent {
-      result.warnings.any(warning => warning.record_id == record.id) or any own in sent {
-        own.visit.place == record.visit.place and viewer.is_latest_saved(state, own)
-      }
+    every at, record in sent {
+      sent[..at].has(record)
+        or result.warnings.any(warning => warning.record_id == record.id)
+        or any own in sent {
+          viewer.is_latest_saved(state, own) and warnings.stands_for(own, record, sent[..at])
+        }
     }
   }
 

@@ -49,15 +49,23 @@ pub spec fn all_due(sent: [Record], saved: [Record]) -> [Warning] {
   first_of_each(sent).filter_map(record => warning_due(record, sent, saved))
 }
 
+// Whether a crew would expect `own` to count for `record`, which it sent after `earlier`. It's that
+// record, or one that they sent later for the same place.
+pub spec fn stands_for(own: Record, record: Record, earlier: [Record]) -> Bool {
+  own.visit.place == record.visit.place and not earlier.has(own)
+}
+
 // `saved` has to have every record at the places of `sent`.
 pub fn for_upload(sent: [Record], saved: [Record]) -> List<Warning> {
   proved require every record in sent { saved.has(record) }
   proved require have_own_names(saved)
   claim result == all_due(sent, saved)
-  claim every record in sent {
-    result.any(warning => warning.record_id == record.id) or any own in sent {
-      own.visit.place == record.visit.place and merge.is_latest(own, saved)
-    }
+  claim every at, record in sent {
+    sent[..at].has(record)
+      or result.any(warning => warning.record_id == record.id)
+      or any own in sent {
+        merge.is_latest(own, saved) and stands_for(own, record, sent[..at])
+      }
   }
 
   latest = latest_by_place(saved)
@@ -70,9 +78,12 @@ pub fn for_upload(sent: [Record], saved: [Record]) -> List<Warning> {
     invariant warnings
       == first_of_each(sent[..at]).filter_map(done => warning_due(done, sent, saved))
 
-    invariant every done in sent[..at] {
-      warnings.any(warning => warning.record_id == done.id)
-        or (latest.get(done.visit.place) is some(own) and sent.has(own))
+    invariant every i, done in sent[..at] {
+      sent[..i].has(done)
+        or warnings.any(warning => warning.record_id == done.id)
+        or (latest.get(done.visit.place) is some(own)
+          and sent.has(own)
+          and stands_for(own, done, sent[..i]))
     }
 
     if judged.has(record) { continue }
