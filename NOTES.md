@@ -23,9 +23,11 @@
 7. The order in which crews upload makes no difference to the stakes: a record never hides one that's
    later by the crews' own clocks.
 8. Only a road's team can see it, and each member can change only what their role allows.
-9. A crew is warned of exactly these records of an upload: one at a place where a record from outside
-   the upload counts, and a pull that counts where no stake would stand without it. A warning never
-   changes what's saved or which stakes are listed.
+9. A crew is warned of exactly these records of an upload, and at most once of each:
+   - One that loses to a record from outside the upload, or to one that comes before it in the upload.
+   - A pull that counts where no stake would stand without it.
+
+   A warning never changes what's saved or which stakes are listed.
 10. No road has over 400,000 records or over 200,000 standing stakes.
 11. While a join code is set, no account is made without it. The code is in no reply or log.
 12. A planting's layer is one that its own revision has, and no revision has two of the same name.

@@ -135,15 +135,18 @@ A planting may also have either or both of these, which are part of its record:
 **Warnings.** A record that has no effect is still saved. In the two cases below, the reply's
 `warnings` names it by its `record_id`. Each record sent, new or repeated, is judged once the whole
 upload is saved, and gets at most one `warning`, in the order sent:
-- `superseded`: the record that counts at its place isn't one of this upload's. `by` has that one's
-  `crew`, `record_id` and `recorded_at`. If that visit really came after yours, do nothing. If not,
-  check your clock, and send your record again under a new `id`, with a time later than that one's.
+- `superseded`: the record that counts at its place isn't one of this upload's, or comes before it in
+  this upload. `by` has that one's `crew`, `record_id` and `recorded_at`. If that visit really came
+  after yours, do nothing. If not, check your clock, and send your record again under a new `id`, with
+  a time later than that one's.
 - `nothing_to_pull`: it's a pull that counts, but no stake would stand there without it. Check the
   station and offset against the listed stakes, and if they're out, send a pull at the right place
   under a new `id`. If the stake was already pulled, or its planting is yet to be uploaded, do nothing.
 
-A record that loses to another in the same upload gets no warning. Nor does one that's uploaded before
-the record that it loses to, since nothing can show that its clock was slow.
+Send records in the order that they were made, since that's what shows that a clock has gone back. A
+record that's sent twice goes by its first position. One that loses to a record further on in the
+upload gets no warning. Nor does one that's uploaded before the record that it loses to, since nothing
+can show that its clock was slow.
 
 **Stakes.** A stake's heights are those of its layer, at its point if it names one. Each goes by its
 own revision's widths and depths, so a point moves when a lane widens. `error_mm` is how far above the
@@ -227,7 +230,7 @@ Proved:
   standing stakes, but that is our own reasoning, and isn't proved.
 - **Warnings.** An upload gets exactly the two kinds of warning described above, in the order sent and
   at most once for each record, and giving them changes nothing that's saved. No warning means that
-  one of the upload's records counts at that place, though it may not be the last one sent.
+  the record counts at its place, or one that comes after it in the upload does.
 - **Joining.** Nobody signs up without passing the check of the join code, which accepts only the same
   text, or anything if `JOIN_CODE` isn't set. That the check is given the setting and the body's
   `join_code` is only tested. The library can also make an account by an invitation. No route does

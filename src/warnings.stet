@@ -23,10 +23,15 @@ spec fn counting_at(place: Place, records: [Record]) -> Record? {
   records.first_where(record => record.visit.place == place and merge.is_latest(record, records))
 }
 
+// A record that's sent twice goes by its first position.
+spec fn is_sent_before(a: Record, b: Record, sent: [Record]) -> Bool {
+  sent.find(a) is some(a_at) and sent.find(b) is some(b_at) and a_at < b_at
+}
+
 spec fn warning_due(record: Record, sent: [Record], saved: [Record]) -> Warning? {
   winner = try counting_at(record.visit.place, saved)
   without_it = counting_at(record.visit.place, saved.filter(other => other != record))
-  if not sent.has(winner) {
+  if not sent.has(winner) or is_sent_before(winner, record, sent) {
     by = Winner { crew: winner.crew, record_id: winner.id, recorded_at: winner.visit.recorded_at }
     Warning { record_id: record.id, warning: :superseded, by }
   } else if winner == record
@@ -87,7 +92,6 @@ pub fn for_upload(sent: [Record], saved: [Record]) -> List<Warning> {
     }
 
     if judged.has(record) { continue }
-    judged.add(record)
     place = record.visit.place
     winner = latest.get(place) else panic("the upload has been saved")
     prove counting_at(place, saved) == winner
@@ -101,9 +105,11 @@ pub fn for_upload(sent: [Record], saved: [Record]) -> List<Warning> {
       counts_if_unbeaten(runners_up.get(place), place, saved.filter(other => other != record))
     }
 
-    if judge(record, upload, winner, runners_up.get(place)) is some(warning) {
+    if judge(record, upload, judged, winner, runners_up.get(place)) is some(warning) {
       warnings.push(warning)
     }
+
+    judged.add(record)
   }
 
   warnings
@@ -116,9 +122,16 @@ fn is_under_pull(record: Record, latest: Map<Place, Record>) -> Bool {
     and winner != record
 }
 
-// If `winner` is a pull, `runner_up` is the record that would count without it.
-fn judge(record: Record, upload: Set<Record>, winner: Record, runner_up: Record?) -> Warning? {
-  if not upload.has(winner) {
+// `earlier` is the part of the upload that comes before `record`. If `winner` is a pull,
+// `runner_up` is the record that would count without it.
+fn judge(
+  record: Record,
+  upload: Set<Record>,
+  earlier: Set<Record>,
+  winner: Record,
+  runner_up: Record?,
+) -> Warning? {
+  if not upload.has(winner) or earlier.has(winner) {
     by = Winner { crew: winner.crew, record_id: winner.id, recorded_at: winner.visit.recorded_at }
     return Warning { record_id: record.id, warning: :superseded, by }
   }
