@@ -634,6 +634,10 @@ fn superseded(record_id: Str, crew: Str, winner: Sent) -> ShownWarning {
   ShownWarning { record_id, warning: "superseded", by }
 }
 
+fn shared_place(record_id: Str, crew: Str, winner: Sent) -> ShownWarning {
+  ShownWarning { ..superseded(record_id, crew, winner), warning: "shared_place" }
+}
+
 fn nothing_to_pull(record_id: Str) -> ShownWarning {
   ShownWarning { record_id, warning: "nothing_to_pull" }
 }
@@ -1428,6 +1432,59 @@ test "a record that's sent twice goes by its first position" with scenarios {
     expect_warnings(reply, [])
 
     expect_warnings(upload(ann.client, site, [pull, first, pull]), [superseded("a", ann.id, pull)])
+  })
+}
+
+// A wrong marking for the finished surface, and then a right one for "subgrade" at the same place.
+fn two_markings() -> (Sent, Sent) {
+  (marked(0).made_at("08:00", "1"), marked(123, "subgrade").made_at("08:01", "2"))
+}
+
+test "a marking that shares its place with one for another layer is warned of, in either order"
+    with scenarios {
+  with_server(() => {
+    (site, ann, bob) = site_with_crews(layered([subgrade]))
+    (surface, lower) = two_markings()
+    for batch in [[surface, lower], [lower, surface]] {
+      reply = upload(ann.client, site, batch)
+      expect verdicts(reply) == [("2", "good")]
+      expect_warnings(reply, [shared_place("1", ann.id, lower)])
+    }
+
+    bobs = marked(573).made_at("09:00", "b")
+    expect_warnings(upload(bob.client, site, [bobs]), [])
+    expect_warnings(upload(ann.client, site, [surface, lower]), [
+      superseded("1", bob.id, bobs),
+      superseded("2", bob.id, bobs),
+    ])
+  })
+}
+
+test "a planting for another layer in a separate upload just marks the stake afresh"
+    with scenarios {
+  with_server(() => {
+    (site, ann, _) = site_with_crews(layered([subgrade]))
+    (surface, lower) = two_markings()
+    expect_warnings(upload(ann.client, site, [surface]), [])
+    expect_warnings(upload(ann.client, site, [lower]), [])
+    expect verdicts(site.crew.get("{site.path}/stakes")) == [("2", "good")]
+  })
+}
+
+test "markings share a place if their points' names differ, whatever their distances"
+    with scenarios {
+  with_server(() => {
+    (site, ann, _) = site_with_crews(layered([subgrade]))
+    last = marked(573).to("centerline", 0).made_at("08:03", "4")
+    reply = upload(ann.client, site, [
+      marked(573).made_at("08:00", "1"),
+      marked(503).to("right_lane_edge", 3_500).made_at("08:01", "2"),
+      marked(573).to("centerline", 50).made_at("08:02", "3"),
+      last,
+    ])
+
+    expect verdicts(reply) == [("4", "good")]
+    expect_warnings(reply, [shared_place("1", ann.id, last), shared_place("2", ann.id, last)])
   })
 }
 
