@@ -1831,9 +1831,17 @@ fn Book.expect_lists(
 fn Book.warning_of(self, entry: Entered, batch: [Entered]) -> ShownWarning? {
   Note { spot, lateral, planting, .. } = entry.note
   counting = @counting_at(spot, lateral) else panic("the batch has been entered")
+  winner = Sent { ..counting.sent(), at: "08:0{counting.note.minute}:00" }
+  if batch.has(counting)
+      and planting is not none
+      and counting.note.planting is not none
+      and (entry.note.course != counting.note.course
+        or entry.note.point()?.name != counting.note.point()?.name) {
+    return shared_place(entry.id, counting.crew, winner)
+  }
+
   position = batch.find(entry) else panic("it's one of the batch")
   if not batch.has(counting) or batch[..position].has(counting) {
-    winner = Sent { ..counting.sent(), at: "08:0{counting.note.minute}:00" }
     return superseded(entry.id, counting.crew, winner)
   }
 
@@ -1998,7 +2006,7 @@ test "a tie goes to a planting, then the crew and then the id, whichever is uplo
 
 // Each crew has records "0" to "4", which are crowded onto two places. An upload is any of its
 // crew's records, so it may mix new ones with old ones, or have one twice.
-data Jotting { is_left: Bool, minute: Third, is_pull: Bool }
+data Jotting { is_left: Bool, minute: Third, is_pull: Bool, course: Course?, aim: (Line, Few)? }
 type Picks = List<Spot> where it.size <= 4
 type Uploads = List<(Crew, Picks)> where it.size <= 10
 
@@ -2010,20 +2018,23 @@ test "a crew is warned of just the records that the model says had no effect" (
   with_server(() => {
     site = new_site()
     crews = ["ann", "bo"].map(name => hire(site.manager, site.path, name, "crew"))
-    plan = Plan { level: 0, climb: 0, left: 0, right: 0, lost_spots: 0, tolerance: 0 }
+    flat = Plan { level: 0, climb: 0, left: 0, right: 0, lost_spots: 0, tolerance: 0 }
+    plan = Plan { ..flat, courses: [(1, 0), (2, 0)] }
     expect site.publish(1, plan.drawing()).status() == 201
 
     var book = Book { plans: [plan] }
     for (crew, picks) in uploads {
       person = crews[Int(crew)]
       batch = picks.map(pick => {
-        Jotting { is_left, minute, is_pull } = jottings[Int(crew)][pick]
+        Jotting { is_left, minute, is_pull, course, aim } = jottings[Int(crew)][pick]
         note = Note {
           spot: 1,
           lateral: if is_left { -1 } else { 0 },
           minute,
           prefix: 0,
           planting: if is_pull { none } else { (1, 1) },
+          course,
+          aim,
         }
 
         Entered { note, crew: person.id, id: "{pick}", revision: 1 }

@@ -55,9 +55,14 @@ pub spec fn all_due(sent: [Record], saved: [Record]) -> [Warning] {
 }
 
 // Whether a crew would expect `own` to count for `record`, which it sent after `earlier`. It's that
-// record, or one that they sent later for the same place.
+// record, or one that they sent later for the same place. If both are plantings, it's marked for
+// the same layer and point, so checking it leaves no other marking unchecked.
 pub spec fn stands_for(own: Record, record: Record, earlier: [Record]) -> Bool {
-  own.visit.place == record.visit.place and not earlier.has(own)
+  own.visit.place == record.visit.place
+    and not earlier.has(own)
+    and if own.visit.action is :planted(kept) and record.visit.action is :planted(lost) {
+      kept.layer == lost.layer and kept.point?.name == lost.point?.name
+    }
 }
 
 // `saved` has to have every record at the places of `sent`.
