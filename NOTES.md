@@ -24,7 +24,9 @@
    later by the crews' own clocks.
 8. Only a road's team can see it, and each member can change only what their role allows.
 9. A crew is warned of exactly these records of an upload, and at most once of each:
-   - One that loses to a record from outside the upload, or to one that comes before it in the upload.
+   - A planting that loses to one of the same upload that names a different layer or point.
+   - Any other that loses to a record from outside the upload, or to one that comes before it in
+     the upload.
    - A pull that counts where no stake would stand without it.
 
    A warning never changes what's saved or which stakes are listed.

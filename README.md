@@ -132,13 +132,18 @@ A planting may also have either or both of these, which are part of its record:
   at the stake's station. Its `across_mm` is the distance written on the stake, from it to the point,
   positive to the right, within ±3,000,000.
 
-**Warnings.** A record that has no effect is still saved. In the two cases below, the reply's
+**Warnings.** A record that has no effect is still saved. In the three cases below, the reply's
 `warnings` names it by its `record_id`. Each record sent, new or repeated, is judged once the whole
 upload is saved, and gets at most one `warning`, in the order sent:
 - `superseded`: the record that counts at its place isn't one of this upload's, or comes before it in
   this upload. `by` has that one's `crew`, `record_id` and `recorded_at`. If that visit really came
   after yours, do nothing. If not, check your clock, and send your record again under a new `id`, with
   a time later than that one's.
+- `shared_place`: it's a planting, and the record that counts at its place is a planting of this
+  upload for a different layer or point. Only the names matter, and naming none differs from naming
+  one. It's given in either order, in place of `superseded`, and has the same `by`. If both markings
+  are in the ground, only that one is being checked, so send yours again at an offset of its own,
+  under a new `id`.
 - `nothing_to_pull`: it's a pull that counts, but no stake would stand there without it. Check the
   station and offset against the listed stakes, and if they're out, send a pull at the right place
   under a new `id`. If the stake was already pulled, or its planting is yet to be uploaded, do nothing.
@@ -147,6 +152,10 @@ Send records in the order that they were made, since that's what shows that a cl
 record that's sent twice goes by its first position. One that loses to a record further on in the
 upload gets no warning. Nor does one that's uploaded before the record that it loses to, since nothing
 can show that its clock was slow.
+
+A place holds one marking, so each marking needs its own offset. The book can only warn of two that
+are in the same upload. A planting in a separate upload just marks the stake afresh, even for another
+layer or point, and the earlier marking is no longer checked.
 
 **Stakes.** A stake's heights are those of its layer, at its point if it names one. Each goes by its
 own revision's widths and depths, so a point moves when a lane widens. `error_mm` is how far above the
@@ -228,9 +237,10 @@ Proved:
   200,000. A repeat is never refused for lack of room. Nor is an upload at places that already have
   records, if it leaves the road with at most 400,000. It follows that no road has over 200,000
   standing stakes, but that is our own reasoning, and isn't proved.
-- **Warnings.** An upload gets exactly the two kinds of warning described above, in the order sent and
+- **Warnings.** An upload gets exactly the three kinds of warning described above, in the order sent and
   at most once for each record, and giving them changes nothing that's saved. No warning means that
-  the record counts at its place, or one that comes after it in the upload does.
+  the record counts at its place, or one that comes after it in the upload does. If both of those are
+  plantings, they're for the same layer and point.
 - **Joining.** Nobody signs up without passing the check of the join code, which accepts only the same
   text, or anything if `JOIN_CODE` isn't set. That the check is given the setting and the body's
   `join_code` is only tested. The library can also make an account by an invitation. No route does

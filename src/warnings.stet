@@ -3,7 +3,7 @@ import json { Json }
 import ./design { Place }
 import ./merge { Record, latest_by_place }
 
-pub type Reason = superseded | nothing_to_pull
+pub type Reason = superseded | shared_place | nothing_to_pull
 
 // The record that counts at a place.
 pub data Winner { crew: Text, record_id: Text, recorded_at: Moment }
@@ -31,8 +31,13 @@ spec fn is_sent_before(a: Record, b: Record, sent: [Record]) -> Bool {
 spec fn warning_due(record: Record, sent: [Record], saved: [Record]) -> Warning? {
   winner = try counting_at(record.visit.place, saved)
   without_it = counting_at(record.visit.place, saved.filter(other => other != record))
-  if not sent.has(winner) or is_sent_before(winner, record, sent) {
-    by = Winner { crew: winner.crew, record_id: winner.id, recorded_at: winner.visit.recorded_at }
+  by = Winner { crew: winner.crew, record_id: winner.id, recorded_at: winner.visit.recorded_at }
+  if sent.has(winner)
+      and record.visit.action is :planted(lost)
+      and winner.visit.action is :planted(kept)
+      and (lost.layer != kept.layer or lost.point?.name != kept.point?.name) {
+    Warning { record_id: record.id, warning: :shared_place, by }
+  } else if not sent.has(winner) or is_sent_before(winner, record, sent) {
     Warning { record_id: record.id, warning: :superseded, by }
   } else if winner == record
       and record.visit.action is :pulled
@@ -136,14 +141,25 @@ fn judge(
   winner: Record,
   runner_up: Record?,
 ) -> Warning? {
-  if not upload.has(winner) or earlier.has(winner) {
-    by = Winner { crew: winner.crew, record_id: winner.id, recorded_at: winner.visit.recorded_at }
-    return Warning { record_id: record.id, warning: :superseded, by }
-  }
+  if not upload.has(winner) { return lost_to(winner, record, :superseded) }
+  if mark_different_things(record, winner) { return lost_to(winner, record, :shared_place) }
+  if earlier.has(winner) { return lost_to(winner, record, :superseded) }
 
   if record != winner or record.visit.action is not :pulled { return none }
   if runner_up?.visit.action is some(:planted(_)) { return none }
   Warning { record_id: record.id, warning: :nothing_to_pull }
+}
+
+fn lost_to(winner: Record, record: Record, reason: Reason) -> Warning {
+  by = Winner { crew: winner.crew, record_id: winner.id, recorded_at: winner.visit.recorded_at }
+  Warning { record_id: record.id, warning: reason, by }
+}
+
+// Whether both are plantings, and name different layers or points.
+fn mark_different_things(a: Record, b: Record) -> Bool {
+  a.visit.action is :planted(first)
+    and b.visit.action is :planted(second)
+    and (first.layer != second.layer or first.point?.name != second.point?.name)
 }
 
 proof fn counts_if_unbeaten(found: Record?, place: Place, records: [Record]) {
