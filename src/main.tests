@@ -1488,6 +1488,31 @@ test "markings share a place if their points' names differ, whatever their dista
   })
 }
 
+test "a retry with an idempotency key is judged by the revision that's current now" with scenarios {
+  set_time_limit(120s)
+  with_server(() => {
+    (site, ann, _) = site_with_crews(layered([subgrade]))
+    keyed = ann.client.with_header("idempotency-key", "shift-1")
+    first = marked(573).made_at("08:00", "1")
+    expect verdicts(upload(keyed, site, [first])) == [("1", "good")]
+
+    expect site.publish(2, layered([subgrade], elevation_mm: 100_200)).status() == 201
+    again = upload(keyed, site, [first])
+    expect again.status() == 200 and again.int_at("revision") == 2
+    expect again.int_at("added") == 0 and again.int_at("repeated") == 1
+    expect verdicts(again) == [("1", "revisit")] and again.int_at("stakes.0.error_mm") == -200
+    expect again.json_at("stakes.0.fresh_marking") == fill(773)
+
+    many = List.filled_by(3_000, at => Sent { ..first, id: "new {at}", station_mm: 30_000 + at })
+    expect upload(keyed, site, many).int_at("added") == 3_000
+    repeat = upload(keyed, site, many)
+    expect repeat.status() == 200 and repeat.int_at("repeated") == 3_000
+
+    expect site.manager.delete("{site.path}/team/{ann.id}").status() == 204
+    expect upload(keyed, site, [first]).status() == 404
+  })
+}
+
 // These ranges are small, so that visits share places and errors land on the tolerance.
 type Spot = Int where 0 <= it <= 4
 type Minute = Int where 0 <= it <= 59
