@@ -1513,6 +1513,25 @@ test "a retry with an idempotency key is judged by the revision that's current n
   })
 }
 
+test "an upload neither checks its idempotency key nor uses it up, and other routes do both"
+    with scenarios {
+  with_server(() => {
+    site = designed_site()
+    for at, key in ["", "a b", "é", "k".repeat(5_000)] {
+      odd = site.crew.with_header("idempotency-key", key)
+      expect upload(odd, site, [good_stake("{at}", 0)]).int_at("added") == 1
+    }
+
+    keyed = site.crew.with_header("idempotency-key", "shift-1")
+    expect upload(keyed, site, [good_stake("before", 0)]).int_at("added") == 1
+    road = keyed.post("/roads", `{"name":"B2"}`)
+    expect road.status() == 201
+    expect upload(keyed, site, [good_stake("after", 0)]).int_at("added") == 1
+    expect keyed.post("/roads", `{"name":"B2"}`).body == road.body
+    expect keyed.post("/roads", `{"name":"C3"}`).text_at("error") == "key_reused"
+  })
+}
+
 // These ranges are small, so that visits share places and errors land on the tolerance.
 type Spot = Int where 0 <= it <= 4
 type Minute = Int where 0 <= it <= 59
@@ -1925,10 +1944,18 @@ type Event =
 
 type Events = List<Event> where it.size <= 12
 
-fn expect_model_agrees(first: Plan, events: [Event]) {
+// If there's a `key`, the crews send it as the idempotency key of every upload.
+fn expect_model_agrees(first: Plan, events: [Event], key: Str? = none) {
   with_server(() => {
     site = new_site()
-    crews = ["ann", "bo"].map(name => hire(site.manager, site.path, name, "crew"))
+    crews = ["ann", "bo"].map(name => {
+      person = hire(site.manager, site.path, name, "crew")
+      Person {
+        ..person,
+        client: person.client.with_header("idempotency-key", key else return person),
+      }
+    })
+
     expect site.publish(1, first.drawing()).status() == 201
 
     // Another road has a later record at one of the same places.
@@ -1982,6 +2009,17 @@ test "every field of every reply is what a fuller model gives" (first: Plan, eve
     with scenarios {
   set_time_limit(120s)
   expect_model_agrees(first, events)
+}
+
+// The model knows nothing of keys. Each crew keeps to one, so it's used for repeats and for new
+// uploads alike, and the history ends with a repeat on either side of a revision.
+test "an idempotency key makes no difference to any upload's reply" (
+  first: Plan,
+  events: Events,
+  last: Plan,
+) with scenarios {
+  set_time_limit(120s)
+  expect_model_agrees(first, events + [:resend(:ann), :publish(last), :resend(:ann)], key: "shift")
 }
 
 // A drawn history leaves few stakes standing, so it seldom has one whose distance alone is wrong.
