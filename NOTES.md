@@ -35,6 +35,8 @@
 12. A planting's layer is one that its own revision has, and no revision has two of the same name.
 13. `round_mm` never changes which stakes are listed, or anything about them but their fresh marking
     and fresh distance. Leaving it out is the same as 1, which changes nothing.
+14. An upload's reply judges its stakes by the revision that's current when it's answered, even if it's
+    a retry with an `idempotency-key`.
 
 ## Other rules
 - With `round_mm`, a fresh marking and a fresh distance each go from the whole millimeter to the
@@ -61,8 +63,9 @@
   password, gets 400 whatever its code.
 - A manager can add any account whose id they know. There are no invitations, and a member can't
   leave a team, since the join code keeps strangers out.
-- Once a member is taken off any team, their retry with an earlier `idempotency-key` may get 409, on
-  every road. An upload can be sent again without its key.
+- A write to a road, a team or a design that's sent again with the same `idempotency-key` gets its
+  first reply. Once a member is taken off any team, such a retry may get 409, on every road. An upload
+  neither looks at its key nor uses it up.
 - A manager can't change their own role or leave, so a road always has one.
 - Accounts and roads can't be deleted, since the book has to say who measured what.
 - A record that's dated over 5 minutes ahead of the server's clock is refused, since it would outrank
@@ -70,9 +73,6 @@
 - A record's time is kept to the microsecond, and shown in UTC.
 - Of two records made at the same place and instant, a planting beats a pulling. Otherwise the
   greater member id wins, and then the greater record id. Ids are compared as text, so "9" beats "10".
-- An upload that's sent again with the same `idempotency-key` gets its first reply, or 409
-  `already_done` if that was large. Sent again without a key, it gets its stakes and warnings as they
-  are now.
 - A record is taken even if its marking was wrong from the start, or its revision doesn't reach its
   place, since the stake is in the ground all the same. It's refused if that revision doesn't exist,
   or lacks its layer.

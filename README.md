@@ -122,7 +122,8 @@ the shoulder or stops at an edge.
 **Records.** A stake is known by its station and offset, and the record there with the latest
 `recorded_at` counts. Its `action` is `{"planted": …}`, which also serves for marking a stake afresh,
 or `"pulled"`. A marking is `{"cut_mm": n}`, `{"fill_mm": n}` or `"on_grade"`, from the measured
-ground. A crew gives each of its records its own `id`, so an upload is safe to send again.
+ground. A crew gives each of its records its own `id`, so an upload is safe to send again. It needs
+no `idempotency-key`, and one is ignored: each reply goes by the revision that's current then.
 
 A planting may also have either or both of these, which are part of its record:
 - `layer` names the layer that its marking leads to, in place of the finished surface. If the
@@ -262,6 +263,7 @@ Only tested:
   every field of the stakes, the revisits, an upload's reply and the list of records.
 - That a bad `round_mm` is refused, that one that's left out is 1, and that an upload's reply isn't
   rounded.
+- That an `idempotency-key` makes no difference to an upload.
 - Fetching the records between `from_mm` and `to_mm`.
 - That the textbook's formulas were written down rightly, since the same heights also match examples
   worked by hand and a separate model in fractions.

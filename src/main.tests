@@ -2145,15 +2145,17 @@ test "a stranger or a former member can't tell what happens on a road" with scen
   })
 }
 
-test "a former member isn't shown the road by repeating an upload" with scenarios {
+test "a former member isn't shown the road by repeating an upload or a revision" with scenarios {
   with_server(() => {
     site = designed_site()
-    bo = hire(site.manager, site.path, "bo", "crew")
-    keyed = bo.client.with_header("idempotency-key", "first upload")
+    bo = hire(site.manager, site.path, "bo", "manager")
+    keyed = bo.client.with_header("idempotency-key", "first write")
     expect upload(keyed, site, [good_stake("r1", 0)]).int_at("stakes.size") == 1
+    expect keyed.put("{site.path}/designs/2", drawing(0)).status() == 201
     expect site.manager.delete("{site.path}/team/{bo.id}").status() == 204
     again = upload(keyed, site, [good_stake("r1", 0)])
-    expect again.text_at("error") == "already_done" and not again.contains("100350")
+    expect again.status() == 404 and not again.contains("100350")
+    expect keyed.put("{site.path}/designs/2", drawing(0)).text_at("error") == "already_done"
   })
 }
 

@@ -4,6 +4,7 @@ import format
 import json { Json }
 import server/http { Request, Response, SignedIn }
 import server/private_rows { Private }
+import server/rules
 import server/saved_state { Tx }
 import server/verbs { Verbs }
 import ./access { Viewer }
@@ -57,7 +58,10 @@ data Receipt is Json {
 
 // Saves all of the records or none. A crew that got no reply can send them all again.
 fn upload(caller: SignedIn<Text>, request: Request, road: Str, sent: Upload) -> Response {
-  database.write(request, caller, (state, tx) => {
+  // A stored reply would judge the stakes by a revision that may no longer be current. The records'
+  // own ids already make a repeat safe.
+  author = rules.caller(caller).ignore_idempotency_key()
+  database.write(request, author, (state, tx) => {
     viewer = access.writer_for(state, tx, road)
     viewer.require_role(:crew)
     added = save_upload(edit state, tx, viewer, sent.records)
