@@ -143,6 +143,50 @@ test "the join code is in no reply, log or file" with scenarios {
   })
 }
 
+fn log_in(name: Str, password: Str) -> Reply {
+  anonymous().post("/login", json.object().put("name", name).put("password", password).finish())
+}
+
+fn change_password(client: TestClient, from: Str, to: Str) -> Reply {
+  client.post("/password", json.object().put("old_password", from).put("new_password", to).finish())
+}
+
+fn session_of(login: Reply) -> TestClient {
+  expect login.status() == 200
+  as_user(login.text_at("name")).with_login(login)
+}
+
+test "changing a password shuts out the old one and every earlier token" with scenarios {
+  with_server(() => {
+    (leaked, fresh) = ("a long password", "another long password")
+    joined = anonymous().post("/join", `{"name":"mia","password":"a long password"}`)
+    earlier = [session_of(joined), session_of(log_in("mia", leaked))]
+    path = "/roads/" + earlier[0].post("/roads", `{"name":"A1"}`).text_at("id")
+    ann = hire(earlier[0], path, "ann", "crew")
+    start(["JOIN_CODE={code}"])
+
+    expect change_password(anonymous(), leaked, fresh).status() == 401
+    wrong = change_password(earlier[0], "not the password", fresh)
+    expect wrong.status() == 403 and wrong.text_at("error") == "bad_password"
+    expect change_password(earlier[0], leaked, "short").status() == 400
+    expect earlier.all(client => client.get("{path}/team").status() == 200)
+
+    changed = change_password(earlier[0], leaked, fresh)
+    mia = session_of(changed)
+    expect changed.body.replace(changed.text_at("token"), joined.text_at("token")) == joined.body
+    for _ in 0..2 {
+      expect earlier.all(client => client.get("{path}/team").status() == 401)
+      expect mia.get("/roads").text_at("roads.0.role") == "manager"
+      expect mia.get("{path}/team").text_at("team.0.member") == changed.text_at("id")
+      expect log_in("mia", leaked).status() == 401 and log_in("mia", fresh).status() == 200
+      expect ann.client.get("{path}/team").status() == 200
+
+      power_loss()
+      start([])
+    }
+  })
+}
+
 test "whoever starts a road is its manager" with scenarios {
   with_server(() => {
     mia = sign_up("mia").client
