@@ -37,6 +37,7 @@
     and fresh distance. Leaving it out is the same as 1, which changes nothing.
 14. An upload's reply judges its stakes by the revision that's current when it's answered, even if it's
     a retry with an `idempotency-key`.
+15. Once a password is changed, neither the old one nor an earlier token gets in, even after a restart.
 
 ## Other rules
 - With `round_mm`, a fresh marking and a fresh distance each go from the whole millimeter to the
@@ -61,6 +62,10 @@
   can need that much.
 - A `join_code` that isn't text is a wrong one. A sign-up that's malformed, or lacks its name or
   password, gets 400 whatever its code.
+- A member's wrong `old_password`s are counted across all of their tokens. After ten, they get one try
+  every 30 s, and 429 in between, even for the right one. Logging in is counted apart. So someone who
+  has a stolen token, and keeps guessing, can hold up the member's own change.
+- A new password may be the same as the old one, which then still works. The earlier tokens end.
 - A manager can add any account whose id they know. There are no invitations, and a member can't
   leave a team, since the join code keeps strangers out.
 - A write to a road, a team or a design that's sent again with the same `idempotency-key` gets its

@@ -91,6 +91,7 @@ It's judged at that point and layer, so the reply's `stakes` shows it as good:
 |-|-|-|
 | `POST /join`, `POST /login` | anyone | Take `name` and `password`, and return the member's `id` and a `token`. Joining also takes the `join_code`, if one is set |
 | `POST /logout` | a member | Ends the session |
+| `POST /password` | a member | Takes `old_password` and `new_password`, ends all of your sessions, and replies as a login does, with a new `token` |
 | `POST /roads` | a member | Starts a road, with you as its manager |
 | `GET /roads` | a member | Lists your roads, oldest first, `limit` (1,000) at a time. Pass a page's `next` as `cursor` |
 | `GET /roads/:road/team` | the team | Lists its members |
@@ -105,6 +106,11 @@ It's judged at that point and layer, so the reply's `stakes` shows it as good:
 
 A manager may also design and stake. A refusal has an `error` code, a `message`, and the `field` at
 fault if there is one.
+
+**Passwords.** Once you've changed yours, the old one and all of your earlier tokens stop working. A
+wrong `old_password` gets 403 `bad_password`, and guesses are slowed. A `new_password` that sign-up
+would refuse gets 400. A refusal changes nothing, and no join code is needed. A forgotten password
+can't be reset, so a road should have two managers.
 
 **Designs.** Lengths are whole millimeters. A station is the distance along the centerline, and an
 offset is to its right, or to its left if negative. The `profile` is straight grades between points,
@@ -269,6 +275,8 @@ Only tested:
   worked by hand and a separate model in fractions.
 - That sign-in finds the right member. That a stranger's or a former member's writes, repeated
   requests and list of roads show nothing of a road, and nor does a cursor on another road.
+- That a change of password shuts out the old one and every earlier token, despite crashes and
+  callers who act at once, that a refusal changes nothing, and that guesses are slowed.
 - That a refused upload saves nothing, that an acknowledged one survives crashes, power cuts and a
   full disk, and that callers who act at once get a consistent answer.
 - That a short join code stops the server before it makes any data, and that the code is in no

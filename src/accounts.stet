@@ -1,4 +1,7 @@
-// Signing up, logging in and logging out.
+// Signing up, logging in, logging out and changing a password.
+import error
+import unicode
+import server/account
 import server/http { Anyone, NoLimit, Request, Response, SignedIn }
 import server/members
 import server/verbs { Verbs }
@@ -12,6 +15,7 @@ pub fn add_routes(edit router: http.Router<Text>) {
   router.with(members.slow, group => {
     group.write("POST /join", join)
     group.write("POST /login", log_in)
+    group.write("POST /password", change_password)
   })
 }
 
@@ -31,4 +35,38 @@ fn log_in(_: Anyone<NoLimit>, request: Request) -> Response {
 
 fn log_out(caller: SignedIn<Text>, request: Request) -> Response {
   members.log_out(request, caller, database)
+}
+
+// This ends all of the caller's sessions, and the library adds a new one's token to the reply.
+fn change_password(caller: SignedIn<Text>, request: Request) -> Response {
+  old_password = account.password_in(request, "old_password")
+  new_password = account.password_in(request, "new_password")
+  if is_own_name(caller, request) {
+    fail error.bad_request(
+      "the password can't be the name that you sign in with",
+      code: "bad_password",
+    )
+  }
+
+  members.new_password(request, caller, old_password, new_password, database, (_, member) => {
+    member.to_response()
+  })
+}
+
+// Whether the new password is the caller's name. The library refuses that only at sign-up.
+fn is_own_name(caller: SignedIn<Text>, request: Request) -> Bool {
+  // This fails for a NUL, which a password may have but a name can't.
+  typed = account.text_in(request, "new_password") catch error.Error { status: 400, .. } {
+    return false
+  }
+
+  accounts = database.members()
+  member = accounts.get(caller.id) else panic("an account is never removed")
+  folded(typed) == folded(member.name)
+}
+
+// Leaves out what sign-up overlooks when it compares a password with a name.
+fn folded(text: Str) -> Text {
+  caseless = unicode.fold_simple(unicode.nfc(unicode.trim(text)))
+  caseless.replace("ß", "ss").replace("İ", "i").replace("ı", "i")
 }

@@ -187,6 +187,112 @@ test "changing a password shuts out the old one and every earlier token" with sc
   })
 }
 
+test "a new password is refused just if sign-up refuses it, and a refusal changes nothing"
+    with scenarios {
+  name = "Élodie-Strauß"
+  (password, is_refused) = each(
+    ("", true),
+    ("k7#qz-w", true),
+    ("k7#qz-w2", false),
+    ("password", true),
+    ("k7#q".repeat(1_024), false),
+    ("k7#q".repeat(1_024) + "z", true),
+    ("Élodie-Strauß", true),
+    ("e\u{301}LODIE-strauß", true),
+    (" Élodie-Strauß\u{a0}", true),
+    ("ÉLODİE-STRAUSS", true),
+    ("Élodıe-Strauß", true),
+    ("Elodie-Strauß", false),
+    ("Élodie-Strauß\u{0}", false),
+  )
+  with_server(() => {
+    client = session_of(anonymous().post("/join", credentials(name)))
+    expect change_password(client, "{name} password", password).status()
+      == if is_refused { 400 } else { 200 }
+
+    (old_status, new_status) = if is_refused { (200, 401) } else { (401, 200) }
+    expect client.get("/roads").status() == old_status
+    expect log_in(name, "{name} password").status() == old_status
+    expect log_in(name, password).status() == new_status
+
+    // A sign-up gets as far as finding that the name is taken only if its password will do.
+    body = json.object().put("name", name).put("password", password).finish()
+    expect anonymous().post("/join", body).status() == if is_refused { 400 } else { 409 }
+  })
+}
+
+test "changing a password to itself still ends the earlier tokens" with scenarios {
+  with_server(() => {
+    earlier = sign_up("mia").client
+    mia = session_of(change_password(earlier, "mia password", "mia password"))
+    expect earlier.get("/roads").status() == 401 and mia.get("/roads").status() == 200
+  })
+}
+
+test "changing a password takes both of them" with scenarios {
+  with_server(() => {
+    mia = sign_up("mia").client
+    for body in [`{"new_password":"a long password"}`, `{"old_password":"mia password"}`, `{}`] {
+      expect mia.post("/password", body).status() == 400
+    }
+
+    expect mia.get("/roads").status() == 200 and log_in("mia", "mia password").status() == 200
+  })
+}
+
+test "a stolen token can't be used to guess the password quickly" with scenarios {
+  with_server(() => {
+    thief = sign_up("mia").client
+    statuses =
+      List.filled_by(12, at => change_password(thief, "guess {at}", "thief's own").status())
+    expect statuses == List.filled(10, 403) + [429, 429]
+
+    // A right guess is turned away too, until the next one is due.
+    expect change_password(thief, "mia password", "thief's own").status() == 429
+    scenarios.wait(30s)
+    expect change_password(thief, "one more guess", "thief's own").status() == 403
+    expect change_password(thief, "and another", "thief's own").status() == 429
+    expect log_in("mia", "mia password").status() == 200
+  })
+}
+
+test "nobody who uses the old password while it's being changed keeps a way in" with scenarios {
+  with_server(() => {
+    clients = [sign_up("mia").client, session_of(log_in("mia", "mia password"))]
+    replies = simulate(only: [], () => tasks.map_index(3, i => match i {
+      2 => log_in("mia", "mia password")
+      else => change_password(clients[i], "mia password", "chosen by {i}")
+    }))
+
+    winner = if replies[0].status() == 200 { 0 } else { 1 }
+    expect replies[1 - winner].status() is 401 | 403
+    expect session_of(replies[winner]).get("/roads").status() == 200
+    expect replies[2].status() == 401 or session_of(replies[2]).get("/roads").status() == 401
+    expect clients.all(client => client.get("/roads").status() == 401)
+    expect log_in("mia", "chosen by {winner}").status() == 200
+    expect log_in("mia", "chosen by {1 - winner}").status() == 401
+    expect log_in("mia", "mia password").status() == 401
+  })
+}
+
+test "whatever fails, a password and its tokens end together, and stay ended once acknowledged"
+    with scenarios {
+  with_server(() => {
+    mia = sign_up("mia").client
+    reply = simulate(() => change_password(mia, "mia password", "a long password"))
+
+    power_loss()
+    start([])
+    statuses = [
+      mia.get("/roads"),
+      log_in("mia", "mia password"),
+      log_in("mia", "a long password"),
+    ].map(each_reply => each_reply.status())
+    expect statuses == [401, 401, 200]
+      or (statuses == [200, 200, 401] and reply.end is not :status(200))
+  })
+}
+
 test "whoever starts a road is its manager" with scenarios {
   with_server(() => {
     mia = sign_up("mia").client
@@ -2185,6 +2291,10 @@ test "a stranger or a former member can't tell what happens on a road" with scen
       :teammate => site.manager.put("{site.path}/team/{newcomer}", `{"role":"crew"}`)
     })
 
+    for outsider in outsiders {
+      _ = change_password(outsider, "a1 password", "a long password")
+    }
+
     worlds.also_get(["{site.path}/designs/2"])
   })
 }
@@ -2235,6 +2345,8 @@ fn set_up_customer(name: Str) -> Customer {
 
   Site { path, manager, designer, crew } = site
   spare = hire(manager, path, "{name}-spare", "manager")
+  careful = sign_up("{name}-careful").client
+  expect change_password(careful, "{name}-careful password", "{name} new password").status() == 200
   Customer {
     people: [manager, designer, crew],
     leavers: [(spare.client, manager.new_request("DELETE", "{path}/team/{spare.id}", ""))],

@@ -70,5 +70,14 @@ fn main() {
   ]
   shown = read<Stakes>(api, "/roads/{road}/stakes").stakes
   verify(shown == expected, "the old stakes are still judged by the finished surface")
+
+  passwords = `{"old_password":"mia password","new_password":"another long password"}`
+  write(api, "POST", "/password", passwords, 200)
+  _ = exec.stop(server, :kill, 0s)
+  server = start()
+  write(api, "POST", "/roads", `{"name":"B2"}`, 401)
+  write(api, "POST", "/login", `{"name":"mia","password":"mia password"}`, 401)
+  kept = read<Roads>(log_in("another long password"), "/roads").roads
+  verify(kept == [Road { id: road }], "an old member can change their password, and keeps the road")
   verify(exec.stop(server, :term, 20s) is :exited(0), "the server stops cleanly")
 }
