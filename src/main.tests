@@ -1682,6 +1682,32 @@ test "an upload neither checks its idempotency key nor uses it up, and other rou
   })
 }
 
+test "an old revision that's sent again is refused, and going back takes the next number"
+    with scenarios {
+  with_server(() => {
+    (first, second) = (layered([subgrade]), layered([subgrade], elevation_mm: 100_200))
+    (site, ann, _) = site_with_crews(first)
+    expect upload(ann.client, site, [marked(573).made_at("08:00", "1")]).status() == 200
+    expect site.publish(2, second).status() == 201
+
+    stale = site.publish(1, first)
+    expect stale.status() == 409 and stale.text_at("error") == "old_revision"
+    expect stale.text_at("message").contains("the current revision is 2")
+    shown = site.crew.get("{site.path}/stakes")
+    expect shown.int_at("revision") == 2 and verdicts(shown) == [("1", "revisit")]
+
+    expect site.publish(2, second).status() == 200
+    misnumbered = site.publish(1, second)
+    expect misnumbered.status() == 409 and misnumbered.text_at("error") == "wrong_revision"
+
+    expect site.publish(3, first).status() == 201
+    expect verdicts(site.crew.get("{site.path}/stakes")) == [("1", "good")]
+    again = site.publish(1, first)
+    expect again.status() == 409 and again.text_at("error") == "old_revision"
+    expect again.text_at("message").contains("the current revision is 3")
+  })
+}
+
 // These ranges are small, so that visits share places and errors land on the tolerance.
 type Spot = Int where 0 <= it <= 4
 type Minute = Int where 0 <= it <= 59
