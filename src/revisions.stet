@@ -128,8 +128,12 @@ fn save_revision(
       and result.summary.revision == number
   }
 
-  // A new revision is the one that stakes are compared with from now on.
-  claim if succeeds and not is_repeat { viewer.current_design(state) == design }
+  // A designer whose revision is taken can trust that it's the one that stakes are compared with.
+  claim if succeeds {
+    result.summary.revision == state.revision_count(viewer.road_id())
+      and viewer.current_design(state) == design
+  }
+
   claim if fails or is_repeat { identical(state, old state) }
 
   if viewer.read_revision(state, number, saved => saved) is some(saved) and saved.design == design {
