@@ -96,7 +96,7 @@ It's judged at that point and layer, so the reply's `stakes` shows it as good:
 | `GET /roads` | a member | Lists your roads, oldest first, `limit` (1,000) at a time. Pass a page's `next` as `cursor` |
 | `GET /roads/:road/team` | the team | Lists its members |
 | `PUT`, `DELETE /roads/:road/team/:member` | a manager | Set a member's `role` to `manager`, `designer` or `crew`, or take them off the team |
-| `PUT /roads/:road/designs/:revision` | a designer | Publishes the next revision, from 1. Sending a saved one again gets 200, and any other number 409 |
+| `PUT /roads/:road/designs/:revision` | a designer | Publishes the next revision, from 1. Sending the current one again gets 200, and anything else 409 |
 | `GET /roads/:road/designs`, `…/designs/:revision` | the team | List the revisions, or show one |
 | `POST /roads/:road/records` | a crew | Saves all of the records or none, and returns `warnings` and the stakes now at their places |
 | `GET /roads/:road/records` | the team | Lists every record, `limit` (200) at a time, with a `cursor` as above |
@@ -119,6 +119,10 @@ overlap. Each side of a section has a lane, a shoulder and an endless side slope
 to three places, and a positive slope rises away from the centerline. Widths and slopes change evenly
 from one section to the next, and stay the same before the first and after the last. A height is
 worked out exactly and rounded once, to the nearest millimeter, with halves going away from zero.
+
+**Revisions.** Stakes are always judged by the latest revision. Sending an earlier one again changes
+nothing, and gets 409 `old_revision`, whose message names the current one. To go back, publish the old
+design under the next number. A different design under a used number gets 409 `wrong_revision`.
 
 **Layers.** A design may have up to 16 `layers`, each with a `name` of its own (1 to 64 bytes, compared
 exactly), a `depth_mm` below the finished surface (0 to 10,000) and a `tolerance_mm`. A layer has one
@@ -236,10 +240,11 @@ Proved:
 - **Uploads.** An upload saves each record as it was sent and nothing else, so a repeat adds nothing.
   Well-formed records are refused only for a reused id, a time too far ahead, an unpublished revision,
   a layer that the planting's revision lacks, or a road that has no room or no design.
-- **Revisions.** A revision has to repeat a saved one or have the next number, up to 1,000, and a new
-  one becomes the current design. Beyond that, a well-formed design is refused only if its points or
-  sections are out of order, or it has too few points, a curve that overlaps another or an end, or two
-  layers of the same name.
+- **Revisions.** A revision has to repeat the current one or have the next number, up to 1,000, and
+  either way it's then the current design. A refusal or a repeat changes nothing. Beyond that, a
+  well-formed design is refused only if its points or sections are out of order, or it has too few
+  points, a curve that overlaps another or an end, or two layers of the same name. Which code a refusal
+  has is only tested. A retry with an `idempotency-key` skips this step, and gets its first reply.
 - **Room.** No road goes over 400,000 records, and no upload with a new place leaves it with over
   200,000. A repeat is never refused for lack of room. Nor is an upload at places that already have
   records, if it leaves the road with at most 400,000. It follows that no road has over 200,000

@@ -452,7 +452,8 @@ test "revisions are published in turn, and each reads back as it was sent" with 
     expect site.publish(2, drawing(100)).text_at("error") == "wrong_revision"
     expect site.publish(1, drawing(100)).status() == 201
     expect site.publish(2, drawing(200)).status() == 201
-    expect site.publish(1, drawing(100)).status() == 200  // a retry
+    expect site.publish(2, drawing(200)).status() == 200  // a retry
+    expect site.publish(1, drawing(100)).text_at("error") == "old_revision"
     expect site.publish(2, drawing(300)).text_at("error") == "wrong_revision"
     expect site.crew.put("{site.path}/designs/3", drawing(300)).status() == 403
 
@@ -1705,6 +1706,18 @@ test "an old revision that's sent again is refused, and going back takes the nex
     again = site.publish(1, first)
     expect again.status() == 409 and again.text_at("error") == "old_revision"
     expect again.text_at("message").contains("the current revision is 3")
+  })
+}
+
+test "a revision that's retried with its idempotency key gets its first reply" with scenarios {
+  with_server(() => {
+    site = new_site()
+    keyed = site.designer.with_header("idempotency-key", "first design")
+    first = keyed.put("{site.path}/designs/1", drawing(100))
+    expect site.publish(2, drawing(200)).status() == 201
+    again = keyed.put("{site.path}/designs/1", drawing(100))
+    expect again.status() == 201 and again.body == first.body
+    expect site.crew.get("{site.path}/stakes").int_at("revision") == 2
   })
 }
 

@@ -119,8 +119,9 @@ fn save_revision(
   number: Int,
   design: Design,
 ) -> Publication {
-  spec is_repeat = viewer.saved_design(old state, number) == design
-  spec is_next = number == (old state).revision_count(viewer.road_id()) + 1 and number <= 1_000
+  spec latest = (old state).revision_count(viewer.road_id())
+  spec is_repeat = number == latest and viewer.saved_design(old state, number) == design
+  spec is_next = number == latest + 1 and number <= 1_000
   claim succeeds == (is_repeat or is_next)
   claim if succeeds {
     viewer.saved_design(state, number) == design
@@ -136,12 +137,19 @@ fn save_revision(
 
   claim if fails or is_repeat { identical(state, old state) }
 
-  if viewer.read_revision(state, number, saved => saved) is some(saved) and saved.design == design {
+  road = viewer.road_id()
+  current = state.current_revision(road)
+  next = current + 1
+  if number < next
+      and viewer.read_revision(state, number, saved => saved) is some(saved)
+      and saved.design == design {
+    if number < current {
+      fail error.conflict("the current revision is {current}", code: "old_revision")
+    }
+
     return Publication { is_new: false, summary: summarize(number, saved) }
   }
 
-  road = viewer.road_id()
-  next = state.current_revision(road) + 1
   if number != next {
     fail error.conflict("the next revision is {next}", code: "wrong_revision")
   }
