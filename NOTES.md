@@ -1,10 +1,6 @@
 # Notes
 
 ## Open question
-- What should a crew be given when `round_mm` is too coarse for a stake's tolerance? At 50, fill 573
-  would be fill 550, and with a tolerance of 10 a crew that wrote that would be sent back, and given
-  550 again. Rule 4 forbids that, so for now they get fill 573. A finer round figure, such as 570,
-  would keep the rule too.
 - Should publishing ignore an `idempotency-key`, as an upload does? The ticket that brought
   `old_revision` left other routes' keys alone. So for a day, a designer who sends revision 1 again with
   the key that published it gets the first reply, 201 and revision 1, though revision 2 is current.

@@ -200,10 +200,11 @@ afresh, and no road has over 200,000 standing. An upload that breaks either limi
 with 409 `too_many_records`, but one with nothing new never is.
 
 Listing all of the stakes of a full road takes up to two seconds, and about 90 MB of JSON. That's
-130 MB if each has a layer and a point, and 260 MB if every id and name needs escapes. An upload reads
-every record at its places, so if those hold all 400,000, it takes over a second, while other writes
-wait. These limits don't stop one account from filling the server's memory, so set a join code, and
-give it only to people whom you trust.
+130 MB if each has a layer and a point, and 260 MB if every id and name needs escapes. Listing a full
+road failed with 256 MB of memory, and worked with 512. An upload reads every record at its places, so
+if those hold all 400,000, it takes over a second, while other writes wait. These limits don't stop
+one account from filling the server's memory, so set a join code, and give it only to people whom you
+trust.
 
 ## What's proved and what's tested
 
