@@ -122,7 +122,9 @@ worked out exactly and rounded once, to the nearest millimeter, with halves goin
 
 **Revisions.** Stakes are always judged by the latest revision. Sending an earlier one again changes
 nothing, and gets 409 `old_revision`, whose message names the current one. To go back, publish the old
-design under the next number. A different design under a used number gets 409 `wrong_revision`.
+design under the next number. A different design under a used number gets 409 `wrong_revision`. But
+a retry with the `idempotency-key` that published a revision gets its first reply, even if that
+revision is no longer current.
 
 **Layers.** A design may have up to 16 `layers`, each with a `name` of its own (1 to 64 bytes, compared
 exactly), a `depth_mm` below the finished surface (0 to 10,000) and a `tolerance_mm`. A layer has one
@@ -161,8 +163,8 @@ upload is saved, and gets at most one `warning`, in the order sent:
 
 Send records in the order that they were made, since that's what shows that a clock has gone back. A
 record that's sent twice goes by its first position. One that loses to a record further on in the
-upload gets no warning. Nor does one that's uploaded before the record that it loses to, since nothing
-can show that its clock was slow.
+upload gets no warning, except for `shared_place`. Nor does one that's uploaded before the record that
+it loses to, since nothing can show that its clock was slow.
 
 A place holds one marking, so each marking needs its own offset. The book can only warn of two that
 are in the same upload. A planting in a separate upload just marks the stake afresh, even for another
