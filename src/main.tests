@@ -3,33 +3,29 @@ import json { Json }
 import tasks
 import server/access_test { Customer }
 import server/request_search
-import server/scenarios { Reply, TestClient, anonymous, as_user, kill, power_loss, start }
+import server/scenarios { Reply, TestClient, anonymous, kill, power_loss, start }
 import server/two_worlds
 import ./profile { Pvi }
 import ./samples { pvi }
+import ./scenes/people {
+  Person, change_password, credentials, join, log_in, new_person, session_of,
+}
 import ./sections { Percent, Section, Side }
 
 fn with_server(scenario: fn()) { scenarios.run(main, scenario) }
-
-data Person { id: Text, client: TestClient }
-
-fn sign_up(name: Str) -> Person {
-  joined = anonymous().post("/join", "name={name}&password={name}+password", :form)
-  Person { id: joined.text_at("id"), client: as_user(name).with_login(joined) }
-}
 
 // A road's path, and a client for each role on its team.
 data Site { path: Text, manager: TestClient, designer: TestClient, crew: TestClient }
 
 fn hire(manager: TestClient, path: Str, name: Str, role: Str) -> Person {
-  person = sign_up(name)
+  person = new_person(name)
   expect manager.put("{path}/team/{person.id}", json.object().put("role", role).finish()).status()
     == 204
   person
 }
 
 fn new_site(name: Str = "a1") -> Site {
-  manager = sign_up(name).client
+  manager = new_person(name).client
   road = manager.post("/roads", json.object().put("name", "{name} road").finish()).text_at("id")
   path = "/roads/{road}"
   designer = hire(manager, path, "{name}-designer", "designer").client
@@ -39,39 +35,29 @@ fn new_site(name: Str = "a1") -> Site {
 
 const code = "north-bypass-2027"
 
-fn credentials(name: Str) -> Text {
-  json.object().put("name", name).put("password", "{name} password").finish()
-}
-
-fn join_with(name: Str, sent_code: Str) -> Reply {
-  body =
-    json.object().put("name", name).put("password", "{name} password").put("join_code", sent_code)
-  anonymous().post("/join", body.finish())
-}
-
 fn is_wrong_code(reply: Reply) -> Bool {
   reply.status() == 403 and reply.text_at("error") == "wrong_join_code"
 }
 
 test "a join code keeps strangers from signing up, and members need none" with scenarios {
   with_server(() => {
-    joined = join_with("mia", "anything")
+    joined = join("mia", join_code: "anything")
     expect joined.status() == 200
 
     start(["JOIN_CODE={code}"])
-    expect as_user("mia").with_login(joined).get("/roads").status() == 200
-    expect anonymous().post("/login", credentials("mia")).status() == 200
+    expect session_of(joined).get("/roads").status() == 200
+    expect log_in("mia").status() == 200
 
-    expect is_wrong_code(anonymous().post("/join", credentials("zed")))
-    expect is_wrong_code(join_with("zed", "north-bypass-202"))
-    expect is_wrong_code(join_with("zed", "North-bypass-2027"))
-    expect anonymous().post("/login", credentials("zed")).status() == 401
-    expect is_wrong_code(anonymous().post("/join", credentials("mia")))
+    expect is_wrong_code(join("zed"))
+    expect is_wrong_code(join("zed", join_code: "north-bypass-202"))
+    expect is_wrong_code(join("zed", join_code: "North-bypass-2027"))
+    expect log_in("zed").status() == 401
+    expect is_wrong_code(join("mia"))
 
-    taken = join_with("mia", code)
+    taken = join("mia", join_code: code)
     expect taken.status() == 409 and taken.text_at("error") == "taken"
-    zed = join_with("zed", code)
-    expect zed.status() == 200 and as_user("zed").with_login(zed).get("/roads").status() == 200
+    zed = join("zed", join_code: code)
+    expect zed.status() == 200 and session_of(zed).get("/roads").status() == 200
   })
 }
 
@@ -85,7 +71,7 @@ test "a join code of under 16 bytes stops the server before it makes any data" w
     expect scenarios.main_host().edit_disk(disk => disk.files.is_empty())
 
     start(["JOIN_CODE={long_enough}"])
-    expect join_with("zed", long_enough).status() == 200
+    expect join("zed", join_code: long_enough).status() == 200
   })
 }
 
@@ -100,10 +86,9 @@ test "just the join code's exact text makes an account" (
   set_time_limit(120s)
   scenarios.run(main, settings: ["JOIN_CODE={code}"], () => {
     sent = code[..from] + inserted + code[to..]
-    reply = join_with("zed", sent)
+    reply = join("zed", join_code: sent)
     expect if sent == code { reply.status() == 200 } else { is_wrong_code(reply) }
-    expect anonymous().post("/login", credentials("zed")).status()
-      == if sent == code { 200 } else { 401 }
+    expect log_in("zed").status() == if sent == code { 200 } else { 401 }
   })
 }
 
@@ -128,12 +113,12 @@ test "the join code is in no reply, log or file" with scenarios {
     since = scenarios.checkpoint()
     start(["JOIN_CODE={code}"])
     replies = [
-      join_with("zed", code),
+      join("zed", join_code: code),
       anonymous().post("/join", "name=amy&password=amy+password&join_code={code}", :form),
-      join_with("zed", code),
-      join_with("", code),
+      join("zed", join_code: code),
+      join("", join_code: code),
       anonymous().post("/join", `{"join_code":` + code + "}"),
-      join_with("eve", "{code}!"),
+      join("eve", join_code: "{code}!"),
       anonymous().post("/join?join_code={code}", credentials("eve")),
     ]
 
@@ -143,23 +128,10 @@ test "the join code is in no reply, log or file" with scenarios {
   })
 }
 
-fn log_in(name: Str, password: Str) -> Reply {
-  anonymous().post("/login", json.object().put("name", name).put("password", password).finish())
-}
-
-fn change_password(client: TestClient, from: Str, to: Str) -> Reply {
-  client.post("/password", json.object().put("old_password", from).put("new_password", to).finish())
-}
-
-fn session_of(login: Reply) -> TestClient {
-  expect login.status() == 200
-  as_user(login.text_at("name")).with_login(login)
-}
-
 test "changing a password shuts out the old one and every earlier token" with scenarios {
   with_server(() => {
     (leaked, fresh) = ("a long password", "another long password")
-    joined = anonymous().post("/join", `{"name":"mia","password":"a long password"}`)
+    joined = join("mia", leaked)
     earlier = [session_of(joined), session_of(log_in("mia", leaked))]
     path = "/roads/" + earlier[0].post("/roads", `{"name":"A1"}`).text_at("id")
     ann = hire(earlier[0], path, "ann", "crew")
@@ -206,7 +178,7 @@ test "a new password is refused just if sign-up refuses it, and a refusal change
     ("Élodie-Strauß\u{0}", false),
   )
   with_server(() => {
-    client = session_of(anonymous().post("/join", credentials(name)))
+    client = session_of(join(name))
     expect change_password(client, "{name} password", password).status()
       == if is_refused { 400 } else { 200 }
 
@@ -216,14 +188,13 @@ test "a new password is refused just if sign-up refuses it, and a refusal change
     expect log_in(name, password).status() == new_status
 
     // A sign-up gets as far as finding that the name is taken only if its password will do.
-    body = json.object().put("name", name).put("password", password).finish()
-    expect anonymous().post("/join", body).status() == if is_refused { 400 } else { 409 }
+    expect join(name, password).status() == if is_refused { 400 } else { 409 }
   })
 }
 
 test "changing a password to itself still ends the earlier tokens" with scenarios {
   with_server(() => {
-    earlier = sign_up("mia").client
+    earlier = new_person("mia").client
     mia = session_of(change_password(earlier, "mia password", "mia password"))
     expect earlier.get("/roads").status() == 401 and mia.get("/roads").status() == 200
   })
@@ -231,7 +202,7 @@ test "changing a password to itself still ends the earlier tokens" with scenario
 
 test "changing a password takes both of them" with scenarios {
   with_server(() => {
-    mia = sign_up("mia").client
+    mia = new_person("mia").client
     for body in [`{"new_password":"a long password"}`, `{"old_password":"mia password"}`, `{}`] {
       expect mia.post("/password", body).status() == 400
     }
@@ -242,7 +213,7 @@ test "changing a password takes both of them" with scenarios {
 
 test "a stolen token can't be used to guess the password quickly" with scenarios {
   with_server(() => {
-    thief = sign_up("mia").client
+    thief = new_person("mia").client
     statuses =
       List.filled_by(12, at => change_password(thief, "guess {at}", "thief's own").status())
     expect statuses == List.filled(10, 403) + [429, 429]
@@ -258,7 +229,7 @@ test "a stolen token can't be used to guess the password quickly" with scenarios
 
 test "nobody who uses the old password while it's being changed keeps a way in" with scenarios {
   with_server(() => {
-    clients = [sign_up("mia").client, session_of(log_in("mia", "mia password"))]
+    clients = [new_person("mia").client, session_of(log_in("mia", "mia password"))]
     replies = simulate(only: [], () => tasks.map_index(3, i => match i {
       2 => log_in("mia", "mia password")
       else => change_password(clients[i], "mia password", "chosen by {i}")
@@ -278,7 +249,7 @@ test "nobody who uses the old password while it's being changed keeps a way in" 
 test "whatever fails, a password and its tokens end together, and stay ended once acknowledged"
     with scenarios {
   with_server(() => {
-    mia = sign_up("mia").client
+    mia = new_person("mia").client
     reply = simulate(() => change_password(mia, "mia password", "a long password"))
 
     power_loss()
@@ -295,7 +266,7 @@ test "whatever fails, a password and its tokens end together, and stay ended onc
 
 test "whoever starts a road is its manager" with scenarios {
   with_server(() => {
-    mia = sign_up("mia").client
+    mia = new_person("mia").client
     road = mia.post("/roads", `{"name":"A1"}`)
     expect road.status() == 201 and road.text_at("role") == "manager"
     expect mia.post("/roads", `{"name":" "}`).status() == 400
@@ -306,7 +277,7 @@ test "whoever starts a road is its manager" with scenarios {
 test "a member sees a road only while they're on its team" with scenarios {
   with_server(() => {
     Site { path, manager, .. } = new_site()
-    bo = sign_up("bo")
+    bo = new_person("bo")
     expect bo.client.get("{path}/team").status() == 404
 
     expect manager.put("{path}/team/{bo.id}", `{"role":"crew"}`).status() == 204
@@ -338,9 +309,9 @@ test "strangers who put a member on their teams can't make one reply grow withou
     with scenarios {
   set_time_limit(120s)
   with_server(() => {
-    mia = sign_up("mia")
+    mia = new_person("mia")
     var roads: List<Text> = [mia.client.post("/roads", `{"name":"A1"}`).text_at("id")]
-    stranger = sign_up("eve").client
+    stranger = new_person("eve").client
     for _ in 0..1_000 {
       road = stranger.post("/roads", `{"name":"junk"}`).text_at("id")
       expect stranger.put("/roads/{road}/team/{mia.id}", `{"role":"crew"}`).status() == 204
@@ -363,7 +334,7 @@ test "the pages of a member's roads keep to the limit, and have each of theirs o
 ) with scenarios {
   set_time_limit(120s)
   with_server(() => {
-    (mia, eve) = (sign_up("mia"), sign_up("eve").client)
+    (mia, eve) = (new_person("mia"), new_person("eve").client)
     var roads = List<Text>()
     for membership in memberships {
       founder = if membership is :founded { mia.client } else { eve }
@@ -404,7 +375,7 @@ test "a team may have 500 members" with scenarios {
   with_server(() => {
     Site { path, manager, .. } = new_site()
     for number in 4..=501 {
-      member = sign_up("member{number}").id
+      member = new_person("member{number}").id
       expected = if number <= 500 { 204 } else { 409 }
       expect manager.put("{path}/team/{member}", `{"role":"crew"}`).status() == expected
     }
@@ -2322,7 +2293,7 @@ test "a stranger or a former member can't tell what happens on a road" with scen
     (site, stranger) = (designed_site(), designed_site("b2").manager)
     former = hire(site.manager, site.path, "bo", "manager")
     expect site.manager.delete("{site.path}/team/{former.id}").status() == 204
-    newcomer = sign_up("cy").id
+    newcomer = new_person("cy").id
     outsiders = [stranger, former.client, anonymous()]
     _ = worlds.secretly(owner: site.manager, outsiders: outsiders, () => match secret {
       :revision => site.publish(2, drawing(100_500))
@@ -2384,7 +2355,7 @@ fn set_up_customer(name: Str) -> Customer {
 
   Site { path, manager, designer, crew } = site
   spare = hire(manager, path, "{name}-spare", "manager")
-  careful = sign_up("{name}-careful").client
+  careful = new_person("{name}-careful").client
   expect change_password(careful, "{name}-careful password", "{name} new password").status() == 200
   Customer {
     people: [manager, designer, crew],
