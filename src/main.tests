@@ -5,32 +5,18 @@ import server/access_test { Customer }
 import server/request_search
 import server/scenarios { Reply, TestClient, anonymous, kill, power_loss, start }
 import server/two_worlds
-import ./profile { Pvi }
-import ./samples { pvi }
-import ./scenes/people {
+import ./scenes/helpers/drawings {
+  Percent, SentDesign, SentLayer, SentPvi, SentSection, SentSide, base, level, pvi, subgrade,
+}
+import ./scenes/helpers/people {
   Person, change_password, credentials, join, log_in, new_person, session_of,
 }
-import ./sections { Percent, Section, Side }
+import ./scenes/helpers/sites { Site, designed_site, hire, new_site }
 
 fn with_server(scenario: fn()) { scenarios.run(main, scenario) }
 
-// A road's path, and a client for each role on its team.
-data Site { path: Text, manager: TestClient, designer: TestClient, crew: TestClient }
-
-fn hire(manager: TestClient, path: Str, name: Str, role: Str) -> Person {
-  person = new_person(name)
-  expect manager.put("{path}/team/{person.id}", json.object().put("role", role).finish()).status()
-    == 204
-  person
-}
-
-fn new_site(name: Str = "a1") -> Site {
-  manager = new_person(name).client
-  road = manager.post("/roads", json.object().put("name", "{name} road").finish()).text_at("id")
-  path = "/roads/{road}"
-  designer = hire(manager, path, "{name}-designer", "designer").client
-  crew = hire(manager, path, "{name}-crew", "crew").client
-  Site { path, manager, designer, crew }
+fn expect_bad_field(reply: Reply, field: Str) {
+  expect reply.status() == 400 and reply.text_at("field") == field
 }
 
 const code = "north-bypass-2027"
@@ -397,42 +383,27 @@ test "when two managers dismiss each other at once, one stays" with scenarios {
   })
 }
 
-// A level road of 1 km, with a tolerance of 10 mm. Its lanes are 3.5 m wide unless `lane_mm` says
-// otherwise, and fall at 2%. Beyond them the ground falls at 25%.
-fn drawing(elevation_mm: Int, lane_mm: Int = 3_500, end_mm: Int = 1_000_000) -> Text {
-  side = `{"lane_width_mm":LANE,"lane_slope_percent":-2.000,"shoulder_width_mm":0,`
-    + `"shoulder_slope_percent":0.000,"side_slope_percent":-25.000}`
-  whole =
-    `{"tolerance_mm":10,"profile":[{"station_mm":0,"elevation_mm":HEIGHT,"curve_length_mm":0},`
-      + `{"station_mm":END,"elevation_mm":HEIGHT,"curve_length_mm":0}],`
-      + `"sections":[{"station_mm":0,"left":SIDE,"right":SIDE}],"layers":[]}`
-  whole
-    .replace("SIDE", side)
-    .replace("LANE", "{lane_mm}")
-    .replace("HEIGHT", "{elevation_mm}")
-    .replace("END", "{end_mm}")
-}
-
-fn Site.publish(self, revision: Int, body: Str) -> Reply {
-  @designer.put("{@path}/designs/{revision}", body)
-}
-
 test "revisions are published in turn, and each reads back as it was sent" with scenarios {
   with_server(() => {
     site = new_site()
-    expect site.publish(2, drawing(100)).text_at("error") == "wrong_revision"
-    expect site.publish(1, drawing(100)).status() == 201
-    expect site.publish(2, drawing(200)).status() == 201
-    expect site.publish(2, drawing(200)).status() == 200  // a retry
-    expect site.publish(1, drawing(100)).text_at("error") == "old_revision"
-    expect site.publish(2, drawing(300)).text_at("error") == "wrong_revision"
-    expect site.crew.put("{site.path}/designs/3", drawing(300)).status() == 403
+    expect site.publish(2, level(100)).text_at("error") == "wrong_revision"
+    expect site.publish(1, level(100)).status() == 201
+    expect site.publish(2, level(200)).status() == 201
+    expect site.publish(2, level(200)).status() == 200  // a retry
+    expect site.publish(1, level(100)).text_at("error") == "old_revision"
+    expect site.publish(2, level(300)).text_at("error") == "wrong_revision"
+    expect site.crew.put("{site.path}/designs/3", level(300).body()).status() == 403
 
     kill()
     start([])
     expect site.crew.get("{site.path}/designs").int_at("designs.size") == 2
-    expect site.crew.get("{site.path}/designs/1").body == drawing(100)
-    expect site.crew.get("{site.path}/designs/2").body == drawing(200)
+    side = `{"lane_width_mm":3500,"lane_slope_percent":-2.000,"shoulder_width_mm":1500,`
+      + `"shoulder_slope_percent":-4.000,"side_slope_percent":-25.000}`
+    expect site.crew.get("{site.path}/designs/1").body.replace(side, "SIDE")
+      == `{"tolerance_mm":10,"profile":[{"station_mm":0,"elevation_mm":100,"curve_length_mm":0},`
+        + `{"station_mm":1000000,"elevation_mm":100,"curve_length_mm":0}],`
+        + `"sections":[{"station_mm":0,"left":SIDE,"right":SIDE}],"layers":[]}`
+    expect site.crew.get("{site.path}/designs/2").body == level(200).body()
     expect site.crew.get("{site.path}/designs/3").status() == 404
   })
 }
@@ -440,16 +411,15 @@ test "revisions are published in turn, and each reads back as it was sent" with 
 test "a bad design is refused, with the field at fault" with scenarios {
   with_server(() => {
     site = new_site()
-    good = drawing(100)
+    good = level().body()
     for (bad, field) in [
-      (drawing(100, end_mm: 0), "profile[1].station_mm"),
-      (drawing(100, lane_mm: -1), "sections[0].left.lane_width_mm"),
+      (level(end_mm: 0).body(), "profile[1].station_mm"),
+      (good.replace("3500", "-1"), "sections[0].left.lane_width_mm"),
       (good.replace(`"curve_length_mm":0`, `"curve_length_mm":2`), "profile[0].curve_length_mm"),
       (good.replace("-2.000", "-2.0001"), "sections[0].left.lane_slope_percent"),
       (good.replace(`"tolerance_mm":10`, `"tolerance_mm":10.5`), "tolerance_mm"),
     ] {
-      reply = site.publish(1, bad)
-      expect reply.status() == 400 and reply.text_at("field") == field
+      expect_bad_field(site.designer.put("{site.path}/designs/1", bad), field)
     }
   })
 }
@@ -457,11 +427,10 @@ test "a bad design is refused, with the field at fault" with scenarios {
 test "when two designers publish at once, one is told to look again" with scenarios {
   with_server(() => {
     site = new_site()
-    statuses =
-      simulate(only: [], () => tasks.map_index(2, i => site.publish(1, drawing(i)).status()))
+    statuses = simulate(only: [], () => tasks.map_index(2, i => site.publish(1, level(i)).status()))
     winner = statuses.find(201) else panic("neither was published")
     expect statuses[1 - winner] == 409
-    expect site.crew.get("{site.path}/designs/1").body == drawing(winner)
+    expect site.crew.get("{site.path}/designs/1").body == level(winner).body()
   })
 }
 
@@ -506,13 +475,6 @@ fn upload(client: TestClient, site: Site, records: [Sent]) -> Reply {
     "{site.path}/records",
     `{"records":[` + records.map(sent => sent.text()).join(",") + "]}",
   )
-}
-
-// A site whose first revision is level at a height of 100 m.
-fn designed_site(name: Str = "a1") -> Site {
-  site = new_site(name)
-  expect site.publish(1, drawing(100_000)).status() == 201
-  site
 }
 
 fn good_stake(id: Str, station_mm: Int) -> Sent {
@@ -617,10 +579,15 @@ test "whatever fails, an upload is saved whole or not at all, and is kept once a
   })
 }
 
+fn without_shoulders(lane_width_mm: Int) -> SentDesign {
+  side = SentSide { lane_width_mm, shoulder_width_mm: 0, shoulder_slope_percent: 0 }
+  level(sections: [SentSection { left: side, right: side }])
+}
+
 test "a stake is shown under the design that it was staked from and the current one"
     with scenarios {
   with_server(() => {
-    site = designed_site()
+    site = designed_site(without_shoulders(3_500))
 
     // At 4.5 m out, the first design has fallen 70 mm across the lane and 250 mm beyond it.
     stake = Sent {
@@ -634,7 +601,7 @@ test "a stake is shown under the design that it was staked from and the current 
     expect site.crew.get("{site.path}/stakes").text_at("stakes.0.status") == "good"
 
     // A wider lane now reaches the stake, and has fallen only 90 mm there.
-    expect site.publish(2, drawing(100_000, lane_mm: 4_500)).status() == 201
+    expect site.publish(2, without_shoulders(4_500)).status() == 201
     shown = site.crew.get("{site.path}/stakes")
     expect shown.int_at("revision") == 2 and shown.int_at("stakes.0.staked_revision") == 1
     expect shown.int_at("stakes.0.ground_mm") == 99_800
@@ -652,7 +619,7 @@ test "a span includes both of its ends, and a road with no design has no stakes 
   with_server(() => {
     site = new_site()
     expect site.crew.get("{site.path}/stakes").text_at("error") == "no_design"
-    expect site.publish(1, drawing(100_000)).status() == 201
+    expect site.publish(1, level()).status() == 201
     expect upload(site.crew, site, [
       good_stake("before", 9),
       Sent { ..good_stake("first", 10), offset_mm: -1_000_000 },
@@ -669,7 +636,7 @@ test "a span includes both of its ends, and a road with no design has no stakes 
 test "an upload is answered with fresh markings for the stakes as they now stand" with scenarios {
   with_server(() => {
     site = designed_site()
-    expect site.publish(2, drawing(100_100)).status() == 201
+    expect site.publish(2, level(100_100)).status() == 201
     newer = Sent { id: "new", station_mm: 0, at: "08:30:00", action: planted(2, 100_300, cut(200)) }
     expect upload(site.manager, site, [newer, good_stake("elsewhere", 90_000)]).status() == 200
 
@@ -693,7 +660,7 @@ test "a revision sends crews back to stretches, which shrink as stakes are marke
     expect site.crew.get("{site.path}/revisits").int_at("stretches.size") == 0
 
     // The road is raised by 11 mm, and now ends at 800 m.
-    expect site.publish(2, drawing(100_011, end_mm: 800_000)).status() == 201
+    expect site.publish(2, level(100_011, end_mm: 800_000)).status() == 201
     listed = site.crew.get("{site.path}/revisits")
     expect listed.int_at("stretches.size") == 2 and listed.int_at("stretches.0.stakes.size") == 3
     expect listed.int_at("stretches.0.to_mm") == 100_000
@@ -721,7 +688,7 @@ test "uploads and a revision at the same time give one answer, in any order" wit
     statuses = simulate(only: [], () => tasks.map_index(3, i => match i {
       0 => upload(site.crew, site, [good_stake("old", 0)]).status()
       1 => upload(site.manager, site, [newer]).status()
-      else => site.publish(2, drawing(100_500)).status()
+      else => site.publish(2, level(100_500)).status()
     }))
 
     expect statuses == [200, 200, 201]
@@ -734,8 +701,8 @@ test "uploads and a revision at the same time give one answer, in any order" wit
 }
 
 // A designed site, with Ann and Bob as crews.
-fn site_with_crews(design: Str = drawing(100_000)) -> (Site, Person, Person) {
-  site = layered_site(design)
+fn site_with_crews(design: SentDesign = level()) -> (Site, Person, Person) {
+  site = designed_site(design)
   (site, hire(site.manager, site.path, "ann", "crew"), hire(site.manager, site.path, "bob", "crew"))
 }
 
@@ -861,37 +828,16 @@ test "when two crews pull one stake at once, just one of them is warned" with sc
   })
 }
 
-const plain_side = Side {
-  lane_width_mm: 3_500,
-  lane_slope_percent: -2,
-  shoulder_width_mm: 1_500,
-  shoulder_slope_percent: -4,
-  side_slope_percent: -25,
-}
-
-const plain: List<Section> = [Section { station_mm: 0, left: plain_side, right: plain_side }]
-
 // The right lane widens and is banked.
-const taper: List<Section> = [
-  Section { station_mm: 240_000, left: plain_side, right: plain_side },
-  Section {
+const taper: List<SentSection> = [
+  SentSection { station_mm: 240_000 },
+  SentSection {
     station_mm: 300_000,
-    left: plain_side,
-    right: Side { ..plain_side, lane_width_mm: 4_500, lane_slope_percent: 2.5 },
+    right: SentSide { lane_width_mm: 4_500, lane_slope_percent: 2.5 },
   },
 ]
 
-fn crest() -> List<Pvi> {
-  [pvi(0, 100_000), pvi(300_000, 102_000, 150_000), pvi(450_000, 97_900)]
-}
-
-fn drawing_of(points: List<Pvi>, sections: List<Section>, tolerance_mm: Int = 10) -> Text {
-  json.object()
-    .put("tolerance_mm", tolerance_mm)
-    .put("profile", points)
-    .put("sections", sections)
-    .finish()
-}
+const crest: List<SentPvi> = [pvi(0, 100_000), pvi(300_000, 102_000, 150_000), pvi(450_000, 97_900)]
 
 // Plants a stake from revision 1.
 fn Site.plant(self, station_mm: Int, offset_mm: Int, ground_mm: Int, marking: Str) {
@@ -914,8 +860,7 @@ fn Site.heights(self) -> List<(Int, Int, Text)> {
 
 test "a half on a crest rounds up, and that decides which stakes are listed" with scenarios {
   with_server(() => {
-    site = new_site()
-    expect site.publish(1, drawing_of(crest(), plain)).status() == 201
+    site = designed_site(SentDesign { profile: crest })
     site.plant(230_000, 0, 101_000, fill(541))      // The exact height is 101,530.5,
     site.plant(230_000, 3_500, 101_000, fill(450))  // and here it's 101,460.5.
     expect site.heights() == [(101_531, 101_531, "good"), (101_461, 101_461, "revisit")]
@@ -935,10 +880,8 @@ test "a half on a crest rounds up, and that decides which stakes are listed" wit
 
 test "a half rounds up under the staked revision too" with scenarios {
   with_server(() => {
-    site = new_site()
-    expect site.publish(1, drawing_of(crest(), plain)).status() == 201
-    level = drawing_of([pvi(0, 101_531), pvi(450_000, 101_531)], plain)
-    expect site.publish(2, level).status() == 201
+    site = designed_site(SentDesign { profile: crest })
+    expect site.publish(2, level(101_531, end_mm: 450_000)).status() == 201
     site.plant(230_000, 0, 101_000, fill(531))
     expect site.heights() == [(101_531, 101_531, "good")]
   })
@@ -946,9 +889,8 @@ test "a half rounds up under the staked revision too" with scenarios {
 
 test "a half rounds up where a lane widens" with scenarios {
   with_server(() => {
-    site = new_site()
-    widening = drawing_of([pvi(0, 100_000), pvi(600_000, 100_400)], taper, tolerance_mm: 0)
-    expect site.publish(1, widening).status() == 201
+    profile: List<SentPvi> = [pvi(0, 100_000), pvi(600_000, 100_400)]
+    site = designed_site(SentDesign { tolerance_mm: 0, profile, sections: taper })
     site.plant(260_000, 5_000, 100_108, `"on_grade"`)  // 100,107.5
     site.plant(290_000, 8_000, 100_000, cut(332))      // 99,667.5
     expect site.heights() == [(100_108, 100_108, "good"), (99_668, 99_668, "good")]
@@ -957,9 +899,8 @@ test "a half rounds up where a lane widens" with scenarios {
 
 test "a half below the datum rounds down" with scenarios {
   with_server(() => {
-    site = new_site()
-    points = [pvi(0, -100_000), pvi(300_000, -97_100, 60_000), pvi(600_000, -99_700)]
-    expect site.publish(1, drawing_of(points, taper)).status() == 201
+    profile = [pvi(0, -100_000), pvi(300_000, -97_100, 60_000), pvi(600_000, -99_700)]
+    site = designed_site(SentDesign { profile, sections: taper })
     site.plant(250_000, 5_000, -97_683, `"on_grade"`)  // -97,682.5
     expect site.heights() == [(-97_683, -97_683, "good")]
   })
@@ -967,46 +908,28 @@ test "a half below the datum rounds down" with scenarios {
 
 test "a height just short of a half rounds down, and one just over rounds up" with scenarios {
   with_server(() => {
-    site = new_site()
-    gentle = drawing_of([pvi(0, 100_000), pvi(10_000_001, 100_001)], plain)
-    expect site.publish(1, gentle).status() == 201
+    site = designed_site(SentDesign { profile: [pvi(0, 100_000), pvi(10_000_001, 100_001)] })
     for station in [5_000_000, 5_000_001] { site.plant(station, 0, 100_000, `"on_grade"`) }
     expect site.heights() == [(100_000, 100_000, "good"), (100_001, 100_001, "good")]
   })
 }
 
-// A layer as a designer sends it.
-data SentLayer is Json { name: Text, depth_mm: Int, tolerance_mm: Int }
-
-const subgrade = SentLayer { name: "subgrade", depth_mm: 450, tolerance_mm: 30 }
-const base = SentLayer { name: "base", depth_mm: 150, tolerance_mm: 15 }
-
-// A level road of 1 km, with a tolerance of 10 mm.
-fn layered(
-  layers: List<SentLayer> = [subgrade, base],
-  sections: List<Section> = plain,
-  elevation_mm: Int = 100_000,
-) -> Text {
-  with_layers(drawing_of([pvi(0, elevation_mm), pvi(1_000_000, elevation_mm)], sections), layers)
-}
-
-fn with_layers(design: Str, layers: List<SentLayer>) -> Text {
-  design.trim_suffix("}") + `,"layers":` + json.encode(layers) + "}"
-}
-
 test "layers are part of a revision, and are shown in the order sent" with scenarios {
   with_server(() => {
     site = new_site()
-    expect site.publish(1, layered()).status() == 201
-    expect site.publish(1, layered()).status() == 200
-    expect site.publish(1, layered([base, subgrade])).text_at("error") == "wrong_revision"
-    expect site.publish(2, layered([]).replace(`,"layers":[]`, "")).status() == 201
-    expect site.publish(2, layered([])).status() == 200
+    layered = level(layers: [subgrade, base])
+    expect site.publish(1, layered).status() == 201
+    expect site.publish(1, layered).status() == 200
+    expect site.publish(1, level(layers: [base, subgrade])).text_at("error") == "wrong_revision"
+
+    left_out = level().body().replace(`,"layers":[]`, "")
+    expect site.designer.put("{site.path}/designs/2", left_out).status() == 201
+    expect site.publish(2, level(layers: [])).status() == 200
 
     power_loss()
     start([])
-    expect site.crew.get("{site.path}/designs/1").body == layered()
-    expect site.crew.get("{site.path}/designs/2").body == layered([])
+    expect site.crew.get("{site.path}/designs/1").body == layered.body()
+    expect site.crew.get("{site.path}/designs/2").body == level(layers: []).body()
   })
 }
 
@@ -1017,24 +940,30 @@ fn numbered_layers(count: Int) -> List<SentLayer> {
 test "layers are taken up to their limits, and refused past them" with scenarios {
   with_server(() => {
     site = new_site()
-    for (bad, field) in [
-      (layered([base, SentLayer { ..subgrade, name: "base" }]), "layers[1].name"),
-      (layered([base, subgrade, base]), "layers[2].name"),
-      (layered(numbered_layers(17)), "layers"),
-      (layered([SentLayer { ..base, name: "" }]), "layers[0].name"),
-      (layered([SentLayer { ..base, name: "é".repeat(32) + "e" }]), "layers[0].name"),
-      (layered([SentLayer { ..base, depth_mm: -1 }]), "layers[0].depth_mm"),
-      (layered([SentLayer { ..base, depth_mm: 10_001 }]), "layers[0].depth_mm"),
-      (layered([SentLayer { ..base, tolerance_mm: -1 }]), "layers[0].tolerance_mm"),
-      (layered([base]).replace(`,"tolerance_mm":15`, ""), "layers[0].tolerance_mm"),
-      (layered([base]).replace(`,"depth_mm":150`, ""), "layers[0].depth_mm"),
-    ] {
-      reply = site.publish(1, bad)
-      expect reply.status() == 400 and reply.text_at("field") == field
+    bad_layers: List<(List<SentLayer>, Text)> = [
+      ([base, SentLayer { ..subgrade, name: "base" }], "layers[1].name"),
+      ([base, subgrade, base], "layers[2].name"),
+      (numbered_layers(17), "layers"),
+      ([SentLayer { ..base, name: "" }], "layers[0].name"),
+      ([SentLayer { ..base, name: "é".repeat(32) + "e" }], "layers[0].name"),
+      ([SentLayer { ..base, depth_mm: -1 }], "layers[0].depth_mm"),
+      ([SentLayer { ..base, depth_mm: 10_001 }], "layers[0].depth_mm"),
+      ([SentLayer { ..base, tolerance_mm: -1 }], "layers[0].tolerance_mm"),
+    ]
+    for (layers, field) in bad_layers {
+      expect_bad_field(site.publish(1, level(layers: layers)), field)
     }
 
-    expect site.publish(1, layered(numbered_layers(16))).status() == 201
-    expect site.publish(2, layered([
+    for (left_out, field) in [
+      (`,"tolerance_mm":15`, "tolerance_mm"),
+      (`,"depth_mm":150`, "depth_mm"),
+    ] {
+      body = level(layers: [base]).body().replace(left_out, "")
+      expect_bad_field(site.designer.put("{site.path}/designs/1", body), "layers[0].{field}")
+    }
+
+    expect site.publish(1, level(layers: numbered_layers(16))).status() == 201
+    expect site.publish(2, level(layers: [
       SentLayer { name: "é".repeat(32), depth_mm: 10_000, tolerance_mm: 1_000_000 },
       SentLayer { name: "Base", depth_mm: 0, tolerance_mm: 0 },
       base,
@@ -1069,12 +998,6 @@ fn SentPlanting.at(self, station_mm: Int, offset_mm: Int = 8_000) -> Sent {
   Sent { id: "{station_mm} {offset_mm}", station_mm, offset_mm, at: "08:00:00.000", action }
 }
 
-fn layered_site(design: Str = layered()) -> Site {
-  site = new_site()
-  expect site.publish(1, design).status() == 201
-  site
-}
-
 // Uploads the records, and returns the stakes at their places.
 fn Site.send(self, records: [Sent]) -> List<ShownStake> {
   json.decode<List<ShownStake>>(upload(@crew, self, records).json_at("stakes"))
@@ -1086,7 +1009,7 @@ fn Site.stakes(self, query: Str = "") -> List<ShownStake> {
 
 test "a stake is judged by its layer's depth and tolerance" with scenarios {
   with_server(() => {
-    shown = layered_site().send([
+    shown = designed_site(level(layers: [subgrade, base])).send([
       marked(825, "base").at(0, 2_000),
       marked(826, "base").at(20_000, 2_000),
       marked(540, "subgrade").at(40_000, 2_000),
@@ -1105,15 +1028,16 @@ test "a stake is judged by its layer's depth and tolerance" with scenarios {
 test "a layer's depth is taken off before its height is rounded" with scenarios {
   with_server(() => {
     // The surface is at 99.5, which alone would round up. The layer is at -350.5.
-    shown = layered_site(layered(elevation_mm: 100)).send([marked(0, "subgrade").at(20_000, 25)])
+    shown = designed_site(level(100, layers: [subgrade, base]))
+      .send([marked(0, "subgrade").at(20_000, 25)])
     expect shown[0].staked_height_mm == -351 and shown[0].current_height_mm == -351
   })
 }
 
 test "a layer that isn't in the planting's own revision refuses the whole upload" with scenarios {
   with_server(() => {
-    site = layered_site()
-    expect site.publish(2, layered([SentLayer { ..base, name: "topsoil" }])).status() == 201
+    site = designed_site(level(layers: [subgrade, base]))
+    expect site.publish(2, level(layers: [SentLayer { ..base, name: "topsoil" }])).status() == 201
     for unknown in [
       SentPlanting { ..marked(0, "subgrade"), revision: 2 },
       marked(0, "topsoil"),
@@ -1159,7 +1083,7 @@ fn ShownStake.errors(self) -> (Int?, Int?) { (@error_mm, @point?.across_error_mm
 test "a stake that's set back is judged at its point, and a plain one where it stands"
     with scenarios {
   with_server(() => {
-    site = layered_site()
+    site = designed_site(level(layers: [subgrade, base]))
     reply = upload(site.crew, site, [set_back().at(20_000), marked(420).at(40_000)])
     expect reply.int_at("tolerance_mm") == 10
     expect reply.json_at("stakes.0.point")
@@ -1178,7 +1102,7 @@ test "a stake that's set back is judged at its point, and a plain one where it s
 
 test "either error alone sends a crew back, and all kinds of stake share stretches" with scenarios {
   with_server(() => {
-    site = layered_site()
+    site = designed_site(level(layers: [subgrade, base]))
     shown = site.send([
       set_back(450, -3_030).at(20_000),
       set_back(451, -3_000).at(40_000),
@@ -1196,14 +1120,13 @@ test "either error alone sends a crew back, and all kinds of stake share stretch
   })
 }
 
-fn with_right_lane(lane_width_mm: Int) -> Text {
-  right = Side { ..plain_side, lane_width_mm }
-  layered(sections: [Section { station_mm: 0, left: plain_side, right }])
+fn with_right_lane(lane_width_mm: Int) -> SentDesign {
+  level(sections: [SentSection { right: SentSide { lane_width_mm } }], layers: [subgrade, base])
 }
 
 test "a point moves when its lane widens, even past the stake" with scenarios {
   with_server(() => {
-    site = layered_site()
+    site = designed_site(level(layers: [subgrade, base]))
     first = site.send([set_back().at(20_000), marked(930).to("left_lane_edge", -11_500).at(40_000)])
     expect first[1].status == "good"
 
@@ -1223,14 +1146,15 @@ test "a point moves when its lane widens, even past the stake" with scenarios {
 test "a stake follows its layer's depth, and is off the design while that layer is gone"
     with scenarios {
   with_server(() => {
-    site = layered_site()
+    site = designed_site(level(layers: [subgrade, base]))
     first = site.send([set_back().at(20_000)])
-    expect site.publish(2, layered([SentLayer { ..subgrade, depth_mm: 600 }, base])).status() == 201
+    expect site.publish(2, level(layers: [SentLayer { ..subgrade, depth_mm: 600 }, base])).status()
+      == 201
     deeper = site.stakes()
     expect deeper[0].heights() == (99_420, 99_270) and deeper[0].fresh_marking == raw_marking(270)
     expect deeper[0].error_mm == 150 and deeper[0].status == "revisit"
 
-    expect site.publish(3, layered([])).status() == 201
+    expect site.publish(3, level(layers: [])).status() == 201
     off_design = ShownStake {
       ..first[0],
       current_height_mm: none,
@@ -1257,16 +1181,16 @@ test "a stake follows its layer's depth, and is off the design while that layer 
     expect refused.text_at("error") == "unknown_layer" and site.record_count() == 1
     expect site.send([set_back().at(40_000)])[0].status == "off_design"
 
-    expect site.publish(4, layered()).status() == 201
+    expect site.publish(4, level(layers: [subgrade, base])).status() == 201
     expect site.stakes().map(stake => stake.status) == ["good", "good"]
   })
 }
 
 test "an edge that's half a millimeter out rounds away from the centerline" with scenarios {
   with_server(() => {
-    wide = Side { ..plain_side, lane_width_mm: 3_549 }
-    widening = plain + [Section { station_mm: 40_000, left: wide, right: wide }]
-    shown = layered_site(layered(sections: widening, elevation_mm: 100)).send([
+    wide = SentSide { lane_width_mm: 3_549 }
+    widening = [SentSection {}, SentSection { station_mm: 40_000, left: wide, right: wide }]
+    shown = designed_site(level(100, sections: widening, layers: [subgrade, base])).send([
       marked(0).to("left_lane_edge", 0).at(20_000, -8_000),
       marked(0, "subgrade").at(20_000, 25),
       marked(0).to("right_lane_edge", 0).at(20_000, 8_000),
@@ -1280,7 +1204,7 @@ test "an edge that's half a millimeter out rounds away from the centerline" with
 
 test "a layer and a point are part of a record, and not of a stake's place" with scenarios {
   with_server(() => {
-    site = layered_site()
+    site = designed_site(level(layers: [subgrade, base]))
     first = set_back().at(20_000)
     expect upload(site.crew, site, [first]).int_at("added") == 1
 
@@ -1308,7 +1232,7 @@ test "a layer and a point are part of a record, and not of a stake's place" with
 
 test "a bad point is refused, with the field at fault" with scenarios {
   with_server(() => {
-    site = layered_site()
+    site = designed_site(level(layers: [subgrade, base]))
     good = set_back().at(0)
     for (bad, field) in [
       (marked(0).to("ditch", 0).at(0), "name"),
@@ -1316,9 +1240,7 @@ test "a bad point is refused, with the field at fault" with scenarios {
       (set_back(across_mm: 3_000_001).at(0), "across_mm"),
       (set_back(across_mm: -3_000_001).at(0), "across_mm"),
     ] {
-      reply = upload(site.crew, site, [bad])
-      expect reply.status() == 400
-      expect reply.text_at("field") == "records[0].action.planted.point.{field}"
+      expect_bad_field(upload(site.crew, site, [bad]), "records[0].action.planted.point.{field}")
     }
   })
 }
@@ -1329,7 +1251,7 @@ test "the largest fresh marking and distance can be uploaded, and make the stake
     each((-1, "right_shoulder_edge", 10_000, -30_010_000), (1, "left_shoulder_edge", 0, 30_000_000))
   with_server(() => {
     slope = Percent(sign * 1_000)
-    side = Side {
+    side = SentSide {
       lane_width_mm: 1_000_000,
       lane_slope_percent: slope,
       shoulder_width_mm: 1_000_000,
@@ -1337,8 +1259,11 @@ test "the largest fresh marking and distance can be uploaded, and make the stake
       side_slope_percent: slope,
     }
 
-    sections: List<Section> = [Section { station_mm: 0, left: side, right: side }]
-    site = layered_site(layered([SentLayer { ..subgrade, depth_mm }], sections, sign * 10_000_000))
+    site = designed_site(
+      level(sign * 10_000_000, sections: [SentSection { left: side, right: side }], layers: [
+        SentLayer { ..subgrade, depth_mm },
+      ])
+    )
     planting = SentPlanting { ..marked(0, "subgrade").to(point, 0), ground_mm: -sign * 10_000_000 }
     shown = site.send([planting.at(20_000, sign * 1_000_000)])
     expect shown[0].current_height_mm == height
@@ -1372,7 +1297,7 @@ fn ShownStake.with_fresh(self, rise: Int, across_mm: Int? = none) -> ShownStake 
 test "fresh markings are given in round figures, and the rest of a stake is unchanged"
     with scenarios {
   with_server(() => {
-    site = layered_site()
+    site = designed_site(level(layers: [subgrade, base]))
     exact = site.send(on_grade_at([99_427, 100_573, 99_996, 99_580]))
     expect exact.all(stake => stake.heights() == (100_000, 100_000))
     expect exact.map(stake => stake.error_mm) == [-573, 573, -4, -420]
@@ -1392,7 +1317,7 @@ test "fresh markings are given in round figures, and the rest of a stake is unch
 test "half a step goes to the larger cut or fill, starting from the whole millimeter"
     with scenarios {
   with_server(() => {
-    site = layered_site()
+    site = designed_site(level(layers: [subgrade, base]))
     off_center = SentPlanting { ..marked(0), ground_mm: 99_575 }.at(80_000, 25)  // 99,999.5
     _ = site.send(on_grade_at([99_575, 100_425, 100_005]) + [off_center])
     shown = site.stakes("round_mm=10")
@@ -1404,7 +1329,7 @@ test "half a step goes to the larger cut or fill, starting from the whole millim
 
 test "a fresh distance is rounded too, and what was written isn't" with scenarios {
   with_server(() => {
-    site = layered_site()
+    site = designed_site(level(layers: [subgrade, base]))
     planting = SentPlanting { ..marked(423, "subgrade"), ground_mm: 98_997 }
     exact = site.send([
       planting.to("right_shoulder_edge", -3_003).at(20_000, 8_003),
@@ -1428,7 +1353,7 @@ test "a fresh distance is rounded too, and what was written isn't" with scenario
 
 test "a stake is judged by the exact figure, and not by the round one" with scenarios {
   with_server(() => {
-    site = layered_site()
+    site = designed_site(level(layers: [subgrade, base]))
     _ = site.send([
       SentPlanting { ..marked(403), ground_mm: 99_586 }.at(20_000, 0),
       SentPlanting { ..marked(406), ground_mm: 99_584 }.at(40_000, 0),
@@ -1445,7 +1370,7 @@ test "a stake is judged by the exact figure, and not by the round one" with scen
 
 test "the revisits for part of a road are rounded, and an upload's reply isn't" with scenarios {
   with_server(() => {
-    site = layered_site()
+    site = designed_site(level(layers: [subgrade, base]))
     beyond = marked(0).to("centerline", 0).at(1_000_001, 0)
     records = on_grade_at([99_427; 4]) + [beyond]
     exact = site.send(records)
@@ -1465,11 +1390,10 @@ test "the revisits for part of a road are rounded, and an upload's reply isn't" 
 
 test "round_mm has to be a whole number from 1 to 100" with scenarios {
   with_server(() => {
-    site = layered_site()
+    site = designed_site(level(layers: [subgrade, base]))
     for route in ["stakes", "revisits"] {
       for bad in ["0", "-10", "101", "2.5", "ten", ""] {
-        reply = site.crew.get("{site.path}/{route}?round_mm={bad}")
-        expect reply.status() == 400 and reply.text_at("field") == "round_mm"
+        expect_bad_field(site.crew.get("{site.path}/{route}?round_mm={bad}"), "round_mm")
       }
 
       expect site.crew.get("{site.path}/{route}?round_mm=100").status() == 200
@@ -1480,7 +1404,7 @@ test "round_mm has to be a whole number from 1 to 100" with scenarios {
 test "a crew that writes what it's given isn't sent back, though the step is too coarse"
     with scenarios {
   with_server(() => {
-    site = layered_site()
+    site = designed_site(level(layers: [subgrade, base]))
     planting = marked(0).to("centerline", 0)
     exact = site.send([
       SentPlanting { ..planting, ground_mm: 99_427 }.at(20_000, 8_010),
@@ -1513,7 +1437,7 @@ fn verdicts(reply: Reply) -> List<(Text, Text)> {
 
 test "a crew whose clock goes back during a shift is warned, and can plant again" with scenarios {
   with_server(() => {
-    (site, ann, _) = site_with_crews(layered([subgrade]))
+    (site, ann, _) = site_with_crews(level(layers: [subgrade]))
     pull = pull_at("10:00", "1")
     planting = Sent { ..marked(0).made_at("00:00", "2"), day: "1970-01-01" }
     for added in [2, 0] {
@@ -1536,7 +1460,7 @@ test "a record that loses a tie to an earlier one of its upload is warned of" wi
     (marked(573).made_at("10:00", "1"), pull_at("10:00", "2")),
   )
   with_server(() => {
-    (site, ann, _) = site_with_crews(layered([subgrade]))
+    (site, ann, _) = site_with_crews(level(layers: [subgrade]))
     reply = upload(ann.client, site, [first, second])
     expect verdicts(reply) == [(first.id, "good")]
     expect_warnings(reply, [superseded(second.id, ann.id, first)])
@@ -1545,7 +1469,7 @@ test "a record that loses a tie to an earlier one of its upload is warned of" wi
 
 test "a record that's sent twice goes by its first position" with scenarios {
   with_server(() => {
-    (site, ann, _) = site_with_crews(layered([subgrade]))
+    (site, ann, _) = site_with_crews(level(layers: [subgrade]))
     (first, pull) = (marked(0).made_at("08:00", "a"), pull_at("10:00", "c"))
     second = marked(123, "subgrade").made_at("09:00", "b")
     reply = upload(ann.client, site, [first, second, pull, first])
@@ -1565,7 +1489,7 @@ fn two_markings() -> (Sent, Sent) {
 test "a marking that shares its place with one for another layer is warned of, in either order"
     with scenarios {
   with_server(() => {
-    (site, ann, bob) = site_with_crews(layered([subgrade]))
+    (site, ann, bob) = site_with_crews(level(layers: [subgrade]))
     (surface, lower) = two_markings()
     for batch in [[surface, lower], [lower, surface]] {
       reply = upload(ann.client, site, batch)
@@ -1585,7 +1509,7 @@ test "a marking that shares its place with one for another layer is warned of, i
 test "a planting for another layer in a separate upload just marks the stake afresh"
     with scenarios {
   with_server(() => {
-    (site, ann, _) = site_with_crews(layered([subgrade]))
+    (site, ann, _) = site_with_crews(level(layers: [subgrade]))
     (surface, lower) = two_markings()
     expect_warnings(upload(ann.client, site, [surface]), [])
     expect_warnings(upload(ann.client, site, [lower]), [])
@@ -1596,7 +1520,7 @@ test "a planting for another layer in a separate upload just marks the stake afr
 test "markings share a place if their points' names differ, whatever their distances"
     with scenarios {
   with_server(() => {
-    (site, ann, _) = site_with_crews(layered([subgrade]))
+    (site, ann, _) = site_with_crews(level(layers: [subgrade]))
     last = marked(573).to("centerline", 0).made_at("08:03", "4")
     reply = upload(ann.client, site, [
       marked(573).made_at("08:00", "1"),
@@ -1613,12 +1537,12 @@ test "markings share a place if their points' names differ, whatever their dista
 test "a retry with an idempotency key is judged by the revision that's current now" with scenarios {
   set_time_limit(120s)
   with_server(() => {
-    (site, ann, _) = site_with_crews(layered([subgrade]))
+    (site, ann, _) = site_with_crews(level(layers: [subgrade]))
     keyed = ann.client.with_header("idempotency-key", "shift-1")
     first = marked(573).made_at("08:00", "1")
     expect verdicts(upload(keyed, site, [first])) == [("1", "good")]
 
-    expect site.publish(2, layered([subgrade], elevation_mm: 100_200)).status() == 201
+    expect site.publish(2, level(100_200, layers: [subgrade])).status() == 201
     again = upload(keyed, site, [first])
     expect again.status() == 200 and again.int_at("revision") == 2
     expect again.int_at("added") == 0 and again.int_at("repeated") == 1
@@ -1657,7 +1581,7 @@ test "an upload neither checks its idempotency key nor uses it up, and other rou
 test "an old revision that's sent again is refused, and going back takes the next number"
     with scenarios {
   with_server(() => {
-    (first, second) = (layered([subgrade]), layered([subgrade], elevation_mm: 100_200))
+    (first, second) = (level(layers: [subgrade]), level(100_200, layers: [subgrade]))
     (site, ann, _) = site_with_crews(first)
     expect upload(ann.client, site, [marked(573).made_at("08:00", "1")]).status() == 200
     expect site.publish(2, second).status() == 201
@@ -1684,9 +1608,9 @@ test "a revision that's retried with its idempotency key gets its first reply" w
   with_server(() => {
     site = new_site()
     keyed = site.designer.with_header("idempotency-key", "first design")
-    first = keyed.put("{site.path}/designs/1", drawing(100))
-    expect site.publish(2, drawing(200)).status() == 201
-    again = keyed.put("{site.path}/designs/1", drawing(100))
+    first = keyed.put("{site.path}/designs/1", level(100).body())
+    expect site.publish(2, level(200)).status() == 201
+    again = keyed.put("{site.path}/designs/1", level(100).body())
     expect again.status() == 201 and again.body == first.body
     expect site.crew.get("{site.path}/stakes").int_at("revision") == 2
   })
@@ -1705,15 +1629,14 @@ data Known { minute: Int, is_standing: Bool, ground: Int = 0, rise: Int = 0 }
 test "the server lists what a plain model does" (steps: List<Step>) with scenarios {
   set_time_limit(120s)
   with_server(() => {
-    site = new_site()
-    expect site.publish(1, drawing(0)).status() == 201
-    var level = 0, revision = 1, known = Map<Int, Known>()
+    site = designed_site(level(0))
+    var elevation = 0, revision = 1, known = Map<Int, Known>()
     for at, step in steps {
       (spot, visit) = match step {
         :revise(height) => {
-          level = height
+          elevation = height
           revision += 1
-          expect site.publish(revision, drawing(level)).status() == 201
+          expect site.publish(revision, level(elevation)).status() == 201
           continue
         }
         :plant(where_at, minute, ground, rise) =>
@@ -1747,7 +1670,7 @@ test "the server lists what a plain model does" (steps: List<Step>) with scenari
     var expected = List<List<(Int, Int)>>(), last_wrong = -9
     for spot in 0..=4 {
       stake = known.get(spot) else continue
-      if not stake.is_standing or (stake.rise - (level - stake.ground)).abs() <= 10 { continue }
+      if not stake.is_standing or (stake.rise - (elevation - stake.ground)).abs() <= 10 { continue }
       if spot - last_wrong > 2 { expected.push([]) }
       expected[expected.size - 1].push((spot * 25_000, stake.ground))
       last_wrong = spot
@@ -1788,22 +1711,21 @@ data Plan {
   courses: [(Third, Spot)?; 2] = [none, none],
 }
 
-fn Plan.section_at(self, spot: Int) -> Section {
-  sides = [(@left, -@widen), (@right, @widen)].map(((halves, gain)) => Side {
-    ..plain_side,
+fn Plan.section_at(self, spot: Int) -> SentSection {
+  sides = [(@left, -@widen), (@right, @widen)].map(((halves, gain)) => SentSide {
     lane_width_mm: 2_000 + gain * spot / 2,
     lane_slope_percent: Percent.units(halves * 50),
     shoulder_width_mm: 1_000,
     shoulder_slope_percent: -0.1,
   })
 
-  Section { station_mm: station_of(spot), left: sides[0], right: sides[1] }
+  SentSection { station_mm: station_of(spot), left: sides[0], right: sides[1] }
 }
 
-fn Plan.drawing(self) -> Text {
+fn Plan.design(self) -> SentDesign {
   // The road ends at spot 4, 2 or, just reaching it, 0.
   last_spot = 4 - 2 * @lost_spots
-  points: List<Pvi> = [
+  profile: List<SentPvi> = [
     pvi(station_of(-2), @level - @climb),
     pvi(station_of(last_spot), @level + @climb * last_spot / 2),
   ]
@@ -1812,7 +1734,12 @@ fn Plan.drawing(self) -> Text {
     SentLayer { name: course.name, depth_mm, tolerance_mm }
   })
 
-  with_layers(drawing_of(points, [@section_at(-2), @section_at(4)], @tolerance), layers)
+  SentDesign {
+    tolerance_mm: @tolerance,
+    profile,
+    sections: [@section_at(-2), @section_at(4)],
+    layers,
+  }
 }
 
 fn station_of(spot: Int) -> Int { (spot - 1) * 25_000 }
@@ -2116,10 +2043,10 @@ fn expect_model_agrees(first: Plan, events: [Event], key: Str? = none) {
       }
     })
 
-    expect site.publish(1, first.drawing()).status() == 201
+    expect site.publish(1, first.design()).status() == 201
 
     // Another road has a later record at one of the same places.
-    other = designed_site("b2")
+    other = designed_site(name: "b2")
     expect upload(other.crew, other, [Sent { ..good_stake("r1", 0), at: "08:30:00" }]).status()
       == 200
 
@@ -2128,7 +2055,7 @@ fn expect_model_agrees(first: Plan, events: [Event], key: Str? = none) {
       match event {
         :publish(plan) => {
           book.plans.push(plan)
-          expect site.publish(book.plans.size, plan.drawing()).status() == 201
+          expect site.publish(book.plans.size, plan.design()).status() == 201
         }
         :send(crew, notes) => {
           person = crews[Int(crew)]
@@ -2243,7 +2170,7 @@ test "a crew is warned of just the records that the model says had no effect" (
     crews = ["ann", "bo"].map(name => hire(site.manager, site.path, name, "crew"))
     flat = Plan { level: 0, climb: 0, left: 0, right: 0, lost_spots: 0, tolerance: 0 }
     plan = Plan { ..flat, courses: [(1, 0), (2, 0)] }
-    expect site.publish(1, plan.drawing()).status() == 201
+    expect site.publish(1, plan.design()).status() == 201
 
     var book = Book { plans: [plan] }
     for (crew, picks) in uploads {
@@ -2272,14 +2199,14 @@ test "a crew is warned of just the records that the model says had no effect" (
 test "someone who isn't on the team can't read or change a road" with scenarios {
   with_server(() => {
     site = designed_site()
-    stranger = designed_site("b2").manager
+    stranger = designed_site(name: "b2").manager
     for part in ["team", "designs", "designs/1", "records", "stakes", "revisits"] {
       expect site.crew.get("{site.path}/{part}").status() == 200
       expect stranger.get("{site.path}/{part}").status() == 404
       expect anonymous().get("{site.path}/{part}").status() == 401
     }
 
-    expect stranger.put("{site.path}/designs/2", drawing(0)).status() == 404
+    expect stranger.put("{site.path}/designs/2", level(0).body()).status() == 404
     expect upload(stranger, site, [good_stake("r1", 0)]).status() == 404
   })
 }
@@ -2290,13 +2217,13 @@ test "a stranger or a former member can't tell what happens on a road" with scen
   set_time_limit(5m)
   secret = each(Secret.all)
   two_worlds.run(with_server, worlds => {
-    (site, stranger) = (designed_site(), designed_site("b2").manager)
+    (site, stranger) = (designed_site(), designed_site(name: "b2").manager)
     former = hire(site.manager, site.path, "bo", "manager")
     expect site.manager.delete("{site.path}/team/{former.id}").status() == 204
     newcomer = new_person("cy").id
     outsiders = [stranger, former.client, anonymous()]
     _ = worlds.secretly(owner: site.manager, outsiders: outsiders, () => match secret {
-      :revision => site.publish(2, drawing(100_500))
+      :revision => site.publish(2, level(100_500))
       :upload => upload(site.crew, site, [good_stake("r1", 0)])
       :teammate => site.manager.put("{site.path}/team/{newcomer}", `{"role":"crew"}`)
     })
@@ -2315,17 +2242,17 @@ test "a former member isn't shown the road by repeating an upload or a revision"
     bo = hire(site.manager, site.path, "bo", "manager")
     keyed = bo.client.with_header("idempotency-key", "first write")
     expect upload(keyed, site, [good_stake("r1", 0)]).int_at("stakes.size") == 1
-    expect keyed.put("{site.path}/designs/2", drawing(0)).status() == 201
+    expect keyed.put("{site.path}/designs/2", level(0).body()).status() == 201
     expect site.manager.delete("{site.path}/team/{bo.id}").status() == 204
     again = upload(keyed, site, [good_stake("r1", 0)])
     expect again.status() == 404 and not again.contains("100350")
-    expect keyed.put("{site.path}/designs/2", drawing(0)).text_at("error") == "already_done"
+    expect keyed.put("{site.path}/designs/2", level(0).body()).text_at("error") == "already_done"
   })
 }
 
 test "a cursor from one road shows nothing of it on another" with scenarios {
   with_server(() => {
-    sites = [designed_site("a1"), designed_site("b2")]
+    sites = [designed_site(name: "a1"), designed_site(name: "b2")]
     for site in sites {
       expect upload(site.crew, site, [
         good_stake("{site.path} 1", 0),
@@ -2346,10 +2273,10 @@ fn set_up_customer(name: Str) -> Customer {
   // A design without layers has no text, so its length is what shows whose it is.
   site = new_site(name)
   length_mm = 1_234_567_890 + name.bytes.sum(byte => Int(byte))
-  expect site.publish(1, drawing(100_000, end_mm: length_mm)).status() == 201
+  expect site.publish(1, level(end_mm: length_mm)).status() == 201
   expect upload(site.crew, site, [good_stake("{name} stake", 0)]).status() == 200
   own_layer = SentLayer { ..subgrade, name: "{name} layer" }
-  expect site.publish(2, layered([own_layer, base], elevation_mm: 100_500)).status() == 201
+  expect site.publish(2, level(100_500, layers: [own_layer, base])).status() == 201
   on_layer = SentPlanting { ..marked(0, own_layer.name).to("centerline", 0), revision: 2 }
   expect upload(site.crew, site, [on_layer.at(20_000)]).status() == 200
 

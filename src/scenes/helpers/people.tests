@@ -1,4 +1,4 @@
-// Signs people up and logs them in, for the scenes in this folder.
+// Signs people up and logs them in.
 import json { Json }
 import server/scenarios { Reply, TestClient, anonymous, as_user }
 
