@@ -11,13 +11,13 @@ import ./scenes/helpers/drawings {
 import ./scenes/helpers/people {
   Person, change_password, credentials, join, log_in, new_person, session_of,
 }
+import ./scenes/helpers/sent_records { Marking }
+import ./scenes/helpers/replies {
+  ShownPoint, ShownStake, ShownStretch, expect_bad_field, stakes_in, verdicts,
+}
 import ./scenes/helpers/sites { Site, designed_site, hire, new_site }
 
 fn with_server(scenario: fn()) { scenarios.run(main, scenario) }
-
-fn expect_bad_field(reply: Reply, field: Str) {
-  expect reply.status() == 400 and reply.text_at("field") == field
-}
 
 const code = "north-bypass-2027"
 
@@ -457,16 +457,13 @@ fn Sent.text(self) -> Text {
 
 const pulled = `"pulled"`
 
-fn cut(depth: Int) -> Text { json.object().put("cut_mm", depth).finish() }
-fn fill(depth: Int) -> Text { json.object().put("fill_mm", depth).finish() }
-
-fn planted(revision: Int, ground_mm: Int, marking: Str) -> Text {
+fn planted(revision: Int, ground_mm: Int, marking: Marking) -> Text {
   `{"planted":{"revision":`
     + "{revision}"
     + `,"ground_mm":`
     + "{ground_mm}"
     + `,"marking":`
-    + marking
+    + json.encode(marking)
     + "}}"
 }
 
@@ -478,10 +475,8 @@ fn upload(client: TestClient, site: Site, records: [Sent]) -> Reply {
 }
 
 fn good_stake(id: Str, station_mm: Int) -> Sent {
-  Sent { id, station_mm, action: planted(1, 100_350, cut(350)) }
+  Sent { id, station_mm, action: planted(1, 100_350, :cut(350)) }
 }
-
-fn Site.record_count(self) -> Int { @crew.get("{@path}/records").int_at("records.size") }
 
 test "a record is kept as it was sent, and sending it again adds nothing" with scenarios {
   with_server(() => {
@@ -547,8 +542,8 @@ test "one bad record refuses the upload, and is named" with scenarios {
       (good_stake("r2", 5), 409, "id"),
       (Sent { ..other, at: "09:06:00" }, 400, "recorded_at"),
       (Sent { ..other, offset_mm: 1_000_001 }, 400, "offset_mm"),
-      (Sent { ..other, action: planted(2, 0, cut(1)) }, 400, "action.planted.revision"),
-      (Sent { ..other, action: planted(1, 0, fill(-1)) }, 400, "action.planted.marking.fill_mm"),
+      (Sent { ..other, action: planted(2, 0, :cut(1)) }, 400, "action.planted.revision"),
+      (Sent { ..other, action: planted(1, 0, :fill(-1)) }, 400, "action.planted.marking.fill_mm"),
     ] {
       reply = upload(site.crew, site, [good_stake("r2", 20_000), bad])
       expect reply.status() == status and reply.text_at("field") == "records[1].{field}"
@@ -594,7 +589,7 @@ test "a stake is shown under the design that it was staked from and the current 
       id: "r1",
       station_mm: 20_000,
       offset_mm: -4_500,
-      action: planted(1, 99_800, cut(120)),
+      action: planted(1, 99_800, :cut(120)),
     }
 
     expect upload(site.crew, site, [stake]).status() == 200
@@ -607,8 +602,8 @@ test "a stake is shown under the design that it was staked from and the current 
     expect shown.int_at("stakes.0.ground_mm") == 99_800
     expect shown.int_at("stakes.0.staked_height_mm") == 99_680
     expect shown.int_at("stakes.0.current_height_mm") == 99_910
-    expect shown.json_at("stakes.0.written_marking") == cut(120)
-    expect shown.json_at("stakes.0.fresh_marking") == fill(110)
+    expect stakes_in(shown)[0].written_marking == :cut(120)
+    expect stakes_in(shown)[0].fresh_marking == :fill(110)
     expect shown.int_at("stakes.0.error_mm") == -230
       and shown.text_at("stakes.0.status") == "revisit"
   })
@@ -637,7 +632,13 @@ test "an upload is answered with fresh markings for the stakes as they now stand
   with_server(() => {
     site = designed_site()
     expect site.publish(2, level(100_100)).status() == 201
-    newer = Sent { id: "new", station_mm: 0, at: "08:30:00", action: planted(2, 100_300, cut(200)) }
+    newer = Sent {
+      id: "new",
+      station_mm: 0,
+      at: "08:30:00",
+      action: planted(2, 100_300, :cut(200)),
+    }
+
     expect upload(site.manager, site, [newer, good_stake("elsewhere", 90_000)]).status() == 200
 
     // This crew was offline, and knows of neither the new design nor the other crew's visit.
@@ -645,7 +646,7 @@ test "an upload is answered with fresh markings for the stakes as they now stand
     expect reply.int_at("revision") == 2 and reply.int_at("stakes.size") == 2
     expect reply.text_at("stakes.0.record_id") == "new"
       and reply.text_at("stakes.0.status") == "good"
-    expect reply.json_at("stakes.1.fresh_marking") == cut(250)
+    expect stakes_in(reply)[1].fresh_marking == :cut(250)
     expect reply.text_at("stakes.1.status") == "revisit"
   })
 }
@@ -665,14 +666,14 @@ test "a revision sends crews back to stretches, which shrink as stakes are marke
     expect listed.int_at("stretches.size") == 2 and listed.int_at("stretches.0.stakes.size") == 3
     expect listed.int_at("stretches.0.to_mm") == 100_000
       and listed.int_at("stretches.1.from_mm") == 150_001
-    expect listed.json_at("stretches.1.stakes.0.fresh_marking") == cut(339)
+    expect listed.json_at("stretches.1.stakes.0.fresh_marking") == `{"cut_mm":339}`
     expect listed.int_at("off_design.size") == 1
       and listed.int_at("off_design.0.station_mm") == 900_000
     expect site.crew.get("{site.path}/revisits?max_gap_mm=50001").int_at("stretches.size") == 1
     expect site.crew.get("{site.path}/revisits?from_mm=100001").int_at("stretches.size") == 1
 
     expect upload(site.crew, site, [
-      Sent { id: "marked", station_mm: 0, at: "08:30:00", action: planted(2, 100_350, cut(339)) },
+      Sent { id: "marked", station_mm: 0, at: "08:30:00", action: planted(2, 100_350, :cut(339)) },
       Sent { id: "pulled", station_mm: 150_001, at: "08:30:00", action: pulled },
     ]).status() == 200
 
@@ -684,7 +685,13 @@ test "a revision sends crews back to stretches, which shrink as stakes are marke
 test "uploads and a revision at the same time give one answer, in any order" with scenarios {
   with_server(() => {
     site = designed_site()
-    newer = Sent { id: "new", station_mm: 0, at: "08:30:00", action: planted(1, 100_200, cut(200)) }
+    newer = Sent {
+      id: "new",
+      station_mm: 0,
+      at: "08:30:00",
+      action: planted(1, 100_200, :cut(200)),
+    }
+
     statuses = simulate(only: [], () => tasks.map_index(3, i => match i {
       0 => upload(site.crew, site, [good_stake("old", 0)]).status()
       1 => upload(site.manager, site, [newer]).status()
@@ -696,7 +703,7 @@ test "uploads and a revision at the same time give one answer, in any order" wit
     listed = site.crew.get("{site.path}/revisits")
     expect listed.int_at("stretches.0.stakes.size") == 1
     expect listed.int_at("stretches.0.stakes.0.ground_mm") == 100_200
-    expect listed.json_at("stretches.0.stakes.0.fresh_marking") == fill(300)
+    expect listed.json_at("stretches.0.stakes.0.fresh_marking") == `{"fill_mm":300}`
   })
 }
 
@@ -712,7 +719,7 @@ fn pull_at(time: Str, id: Str, station_mm: Int = 20_000) -> Sent {
 
 // Its marking is 500 mm wrong.
 fn planting_at(time: Str, id: Str, station_mm: Int = 20_000) -> Sent {
-  Sent { ..pull_at(time, id, station_mm), action: planted(1, 99_000, fill(1_500)) }
+  Sent { ..pull_at(time, id, station_mm), action: planted(1, 99_000, :fill(1_500)) }
 }
 
 data ShownWinner { crew: Text, record_id: Text, recorded_at: Text }
@@ -840,7 +847,7 @@ const taper: List<SentSection> = [
 const crest: List<SentPvi> = [pvi(0, 100_000), pvi(300_000, 102_000, 150_000), pvi(450_000, 97_900)]
 
 // Plants a stake from revision 1.
-fn Site.plant(self, station_mm: Int, offset_mm: Int, ground_mm: Int, marking: Str) {
+fn Site.plant(self, station_mm: Int, offset_mm: Int, ground_mm: Int, marking: Marking) {
   action = planted(1, ground_mm, marking)
   sent = Sent { id: "{station_mm} {offset_mm}", station_mm, offset_mm, action }
   expect upload(@crew, self, [sent]).status() == 200
@@ -861,13 +868,13 @@ fn Site.heights(self) -> List<(Int, Int, Text)> {
 test "a half on a crest rounds up, and that decides which stakes are listed" with scenarios {
   with_server(() => {
     site = designed_site(SentDesign { profile: crest })
-    site.plant(230_000, 0, 101_000, fill(541))      // The exact height is 101,530.5,
-    site.plant(230_000, 3_500, 101_000, fill(450))  // and here it's 101,460.5.
+    site.plant(230_000, 0, 101_000, :fill(541))      // The exact height is 101,530.5,
+    site.plant(230_000, 3_500, 101_000, :fill(450))  // and here it's 101,460.5.
     expect site.heights() == [(101_531, 101_531, "good"), (101_461, 101_461, "revisit")]
 
     shown = site.crew.get("{site.path}/stakes")
-    expect shown.json_at("stakes.0.fresh_marking") == fill(531)
-    expect shown.json_at("stakes.1.fresh_marking") == fill(461)
+    expect stakes_in(shown)[0].fresh_marking == :fill(531)
+    expect stakes_in(shown)[1].fresh_marking == :fill(461)
     expect shown.int_at("stakes.0.error_mm") == 10 and shown.int_at("stakes.1.error_mm") == -11
 
     listed = site.crew.get("{site.path}/revisits")
@@ -882,7 +889,7 @@ test "a half rounds up under the staked revision too" with scenarios {
   with_server(() => {
     site = designed_site(SentDesign { profile: crest })
     expect site.publish(2, level(101_531, end_mm: 450_000)).status() == 201
-    site.plant(230_000, 0, 101_000, fill(531))
+    site.plant(230_000, 0, 101_000, :fill(531))
     expect site.heights() == [(101_531, 101_531, "good")]
   })
 }
@@ -891,8 +898,8 @@ test "a half rounds up where a lane widens" with scenarios {
   with_server(() => {
     profile: List<SentPvi> = [pvi(0, 100_000), pvi(600_000, 100_400)]
     site = designed_site(SentDesign { tolerance_mm: 0, profile, sections: taper })
-    site.plant(260_000, 5_000, 100_108, `"on_grade"`)  // 100,107.5
-    site.plant(290_000, 8_000, 100_000, cut(332))      // 99,667.5
+    site.plant(260_000, 5_000, 100_108, :on_grade)  // 100,107.5
+    site.plant(290_000, 8_000, 100_000, :cut(332))  // 99,667.5
     expect site.heights() == [(100_108, 100_108, "good"), (99_668, 99_668, "good")]
   })
 }
@@ -901,7 +908,7 @@ test "a half below the datum rounds down" with scenarios {
   with_server(() => {
     profile = [pvi(0, -100_000), pvi(300_000, -97_100, 60_000), pvi(600_000, -99_700)]
     site = designed_site(SentDesign { profile, sections: taper })
-    site.plant(250_000, 5_000, -97_683, `"on_grade"`)  // -97,682.5
+    site.plant(250_000, 5_000, -97_683, :on_grade)  // -97,682.5
     expect site.heights() == [(-97_683, -97_683, "good")]
   })
 }
@@ -909,7 +916,7 @@ test "a half below the datum rounds down" with scenarios {
 test "a height just short of a half rounds down, and one just over rounds up" with scenarios {
   with_server(() => {
     site = designed_site(SentDesign { profile: [pvi(0, 100_000), pvi(10_000_001, 100_001)] })
-    for station in [5_000_000, 5_000_001] { site.plant(station, 0, 100_000, `"on_grade"`) }
+    for station in [5_000_000, 5_000_001] { site.plant(station, 0, 100_000, :on_grade) }
     expect site.heights() == [(100_000, 100_000, "good"), (100_001, 100_001, "good")]
   })
 }
@@ -977,14 +984,13 @@ data SentPoint { name: Text, across_mm: Int }
 data SentPlanting is Json {
   revision: Int = 1,
   ground_mm: Int = 99_000,
-  marking: json.RawJson,
+  marking: Marking,
   layer: Text? = none,
   point: SentPoint? = none,
 }
 
-// `rise` is the written fill, or the cut if it's negative.
-fn marked(rise: Int, take layer: Text? = none) -> SentPlanting {
-  SentPlanting { marking: raw_marking(rise), layer }
+fn marked(marking: Marking, take layer: Text? = none) -> SentPlanting {
+  SentPlanting { marking, layer }
 }
 
 fn SentPlanting.to(self, name: Str, across_mm: Int) -> SentPlanting {
@@ -999,22 +1005,16 @@ fn SentPlanting.at(self, station_mm: Int, offset_mm: Int = 8_000) -> Sent {
 }
 
 // Uploads the records, and returns the stakes at their places.
-fn Site.send(self, records: [Sent]) -> List<ShownStake> {
-  json.decode<List<ShownStake>>(upload(@crew, self, records).json_at("stakes"))
-}
-
-fn Site.stakes(self, query: Str = "") -> List<ShownStake> {
-  json.decode<List<ShownStake>>(@crew.get("{@path}/stakes?{query}").json_at("stakes"))
-}
+fn Site.send(self, records: [Sent]) -> List<ShownStake> { stakes_in(upload(@crew, self, records)) }
 
 test "a stake is judged by its layer's depth and tolerance" with scenarios {
   with_server(() => {
     shown = designed_site(level(layers: [subgrade, base])).send([
-      marked(825, "base").at(0, 2_000),
-      marked(826, "base").at(20_000, 2_000),
-      marked(540, "subgrade").at(40_000, 2_000),
-      marked(971).at(60_000, 2_000),
-      marked(540, "subgrade").at(1_000_001, 2_000),
+      marked(:fill(825), "base").at(0, 2_000),
+      marked(:fill(826), "base").at(20_000, 2_000),
+      marked(:fill(540), "subgrade").at(40_000, 2_000),
+      marked(:fill(971)).at(60_000, 2_000),
+      marked(:fill(540), "subgrade").at(1_000_001, 2_000),
     ])
 
     expect shown.map(stake => stake.layer) == ["base", "base", "subgrade", none, "subgrade"]
@@ -1029,7 +1029,7 @@ test "a layer's depth is taken off before its height is rounded" with scenarios 
   with_server(() => {
     // The surface is at 99.5, which alone would round up. The layer is at -350.5.
     shown = designed_site(level(100, layers: [subgrade, base]))
-      .send([marked(0, "subgrade").at(20_000, 25)])
+      .send([marked(:on_grade, "subgrade").at(20_000, 25)])
     expect shown[0].staked_height_mm == -351 and shown[0].current_height_mm == -351
   })
 }
@@ -1039,13 +1039,13 @@ test "a layer that isn't in the planting's own revision refuses the whole upload
     site = designed_site(level(layers: [subgrade, base]))
     expect site.publish(2, level(layers: [SentLayer { ..base, name: "topsoil" }])).status() == 201
     for unknown in [
-      SentPlanting { ..marked(0, "subgrade"), revision: 2 },
-      marked(0, "topsoil"),
-      marked(0, "Subgrade"),
-      marked(0, ""),
-      marked(0, "e".repeat(65)),
+      SentPlanting { ..marked(:on_grade, "subgrade"), revision: 2 },
+      marked(:on_grade, "topsoil"),
+      marked(:on_grade, "Subgrade"),
+      marked(:on_grade, ""),
+      marked(:on_grade, "e".repeat(65)),
     ] {
-      reply = upload(site.crew, site, [marked(120).at(0), unknown.at(20_000)])
+      reply = upload(site.crew, site, [marked(:fill(120)).at(0), unknown.at(20_000)])
       expect reply.status() == 400 and reply.text_at("error") == "unknown_layer"
       expect reply.text_at("field") == "records[1].action.planted.layer"
     }
@@ -1056,7 +1056,7 @@ test "a layer that isn't in the planting's own revision refuses the whole upload
 
 // As it's given, this is right for a stake at offset 8,000.
 fn set_back(fill_mm: Int = 420, across_mm: Int = -3_000) -> SentPlanting {
-  marked(fill_mm, "subgrade").to("right_shoulder_edge", across_mm)
+  marked(:fill(fill_mm), "subgrade").to("right_shoulder_edge", across_mm)
 }
 
 // The planting that writes a stake's fresh marking and distance on it, in a later visit.
@@ -1077,14 +1077,11 @@ fn ShownStake.marked_afresh(self, revision: Int) -> Sent {
   Sent { ..planting.at(@station_mm, @offset_mm), id: "{@record_id} again", at: "08:30:00" }
 }
 
-fn ShownStake.heights(self) -> (Int?, Int?) { (@staked_height_mm, @current_height_mm) }
-fn ShownStake.errors(self) -> (Int?, Int?) { (@error_mm, @point?.across_error_mm) }
-
 test "a stake that's set back is judged at its point, and a plain one where it stands"
     with scenarios {
   with_server(() => {
     site = designed_site(level(layers: [subgrade, base]))
-    reply = upload(site.crew, site, [set_back().at(20_000), marked(420).at(40_000)])
+    reply = upload(site.crew, site, [set_back().at(20_000), marked(:fill(420)).at(40_000)])
     expect reply.int_at("tolerance_mm") == 10
     expect reply.json_at("stakes.0.point")
       == `{"name":"right_shoulder_edge","written_across_mm":-3000,`
@@ -1092,7 +1089,7 @@ test "a stake that's set back is judged at its point, and a plain one where it s
     expect reply.json_at("stakes.1.layer") == "null" and reply.json_at("stakes.1.point") == "null"
 
     shown = site.stakes()
-    expect shown[0].heights() == (99_420, 99_420) and shown[0].fresh_marking == raw_marking(420)
+    expect shown[0].heights() == (99_420, 99_420) and shown[0].fresh_marking == :fill(420)
     expect shown[0].error_mm == 0 and shown[0].status == "good"
     expect shown[0].layer == "subgrade" and shown[0].tolerance_mm == 30
     expect shown[1].heights() == (99_120, 99_120) and shown[1].error_mm == 300
@@ -1107,8 +1104,8 @@ test "either error alone sends a crew back, and all kinds of stake share stretch
       set_back(450, -3_030).at(20_000),
       set_back(451, -3_000).at(40_000),
       set_back(420, -3_031).at(60_000),
-      marked(826, "base").at(200_000, 2_000),
-      marked(1_000).to("centerline", -7_989).at(220_000),
+      marked(:fill(826), "base").at(200_000, 2_000),
+      marked(:fill(1_000)).to("centerline", -7_989).at(220_000),
     ])
 
     expect shown.map(stake => stake.errors()) == [(30, -30), (31, 0), (0, -31), (16, none), (0, 11)]
@@ -1127,18 +1124,21 @@ fn with_right_lane(lane_width_mm: Int) -> SentDesign {
 test "a point moves when its lane widens, even past the stake" with scenarios {
   with_server(() => {
     site = designed_site(level(layers: [subgrade, base]))
-    first = site.send([set_back().at(20_000), marked(930).to("left_lane_edge", -11_500).at(40_000)])
+    first = site.send([
+      set_back().at(20_000),
+      marked(:fill(930)).to("left_lane_edge", -11_500).at(40_000),
+    ])
     expect first[1].status == "good"
 
     expect site.publish(2, with_right_lane(4_000)).status() == 201
     wider = site.stakes()
-    expect wider[0].heights() == (99_420, 99_410) and wider[0].fresh_marking == raw_marking(410)
+    expect wider[0].heights() == (99_420, 99_410) and wider[0].fresh_marking == :fill(410)
     expect wider[0].point?.fresh_across_mm == -2_500 and wider[0].errors() == (10, -500)
     expect wider[0].status == "revisit" and wider[1] == first[1]
 
     expect site.publish(3, with_right_lane(9_500)).status() == 201
     widest = site.stakes()
-    expect widest[0].fresh_marking == raw_marking(300) and widest[0].point?.fresh_across_mm == 3_000
+    expect widest[0].fresh_marking == :fill(300) and widest[0].point?.fresh_across_mm == 3_000
     expect site.send([widest[0].marked_afresh(3)])[0].status == "good" and widest[1] == first[1]
   })
 }
@@ -1151,7 +1151,7 @@ test "a stake follows its layer's depth, and is off the design while that layer 
     expect site.publish(2, level(layers: [SentLayer { ..subgrade, depth_mm: 600 }, base])).status()
       == 201
     deeper = site.stakes()
-    expect deeper[0].heights() == (99_420, 99_270) and deeper[0].fresh_marking == raw_marking(270)
+    expect deeper[0].heights() == (99_420, 99_270) and deeper[0].fresh_marking == :fill(270)
     expect deeper[0].error_mm == 150 and deeper[0].status == "revisit"
 
     expect site.publish(3, level(layers: [])).status() == 201
@@ -1175,7 +1175,7 @@ test "a stake follows its layer's depth, and is off the design while that layer 
       and listed.json_at("stretches") == "[]"
 
     refused = upload(site.crew, site, [
-      SentPlanting { ..marked(120), revision: 3 }.at(60_000),
+      SentPlanting { ..marked(:fill(120)), revision: 3 }.at(60_000),
       SentPlanting { ..set_back(), revision: 3 }.at(80_000),
     ])
     expect refused.text_at("error") == "unknown_layer" and site.record_count() == 1
@@ -1191,9 +1191,9 @@ test "an edge that's half a millimeter out rounds away from the centerline" with
     wide = SentSide { lane_width_mm: 3_549 }
     widening = [SentSection {}, SentSection { station_mm: 40_000, left: wide, right: wide }]
     shown = designed_site(level(100, sections: widening, layers: [subgrade, base])).send([
-      marked(0).to("left_lane_edge", 0).at(20_000, -8_000),
-      marked(0, "subgrade").at(20_000, 25),
-      marked(0).to("right_lane_edge", 0).at(20_000, 8_000),
+      marked(:on_grade).to("left_lane_edge", 0).at(20_000, -8_000),
+      marked(:on_grade, "subgrade").at(20_000, 25),
+      marked(:on_grade).to("right_lane_edge", 0).at(20_000, 8_000),
     ])
 
     // The edges are 3,524.5 out, at a height of 29.51.
@@ -1214,7 +1214,7 @@ test "a layer and a point are part of a record, and not of a stake's place" with
     for changed in [
       SentPlanting { ..set_back(), layer: "base" },
       set_back(across_mm: -3_001),
-      marked(420, "subgrade"),
+      marked(:fill(420), "subgrade"),
     ] {
       reply = upload(site.crew, site, [changed.at(20_000)])
       expect reply.status() == 409 and reply.text_at("error") == "id_reused"
@@ -1224,7 +1224,7 @@ test "a layer and a point are part of a record, and not of a stake's place" with
     _ = site.send([set_back(across_mm: -4_000).at(20_000, 9_000)])
     expect site.stakes().map(stake => stake.status) == ["good", "good"]
 
-    _ = site.send([Sent { ..marked(120).at(20_000), id: "later", at: "08:30:00" }])
+    _ = site.send([Sent { ..marked(:fill(120)).at(20_000), id: "later", at: "08:30:00" }])
     expect site.stakes().map(stake => (stake.status, stake.layer, stake.point is none))
       == [("good", none, true), ("good", "subgrade", false)]
   })
@@ -1235,7 +1235,7 @@ test "a bad point is refused, with the field at fault" with scenarios {
     site = designed_site(level(layers: [subgrade, base]))
     good = set_back().at(0)
     for (bad, field) in [
-      (marked(0).to("ditch", 0).at(0), "name"),
+      (marked(:on_grade).to("ditch", 0).at(0), "name"),
       (Sent { ..good, action: good.action.replace(`,"across_mm":-3000`, "") }, "across_mm"),
       (set_back(across_mm: 3_000_001).at(0), "across_mm"),
       (set_back(across_mm: -3_000_001).at(0), "across_mm"),
@@ -1264,10 +1264,15 @@ test "the largest fresh marking and distance can be uploaded, and make the stake
         SentLayer { ..subgrade, depth_mm },
       ])
     )
-    planting = SentPlanting { ..marked(0, "subgrade").to(point, 0), ground_mm: -sign * 10_000_000 }
+    planting = SentPlanting {
+      ..marked(:on_grade, "subgrade").to(point, 0),
+      ground_mm: -sign * 10_000_000,
+    }
+
     shown = site.send([planting.at(20_000, sign * 1_000_000)])
     expect shown[0].current_height_mm == height
-    expect shown[0].fresh_marking == raw_marking(if sign < 0 { -40_010_000 } else { 40_000_000 })
+    expect shown[0].fresh_marking
+      == if sign < 0 { Marking.cut(40_010_000) } else { Marking.fill(40_000_000) }
     expect shown[0].point?.fresh_across_mm == -sign * 3_000_000
     expect site.send([shown[0].marked_afresh(1)])[0].status == "good"
 
@@ -1284,14 +1289,13 @@ test "the largest fresh marking and distance can be uploaded, and make the stake
 // Stakes on the centerline that are marked on grade, every 20 m from station 20,000.
 fn on_grade_at(grounds: [Int]) -> List<Sent> {
   List.filled_by(grounds.size, at => {
-    SentPlanting { ..marked(0), ground_mm: grounds[at] }.at(20_000 * (at + 1), 0)
+    SentPlanting { ..marked(:on_grade), ground_mm: grounds[at] }.at(20_000 * (at + 1), 0)
   })
 }
 
-// `rise` is the fresh fill, or the cut if it's negative.
-fn ShownStake.with_fresh(self, rise: Int, across_mm: Int? = none) -> ShownStake {
+fn ShownStake.with_fresh(self, fresh_marking: Marking, across_mm: Int? = none) -> ShownStake {
   point = @point.map(shown => ShownPoint { ..shown, fresh_across_mm: across_mm })
-  ShownStake { ..self, fresh_marking: raw_marking(rise), point }
+  ShownStake { ..self, fresh_marking, point }
 }
 
 test "fresh markings are given in round figures, and the rest of a stake is unchanged"
@@ -1303,13 +1307,14 @@ test "fresh markings are given in round figures, and the rest of a stake is unch
     expect exact.map(stake => stake.error_mm) == [-573, 573, -4, -420]
     expect exact.map(stake => stake.status) == ["revisit", "revisit", "good", "revisit"]
 
-    for (query, rises) in [
-      ("round_mm=10", [570, -570, 0, 420]),
-      ("round_mm=5", [575, -575, 5, 420]),
-      ("round_mm=1", [573, -573, 4, 420]),
-      ("", [573, -573, 4, 420]),
-    ] {
-      expect site.stakes(query) == List.filled_by(4, at => exact[at].with_fresh(rises[at]))
+    cases: List<(Text, [Marking; 4])> = [
+      ("round_mm=10", [:fill(570), :cut(570), :on_grade, :fill(420)]),
+      ("round_mm=5", [:fill(575), :cut(575), :fill(5), :fill(420)]),
+      ("round_mm=1", [:fill(573), :cut(573), :fill(4), :fill(420)]),
+      ("", [:fill(573), :cut(573), :fill(4), :fill(420)]),
+    ]
+    for (query, markings) in cases {
+      expect site.stakes(query) == List.filled_by(4, at => exact[at].with_fresh(markings[at]))
     }
   })
 }
@@ -1318,11 +1323,10 @@ test "half a step goes to the larger cut or fill, starting from the whole millim
     with scenarios {
   with_server(() => {
     site = designed_site(level(layers: [subgrade, base]))
-    off_center = SentPlanting { ..marked(0), ground_mm: 99_575 }.at(80_000, 25)  // 99,999.5
+    off_center = SentPlanting { ..marked(:on_grade), ground_mm: 99_575 }.at(80_000, 25)  // 99,999.5
     _ = site.send(on_grade_at([99_575, 100_425, 100_005]) + [off_center])
     shown = site.stakes("round_mm=10")
-    expect shown.map(stake => stake.fresh_marking)
-      == [raw_marking(430), raw_marking(-430), raw_marking(-10), raw_marking(430)]
+    expect shown.map(stake => stake.fresh_marking) == [:fill(430), :cut(430), :cut(10), :fill(430)]
     expect shown[3].current_height_mm == 100_000
   })
 }
@@ -1330,7 +1334,7 @@ test "half a step goes to the larger cut or fill, starting from the whole millim
 test "a fresh distance is rounded too, and what was written isn't" with scenarios {
   with_server(() => {
     site = designed_site(level(layers: [subgrade, base]))
-    planting = SentPlanting { ..marked(423, "subgrade"), ground_mm: 98_997 }
+    planting = SentPlanting { ..marked(:fill(423), "subgrade"), ground_mm: 98_997 }
     exact = site.send([
       planting.to("right_shoulder_edge", -3_003).at(20_000, 8_003),
       planting.to("right_shoulder_edge", -3_005).at(40_000, 8_005),
@@ -1338,15 +1342,15 @@ test "a fresh distance is rounded too, and what was written isn't" with scenario
     ])
 
     expect exact.all(stake => stake.status == "good" and stake.errors() == (0, 0))
-    expect exact.all(stake => stake.written_marking == raw_marking(423))
+    expect exact.all(stake => stake.written_marking == :fill(423))
     expect exact.map(stake => stake.point?.written_across_mm) == [-3_003, -3_005, 3_005]
 
-    for (step, rise, distances) in [
+    for (step, fill_mm, distances) in [
       (10, 420, [-3_000, -3_010, 3_010]),
       (50, 400, [-3_000, -3_000, 3_000]),
     ] {
       expect site.stakes("round_mm={step}")
-        == List.filled_by(3, at => exact[at].with_fresh(rise, distances[at]))
+        == List.filled_by(3, at => exact[at].with_fresh(:fill(fill_mm), distances[at]))
     }
   })
 }
@@ -1355,12 +1359,12 @@ test "a stake is judged by the exact figure, and not by the round one" with scen
   with_server(() => {
     site = designed_site(level(layers: [subgrade, base]))
     _ = site.send([
-      SentPlanting { ..marked(403), ground_mm: 99_586 }.at(20_000, 0),
-      SentPlanting { ..marked(406), ground_mm: 99_584 }.at(40_000, 0),
+      SentPlanting { ..marked(:fill(403)), ground_mm: 99_586 }.at(20_000, 0),
+      SentPlanting { ..marked(:fill(406)), ground_mm: 99_584 }.at(40_000, 0),
     ])
 
     shown = site.stakes("round_mm=10")
-    expect shown.map(stake => stake.fresh_marking) == [raw_marking(410), raw_marking(420)]
+    expect shown.map(stake => stake.fresh_marking) == [:fill(410), :fill(420)]
     expect shown.map(stake => stake.error_mm) == [-11, -10]
     expect shown.map(stake => stake.status) == ["revisit", "good"]
     expect site.crew.get("{site.path}/revisits?round_mm=10").json_at("stretches")
@@ -1371,20 +1375,24 @@ test "a stake is judged by the exact figure, and not by the round one" with scen
 test "the revisits for part of a road are rounded, and an upload's reply isn't" with scenarios {
   with_server(() => {
     site = designed_site(level(layers: [subgrade, base]))
-    beyond = marked(0).to("centerline", 0).at(1_000_001, 0)
+    beyond = marked(:on_grade).to("centerline", 0).at(1_000_001, 0)
     records = on_grade_at([99_427; 4]) + [beyond]
     exact = site.send(records)
 
     listed = site.crew.get("{site.path}/revisits?round_mm=10&from_mm=40000&max_gap_mm=19999")
     expect listed.json_at("stretches") == json.encode([1, 2, 3].map(at => {
       station_mm = 20_000 * (at + 1)
-      ShownStretch { from_mm: station_mm, to_mm: station_mm, stakes: [exact[at].with_fresh(570)] }
+      ShownStretch {
+        from_mm: station_mm,
+        to_mm: station_mm,
+        stakes: [exact[at].with_fresh(:fill(570))],
+      }
     }))
 
     expect listed.json_at("off_design") == json.encode([exact[4]])
     expect exact[4].fresh_marking is none and exact[4].point?.fresh_across_mm is none
 
-    expect site.send(records)[..4].all(stake => stake.fresh_marking == raw_marking(573))
+    expect site.send(records)[..4].all(stake => stake.fresh_marking == :fill(573))
   })
 }
 
@@ -1405,7 +1413,7 @@ test "a crew that writes what it's given isn't sent back, though the step is too
     with scenarios {
   with_server(() => {
     site = designed_site(level(layers: [subgrade, base]))
-    planting = marked(0).to("centerline", 0)
+    planting = marked(:on_grade).to("centerline", 0)
     exact = site.send([
       SentPlanting { ..planting, ground_mm: 99_427 }.at(20_000, 8_010),
       SentPlanting { ..planting, ground_mm: 99_440 }.at(40_000, 8_011),
@@ -1415,9 +1423,9 @@ test "a crew that writes what it's given isn't sent back, though the step is too
     // The first two have a tolerance of 10, and the third has its layer's 30.
     shown = site.stakes("round_mm=50")
     expect shown == [
-      exact[0].with_fresh(573, -8_000),
-      exact[1].with_fresh(550, -8_011),
-      exact[2].with_fresh(550, -8_000),
+      exact[0].with_fresh(:fill(573), -8_000),
+      exact[1].with_fresh(:fill(550), -8_011),
+      exact[2].with_fresh(:fill(550), -8_000),
     ]
     expect site.send(shown.map(stake => stake.marked_afresh(1))).map(stake => stake.status)
       == ["good", "good", "good"]
@@ -1429,17 +1437,11 @@ fn SentPlanting.made_at(self, time: Str, id: Str) -> Sent {
   Sent { ..pull_at(time, id), action: SentPlanting { ..self, ground_mm: 99_427 }.action() }
 }
 
-// Each stake's record and status.
-fn verdicts(reply: Reply) -> List<(Text, Text)> {
-  stakes = json.decode<List<ShownStake>>(reply.json_at("stakes"))
-  stakes.map(stake => (stake.record_id, stake.status))
-}
-
 test "a crew whose clock goes back during a shift is warned, and can plant again" with scenarios {
   with_server(() => {
     (site, ann, _) = site_with_crews(level(layers: [subgrade]))
     pull = pull_at("10:00", "1")
-    planting = Sent { ..marked(0).made_at("00:00", "2"), day: "1970-01-01" }
+    planting = Sent { ..marked(:on_grade).made_at("00:00", "2"), day: "1970-01-01" }
     for added in [2, 0] {
       reply = upload(ann.client, site, [pull, planting])
       expect reply.int_at("added") == added and reply.json_at("stakes") == "[]"
@@ -1448,7 +1450,7 @@ test "a crew whose clock goes back during a shift is warned, and can plant again
 
     expect_warnings(upload(ann.client, site, [planting, pull]), [])
 
-    again = upload(ann.client, site, [marked(0).made_at("10:05", "3")])
+    again = upload(ann.client, site, [marked(:on_grade).made_at("10:05", "3")])
     expect_warnings(again, [])
     expect verdicts(again) == [("3", "revisit")] and again.int_at("stakes.0.error_mm") == -573
   })
@@ -1456,8 +1458,8 @@ test "a crew whose clock goes back during a shift is warned, and can plant again
 
 test "a record that loses a tie to an earlier one of its upload is warned of" with scenarios {
   (first, second) = each(
-    (marked(573).made_at("10:00", "9"), marked(-573).made_at("10:00", "10")),
-    (marked(573).made_at("10:00", "1"), pull_at("10:00", "2")),
+    (marked(:fill(573)).made_at("10:00", "9"), marked(:cut(573)).made_at("10:00", "10")),
+    (marked(:fill(573)).made_at("10:00", "1"), pull_at("10:00", "2")),
   )
   with_server(() => {
     (site, ann, _) = site_with_crews(level(layers: [subgrade]))
@@ -1470,8 +1472,8 @@ test "a record that loses a tie to an earlier one of its upload is warned of" wi
 test "a record that's sent twice goes by its first position" with scenarios {
   with_server(() => {
     (site, ann, _) = site_with_crews(level(layers: [subgrade]))
-    (first, pull) = (marked(0).made_at("08:00", "a"), pull_at("10:00", "c"))
-    second = marked(123, "subgrade").made_at("09:00", "b")
+    (first, pull) = (marked(:on_grade).made_at("08:00", "a"), pull_at("10:00", "c"))
+    second = marked(:fill(123), "subgrade").made_at("09:00", "b")
     reply = upload(ann.client, site, [first, second, pull, first])
     expect reply.int_at("added") == 3 and reply.int_at("repeated") == 1
     expect reply.json_at("stakes") == "[]"
@@ -1483,7 +1485,7 @@ test "a record that's sent twice goes by its first position" with scenarios {
 
 // A wrong marking for the finished surface, and then a right one for "subgrade" at the same place.
 fn two_markings() -> (Sent, Sent) {
-  (marked(0).made_at("08:00", "1"), marked(123, "subgrade").made_at("08:01", "2"))
+  (marked(:on_grade).made_at("08:00", "1"), marked(:fill(123), "subgrade").made_at("08:01", "2"))
 }
 
 test "a marking that shares its place with one for another layer is warned of, in either order"
@@ -1497,7 +1499,7 @@ test "a marking that shares its place with one for another layer is warned of, i
       expect_warnings(reply, [shared_place("1", ann.id, lower)])
     }
 
-    bobs = marked(573).made_at("09:00", "b")
+    bobs = marked(:fill(573)).made_at("09:00", "b")
     expect_warnings(upload(bob.client, site, [bobs]), [])
     expect_warnings(upload(ann.client, site, [surface, lower]), [
       superseded("1", bob.id, bobs),
@@ -1521,11 +1523,11 @@ test "markings share a place if their points' names differ, whatever their dista
     with scenarios {
   with_server(() => {
     (site, ann, _) = site_with_crews(level(layers: [subgrade]))
-    last = marked(573).to("centerline", 0).made_at("08:03", "4")
+    last = marked(:fill(573)).to("centerline", 0).made_at("08:03", "4")
     reply = upload(ann.client, site, [
-      marked(573).made_at("08:00", "1"),
-      marked(503).to("right_lane_edge", 3_500).made_at("08:01", "2"),
-      marked(573).to("centerline", 50).made_at("08:02", "3"),
+      marked(:fill(573)).made_at("08:00", "1"),
+      marked(:fill(503)).to("right_lane_edge", 3_500).made_at("08:01", "2"),
+      marked(:fill(573)).to("centerline", 50).made_at("08:02", "3"),
       last,
     ])
 
@@ -1539,7 +1541,7 @@ test "a retry with an idempotency key is judged by the revision that's current n
   with_server(() => {
     (site, ann, _) = site_with_crews(level(layers: [subgrade]))
     keyed = ann.client.with_header("idempotency-key", "shift-1")
-    first = marked(573).made_at("08:00", "1")
+    first = marked(:fill(573)).made_at("08:00", "1")
     expect verdicts(upload(keyed, site, [first])) == [("1", "good")]
 
     expect site.publish(2, level(100_200, layers: [subgrade])).status() == 201
@@ -1547,7 +1549,7 @@ test "a retry with an idempotency key is judged by the revision that's current n
     expect again.status() == 200 and again.int_at("revision") == 2
     expect again.int_at("added") == 0 and again.int_at("repeated") == 1
     expect verdicts(again) == [("1", "revisit")] and again.int_at("stakes.0.error_mm") == -200
-    expect again.json_at("stakes.0.fresh_marking") == fill(773)
+    expect stakes_in(again)[0].fresh_marking == :fill(773)
 
     many = List.filled_by(3_000, at => Sent { ..first, id: "new {at}", station_mm: 30_000 + at })
     expect upload(keyed, site, many).int_at("added") == 3_000
@@ -1583,7 +1585,7 @@ test "an old revision that's sent again is refused, and going back takes the nex
   with_server(() => {
     (first, second) = (level(layers: [subgrade]), level(100_200, layers: [subgrade]))
     (site, ann, _) = site_with_crews(first)
-    expect upload(ann.client, site, [marked(573).made_at("08:00", "1")]).status() == 200
+    expect upload(ann.client, site, [marked(:fill(573)).made_at("08:00", "1")]).status() == 200
     expect site.publish(2, second).status() == 201
 
     stale = site.publish(1, first)
@@ -1644,7 +1646,7 @@ test "the server lists what a plain model does" (steps: List<Step>) with scenari
         :pull(where_at, minute) => (where_at, Known { minute, is_standing: false })
       }
 
-      marking = if visit.rise < 0 { cut(-visit.rise) } else { fill(visit.rise) }
+      marking: Marking = if visit.rise < 0 { :cut(-visit.rise) } else { :fill(visit.rise) }
       action = if visit.is_standing {
         planted(1 + at % revision, visit.ground, marking)
       } else {
@@ -1793,14 +1795,14 @@ fn Note.layer(self) -> Text? { @course.map(course => copy course.name) }
 
 data Entered { note: Note, crew: Text, id: Text, revision: Int }
 
-fn marking_of(rise: Int) -> Text {
-  if rise == 0 { `"on_grade"` } else if rise < 0 { cut(-rise) } else { fill(rise) }
+fn marking_of(rise: Int) -> Marking {
+  if rise == 0 { :on_grade } else if rise < 0 { :cut(-rise) } else { :fill(rise) }
 }
 
 fn Entered.sent(self) -> Sent {
   action = @note.planting.map(((ground_mm, rise)) => {
     SentPlanting {
-      ..marked(rise, @note.layer()),
+      ..marked(marking_of(rise), @note.layer()),
       revision: @revision,
       ground_mm,
       point: @note.point(),
@@ -1816,36 +1818,7 @@ fn Entered.sent(self) -> Sent {
   }
 }
 
-data ShownPoint { name: Text, written_across_mm: Int, fresh_across_mm: Int?, across_error_mm: Int? }
-ShownPoint is Json { writes_null = true }
-
-data ShownStake {
-  station_mm: Int,
-  offset_mm: Int,
-  crew: Text,
-  record_id: Text,
-  recorded_at: Text,
-  ground_mm: Int,
-  written_marking: json.RawJson,
-  staked_revision: Int,
-  staked_height_mm: Int?,
-  current_height_mm: Int?,
-  fresh_marking: json.RawJson?,
-  error_mm: Int?,
-  status: Text,
-  layer: Text?,
-  tolerance_mm: Int?,
-  point: ShownPoint?,
-}
-
-ShownStake is Json { writes_null = true }
-data ShownStretch is Json { from_mm: Int, to_mm: Int, stakes: List<ShownStake> }
-
 data Book { plans: List<Plan>, entered: List<Entered> = [] }
-
-fn raw_marking(rise: Int) -> json.RawJson {
-  json.try_decode<json.RawJson>(marking_of(rise)) else panic("a marking is JSON")
-}
 
 fn Book.counting_at(self, spot: Int, lateral: Int) -> Entered? {
   here = @entered.filter(entry => entry.note.spot == spot and entry.note.lateral == lateral)
@@ -1887,12 +1860,12 @@ fn Book.stake_at(self, spot: Int, lateral: Int, round_mm: Int = 1) -> ShownStake
     record_id: latest.id,
     recorded_at: "2027-03-01T08:0{latest.note.minute}:00.000Z",
     ground_mm: ground,
-    written_marking: raw_marking(rise),
+    written_marking: marking_of(rise),
     staked_revision: latest.revision,
     staked_height_mm: @plans[latest.revision - 1].height(latest.note),
     current_height_mm: height,
     fresh_marking: height.map(
-      design => raw_marking(round_figure(design - ground, round_mm, tolerance))
+      design => marking_of(round_figure(design - ground, round_mm, tolerance))
     ),
     error_mm: error,
     status: match error {
@@ -2277,7 +2250,7 @@ fn set_up_customer(name: Str) -> Customer {
   expect upload(site.crew, site, [good_stake("{name} stake", 0)]).status() == 200
   own_layer = SentLayer { ..subgrade, name: "{name} layer" }
   expect site.publish(2, level(100_500, layers: [own_layer, base])).status() == 201
-  on_layer = SentPlanting { ..marked(0, own_layer.name).to("centerline", 0), revision: 2 }
+  on_layer = SentPlanting { ..marked(:on_grade, own_layer.name).to("centerline", 0), revision: 2 }
   expect upload(site.crew, site, [on_layer.at(20_000)]).status() == 200
 
   Site { path, manager, designer, crew } = site

@@ -3,6 +3,7 @@ import json
 import server/scenarios { Reply, TestClient }
 import ./drawings { SentDesign, level }
 import ./people { Person, new_person }
+import ./replies { ShownStake, stakes_in }
 
 // A road's path, and a client for each role on its team.
 pub data Site { path: Text, manager: TestClient, designer: TestClient, crew: TestClient }
@@ -35,3 +36,9 @@ pub fn designed_site(design: SentDesign = level(), name: Str = "a1") -> Site {
 pub fn Site.publish(self, revision: Int, design: SentDesign) -> Reply {
   @designer.put("{@path}/designs/{revision}", design.body())
 }
+
+pub fn Site.stakes(self, query: Str = "") -> List<ShownStake> {
+  stakes_in(@crew.get("{@path}/stakes?{query}"))
+}
+
+pub fn Site.record_count(self) -> Int { @crew.get("{@path}/records").int_at("records.size") }

@@ -1,0 +1,52 @@
+// The server's replies, as a caller reads them.
+import json { Json }
+import server/scenarios { Reply }
+import ./sent_records { Marking }
+
+pub fn expect_bad_field(reply: Reply, field: Str) {
+  expect reply.status() == 400 and reply.text_at("field") == field
+}
+
+pub data ShownPoint {
+  name: Text,
+  written_across_mm: Int,
+  fresh_across_mm: Int?,
+  across_error_mm: Int?,
+}
+
+pub ShownPoint is Json { writes_null = true }
+
+pub data ShownStake {
+  station_mm: Int,
+  offset_mm: Int,
+  crew: Text,
+  record_id: Text,
+  recorded_at: Text,
+  ground_mm: Int,
+  written_marking: Marking,
+  staked_revision: Int,
+  staked_height_mm: Int?,
+  current_height_mm: Int?,
+  fresh_marking: Marking?,
+  error_mm: Int?,
+  status: Text,
+  layer: Text?,
+  tolerance_mm: Int?,
+  point: ShownPoint?,
+}
+
+pub ShownStake is Json { writes_null = true }
+
+pub data ShownStretch is Json { from_mm: Int, to_mm: Int, stakes: List<ShownStake> }
+
+pub fn ShownStake.heights(self) -> (Int?, Int?) { (@staked_height_mm, @current_height_mm) }
+pub fn ShownStake.errors(self) -> (Int?, Int?) { (@error_mm, @point?.across_error_mm) }
+
+pub fn stakes_in(reply: Reply) -> List<ShownStake> {
+  json.decode<List<ShownStake>>(reply.json_at("stakes"))
+}
+
+// Each stake's record and status.
+pub fn verdicts(reply: Reply) -> List<(Text, Text)> {
+  stakes_in(reply).map(stake => (stake.record_id, stake.status))
+}
