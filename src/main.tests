@@ -11,7 +11,7 @@ import ./scenes/helpers/drawings {
 import ./scenes/helpers/people {
   Person, change_password, credentials, join, log_in, new_person, session_of,
 }
-import ./scenes/helpers/sent_records { Marking }
+import ./scenes/helpers/sent_records { Marking, SentPoint, SentRecord, planting, pull, upload_body }
 import ./scenes/helpers/replies {
   ShownPoint, ShownStake, ShownStretch, expect_bad_field, stakes_in, verdicts,
 }
@@ -434,65 +434,25 @@ test "when two designers publish at once, one is told to look again" with scenar
   })
 }
 
-// A record as a crew sends it. A scene begins just after 09:00 on the default `day`.
-data Sent {
-  id: Text,
-  station_mm: Int,
-  offset_mm: Int = 0,
-  day: Text = "2027-03-01",
-  at: Text = "08:00:00",
-  action: Text,
-}
-
-fn Sent.text(self) -> Text {
-  json.object()
-    .put("id", @id)
-    .put("station_mm", @station_mm)
-    .put("offset_mm", @offset_mm)
-    .put("recorded_at", "{@day}T{@at}Z")
-    .put("action", "ACTION")
-    .finish()
-    .replace(`"ACTION"`, @action)
-}
-
-const pulled = `"pulled"`
-
-fn planted(revision: Int, ground_mm: Int, marking: Marking) -> Text {
-  `{"planted":{"revision":`
-    + "{revision}"
-    + `,"ground_mm":`
-    + "{ground_mm}"
-    + `,"marking":`
-    + json.encode(marking)
-    + "}}"
-}
-
-fn upload(client: TestClient, site: Site, records: [Sent]) -> Reply {
-  client.post(
-    "{site.path}/records",
-    `{"records":[` + records.map(sent => sent.text()).join(",") + "]}",
-  )
-}
-
-fn good_stake(id: Str, station_mm: Int) -> Sent {
-  Sent { id, station_mm, action: planted(1, 100_350, :cut(350)) }
+fn upload(client: TestClient, site: Site, records: [SentRecord]) -> Reply {
+  client.post("{site.path}/records", upload_body(records))
 }
 
 test "a record is kept as it was sent, and sending it again adds nothing" with scenarios {
   with_server(() => {
     site = designed_site()
-    first = Sent { ..good_stake("r1", 20_000), at: "08:00:00.123" }
+    first = SentRecord { ..planting("r1"), recorded_at: "2026-12-01T08:00:00.123Z" }
     expect upload(site.crew, site, [first, first]).int_at("added") == 1
 
     power_loss()
     start([])
-    again = upload(site.crew, site, [first, good_stake("r2", 0)])
+    again = upload(site.crew, site, [first, planting("r2").placed_at(0)])
     expect again.int_at("added") == 1 and again.int_at("repeated") == 1
 
     page = site.designer.get("{site.path}/records?limit=1")
     expect page.text_at("records.0.record.id") == "r2"
     rest = site.designer.get("{site.path}/records?cursor={page.text_at("next")}")
-    expect rest.json_at("records.0.record") == first.text() and rest.json_at("next") == "null"
+    expect rest.json_at("records.0.record") == json.encode(first) and rest.json_at("next") == "null"
   })
 }
 
@@ -500,8 +460,8 @@ test "a time finer than a millisecond is kept, and still decides which record is
     with scenarios {
   with_server(() => {
     site = designed_site()
-    early = Sent { ..good_stake("z", 0), at: "08:00:00.000001" }
-    late = Sent { ..good_stake("a", 0), at: "08:00:00.000002" }
+    early = SentRecord { ..planting("z"), recorded_at: "2026-12-01T08:00:00.000001Z" }
+    late = SentRecord { ..planting("a"), recorded_at: "2026-12-01T08:00:00.000002Z" }
     expect upload(site.crew, site, [late, early]).int_at("added") == 2
 
     power_loss()
@@ -514,10 +474,9 @@ test "a time finer than a millisecond is kept, and still decides which record is
 test "an upload before the first design is refused, and saves nothing" with scenarios {
   with_server(() => {
     site = new_site()
-    pull = Sent { id: "r1", station_mm: 0, action: pulled }
-    expect upload(site.crew, site, [pull]).text_at("error") == "no_design"
+    expect upload(site.crew, site, [pull("r1")]).text_at("error") == "no_design"
     expect upload(site.crew, site, []).text_at("error") == "no_design"
-    expect upload(site.crew, site, [good_stake("r2", 0)]).text_at("error") == "unknown_revision"
+    expect upload(site.crew, site, [planting("r2")]).text_at("error") == "unknown_revision"
     expect site.crew.get("{site.path}/revisits").text_at("error") == "no_design"
     expect site.record_count() == 0
   })
@@ -526,26 +485,28 @@ test "an upload before the first design is refused, and saves nothing" with scen
 test "two crews may use the same id" with scenarios {
   with_server(() => {
     site = designed_site()
-    expect upload(site.crew, site, [good_stake("1", 0)]).int_at("added") == 1
-    expect upload(site.manager, site, [good_stake("1", 20_000)]).int_at("added") == 1
-    expect upload(site.designer, site, [good_stake("1", 40_000)]).status() == 403
+    expect upload(site.crew, site, [planting("1").placed_at(0)]).int_at("added") == 1
+    expect upload(site.manager, site, [planting("1")]).int_at("added") == 1
+    expect upload(site.designer, site, [planting("1").placed_at(40_000)]).status() == 403
   })
 }
 
 test "one bad record refuses the upload, and is named" with scenarios {
   with_server(() => {
     site = designed_site()
-    expect upload(site.crew, site, [Sent { ..good_stake("r1", 0), at: "09:04:00" }]).status() == 200
-    other = good_stake("r3", 0)
+
+    // A scene begins just after 09:00 on this day.
+    a_little_ahead = SentRecord { ..planting("r1"), recorded_at: "2027-03-01T09:04:00Z" }
+    expect upload(site.crew, site, [a_little_ahead]).status() == 200
     for (bad, status, field) in [
-      (good_stake("r1", 5), 409, "id"),
-      (good_stake("r2", 5), 409, "id"),
-      (Sent { ..other, at: "09:06:00" }, 400, "recorded_at"),
-      (Sent { ..other, offset_mm: 1_000_001 }, 400, "offset_mm"),
-      (Sent { ..other, action: planted(2, 0, :cut(1)) }, 400, "action.planted.revision"),
-      (Sent { ..other, action: planted(1, 0, :fill(-1)) }, 400, "action.planted.marking.fill_mm"),
+      (planting("r1").placed_at(5), 409, "id"),
+      (planting("r2").placed_at(5), 409, "id"),
+      (SentRecord { ..planting("r3"), recorded_at: "2027-03-01T09:06:00Z" }, 400, "recorded_at"),
+      (planting("r3").placed_at(0, 1_000_001), 400, "offset_mm"),
+      (planting("r3", revision: 2), 400, "action.planted.revision"),
+      (planting("r3", marking: :fill(-1)), 400, "action.planted.marking.fill_mm"),
     ] {
-      reply = upload(site.crew, site, [good_stake("r2", 20_000), bad])
+      reply = upload(site.crew, site, [planting("r2").placed_at(40_000), bad])
       expect reply.status() == status and reply.text_at("field") == "records[1].{field}"
     }
 
@@ -554,10 +515,7 @@ test "one bad record refuses the upload, and is named" with scenarios {
 }
 
 fn upload_pair(site: Site, i: Int) -> Reply {
-  upload(site.crew, site, [
-    good_stake("a{i}", i),
-    Sent { id: "b{i}", station_mm: i, action: pulled },
-  ])
+  upload(site.crew, site, [planting("a{i}").placed_at(i), pull("b{i}").placed_at(i)])
 }
 
 test "whatever fails, an upload is saved whole or not at all, and is kept once acknowledged"
@@ -585,13 +543,7 @@ test "a stake is shown under the design that it was staked from and the current 
     site = designed_site(without_shoulders(3_500))
 
     // At 4.5 m out, the first design has fallen 70 mm across the lane and 250 mm beyond it.
-    stake = Sent {
-      id: "r1",
-      station_mm: 20_000,
-      offset_mm: -4_500,
-      action: planted(1, 99_800, :cut(120)),
-    }
-
+    stake = planting("r1", 99_800, :cut(120)).placed_at(20_000, -4_500)
     expect upload(site.crew, site, [stake]).status() == 200
     expect site.crew.get("{site.path}/stakes").text_at("stakes.0.status") == "good"
 
@@ -616,10 +568,10 @@ test "a span includes both of its ends, and a road with no design has no stakes 
     expect site.crew.get("{site.path}/stakes").text_at("error") == "no_design"
     expect site.publish(1, level()).status() == 201
     expect upload(site.crew, site, [
-      good_stake("before", 9),
-      Sent { ..good_stake("first", 10), offset_mm: -1_000_000 },
-      Sent { ..good_stake("last", 20), offset_mm: 1_000_000 },
-      good_stake("after", 21),
+      planting("before").placed_at(9),
+      planting("first").placed_at(10, -1_000_000),
+      planting("last").placed_at(20, 1_000_000),
+      planting("after").placed_at(21),
     ]).status() == 200
 
     shown = site.crew.get("{site.path}/stakes?from_mm=10&to_mm=20")
@@ -632,17 +584,13 @@ test "an upload is answered with fresh markings for the stakes as they now stand
   with_server(() => {
     site = designed_site()
     expect site.publish(2, level(100_100)).status() == 201
-    newer = Sent {
-      id: "new",
-      station_mm: 0,
-      at: "08:30:00",
-      action: planted(2, 100_300, :cut(200)),
-    }
-
-    expect upload(site.manager, site, [newer, good_stake("elsewhere", 90_000)]).status() == 200
+    newer = planting("new", 100_300, :cut(200), revision: 2).placed_at(0).made_at("08:30")
+    expect upload(site.manager, site, [newer, planting("elsewhere").placed_at(90_000)]).status()
+      == 200
 
     // This crew was offline, and knows of neither the new design nor the other crew's visit.
-    reply = upload(site.crew, site, [good_stake("old", 0), good_stake("only", 20_000)])
+    reply =
+      upload(site.crew, site, [planting("old").placed_at(0), planting("only", 100_350, :cut(350))])
     expect reply.int_at("revision") == 2 and reply.int_at("stakes.size") == 2
     expect reply.text_at("stakes.0.record_id") == "new"
       and reply.text_at("stakes.0.status") == "good"
@@ -655,8 +603,10 @@ test "a revision sends crews back to stretches, which shrink as stakes are marke
     with scenarios {
   with_server(() => {
     site = designed_site()
-    stakes =
-      [0, 50_000, 100_000, 150_001, 900_000].map(station => good_stake("at {station}", station))
+    stakes = [0, 50_000, 100_000, 150_001, 900_000].map(station => {
+      planting("at {station}", 100_350, :cut(350)).placed_at(station)
+    })
+
     expect upload(site.crew, site, stakes).status() == 200
     expect site.crew.get("{site.path}/revisits").int_at("stretches.size") == 0
 
@@ -673,8 +623,8 @@ test "a revision sends crews back to stretches, which shrink as stakes are marke
     expect site.crew.get("{site.path}/revisits?from_mm=100001").int_at("stretches.size") == 1
 
     expect upload(site.crew, site, [
-      Sent { id: "marked", station_mm: 0, at: "08:30:00", action: planted(2, 100_350, :cut(339)) },
-      Sent { id: "pulled", station_mm: 150_001, at: "08:30:00", action: pulled },
+      planting("marked", 100_350, :cut(339), revision: 2).placed_at(0).made_at("08:30"),
+      pull("pulled").placed_at(150_001).made_at("08:30"),
     ]).status() == 200
 
     left = site.crew.get("{site.path}/revisits")
@@ -685,15 +635,9 @@ test "a revision sends crews back to stretches, which shrink as stakes are marke
 test "uploads and a revision at the same time give one answer, in any order" with scenarios {
   with_server(() => {
     site = designed_site()
-    newer = Sent {
-      id: "new",
-      station_mm: 0,
-      at: "08:30:00",
-      action: planted(1, 100_200, :cut(200)),
-    }
-
+    newer = planting("new", 100_200, :cut(200)).made_at("08:30")
     statuses = simulate(only: [], () => tasks.map_index(3, i => match i {
-      0 => upload(site.crew, site, [good_stake("old", 0)]).status()
+      0 => upload(site.crew, site, [planting("old")]).status()
       1 => upload(site.manager, site, [newer]).status()
       else => site.publish(2, level(100_500)).status()
     }))
@@ -713,24 +657,15 @@ fn site_with_crews(design: SentDesign = level()) -> (Site, Person, Person) {
   (site, hire(site.manager, site.path, "ann", "crew"), hire(site.manager, site.path, "bob", "crew"))
 }
 
-fn pull_at(time: Str, id: Str, station_mm: Int = 20_000) -> Sent {
-  Sent { id, station_mm, day: "2026-12-01", at: "{time}:00", action: pulled }
-}
-
-// Its marking is 500 mm wrong.
-fn planting_at(time: Str, id: Str, station_mm: Int = 20_000) -> Sent {
-  Sent { ..pull_at(time, id, station_mm), action: planted(1, 99_000, :fill(1_500)) }
-}
-
 data ShownWinner { crew: Text, record_id: Text, recorded_at: Text }
 data ShownWarning is Json { record_id: Text, warning: Text, by: ShownWinner? = none }
 
-fn superseded(record_id: Str, crew: Str, winner: Sent) -> ShownWarning {
-  by = ShownWinner { crew, record_id: winner.id, recorded_at: "{winner.day}T{winner.at}.000Z" }
+fn superseded(record_id: Str, crew: Str, winner: SentRecord) -> ShownWarning {
+  by = ShownWinner { crew, record_id: winner.id, recorded_at: winner.recorded_at }
   ShownWarning { record_id, warning: "superseded", by }
 }
 
-fn shared_place(record_id: Str, crew: Str, winner: Sent) -> ShownWarning {
+fn shared_place(record_id: Str, crew: Str, winner: SentRecord) -> ShownWarning {
   ShownWarning { ..superseded(record_id, crew, winner), warning: "shared_place" }
 }
 
@@ -745,20 +680,23 @@ fn expect_warnings(reply: Reply, warnings: List<ShownWarning>) {
 test "a crew whose slow clock loses to a pull is warned, and can plant again" with scenarios {
   with_server(() => {
     (site, ann, bob) = site_with_crews()
-    pull = pull_at("10:00", "2")
-    expect_warnings(upload(ann.client, site, [planting_at("08:00", "1"), pull]), [])
+    anns_pull = pull("2").made_at("10:00")
+    expect_warnings(upload(ann.client, site, [planting("1").made_at("08:00"), anns_pull]), [])
 
-    first = upload(bob.client, site, [planting_at("09:58", "1")])
+    first = upload(bob.client, site, [planting("1").made_at("09:58")])
     expect first.int_at("added") == 1 and first.json_at("stakes") == "[]"
     expect first.json_at("warnings").replace(ann.id, "ANN")
       == `[{"record_id":"1","warning":"superseded",`
         + `"by":{"crew":"ANN","record_id":"2","recorded_at":"2026-12-01T10:00:00.000Z"}}]`
 
-    again = upload(bob.client, site, [planting_at("09:58", "1")])
+    again = upload(bob.client, site, [planting("1").made_at("09:58")])
     expect again.int_at("added") == 0 and again.int_at("repeated") == 1
-    expect_warnings(again, [superseded("1", ann.id, pull)])
+    expect_warnings(again, [superseded("1", ann.id, anns_pull)])
 
-    expect_warnings(upload(bob.client, site, [planting_at("10:05", "2")]), [])
+    expect_warnings(
+      upload(bob.client, site, [planting("2", 99_000, :fill(1_500)).made_at("10:05")]),
+      [],
+    )
     expect site.crew.get("{site.path}/revisits").int_at("stretches.0.stakes.0.error_mm") == 500
   })
 }
@@ -766,8 +704,8 @@ test "a crew whose slow clock loses to a pull is warned, and can plant again" wi
 test "nobody is warned if the slow clock's record is uploaded first" with scenarios {
   with_server(() => {
     (site, ann, bob) = site_with_crews()
-    expect_warnings(upload(bob.client, site, [planting_at("09:58", "1")]), [])
-    both = upload(ann.client, site, [planting_at("08:00", "1"), pull_at("10:00", "2")])
+    expect_warnings(upload(bob.client, site, [planting("1").made_at("09:58")]), [])
+    both = upload(ann.client, site, [planting("1").made_at("08:00"), pull("2").made_at("10:00")])
     expect_warnings(both, [])
     expect site.crew.get("{site.path}/stakes").json_at("stakes") == "[]"
   })
@@ -776,24 +714,27 @@ test "nobody is warned if the slow clock's record is uploaded first" with scenar
 test "a pull that's a millimeter out is warned of, until a planting turns up there" with scenarios {
   with_server(() => {
     (site, ann, bob) = site_with_crews()
-    expect_warnings(upload(ann.client, site, [planting_at("08:00", "1")]), [])
-    pull = pull_at("10:00", "2", 20_001)
-    expect_warnings(upload(ann.client, site, [pull]), [nothing_to_pull("2")])
+    expect_warnings(
+      upload(ann.client, site, [planting("1", 99_000, :fill(1_500)).made_at("08:00")]),
+      [],
+    )
+    stray = pull("2").placed_at(20_001).made_at("10:00")
+    expect_warnings(upload(ann.client, site, [stray]), [nothing_to_pull("2")])
     expect site.crew.get("{site.path}/revisits").int_at("stretches.0.from_mm") == 20_000
 
-    late = upload(bob.client, site, [planting_at("09:00", "1", 20_001)])
-    expect_warnings(late, [superseded("1", ann.id, pull)])
-    expect_warnings(upload(ann.client, site, [pull]), [])
+    late = upload(bob.client, site, [planting("1").placed_at(20_001).made_at("09:00")])
+    expect_warnings(late, [superseded("1", ann.id, stray)])
+    expect_warnings(upload(ann.client, site, [stray]), [])
   })
 }
 
 test "a pull that loses a tie to another crew's record of the same id is warned of" with scenarios {
   with_server(() => {
     (site, ann, bob) = site_with_crews()
-    planting = planting_at("10:00", "1")
-    expect_warnings(upload(ann.client, site, [planting]), [])
-    reply = upload(bob.client, site, [pull_at("10:00", "1")])
-    expect_warnings(reply, [superseded("1", ann.id, planting)])
+    anns = planting("1").made_at("10:00")
+    expect_warnings(upload(ann.client, site, [anns]), [])
+    reply = upload(bob.client, site, [pull("1").made_at("10:00")])
+    expect_warnings(reply, [superseded("1", ann.id, anns)])
     expect reply.int_at("stakes.size") == 1 and reply.text_at("stakes.0.crew") == ann.id
   })
 }
@@ -801,12 +742,18 @@ test "a pull that loses a tie to another crew's record of the same id is warned 
 test "a crew is warned in the order sent, and once of a record that's sent twice" with scenarios {
   with_server(() => {
     (site, ann, bob) = site_with_crews()
-    far = planting_at("12:00", "3", 40_000)
-    anns = upload(ann.client, site, [planting_at("08:00", "1"), pull_at("09:00", "2"), far])
+    far = planting("3").placed_at(40_000).made_at("12:00")
+    anns =
+      upload(ann.client, site, [planting("1").made_at("08:00"), pull("2").made_at("09:00"), far])
     expect_warnings(anns, [])
 
-    twice = pull_at("11:00", "z", 40_000)
-    batch = [twice, pull_at("10:00", "m"), twice, planting_at("10:00", "a", 40_000)]
+    twice = pull("z").placed_at(40_000).made_at("11:00")
+    batch = [
+      twice,
+      pull("m").made_at("10:00"),
+      twice,
+      planting("a").placed_at(40_000).made_at("10:00"),
+    ]
     reply = upload(bob.client, site, batch)
     expect reply.int_at("added") == 3 and reply.int_at("repeated") == 1
     expect_warnings(reply, [
@@ -820,8 +767,8 @@ test "a crew is warned in the order sent, and once of a record that's sent twice
 test "when two crews pull one stake at once, just one of them is warned" with scenarios {
   with_server(() => {
     (site, ann, bob) = site_with_crews()
-    expect_warnings(upload(site.crew, site, [planting_at("08:00", "1")]), [])
-    (crews, pulls) = ([ann, bob], [pull_at("09:00", "early"), pull_at("10:00", "late")])
+    expect_warnings(upload(site.crew, site, [planting("1").made_at("08:00")]), [])
+    (crews, pulls) = ([ann, bob], [pull("early").made_at("09:00"), pull("late").made_at("10:00")])
     replies = simulate(only: [], () => {
       tasks.map_index(2, i => upload(crews[i].client, site, [pulls[i]]))
     })
@@ -846,31 +793,19 @@ const taper: List<SentSection> = [
 
 const crest: List<SentPvi> = [pvi(0, 100_000), pvi(300_000, 102_000, 150_000), pvi(450_000, 97_900)]
 
-// Plants a stake from revision 1.
-fn Site.plant(self, station_mm: Int, offset_mm: Int, ground_mm: Int, marking: Marking) {
-  action = planted(1, ground_mm, marking)
-  sent = Sent { id: "{station_mm} {offset_mm}", station_mm, offset_mm, action }
-  expect upload(@crew, self, [sent]).status() == 200
-}
-
 // Each stake's staked height, current height and status.
-fn Site.heights(self) -> List<(Int, Int, Text)> {
-  listed = json.parse(@crew.get("{@path}/stakes").body)
-  listed.at("stakes").items().map(stake => {
-    (
-      stake.at("staked_height_mm").int(),
-      stake.at("current_height_mm").int(),
-      stake.at("status").text(),
-    )
-  })
+fn heights_at(site: Site) -> List<(Int?, Int?, Text)> {
+  site.stakes().map(stake => (stake.staked_height_mm, stake.current_height_mm, stake.status))
 }
 
 test "a half on a crest rounds up, and that decides which stakes are listed" with scenarios {
   with_server(() => {
     site = designed_site(SentDesign { profile: crest })
-    site.plant(230_000, 0, 101_000, :fill(541))      // The exact height is 101,530.5,
-    site.plant(230_000, 3_500, 101_000, :fill(450))  // and here it's 101,460.5.
-    expect site.heights() == [(101_531, 101_531, "good"), (101_461, 101_461, "revisit")]
+    _ = site.send([
+      planting("1", 101_000, :fill(541)).placed_at(230_000),  // The exact height is 101,530.5,
+      planting("2", 101_000, :fill(450)).placed_at(230_000, 3_500),  // and here it's 101,460.5.
+    ])
+    expect heights_at(site) == [(101_531, 101_531, "good"), (101_461, 101_461, "revisit")]
 
     shown = site.crew.get("{site.path}/stakes")
     expect stakes_in(shown)[0].fresh_marking == :fill(531)
@@ -889,8 +824,8 @@ test "a half rounds up under the staked revision too" with scenarios {
   with_server(() => {
     site = designed_site(SentDesign { profile: crest })
     expect site.publish(2, level(101_531, end_mm: 450_000)).status() == 201
-    site.plant(230_000, 0, 101_000, :fill(531))
-    expect site.heights() == [(101_531, 101_531, "good")]
+    _ = site.send([planting("1", 101_000, :fill(531)).placed_at(230_000)])
+    expect heights_at(site) == [(101_531, 101_531, "good")]
   })
 }
 
@@ -898,9 +833,11 @@ test "a half rounds up where a lane widens" with scenarios {
   with_server(() => {
     profile: List<SentPvi> = [pvi(0, 100_000), pvi(600_000, 100_400)]
     site = designed_site(SentDesign { tolerance_mm: 0, profile, sections: taper })
-    site.plant(260_000, 5_000, 100_108, :on_grade)  // 100,107.5
-    site.plant(290_000, 8_000, 100_000, :cut(332))  // 99,667.5
-    expect site.heights() == [(100_108, 100_108, "good"), (99_668, 99_668, "good")]
+    _ = site.send([
+      planting("1", 100_108, :on_grade).placed_at(260_000, 5_000),  // 100,107.5
+      planting("2", 100_000, :cut(332)).placed_at(290_000, 8_000),  // 99,667.5
+    ])
+    expect heights_at(site) == [(100_108, 100_108, "good"), (99_668, 99_668, "good")]
   })
 }
 
@@ -908,16 +845,19 @@ test "a half below the datum rounds down" with scenarios {
   with_server(() => {
     profile = [pvi(0, -100_000), pvi(300_000, -97_100, 60_000), pvi(600_000, -99_700)]
     site = designed_site(SentDesign { profile, sections: taper })
-    site.plant(250_000, 5_000, -97_683, :on_grade)  // -97,682.5
-    expect site.heights() == [(-97_683, -97_683, "good")]
+    _ = site.send([planting("1", -97_683, :on_grade).placed_at(250_000, 5_000)])  // -97,682.5
+    expect heights_at(site) == [(-97_683, -97_683, "good")]
   })
 }
 
 test "a height just short of a half rounds down, and one just over rounds up" with scenarios {
   with_server(() => {
     site = designed_site(SentDesign { profile: [pvi(0, 100_000), pvi(10_000_001, 100_001)] })
-    for station in [5_000_000, 5_000_001] { site.plant(station, 0, 100_000, :on_grade) }
-    expect site.heights() == [(100_000, 100_000, "good"), (100_001, 100_001, "good")]
+    _ = site.send([
+      planting("1", 100_000, :on_grade).placed_at(5_000_000),
+      planting("2", 100_000, :on_grade).placed_at(5_000_001),
+    ])
+    expect heights_at(site) == [(100_000, 100_000, "good"), (100_001, 100_001, "good")]
   })
 }
 
@@ -978,43 +918,19 @@ test "layers are taken up to their limits, and refused past them" with scenarios
   })
 }
 
-data SentPoint { name: Text, across_mm: Int }
-
-// A planting as a crew sends it.
-data SentPlanting is Json {
-  revision: Int = 1,
-  ground_mm: Int = 99_000,
-  marking: Marking,
-  layer: Text? = none,
-  point: SentPoint? = none,
-}
-
-fn marked(marking: Marking, take layer: Text? = none) -> SentPlanting {
-  SentPlanting { marking, layer }
-}
-
-fn SentPlanting.to(self, name: Str, across_mm: Int) -> SentPlanting {
-  SentPlanting { ..self, point: SentPoint { name, across_mm } }
-}
-
-fn SentPlanting.action(self) -> Text { json.object().put("planted", self).finish() }
-
-fn SentPlanting.at(self, station_mm: Int, offset_mm: Int = 8_000) -> Sent {
-  action = @action()
-  Sent { id: "{station_mm} {offset_mm}", station_mm, offset_mm, at: "08:00:00.000", action }
-}
-
 // Uploads the records, and returns the stakes at their places.
-fn Site.send(self, records: [Sent]) -> List<ShownStake> { stakes_in(upload(@crew, self, records)) }
+fn Site.send(self, records: [SentRecord]) -> List<ShownStake> {
+  stakes_in(upload(@crew, self, records))
+}
 
 test "a stake is judged by its layer's depth and tolerance" with scenarios {
   with_server(() => {
     shown = designed_site(level(layers: [subgrade, base])).send([
-      marked(:fill(825), "base").at(0, 2_000),
-      marked(:fill(826), "base").at(20_000, 2_000),
-      marked(:fill(540), "subgrade").at(40_000, 2_000),
-      marked(:fill(971)).at(60_000, 2_000),
-      marked(:fill(540), "subgrade").at(1_000_001, 2_000),
+      planting("1", 99_000, :fill(825), layer: "base").placed_at(0, 2_000),
+      planting("2", 99_000, :fill(826), layer: "base").placed_at(20_000, 2_000),
+      planting("3", 99_000, :fill(540), layer: "subgrade").placed_at(40_000, 2_000),
+      planting("4", 99_000, :fill(971)).placed_at(60_000, 2_000),
+      planting("5", 99_000, :fill(540), layer: "subgrade").placed_at(1_000_001, 2_000),
     ])
 
     expect shown.map(stake => stake.layer) == ["base", "base", "subgrade", none, "subgrade"]
@@ -1029,7 +945,7 @@ test "a layer's depth is taken off before its height is rounded" with scenarios 
   with_server(() => {
     // The surface is at 99.5, which alone would round up. The layer is at -350.5.
     shown = designed_site(level(100, layers: [subgrade, base]))
-      .send([marked(:on_grade, "subgrade").at(20_000, 25)])
+      .send([planting("1", 99_000, :on_grade, layer: "subgrade").placed_at(20_000, 25)])
     expect shown[0].staked_height_mm == -351 and shown[0].current_height_mm == -351
   })
 }
@@ -1039,13 +955,13 @@ test "a layer that isn't in the planting's own revision refuses the whole upload
     site = designed_site(level(layers: [subgrade, base]))
     expect site.publish(2, level(layers: [SentLayer { ..base, name: "topsoil" }])).status() == 201
     for unknown in [
-      SentPlanting { ..marked(:on_grade, "subgrade"), revision: 2 },
-      marked(:on_grade, "topsoil"),
-      marked(:on_grade, "Subgrade"),
-      marked(:on_grade, ""),
-      marked(:on_grade, "e".repeat(65)),
+      planting("2", revision: 2, layer: "subgrade"),
+      planting("2", layer: "topsoil"),
+      planting("2", layer: "Subgrade"),
+      planting("2", layer: ""),
+      planting("2", layer: "e".repeat(65)),
     ] {
-      reply = upload(site.crew, site, [marked(:fill(120)).at(0), unknown.at(20_000)])
+      reply = upload(site.crew, site, [planting("1").placed_at(0), unknown])
       expect reply.status() == 400 and reply.text_at("error") == "unknown_layer"
       expect reply.text_at("field") == "records[1].action.planted.layer"
     }
@@ -1054,34 +970,26 @@ test "a layer that isn't in the planting's own revision refuses the whole upload
   })
 }
 
-// As it's given, this is right for a stake at offset 8,000.
-fn set_back(fill_mm: Int = 420, across_mm: Int = -3_000) -> SentPlanting {
-  marked(:fill(fill_mm), "subgrade").to("right_shoulder_edge", across_mm)
-}
-
-// The planting that writes a stake's fresh marking and distance on it, in a later visit.
-fn ShownStake.marked_afresh(self, revision: Int) -> Sent {
-  planting = SentPlanting {
-    revision,
-    ground_mm: @ground_mm,
-    marking: @fresh_marking else panic("it's on the design"),
-    layer: @layer,
-    point: @point.map(point => {
-      SentPoint {
-        name: point.name,
-        across_mm: point.fresh_across_mm else panic("it's on the design"),
-      }
-    }),
-  }
-
-  Sent { ..planting.at(@station_mm, @offset_mm), id: "{@record_id} again", at: "08:30:00" }
+// A stake 8 m out that's marked for the subgrade at the shoulder's edge. By default it's right.
+fn set_back(
+  id: Str,
+  station_mm: Int = 20_000,
+  fill_mm: Int = 420,
+  across_mm: Int = -3_000,
+  revision: Int = 1,
+) -> SentRecord {
+  edge = SentPoint("right_shoulder_edge", across_mm)
+  planting(id, 99_000, :fill(fill_mm), revision, "subgrade", edge).placed_at(station_mm, 8_000)
 }
 
 test "a stake that's set back is judged at its point, and a plain one where it stands"
     with scenarios {
   with_server(() => {
     site = designed_site(level(layers: [subgrade, base]))
-    reply = upload(site.crew, site, [set_back().at(20_000), marked(:fill(420)).at(40_000)])
+    reply = upload(site.crew, site, [
+      set_back("1"),
+      planting("2", 99_000, :fill(420)).placed_at(40_000, 8_000),
+    ])
     expect reply.int_at("tolerance_mm") == 10
     expect reply.json_at("stakes.0.point")
       == `{"name":"right_shoulder_edge","written_across_mm":-3000,`
@@ -1101,11 +1009,12 @@ test "either error alone sends a crew back, and all kinds of stake share stretch
   with_server(() => {
     site = designed_site(level(layers: [subgrade, base]))
     shown = site.send([
-      set_back(450, -3_030).at(20_000),
-      set_back(451, -3_000).at(40_000),
-      set_back(420, -3_031).at(60_000),
-      marked(:fill(826), "base").at(200_000, 2_000),
-      marked(:fill(1_000)).to("centerline", -7_989).at(220_000),
+      set_back("1", 20_000, fill_mm: 450, across_mm: -3_030),
+      set_back("2", 40_000, fill_mm: 451),
+      set_back("3", 60_000, across_mm: -3_031),
+      planting("4", 99_000, :fill(826), layer: "base").placed_at(200_000, 2_000),
+      planting("5", 99_000, :fill(1_000), point: SentPoint("centerline", -7_989))
+        .placed_at(220_000, 8_000),
     ])
 
     expect shown.map(stake => stake.errors()) == [(30, -30), (31, 0), (0, -31), (16, none), (0, 11)]
@@ -1125,8 +1034,9 @@ test "a point moves when its lane widens, even past the stake" with scenarios {
   with_server(() => {
     site = designed_site(level(layers: [subgrade, base]))
     first = site.send([
-      set_back().at(20_000),
-      marked(:fill(930)).to("left_lane_edge", -11_500).at(40_000),
+      set_back("1"),
+      planting("2", 99_000, :fill(930), point: SentPoint("left_lane_edge", -11_500))
+        .placed_at(40_000, 8_000),
     ])
     expect first[1].status == "good"
 
@@ -1147,7 +1057,7 @@ test "a stake follows its layer's depth, and is off the design while that layer 
     with scenarios {
   with_server(() => {
     site = designed_site(level(layers: [subgrade, base]))
-    first = site.send([set_back().at(20_000)])
+    first = site.send([set_back("1")])
     expect site.publish(2, level(layers: [SentLayer { ..subgrade, depth_mm: 600 }, base])).status()
       == 201
     deeper = site.stakes()
@@ -1175,11 +1085,11 @@ test "a stake follows its layer's depth, and is off the design while that layer 
       and listed.json_at("stretches") == "[]"
 
     refused = upload(site.crew, site, [
-      SentPlanting { ..marked(:fill(120)), revision: 3 }.at(60_000),
-      SentPlanting { ..set_back(), revision: 3 }.at(80_000),
+      planting("2", revision: 3).placed_at(60_000),
+      set_back("3", 80_000, revision: 3),
     ])
     expect refused.text_at("error") == "unknown_layer" and site.record_count() == 1
-    expect site.send([set_back().at(40_000)])[0].status == "off_design"
+    expect site.send([set_back("4", 40_000)])[0].status == "off_design"
 
     expect site.publish(4, level(layers: [subgrade, base])).status() == 201
     expect site.stakes().map(stake => stake.status) == ["good", "good"]
@@ -1191,9 +1101,11 @@ test "an edge that's half a millimeter out rounds away from the centerline" with
     wide = SentSide { lane_width_mm: 3_549 }
     widening = [SentSection {}, SentSection { station_mm: 40_000, left: wide, right: wide }]
     shown = designed_site(level(100, sections: widening, layers: [subgrade, base])).send([
-      marked(:on_grade).to("left_lane_edge", 0).at(20_000, -8_000),
-      marked(:on_grade, "subgrade").at(20_000, 25),
-      marked(:on_grade).to("right_lane_edge", 0).at(20_000, 8_000),
+      planting("1", 99_000, :on_grade, point: SentPoint("left_lane_edge", 0))
+        .placed_at(20_000, -8_000),
+      planting("2", 99_000, :on_grade, layer: "subgrade").placed_at(20_000, 25),
+      planting("3", 99_000, :on_grade, point: SentPoint("right_lane_edge", 0))
+        .placed_at(20_000, 8_000),
     ])
 
     // The edges are 3,524.5 out, at a height of 29.51.
@@ -1205,26 +1117,27 @@ test "an edge that's half a millimeter out rounds away from the centerline" with
 test "a layer and a point are part of a record, and not of a stake's place" with scenarios {
   with_server(() => {
     site = designed_site(level(layers: [subgrade, base]))
-    first = set_back().at(20_000)
+    first = set_back("1")
     expect upload(site.crew, site, [first]).int_at("added") == 1
 
     power_loss()
     start([])
     expect upload(site.crew, site, [first]).int_at("repeated") == 1
+    edge = SentPoint("right_shoulder_edge", -3_000)
     for changed in [
-      SentPlanting { ..set_back(), layer: "base" },
-      set_back(across_mm: -3_001),
-      marked(:fill(420), "subgrade"),
+      planting("1", 99_000, :fill(420), layer: "base", point: edge).placed_at(20_000, 8_000),
+      set_back("1", across_mm: -3_001),
+      planting("1", 99_000, :fill(420), layer: "subgrade").placed_at(20_000, 8_000),
     ] {
-      reply = upload(site.crew, site, [changed.at(20_000)])
+      reply = upload(site.crew, site, [changed])
       expect reply.status() == 409 and reply.text_at("error") == "id_reused"
     }
 
-    expect site.crew.get("{site.path}/records").json_at("records.0.record") == first.text()
-    _ = site.send([set_back(across_mm: -4_000).at(20_000, 9_000)])
+    expect site.crew.get("{site.path}/records").json_at("records.0.record") == json.encode(first)
+    _ = site.send([set_back("2", across_mm: -4_000).placed_at(20_000, 9_000)])
     expect site.stakes().map(stake => stake.status) == ["good", "good"]
 
-    _ = site.send([Sent { ..marked(:fill(120)).at(20_000), id: "later", at: "08:30:00" }])
+    _ = site.send([planting("3", 99_000, :fill(120)).placed_at(20_000, 8_000).made_at("08:30")])
     expect site.stakes().map(stake => (stake.status, stake.layer, stake.point is none))
       == [("good", none, true), ("good", "subgrade", false)]
   })
@@ -1233,14 +1146,14 @@ test "a layer and a point are part of a record, and not of a stake's place" with
 test "a bad point is refused, with the field at fault" with scenarios {
   with_server(() => {
     site = designed_site(level(layers: [subgrade, base]))
-    good = set_back().at(0)
     for (bad, field) in [
-      (marked(:on_grade).to("ditch", 0).at(0), "name"),
-      (Sent { ..good, action: good.action.replace(`,"across_mm":-3000`, "") }, "across_mm"),
-      (set_back(across_mm: 3_000_001).at(0), "across_mm"),
-      (set_back(across_mm: -3_000_001).at(0), "across_mm"),
+      (upload_body([planting("1", point: SentPoint("ditch", 0))]), "name"),
+      (upload_body([set_back("1")]).replace(`,"across_mm":-3000`, ""), "across_mm"),
+      (upload_body([set_back("1", across_mm: 3_000_001)]), "across_mm"),
+      (upload_body([set_back("1", across_mm: -3_000_001)]), "across_mm"),
     ] {
-      expect_bad_field(upload(site.crew, site, [bad]), "records[0].action.planted.point.{field}")
+      reply = site.crew.post("{site.path}/records", bad)
+      expect_bad_field(reply, "records[0].action.planted.point.{field}")
     }
   })
 }
@@ -1264,12 +1177,14 @@ test "the largest fresh marking and distance can be uploaded, and make the stake
         SentLayer { ..subgrade, depth_mm },
       ])
     )
-    planting = SentPlanting {
-      ..marked(:on_grade, "subgrade").to(point, 0),
-      ground_mm: -sign * 10_000_000,
-    }
-
-    shown = site.send([planting.at(20_000, sign * 1_000_000)])
+    farthest = planting(
+      "first",
+      -sign * 10_000_000,
+      :on_grade,
+      layer: "subgrade",
+      point: SentPoint(point, 0),
+    )
+    shown = site.send([farthest.placed_at(20_000, sign * 1_000_000)])
     expect shown[0].current_height_mm == height
     expect shown[0].fresh_marking
       == if sign < 0 { Marking.cut(40_010_000) } else { Marking.fill(40_000_000) }
@@ -1279,17 +1194,16 @@ test "the largest fresh marking and distance can be uploaded, and make the stake
     // Many steps would round these figures past what a planting takes.
     for step in 1..=100 {
       again = site.stakes("round_mm={step}")[0].marked_afresh(1)
-      expect site.send([
-        Sent { ..again, id: "{step}", at: "08:40:00.{step.zero_pad(3)}" },
-      ])[0].status == "good"
+      recorded_at = "2026-12-01T08:40:00.{step.zero_pad(3)}Z"
+      expect site.send([SentRecord { ..again, id: "{step}", recorded_at }])[0].status == "good"
     }
   })
 }
 
 // Stakes on the centerline that are marked on grade, every 20 m from station 20,000.
-fn on_grade_at(grounds: [Int]) -> List<Sent> {
+fn on_grade_at(grounds: [Int]) -> List<SentRecord> {
   List.filled_by(grounds.size, at => {
-    SentPlanting { ..marked(:on_grade), ground_mm: grounds[at] }.at(20_000 * (at + 1), 0)
+    planting("{at}", grounds[at], :on_grade).placed_at(20_000 * (at + 1))
   })
 }
 
@@ -1323,7 +1237,7 @@ test "half a step goes to the larger cut or fill, starting from the whole millim
     with scenarios {
   with_server(() => {
     site = designed_site(level(layers: [subgrade, base]))
-    off_center = SentPlanting { ..marked(:on_grade), ground_mm: 99_575 }.at(80_000, 25)  // 99,999.5
+    off_center = planting("off center", 99_575, :on_grade).placed_at(80_000, 25)  // 99,999.5
     _ = site.send(on_grade_at([99_575, 100_425, 100_005]) + [off_center])
     shown = site.stakes("round_mm=10")
     expect shown.map(stake => stake.fresh_marking) == [:fill(430), :cut(430), :cut(10), :fill(430)]
@@ -1334,12 +1248,15 @@ test "half a step goes to the larger cut or fill, starting from the whole millim
 test "a fresh distance is rounded too, and what was written isn't" with scenarios {
   with_server(() => {
     site = designed_site(level(layers: [subgrade, base]))
-    planting = SentPlanting { ..marked(:fill(423), "subgrade"), ground_mm: 98_997 }
-    exact = site.send([
-      planting.to("right_shoulder_edge", -3_003).at(20_000, 8_003),
-      planting.to("right_shoulder_edge", -3_005).at(40_000, 8_005),
-      planting.to("left_shoulder_edge", 3_005).at(60_000, -8_005),
-    ])
+    stakes = [
+      (20_000, 8_003, SentPoint("right_shoulder_edge", -3_003)),
+      (40_000, 8_005, SentPoint("right_shoulder_edge", -3_005)),
+      (60_000, -8_005, SentPoint("left_shoulder_edge", 3_005)),
+    ]
+    exact = site.send(stakes.map(((station, offset, edge)) => {
+      planting("{station}", 98_997, :fill(423), layer: "subgrade", point: edge)
+        .placed_at(station, offset)
+    }))
 
     expect exact.all(stake => stake.status == "good" and stake.errors() == (0, 0))
     expect exact.all(stake => stake.written_marking == :fill(423))
@@ -1359,8 +1276,8 @@ test "a stake is judged by the exact figure, and not by the round one" with scen
   with_server(() => {
     site = designed_site(level(layers: [subgrade, base]))
     _ = site.send([
-      SentPlanting { ..marked(:fill(403)), ground_mm: 99_586 }.at(20_000, 0),
-      SentPlanting { ..marked(:fill(406)), ground_mm: 99_584 }.at(40_000, 0),
+      planting("1", 99_586, :fill(403)).placed_at(20_000),
+      planting("2", 99_584, :fill(406)).placed_at(40_000),
     ])
 
     shown = site.stakes("round_mm=10")
@@ -1375,7 +1292,7 @@ test "a stake is judged by the exact figure, and not by the round one" with scen
 test "the revisits for part of a road are rounded, and an upload's reply isn't" with scenarios {
   with_server(() => {
     site = designed_site(level(layers: [subgrade, base]))
-    beyond = marked(:on_grade).to("centerline", 0).at(1_000_001, 0)
+    beyond = planting("beyond", point: SentPoint("centerline", 0)).placed_at(1_000_001)
     records = on_grade_at([99_427; 4]) + [beyond]
     exact = site.send(records)
 
@@ -1413,11 +1330,11 @@ test "a crew that writes what it's given isn't sent back, though the step is too
     with scenarios {
   with_server(() => {
     site = designed_site(level(layers: [subgrade, base]))
-    planting = marked(:on_grade).to("centerline", 0)
+    center = SentPoint("centerline", 0)
     exact = site.send([
-      SentPlanting { ..planting, ground_mm: 99_427 }.at(20_000, 8_010),
-      SentPlanting { ..planting, ground_mm: 99_440 }.at(40_000, 8_011),
-      SentPlanting { ..planting, ground_mm: 98_977, layer: "subgrade" }.at(60_000, 8_011),
+      planting("1", 99_427, :on_grade, point: center).placed_at(20_000, 8_010),
+      planting("2", 99_440, :on_grade, point: center).placed_at(40_000, 8_011),
+      planting("3", 98_977, :on_grade, layer: "subgrade", point: center).placed_at(60_000, 8_011),
     ])
 
     // The first two have a tolerance of 10, and the third has its layer's 30.
@@ -1432,25 +1349,24 @@ test "a crew that writes what it's given isn't sent back, though the step is too
   })
 }
 
-// Where this plants its stake, the ground needs fill 573, or fill 123 for "subgrade".
-fn SentPlanting.made_at(self, time: Str, id: Str) -> Sent {
-  Sent { ..pull_at(time, id), action: SentPlanting { ..self, ground_mm: 99_427 }.action() }
-}
-
 test "a crew whose clock goes back during a shift is warned, and can plant again" with scenarios {
   with_server(() => {
     (site, ann, _) = site_with_crews(level(layers: [subgrade]))
-    pull = pull_at("10:00", "1")
-    planting = Sent { ..marked(:on_grade).made_at("00:00", "2"), day: "1970-01-01" }
-    for added in [2, 0] {
-      reply = upload(ann.client, site, [pull, planting])
-      expect reply.int_at("added") == added and reply.json_at("stakes") == "[]"
-      expect_warnings(reply, [superseded("2", ann.id, pull)])
+    pulled = pull("1").made_at("10:00")
+    planted = SentRecord {
+      ..planting("2", marking: :on_grade),
+      recorded_at: "1970-01-01T00:00:00Z",
     }
 
-    expect_warnings(upload(ann.client, site, [planting, pull]), [])
+    for added in [2, 0] {
+      reply = upload(ann.client, site, [pulled, planted])
+      expect reply.int_at("added") == added and reply.json_at("stakes") == "[]"
+      expect_warnings(reply, [superseded("2", ann.id, pulled)])
+    }
 
-    again = upload(ann.client, site, [marked(:on_grade).made_at("10:05", "3")])
+    expect_warnings(upload(ann.client, site, [planted, pulled]), [])
+
+    again = upload(ann.client, site, [planting("3", marking: :on_grade).made_at("10:05")])
     expect_warnings(again, [])
     expect verdicts(again) == [("3", "revisit")] and again.int_at("stakes.0.error_mm") == -573
   })
@@ -1458,8 +1374,8 @@ test "a crew whose clock goes back during a shift is warned, and can plant again
 
 test "a record that loses a tie to an earlier one of its upload is warned of" with scenarios {
   (first, second) = each(
-    (marked(:fill(573)).made_at("10:00", "9"), marked(:cut(573)).made_at("10:00", "10")),
-    (marked(:fill(573)).made_at("10:00", "1"), pull_at("10:00", "2")),
+    (planting("9").made_at("10:00"), planting("10", marking: :cut(573)).made_at("10:00")),
+    (planting("1").made_at("10:00"), pull("2").made_at("10:00")),
   )
   with_server(() => {
     (site, ann, _) = site_with_crews(level(layers: [subgrade]))
@@ -1472,20 +1388,23 @@ test "a record that loses a tie to an earlier one of its upload is warned of" wi
 test "a record that's sent twice goes by its first position" with scenarios {
   with_server(() => {
     (site, ann, _) = site_with_crews(level(layers: [subgrade]))
-    (first, pull) = (marked(:on_grade).made_at("08:00", "a"), pull_at("10:00", "c"))
-    second = marked(:fill(123), "subgrade").made_at("09:00", "b")
-    reply = upload(ann.client, site, [first, second, pull, first])
+    (first, last) = (planting("a", marking: :on_grade).made_at("08:00"), pull("c").made_at("10:00"))
+    second = planting("b", marking: :fill(123), layer: "subgrade").made_at("09:00")
+    reply = upload(ann.client, site, [first, second, last, first])
     expect reply.int_at("added") == 3 and reply.int_at("repeated") == 1
     expect reply.json_at("stakes") == "[]"
     expect_warnings(reply, [])
 
-    expect_warnings(upload(ann.client, site, [pull, first, pull]), [superseded("a", ann.id, pull)])
+    expect_warnings(upload(ann.client, site, [last, first, last]), [superseded("a", ann.id, last)])
   })
 }
 
 // A wrong marking for the finished surface, and then a right one for "subgrade" at the same place.
-fn two_markings() -> (Sent, Sent) {
-  (marked(:on_grade).made_at("08:00", "1"), marked(:fill(123), "subgrade").made_at("08:01", "2"))
+fn two_markings() -> (SentRecord, SentRecord) {
+  (
+    planting("1", marking: :on_grade).made_at("08:00"),
+    planting("2", marking: :fill(123), layer: "subgrade").made_at("08:01"),
+  )
 }
 
 test "a marking that shares its place with one for another layer is warned of, in either order"
@@ -1499,7 +1418,7 @@ test "a marking that shares its place with one for another layer is warned of, i
       expect_warnings(reply, [shared_place("1", ann.id, lower)])
     }
 
-    bobs = marked(:fill(573)).made_at("09:00", "b")
+    bobs = planting("b").made_at("09:00")
     expect_warnings(upload(bob.client, site, [bobs]), [])
     expect_warnings(upload(ann.client, site, [surface, lower]), [
       superseded("1", bob.id, bobs),
@@ -1523,11 +1442,12 @@ test "markings share a place if their points' names differ, whatever their dista
     with scenarios {
   with_server(() => {
     (site, ann, _) = site_with_crews(level(layers: [subgrade]))
-    last = marked(:fill(573)).to("centerline", 0).made_at("08:03", "4")
+    last = planting("4", point: SentPoint("centerline", 0)).made_at("08:03")
     reply = upload(ann.client, site, [
-      marked(:fill(573)).made_at("08:00", "1"),
-      marked(:fill(503)).to("right_lane_edge", 3_500).made_at("08:01", "2"),
-      marked(:fill(573)).to("centerline", 50).made_at("08:02", "3"),
+      planting("1").made_at("08:00"),
+      planting("2", marking: :fill(503), point: SentPoint("right_lane_edge", 3_500))
+        .made_at("08:01"),
+      planting("3", point: SentPoint("centerline", 50)).made_at("08:02"),
       last,
     ])
 
@@ -1541,7 +1461,7 @@ test "a retry with an idempotency key is judged by the revision that's current n
   with_server(() => {
     (site, ann, _) = site_with_crews(level(layers: [subgrade]))
     keyed = ann.client.with_header("idempotency-key", "shift-1")
-    first = marked(:fill(573)).made_at("08:00", "1")
+    first = planting("1").made_at("08:00")
     expect verdicts(upload(keyed, site, [first])) == [("1", "good")]
 
     expect site.publish(2, level(100_200, layers: [subgrade])).status() == 201
@@ -1551,7 +1471,7 @@ test "a retry with an idempotency key is judged by the revision that's current n
     expect verdicts(again) == [("1", "revisit")] and again.int_at("stakes.0.error_mm") == -200
     expect stakes_in(again)[0].fresh_marking == :fill(773)
 
-    many = List.filled_by(3_000, at => Sent { ..first, id: "new {at}", station_mm: 30_000 + at })
+    many = List.filled_by(3_000, at => planting("new {at}").placed_at(30_000 + at))
     expect upload(keyed, site, many).int_at("added") == 3_000
     repeat = upload(keyed, site, many)
     expect repeat.status() == 200 and repeat.int_at("repeated") == 3_000
@@ -1567,14 +1487,14 @@ test "an upload neither checks its idempotency key nor uses it up, and other rou
     site = designed_site()
     for at, key in ["", "a b", "é", "k".repeat(5_000)] {
       odd = site.crew.with_header("idempotency-key", key)
-      expect upload(odd, site, [good_stake("{at}", 0)]).int_at("added") == 1
+      expect upload(odd, site, [planting("{at}")]).int_at("added") == 1
     }
 
     keyed = site.crew.with_header("idempotency-key", "shift-1")
-    expect upload(keyed, site, [good_stake("before", 0)]).int_at("added") == 1
+    expect upload(keyed, site, [planting("before")]).int_at("added") == 1
     road = keyed.post("/roads", `{"name":"B2"}`)
     expect road.status() == 201
-    expect upload(keyed, site, [good_stake("after", 0)]).int_at("added") == 1
+    expect upload(keyed, site, [planting("after")]).int_at("added") == 1
     expect keyed.post("/roads", `{"name":"B2"}`).body == road.body
     expect keyed.post("/roads", `{"name":"C3"}`).text_at("error") == "key_reused"
   })
@@ -1585,7 +1505,7 @@ test "an old revision that's sent again is refused, and going back takes the nex
   with_server(() => {
     (first, second) = (level(layers: [subgrade]), level(100_200, layers: [subgrade]))
     (site, ann, _) = site_with_crews(first)
-    expect upload(ann.client, site, [marked(:fill(573)).made_at("08:00", "1")]).status() == 200
+    expect upload(ann.client, site, [planting("1").made_at("08:00")]).status() == 200
     expect site.publish(2, second).status() == 201
 
     stale = site.publish(1, first)
@@ -1647,19 +1567,14 @@ test "the server lists what a plain model does" (steps: List<Step>) with scenari
       }
 
       marking: Marking = if visit.rise < 0 { :cut(-visit.rise) } else { :fill(visit.rise) }
-      action = if visit.is_standing {
-        planted(1 + at % revision, visit.ground, marking)
+      id = at.zero_pad(6)
+      record = if visit.is_standing {
+        planting(id, visit.ground, marking, revision: 1 + at % revision)
       } else {
-        pulled
+        pull(id)
       }
 
-      sent = Sent {
-        id: at.zero_pad(6),
-        station_mm: spot * 25_000,
-        at: "08:{visit.minute.zero_pad(2)}:00",
-        action,
-      }
-
+      sent = record.placed_at(spot * 25_000).made_at("08:{visit.minute.zero_pad(2)}")
       expect upload(site.crew, site, [sent]).status() == 200
 
       is_stale = known.get(spot) is some(kept)
@@ -1799,23 +1714,14 @@ fn marking_of(rise: Int) -> Marking {
   if rise == 0 { :on_grade } else if rise < 0 { :cut(-rise) } else { :fill(rise) }
 }
 
-fn Entered.sent(self) -> Sent {
-  action = @note.planting.map(((ground_mm, rise)) => {
-    SentPlanting {
-      ..marked(marking_of(rise), @note.layer()),
-      revision: @revision,
-      ground_mm,
-      point: @note.point(),
-    }.action()
-  })
-
-  Sent {
-    id: @id,
-    station_mm: station_of(@note.spot),
-    offset_mm: @note.lateral * 1_000,
-    at: "08:0{@note.minute}:00.000",
-    action: action else pulled,
+fn Entered.sent(self) -> SentRecord {
+  record = match @note.planting {
+    some((ground, rise)) =>
+      planting(@id, ground, marking_of(rise), @revision, @note.layer(), @note.point())
+    none => pull(@id)
   }
+
+  record.placed_at(station_of(@note.spot), @note.lateral * 1_000).made_at("08:0{@note.minute}")
 }
 
 data Book { plans: List<Plan>, entered: List<Entered> = [] }
@@ -1858,7 +1764,7 @@ fn Book.stake_at(self, spot: Int, lateral: Int, round_mm: Int = 1) -> ShownStake
     offset_mm: lateral * 1_000,
     crew: latest.crew,
     record_id: latest.id,
-    recorded_at: "2027-03-01T08:0{latest.note.minute}:00.000Z",
+    recorded_at: "2026-12-01T08:0{latest.note.minute}:00.000Z",
     ground_mm: ground,
     written_marking: marking_of(rise),
     staked_revision: latest.revision,
@@ -1933,11 +1839,11 @@ fn Book.expect_lists(
 }
 
 fn Book.warning_of(self, entry: Entered, batch: [Entered]) -> ShownWarning? {
-  Note { spot, lateral, planting, .. } = entry.note
+  Note { spot, lateral, .. } = entry.note
   counting = @counting_at(spot, lateral) else panic("the batch has been entered")
-  winner = Sent { ..counting.sent(), at: "08:0{counting.note.minute}:00" }
+  winner = counting.sent()
   if batch.has(counting)
-      and planting is not none
+      and entry.note.planting is not none
       and counting.note.planting is not none
       and (entry.note.course != counting.note.course
         or entry.note.point()?.name != counting.note.point()?.name) {
@@ -1950,7 +1856,9 @@ fn Book.warning_of(self, entry: Entered, batch: [Entered]) -> ShownWarning? {
   }
 
   without_it = Book { plans: @plans, entered: @entered.filter(other => other != entry) }
-  if planting is none and counting == entry and without_it.stake_at(spot, lateral) is none {
+  if entry.note.planting is none
+      and counting == entry
+      and without_it.stake_at(spot, lateral) is none {
     return nothing_to_pull(entry.id)
   }
 
@@ -2020,8 +1928,7 @@ fn expect_model_agrees(first: Plan, events: [Event], key: Str? = none) {
 
     // Another road has a later record at one of the same places.
     other = designed_site(name: "b2")
-    expect upload(other.crew, other, [Sent { ..good_stake("r1", 0), at: "08:30:00" }]).status()
-      == 200
+    expect upload(other.crew, other, [planting("r1").placed_at(0).made_at("08:30")]).status() == 200
 
     var book = Book { plans: [first] }
     for at, event in events {
@@ -2061,7 +1968,7 @@ fn expect_model_agrees(first: Plan, events: [Event], key: Str? = none) {
 
     listed = json.parse(site.crew.get("{site.path}/records").body).at("records").items()
     expect listed.map(item => (item.at("crew").text(), item.at("record").json())).sorted()
-      == book.entered.map(entry => (entry.crew, entry.sent().text())).sorted()
+      == book.entered.map(entry => (entry.crew, json.encode(entry.sent()))).sorted()
   })
 }
 
@@ -2121,9 +2028,9 @@ test "a tie goes to a planting, then the crew and then the id, whichever is uplo
   plan = Plan { level: 0, climb: 1, left: -1, right: 1, lost_spots: 0, tolerance: 0 }
   high = Note { spot: 1, lateral: 0, minute: 0, prefix: 2, planting: (1, 1) }
   low = Note { ..high, prefix: 0, planting: (2, 2) }
-  pull = Note { ..high, planting: none }
+  pulled = Note { ..high, planting: none }
   (one, other) = each((Crew.ann, Crew.bo), (Crew.bo, Crew.ann), (Crew.ann, Crew.ann))
-  (first, second) = each((high, low), (low, high), (pull, low), (low, pull))
+  (first, second) = each((high, low), (low, high), (pulled, low), (low, pulled))
   expect_model_agrees(plan, [:send(one, [first]), :send(other, [second])])
 }
 
@@ -2180,7 +2087,7 @@ test "someone who isn't on the team can't read or change a road" with scenarios 
     }
 
     expect stranger.put("{site.path}/designs/2", level(0).body()).status() == 404
-    expect upload(stranger, site, [good_stake("r1", 0)]).status() == 404
+    expect upload(stranger, site, [planting("r1")]).status() == 404
   })
 }
 
@@ -2197,7 +2104,7 @@ test "a stranger or a former member can't tell what happens on a road" with scen
     outsiders = [stranger, former.client, anonymous()]
     _ = worlds.secretly(owner: site.manager, outsiders: outsiders, () => match secret {
       :revision => site.publish(2, level(100_500))
-      :upload => upload(site.crew, site, [good_stake("r1", 0)])
+      :upload => upload(site.crew, site, [planting("r1")])
       :teammate => site.manager.put("{site.path}/team/{newcomer}", `{"role":"crew"}`)
     })
 
@@ -2214,11 +2121,11 @@ test "a former member isn't shown the road by repeating an upload or a revision"
     site = designed_site()
     bo = hire(site.manager, site.path, "bo", "manager")
     keyed = bo.client.with_header("idempotency-key", "first write")
-    expect upload(keyed, site, [good_stake("r1", 0)]).int_at("stakes.size") == 1
+    expect upload(keyed, site, [planting("r1")]).int_at("stakes.size") == 1
     expect keyed.put("{site.path}/designs/2", level(0).body()).status() == 201
     expect site.manager.delete("{site.path}/team/{bo.id}").status() == 204
-    again = upload(keyed, site, [good_stake("r1", 0)])
-    expect again.status() == 404 and not again.contains("100350")
+    again = upload(keyed, site, [planting("r1")])
+    expect again.status() == 404 and not again.contains("99427")
     expect keyed.put("{site.path}/designs/2", level(0).body()).text_at("error") == "already_done"
   })
 }
@@ -2228,8 +2135,8 @@ test "a cursor from one road shows nothing of it on another" with scenarios {
     sites = [designed_site(name: "a1"), designed_site(name: "b2")]
     for site in sites {
       expect upload(site.crew, site, [
-        good_stake("{site.path} 1", 0),
-        good_stake("{site.path} 2", 1),
+        planting("{site.path} 1").placed_at(0),
+        planting("{site.path} 2").placed_at(1),
       ]).status() == 200
     }
 
@@ -2247,11 +2154,16 @@ fn set_up_customer(name: Str) -> Customer {
   site = new_site(name)
   length_mm = 1_234_567_890 + name.bytes.sum(byte => Int(byte))
   expect site.publish(1, level(end_mm: length_mm)).status() == 201
-  expect upload(site.crew, site, [good_stake("{name} stake", 0)]).status() == 200
+  expect upload(site.crew, site, [planting("{name} stake").placed_at(0)]).status() == 200
   own_layer = SentLayer { ..subgrade, name: "{name} layer" }
   expect site.publish(2, level(100_500, layers: [own_layer, base])).status() == 201
-  on_layer = SentPlanting { ..marked(:on_grade, own_layer.name).to("centerline", 0), revision: 2 }
-  expect upload(site.crew, site, [on_layer.at(20_000)]).status() == 200
+  on_layer = planting(
+    "{name} set back",
+    revision: 2,
+    layer: own_layer.name,
+    point: SentPoint("centerline", 0),
+  )
+  expect upload(site.crew, site, [on_layer.placed_at(20_000, 8_000)]).status() == 200
 
   Site { path, manager, designer, crew } = site
   spare = hire(manager, path, "{name}-spare", "manager")

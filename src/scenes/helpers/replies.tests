@@ -1,7 +1,7 @@
 // The server's replies, as a caller reads them.
 import json { Json }
 import server/scenarios { Reply }
-import ./sent_records { Marking }
+import ./sent_records { Marking, SentPoint, SentRecord, planting }
 
 pub fn expect_bad_field(reply: Reply, field: Str) {
   expect reply.status() == 400 and reply.text_at("field") == field
@@ -41,6 +41,18 @@ pub data ShownStretch is Json { from_mm: Int, to_mm: Int, stakes: List<ShownStak
 
 pub fn ShownStake.heights(self) -> (Int?, Int?) { (@staked_height_mm, @current_height_mm) }
 pub fn ShownStake.errors(self) -> (Int?, Int?) { (@error_mm, @point?.across_error_mm) }
+
+// The planting that writes a stake's fresh marking and distance on it, in a later visit.
+pub fn ShownStake.marked_afresh(self, revision: Int) -> SentRecord {
+  marking = @fresh_marking else panic("it's on the design")
+  point = @point.map(shown => {
+    SentPoint(shown.name, shown.fresh_across_mm else panic("it's on the design"))
+  })
+
+  planting("{@record_id} again", @ground_mm, marking, revision, @layer, point)
+    .placed_at(@station_mm, @offset_mm)
+    .made_at("08:30")
+}
 
 pub fn stakes_in(reply: Reply) -> List<ShownStake> {
   json.decode<List<ShownStake>>(reply.json_at("stakes"))
