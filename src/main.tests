@@ -434,19 +434,15 @@ test "when two designers publish at once, one is told to look again" with scenar
   })
 }
 
-fn upload(client: TestClient, site: Site, records: [SentRecord]) -> Reply {
-  client.post("{site.path}/records", upload_body(records))
-}
-
 test "a record is kept as it was sent, and sending it again adds nothing" with scenarios {
   with_server(() => {
     site = designed_site()
     first = SentRecord { ..planting("r1"), recorded_at: "2026-12-01T08:00:00.123Z" }
-    expect upload(site.crew, site, [first, first]).int_at("added") == 1
+    expect site.upload([first, first]).int_at("added") == 1
 
     power_loss()
     start([])
-    again = upload(site.crew, site, [first, planting("r2").placed_at(0)])
+    again = site.upload([first, planting("r2").placed_at(0)])
     expect again.int_at("added") == 1 and again.int_at("repeated") == 1
 
     page = site.designer.get("{site.path}/records?limit=1")
@@ -462,11 +458,11 @@ test "a time finer than a millisecond is kept, and still decides which record is
     site = designed_site()
     early = SentRecord { ..planting("z"), recorded_at: "2026-12-01T08:00:00.000001Z" }
     late = SentRecord { ..planting("a"), recorded_at: "2026-12-01T08:00:00.000002Z" }
-    expect upload(site.crew, site, [late, early]).int_at("added") == 2
+    expect site.upload([late, early]).int_at("added") == 2
 
     power_loss()
     start([])
-    again = upload(site.crew, site, [early, late])
+    again = site.upload([early, late])
     expect again.int_at("added") == 0 and again.text_at("stakes.0.record_id") == "a"
   })
 }
@@ -474,9 +470,9 @@ test "a time finer than a millisecond is kept, and still decides which record is
 test "an upload before the first design is refused, and saves nothing" with scenarios {
   with_server(() => {
     site = new_site()
-    expect upload(site.crew, site, [pull("r1")]).text_at("error") == "no_design"
-    expect upload(site.crew, site, []).text_at("error") == "no_design"
-    expect upload(site.crew, site, [planting("r2")]).text_at("error") == "unknown_revision"
+    expect site.upload([pull("r1")]).text_at("error") == "no_design"
+    expect site.upload([]).text_at("error") == "no_design"
+    expect site.upload([planting("r2")]).text_at("error") == "unknown_revision"
     expect site.crew.get("{site.path}/revisits").text_at("error") == "no_design"
     expect site.record_count() == 0
   })
@@ -485,9 +481,9 @@ test "an upload before the first design is refused, and saves nothing" with scen
 test "two crews may use the same id" with scenarios {
   with_server(() => {
     site = designed_site()
-    expect upload(site.crew, site, [planting("1").placed_at(0)]).int_at("added") == 1
-    expect upload(site.manager, site, [planting("1")]).int_at("added") == 1
-    expect upload(site.designer, site, [planting("1").placed_at(40_000)]).status() == 403
+    expect site.upload([planting("1").placed_at(0)]).int_at("added") == 1
+    expect site.upload([planting("1")], by: site.manager).int_at("added") == 1
+    expect site.upload([planting("1").placed_at(40_000)], by: site.designer).status() == 403
   })
 }
 
@@ -497,7 +493,7 @@ test "one bad record refuses the upload, and is named" with scenarios {
 
     // A scene begins just after 09:00 on this day.
     a_little_ahead = SentRecord { ..planting("r1"), recorded_at: "2027-03-01T09:04:00Z" }
-    expect upload(site.crew, site, [a_little_ahead]).status() == 200
+    expect site.upload([a_little_ahead]).status() == 200
     for (bad, status, field) in [
       (planting("r1").placed_at(5), 409, "id"),
       (planting("r2").placed_at(5), 409, "id"),
@@ -506,7 +502,7 @@ test "one bad record refuses the upload, and is named" with scenarios {
       (planting("r3", revision: 2), 400, "action.planted.revision"),
       (planting("r3", marking: :fill(-1)), 400, "action.planted.marking.fill_mm"),
     ] {
-      reply = upload(site.crew, site, [planting("r2").placed_at(40_000), bad])
+      reply = site.upload([planting("r2").placed_at(40_000), bad])
       expect reply.status() == status and reply.text_at("field") == "records[1].{field}"
     }
 
@@ -515,7 +511,7 @@ test "one bad record refuses the upload, and is named" with scenarios {
 }
 
 fn upload_pair(site: Site, i: Int) -> Reply {
-  upload(site.crew, site, [planting("a{i}").placed_at(i), pull("b{i}").placed_at(i)])
+  site.upload([planting("a{i}").placed_at(i), pull("b{i}").placed_at(i)])
 }
 
 test "whatever fails, an upload is saved whole or not at all, and is kept once acknowledged"
@@ -544,7 +540,7 @@ test "a stake is shown under the design that it was staked from and the current 
 
     // At 4.5 m out, the first design has fallen 70 mm across the lane and 250 mm beyond it.
     stake = planting("r1", 99_800, :cut(120)).placed_at(20_000, -4_500)
-    expect upload(site.crew, site, [stake]).status() == 200
+    expect site.upload([stake]).status() == 200
     expect site.crew.get("{site.path}/stakes").text_at("stakes.0.status") == "good"
 
     // A wider lane now reaches the stake, and has fallen only 90 mm there.
@@ -567,7 +563,7 @@ test "a span includes both of its ends, and a road with no design has no stakes 
     site = new_site()
     expect site.crew.get("{site.path}/stakes").text_at("error") == "no_design"
     expect site.publish(1, level()).status() == 201
-    expect upload(site.crew, site, [
+    expect site.upload([
       planting("before").placed_at(9),
       planting("first").placed_at(10, -1_000_000),
       planting("last").placed_at(20, 1_000_000),
@@ -585,12 +581,11 @@ test "an upload is answered with fresh markings for the stakes as they now stand
     site = designed_site()
     expect site.publish(2, level(100_100)).status() == 201
     newer = planting("new", 100_300, :cut(200), revision: 2).placed_at(0).made_at("08:30")
-    expect upload(site.manager, site, [newer, planting("elsewhere").placed_at(90_000)]).status()
+    expect site.upload([newer, planting("elsewhere").placed_at(90_000)], by: site.manager).status()
       == 200
 
     // This crew was offline, and knows of neither the new design nor the other crew's visit.
-    reply =
-      upload(site.crew, site, [planting("old").placed_at(0), planting("only", 100_350, :cut(350))])
+    reply = site.upload([planting("old").placed_at(0), planting("only", 100_350, :cut(350))])
     expect reply.int_at("revision") == 2 and reply.int_at("stakes.size") == 2
     expect reply.text_at("stakes.0.record_id") == "new"
       and reply.text_at("stakes.0.status") == "good"
@@ -607,7 +602,7 @@ test "a revision sends crews back to stretches, which shrink as stakes are marke
       planting("at {station}", 100_350, :cut(350)).placed_at(station)
     })
 
-    expect upload(site.crew, site, stakes).status() == 200
+    expect site.upload(stakes).status() == 200
     expect site.crew.get("{site.path}/revisits").int_at("stretches.size") == 0
 
     // The road is raised by 11 mm, and now ends at 800 m.
@@ -622,7 +617,7 @@ test "a revision sends crews back to stretches, which shrink as stakes are marke
     expect site.crew.get("{site.path}/revisits?max_gap_mm=50001").int_at("stretches.size") == 1
     expect site.crew.get("{site.path}/revisits?from_mm=100001").int_at("stretches.size") == 1
 
-    expect upload(site.crew, site, [
+    expect site.upload([
       planting("marked", 100_350, :cut(339), revision: 2).placed_at(0).made_at("08:30"),
       pull("pulled").placed_at(150_001).made_at("08:30"),
     ]).status() == 200
@@ -637,8 +632,8 @@ test "uploads and a revision at the same time give one answer, in any order" wit
     site = designed_site()
     newer = planting("new", 100_200, :cut(200)).made_at("08:30")
     statuses = simulate(only: [], () => tasks.map_index(3, i => match i {
-      0 => upload(site.crew, site, [planting("old")]).status()
-      1 => upload(site.manager, site, [newer]).status()
+      0 => site.upload([planting("old")]).status()
+      1 => site.upload([newer], by: site.manager).status()
       else => site.publish(2, level(100_500)).status()
     }))
 
@@ -681,20 +676,20 @@ test "a crew whose slow clock loses to a pull is warned, and can plant again" wi
   with_server(() => {
     (site, ann, bob) = site_with_crews()
     anns_pull = pull("2").made_at("10:00")
-    expect_warnings(upload(ann.client, site, [planting("1").made_at("08:00"), anns_pull]), [])
+    expect_warnings(site.upload([planting("1").made_at("08:00"), anns_pull], by: ann.client), [])
 
-    first = upload(bob.client, site, [planting("1").made_at("09:58")])
+    first = site.upload([planting("1").made_at("09:58")], by: bob.client)
     expect first.int_at("added") == 1 and first.json_at("stakes") == "[]"
     expect first.json_at("warnings").replace(ann.id, "ANN")
       == `[{"record_id":"1","warning":"superseded",`
         + `"by":{"crew":"ANN","record_id":"2","recorded_at":"2026-12-01T10:00:00.000Z"}}]`
 
-    again = upload(bob.client, site, [planting("1").made_at("09:58")])
+    again = site.upload([planting("1").made_at("09:58")], by: bob.client)
     expect again.int_at("added") == 0 and again.int_at("repeated") == 1
     expect_warnings(again, [superseded("1", ann.id, anns_pull)])
 
     expect_warnings(
-      upload(bob.client, site, [planting("2", 99_000, :fill(1_500)).made_at("10:05")]),
+      site.upload([planting("2", 99_000, :fill(1_500)).made_at("10:05")], by: bob.client),
       [],
     )
     expect site.crew.get("{site.path}/revisits").int_at("stretches.0.stakes.0.error_mm") == 500
@@ -704,8 +699,8 @@ test "a crew whose slow clock loses to a pull is warned, and can plant again" wi
 test "nobody is warned if the slow clock's record is uploaded first" with scenarios {
   with_server(() => {
     (site, ann, bob) = site_with_crews()
-    expect_warnings(upload(bob.client, site, [planting("1").made_at("09:58")]), [])
-    both = upload(ann.client, site, [planting("1").made_at("08:00"), pull("2").made_at("10:00")])
+    expect_warnings(site.upload([planting("1").made_at("09:58")], by: bob.client), [])
+    both = site.upload([planting("1").made_at("08:00"), pull("2").made_at("10:00")], by: ann.client)
     expect_warnings(both, [])
     expect site.crew.get("{site.path}/stakes").json_at("stakes") == "[]"
   })
@@ -715,16 +710,16 @@ test "a pull that's a millimeter out is warned of, until a planting turns up the
   with_server(() => {
     (site, ann, bob) = site_with_crews()
     expect_warnings(
-      upload(ann.client, site, [planting("1", 99_000, :fill(1_500)).made_at("08:00")]),
+      site.upload([planting("1", 99_000, :fill(1_500)).made_at("08:00")], by: ann.client),
       [],
     )
     stray = pull("2").placed_at(20_001).made_at("10:00")
-    expect_warnings(upload(ann.client, site, [stray]), [nothing_to_pull("2")])
+    expect_warnings(site.upload([stray], by: ann.client), [nothing_to_pull("2")])
     expect site.crew.get("{site.path}/revisits").int_at("stretches.0.from_mm") == 20_000
 
-    late = upload(bob.client, site, [planting("1").placed_at(20_001).made_at("09:00")])
+    late = site.upload([planting("1").placed_at(20_001).made_at("09:00")], by: bob.client)
     expect_warnings(late, [superseded("1", ann.id, stray)])
-    expect_warnings(upload(ann.client, site, [stray]), [])
+    expect_warnings(site.upload([stray], by: ann.client), [])
   })
 }
 
@@ -732,8 +727,8 @@ test "a pull that loses a tie to another crew's record of the same id is warned 
   with_server(() => {
     (site, ann, bob) = site_with_crews()
     anns = planting("1").made_at("10:00")
-    expect_warnings(upload(ann.client, site, [anns]), [])
-    reply = upload(bob.client, site, [pull("1").made_at("10:00")])
+    expect_warnings(site.upload([anns], by: ann.client), [])
+    reply = site.upload([pull("1").made_at("10:00")], by: bob.client)
     expect_warnings(reply, [superseded("1", ann.id, anns)])
     expect reply.int_at("stakes.size") == 1 and reply.text_at("stakes.0.crew") == ann.id
   })
@@ -744,7 +739,7 @@ test "a crew is warned in the order sent, and once of a record that's sent twice
     (site, ann, bob) = site_with_crews()
     far = planting("3").placed_at(40_000).made_at("12:00")
     anns =
-      upload(ann.client, site, [planting("1").made_at("08:00"), pull("2").made_at("09:00"), far])
+      site.upload([planting("1").made_at("08:00"), pull("2").made_at("09:00"), far], by: ann.client)
     expect_warnings(anns, [])
 
     twice = pull("z").placed_at(40_000).made_at("11:00")
@@ -754,7 +749,7 @@ test "a crew is warned in the order sent, and once of a record that's sent twice
       twice,
       planting("a").placed_at(40_000).made_at("10:00"),
     ]
-    reply = upload(bob.client, site, batch)
+    reply = site.upload(batch, by: bob.client)
     expect reply.int_at("added") == 3 and reply.int_at("repeated") == 1
     expect_warnings(reply, [
       superseded("z", ann.id, far),
@@ -767,10 +762,10 @@ test "a crew is warned in the order sent, and once of a record that's sent twice
 test "when two crews pull one stake at once, just one of them is warned" with scenarios {
   with_server(() => {
     (site, ann, bob) = site_with_crews()
-    expect_warnings(upload(site.crew, site, [planting("1").made_at("08:00")]), [])
+    expect_warnings(site.upload([planting("1").made_at("08:00")]), [])
     (crews, pulls) = ([ann, bob], [pull("early").made_at("09:00"), pull("late").made_at("10:00")])
     replies = simulate(only: [], () => {
-      tasks.map_index(2, i => upload(crews[i].client, site, [pulls[i]]))
+      tasks.map_index(2, i => site.upload([pulls[i]], by: crews[i].client))
     })
 
     if replies[0].json_at("warnings") == "[]" {
@@ -801,10 +796,10 @@ fn heights_at(site: Site) -> List<(Int?, Int?, Text)> {
 test "a half on a crest rounds up, and that decides which stakes are listed" with scenarios {
   with_server(() => {
     site = designed_site(SentDesign { profile: crest })
-    _ = site.send([
+    expect site.upload([
       planting("1", 101_000, :fill(541)).placed_at(230_000),  // The exact height is 101,530.5,
       planting("2", 101_000, :fill(450)).placed_at(230_000, 3_500),  // and here it's 101,460.5.
-    ])
+    ]).status() == 200
     expect heights_at(site) == [(101_531, 101_531, "good"), (101_461, 101_461, "revisit")]
 
     shown = site.crew.get("{site.path}/stakes")
@@ -824,7 +819,7 @@ test "a half rounds up under the staked revision too" with scenarios {
   with_server(() => {
     site = designed_site(SentDesign { profile: crest })
     expect site.publish(2, level(101_531, end_mm: 450_000)).status() == 201
-    _ = site.send([planting("1", 101_000, :fill(531)).placed_at(230_000)])
+    expect site.upload([planting("1", 101_000, :fill(531)).placed_at(230_000)]).status() == 200
     expect heights_at(site) == [(101_531, 101_531, "good")]
   })
 }
@@ -833,10 +828,10 @@ test "a half rounds up where a lane widens" with scenarios {
   with_server(() => {
     profile: List<SentPvi> = [pvi(0, 100_000), pvi(600_000, 100_400)]
     site = designed_site(SentDesign { tolerance_mm: 0, profile, sections: taper })
-    _ = site.send([
+    expect site.upload([
       planting("1", 100_108, :on_grade).placed_at(260_000, 5_000),  // 100,107.5
       planting("2", 100_000, :cut(332)).placed_at(290_000, 8_000),  // 99,667.5
-    ])
+    ]).status() == 200
     expect heights_at(site) == [(100_108, 100_108, "good"), (99_668, 99_668, "good")]
   })
 }
@@ -845,7 +840,10 @@ test "a half below the datum rounds down" with scenarios {
   with_server(() => {
     profile = [pvi(0, -100_000), pvi(300_000, -97_100, 60_000), pvi(600_000, -99_700)]
     site = designed_site(SentDesign { profile, sections: taper })
-    _ = site.send([planting("1", -97_683, :on_grade).placed_at(250_000, 5_000)])  // -97,682.5
+
+    // -97,682.5
+    expect site.upload([planting("1", -97_683, :on_grade).placed_at(250_000, 5_000)]).status()
+      == 200
     expect heights_at(site) == [(-97_683, -97_683, "good")]
   })
 }
@@ -853,10 +851,10 @@ test "a half below the datum rounds down" with scenarios {
 test "a height just short of a half rounds down, and one just over rounds up" with scenarios {
   with_server(() => {
     site = designed_site(SentDesign { profile: [pvi(0, 100_000), pvi(10_000_001, 100_001)] })
-    _ = site.send([
+    expect site.upload([
       planting("1", 100_000, :on_grade).placed_at(5_000_000),
       planting("2", 100_000, :on_grade).placed_at(5_000_001),
-    ])
+    ]).status() == 200
     expect heights_at(site) == [(100_000, 100_000, "good"), (100_001, 100_001, "good")]
   })
 }
@@ -918,20 +916,16 @@ test "layers are taken up to their limits, and refused past them" with scenarios
   })
 }
 
-// Uploads the records, and returns the stakes at their places.
-fn Site.send(self, records: [SentRecord]) -> List<ShownStake> {
-  stakes_in(upload(@crew, self, records))
-}
-
 test "a stake is judged by its layer's depth and tolerance" with scenarios {
   with_server(() => {
-    shown = designed_site(level(layers: [subgrade, base])).send([
+    site = designed_site(level(layers: [subgrade, base]))
+    shown = stakes_in(site.upload([
       planting("1", 99_000, :fill(825), layer: "base").placed_at(0, 2_000),
       planting("2", 99_000, :fill(826), layer: "base").placed_at(20_000, 2_000),
       planting("3", 99_000, :fill(540), layer: "subgrade").placed_at(40_000, 2_000),
       planting("4", 99_000, :fill(971)).placed_at(60_000, 2_000),
       planting("5", 99_000, :fill(540), layer: "subgrade").placed_at(1_000_001, 2_000),
-    ])
+    ]))
 
     expect shown.map(stake => stake.layer) == ["base", "base", "subgrade", none, "subgrade"]
     expect shown.map(stake => stake.current_height_mm) == [99_810, 99_810, 99_510, 99_960, none]
@@ -944,8 +938,10 @@ test "a stake is judged by its layer's depth and tolerance" with scenarios {
 test "a layer's depth is taken off before its height is rounded" with scenarios {
   with_server(() => {
     // The surface is at 99.5, which alone would round up. The layer is at -350.5.
-    shown = designed_site(level(100, layers: [subgrade, base]))
-      .send([planting("1", 99_000, :on_grade, layer: "subgrade").placed_at(20_000, 25)])
+    site = designed_site(level(100, layers: [subgrade, base]))
+    shown = stakes_in(site.upload([
+      planting("1", 99_000, :on_grade, layer: "subgrade").placed_at(20_000, 25),
+    ]))
     expect shown[0].staked_height_mm == -351 and shown[0].current_height_mm == -351
   })
 }
@@ -961,7 +957,7 @@ test "a layer that isn't in the planting's own revision refuses the whole upload
       planting("2", layer: ""),
       planting("2", layer: "e".repeat(65)),
     ] {
-      reply = upload(site.crew, site, [planting("1").placed_at(0), unknown])
+      reply = site.upload([planting("1").placed_at(0), unknown])
       expect reply.status() == 400 and reply.text_at("error") == "unknown_layer"
       expect reply.text_at("field") == "records[1].action.planted.layer"
     }
@@ -986,10 +982,7 @@ test "a stake that's set back is judged at its point, and a plain one where it s
     with scenarios {
   with_server(() => {
     site = designed_site(level(layers: [subgrade, base]))
-    reply = upload(site.crew, site, [
-      set_back("1"),
-      planting("2", 99_000, :fill(420)).placed_at(40_000, 8_000),
-    ])
+    reply = site.upload([set_back("1"), planting("2", 99_000, :fill(420)).placed_at(40_000, 8_000)])
     expect reply.int_at("tolerance_mm") == 10
     expect reply.json_at("stakes.0.point")
       == `{"name":"right_shoulder_edge","written_across_mm":-3000,`
@@ -1008,14 +1001,14 @@ test "a stake that's set back is judged at its point, and a plain one where it s
 test "either error alone sends a crew back, and all kinds of stake share stretches" with scenarios {
   with_server(() => {
     site = designed_site(level(layers: [subgrade, base]))
-    shown = site.send([
+    shown = stakes_in(site.upload([
       set_back("1", 20_000, fill_mm: 450, across_mm: -3_030),
       set_back("2", 40_000, fill_mm: 451),
       set_back("3", 60_000, across_mm: -3_031),
       planting("4", 99_000, :fill(826), layer: "base").placed_at(200_000, 2_000),
       planting("5", 99_000, :fill(1_000), point: SentPoint("centerline", -7_989))
         .placed_at(220_000, 8_000),
-    ])
+    ]))
 
     expect shown.map(stake => stake.errors()) == [(30, -30), (31, 0), (0, -31), (16, none), (0, 11)]
     expect shown[0].status == "good" and shown[3].current_height_mm == 99_810
@@ -1033,11 +1026,11 @@ fn with_right_lane(lane_width_mm: Int) -> SentDesign {
 test "a point moves when its lane widens, even past the stake" with scenarios {
   with_server(() => {
     site = designed_site(level(layers: [subgrade, base]))
-    first = site.send([
+    first = stakes_in(site.upload([
       set_back("1"),
       planting("2", 99_000, :fill(930), point: SentPoint("left_lane_edge", -11_500))
         .placed_at(40_000, 8_000),
-    ])
+    ]))
     expect first[1].status == "good"
 
     expect site.publish(2, with_right_lane(4_000)).status() == 201
@@ -1049,7 +1042,8 @@ test "a point moves when its lane widens, even past the stake" with scenarios {
     expect site.publish(3, with_right_lane(9_500)).status() == 201
     widest = site.stakes()
     expect widest[0].fresh_marking == :fill(300) and widest[0].point?.fresh_across_mm == 3_000
-    expect site.send([widest[0].marked_afresh(3)])[0].status == "good" and widest[1] == first[1]
+    expect stakes_in(site.upload([widest[0].marked_afresh(3)]))[0].status == "good"
+      and widest[1] == first[1]
   })
 }
 
@@ -1057,7 +1051,7 @@ test "a stake follows its layer's depth, and is off the design while that layer 
     with scenarios {
   with_server(() => {
     site = designed_site(level(layers: [subgrade, base]))
-    first = site.send([set_back("1")])
+    first = stakes_in(site.upload([set_back("1")]))
     expect site.publish(2, level(layers: [SentLayer { ..subgrade, depth_mm: 600 }, base])).status()
       == 201
     deeper = site.stakes()
@@ -1084,12 +1078,12 @@ test "a stake follows its layer's depth, and is off the design while that layer 
     expect listed.json_at("off_design") == json.encode([off_design])
       and listed.json_at("stretches") == "[]"
 
-    refused = upload(site.crew, site, [
+    refused = site.upload([
       planting("2", revision: 3).placed_at(60_000),
       set_back("3", 80_000, revision: 3),
     ])
     expect refused.text_at("error") == "unknown_layer" and site.record_count() == 1
-    expect site.send([set_back("4", 40_000)])[0].status == "off_design"
+    expect stakes_in(site.upload([set_back("4", 40_000)]))[0].status == "off_design"
 
     expect site.publish(4, level(layers: [subgrade, base])).status() == 201
     expect site.stakes().map(stake => stake.status) == ["good", "good"]
@@ -1100,13 +1094,14 @@ test "an edge that's half a millimeter out rounds away from the centerline" with
   with_server(() => {
     wide = SentSide { lane_width_mm: 3_549 }
     widening = [SentSection {}, SentSection { station_mm: 40_000, left: wide, right: wide }]
-    shown = designed_site(level(100, sections: widening, layers: [subgrade, base])).send([
+    site = designed_site(level(100, sections: widening, layers: [subgrade, base]))
+    shown = stakes_in(site.upload([
       planting("1", 99_000, :on_grade, point: SentPoint("left_lane_edge", 0))
         .placed_at(20_000, -8_000),
       planting("2", 99_000, :on_grade, layer: "subgrade").placed_at(20_000, 25),
       planting("3", 99_000, :on_grade, point: SentPoint("right_lane_edge", 0))
         .placed_at(20_000, 8_000),
-    ])
+    ]))
 
     // The edges are 3,524.5 out, at a height of 29.51.
     expect shown.map(stake => stake.heights()) == [(30, 30), (-351, -351), (30, 30)]
@@ -1118,26 +1113,28 @@ test "a layer and a point are part of a record, and not of a stake's place" with
   with_server(() => {
     site = designed_site(level(layers: [subgrade, base]))
     first = set_back("1")
-    expect upload(site.crew, site, [first]).int_at("added") == 1
+    expect site.upload([first]).int_at("added") == 1
 
     power_loss()
     start([])
-    expect upload(site.crew, site, [first]).int_at("repeated") == 1
+    expect site.upload([first]).int_at("repeated") == 1
     edge = SentPoint("right_shoulder_edge", -3_000)
     for changed in [
       planting("1", 99_000, :fill(420), layer: "base", point: edge).placed_at(20_000, 8_000),
       set_back("1", across_mm: -3_001),
       planting("1", 99_000, :fill(420), layer: "subgrade").placed_at(20_000, 8_000),
     ] {
-      reply = upload(site.crew, site, [changed])
+      reply = site.upload([changed])
       expect reply.status() == 409 and reply.text_at("error") == "id_reused"
     }
 
     expect site.crew.get("{site.path}/records").json_at("records.0.record") == json.encode(first)
-    _ = site.send([set_back("2", across_mm: -4_000).placed_at(20_000, 9_000)])
+    expect site.upload([set_back("2", across_mm: -4_000).placed_at(20_000, 9_000)]).status() == 200
     expect site.stakes().map(stake => stake.status) == ["good", "good"]
 
-    _ = site.send([planting("3", 99_000, :fill(120)).placed_at(20_000, 8_000).made_at("08:30")])
+    expect site.upload([
+      planting("3", 99_000, :fill(120)).placed_at(20_000, 8_000).made_at("08:30"),
+    ]).status() == 200
     expect site.stakes().map(stake => (stake.status, stake.layer, stake.point is none))
       == [("good", none, true), ("good", "subgrade", false)]
   })
@@ -1184,18 +1181,19 @@ test "the largest fresh marking and distance can be uploaded, and make the stake
       layer: "subgrade",
       point: SentPoint(point, 0),
     )
-    shown = site.send([farthest.placed_at(20_000, sign * 1_000_000)])
+    shown = stakes_in(site.upload([farthest.placed_at(20_000, sign * 1_000_000)]))
     expect shown[0].current_height_mm == height
     expect shown[0].fresh_marking
       == if sign < 0 { Marking.cut(40_010_000) } else { Marking.fill(40_000_000) }
     expect shown[0].point?.fresh_across_mm == -sign * 3_000_000
-    expect site.send([shown[0].marked_afresh(1)])[0].status == "good"
+    expect stakes_in(site.upload([shown[0].marked_afresh(1)]))[0].status == "good"
 
     // Many steps would round these figures past what a planting takes.
     for step in 1..=100 {
       again = site.stakes("round_mm={step}")[0].marked_afresh(1)
       recorded_at = "2026-12-01T08:40:00.{step.zero_pad(3)}Z"
-      expect site.send([SentRecord { ..again, id: "{step}", recorded_at }])[0].status == "good"
+      expect stakes_in(site.upload([SentRecord { ..again, id: "{step}", recorded_at }]))[0].status
+        == "good"
     }
   })
 }
@@ -1216,7 +1214,7 @@ test "fresh markings are given in round figures, and the rest of a stake is unch
     with scenarios {
   with_server(() => {
     site = designed_site(level(layers: [subgrade, base]))
-    exact = site.send(on_grade_at([99_427, 100_573, 99_996, 99_580]))
+    exact = stakes_in(site.upload(on_grade_at([99_427, 100_573, 99_996, 99_580])))
     expect exact.all(stake => stake.heights() == (100_000, 100_000))
     expect exact.map(stake => stake.error_mm) == [-573, 573, -4, -420]
     expect exact.map(stake => stake.status) == ["revisit", "revisit", "good", "revisit"]
@@ -1238,7 +1236,7 @@ test "half a step goes to the larger cut or fill, starting from the whole millim
   with_server(() => {
     site = designed_site(level(layers: [subgrade, base]))
     off_center = planting("off center", 99_575, :on_grade).placed_at(80_000, 25)  // 99,999.5
-    _ = site.send(on_grade_at([99_575, 100_425, 100_005]) + [off_center])
+    expect site.upload(on_grade_at([99_575, 100_425, 100_005]) + [off_center]).status() == 200
     shown = site.stakes("round_mm=10")
     expect shown.map(stake => stake.fresh_marking) == [:fill(430), :cut(430), :cut(10), :fill(430)]
     expect shown[3].current_height_mm == 100_000
@@ -1253,10 +1251,10 @@ test "a fresh distance is rounded too, and what was written isn't" with scenario
       (40_000, 8_005, SentPoint("right_shoulder_edge", -3_005)),
       (60_000, -8_005, SentPoint("left_shoulder_edge", 3_005)),
     ]
-    exact = site.send(stakes.map(((station, offset, edge)) => {
+    exact = stakes_in(site.upload(stakes.map(((station, offset, edge)) => {
       planting("{station}", 98_997, :fill(423), layer: "subgrade", point: edge)
         .placed_at(station, offset)
-    }))
+    })))
 
     expect exact.all(stake => stake.status == "good" and stake.errors() == (0, 0))
     expect exact.all(stake => stake.written_marking == :fill(423))
@@ -1275,10 +1273,10 @@ test "a fresh distance is rounded too, and what was written isn't" with scenario
 test "a stake is judged by the exact figure, and not by the round one" with scenarios {
   with_server(() => {
     site = designed_site(level(layers: [subgrade, base]))
-    _ = site.send([
+    expect site.upload([
       planting("1", 99_586, :fill(403)).placed_at(20_000),
       planting("2", 99_584, :fill(406)).placed_at(40_000),
-    ])
+    ]).status() == 200
 
     shown = site.stakes("round_mm=10")
     expect shown.map(stake => stake.fresh_marking) == [:fill(410), :fill(420)]
@@ -1294,7 +1292,7 @@ test "the revisits for part of a road are rounded, and an upload's reply isn't" 
     site = designed_site(level(layers: [subgrade, base]))
     beyond = planting("beyond", point: SentPoint("centerline", 0)).placed_at(1_000_001)
     records = on_grade_at([99_427; 4]) + [beyond]
-    exact = site.send(records)
+    exact = stakes_in(site.upload(records))
 
     listed = site.crew.get("{site.path}/revisits?round_mm=10&from_mm=40000&max_gap_mm=19999")
     expect listed.json_at("stretches") == json.encode([1, 2, 3].map(at => {
@@ -1309,7 +1307,7 @@ test "the revisits for part of a road are rounded, and an upload's reply isn't" 
     expect listed.json_at("off_design") == json.encode([exact[4]])
     expect exact[4].fresh_marking is none and exact[4].point?.fresh_across_mm is none
 
-    expect site.send(records)[..4].all(stake => stake.fresh_marking == :fill(573))
+    expect stakes_in(site.upload(records))[..4].all(stake => stake.fresh_marking == :fill(573))
   })
 }
 
@@ -1331,11 +1329,11 @@ test "a crew that writes what it's given isn't sent back, though the step is too
   with_server(() => {
     site = designed_site(level(layers: [subgrade, base]))
     center = SentPoint("centerline", 0)
-    exact = site.send([
+    exact = stakes_in(site.upload([
       planting("1", 99_427, :on_grade, point: center).placed_at(20_000, 8_010),
       planting("2", 99_440, :on_grade, point: center).placed_at(40_000, 8_011),
       planting("3", 98_977, :on_grade, layer: "subgrade", point: center).placed_at(60_000, 8_011),
-    ])
+    ]))
 
     // The first two have a tolerance of 10, and the third has its layer's 30.
     shown = site.stakes("round_mm=50")
@@ -1344,7 +1342,8 @@ test "a crew that writes what it's given isn't sent back, though the step is too
       exact[1].with_fresh(:fill(550), -8_011),
       exact[2].with_fresh(:fill(550), -8_000),
     ]
-    expect site.send(shown.map(stake => stake.marked_afresh(1))).map(stake => stake.status)
+    expect stakes_in(site.upload(shown.map(stake => stake.marked_afresh(1))))
+        .map(stake => stake.status)
       == ["good", "good", "good"]
   })
 }
@@ -1359,14 +1358,14 @@ test "a crew whose clock goes back during a shift is warned, and can plant again
     }
 
     for added in [2, 0] {
-      reply = upload(ann.client, site, [pulled, planted])
+      reply = site.upload([pulled, planted], by: ann.client)
       expect reply.int_at("added") == added and reply.json_at("stakes") == "[]"
       expect_warnings(reply, [superseded("2", ann.id, pulled)])
     }
 
-    expect_warnings(upload(ann.client, site, [planted, pulled]), [])
+    expect_warnings(site.upload([planted, pulled], by: ann.client), [])
 
-    again = upload(ann.client, site, [planting("3", marking: :on_grade).made_at("10:05")])
+    again = site.upload([planting("3", marking: :on_grade).made_at("10:05")], by: ann.client)
     expect_warnings(again, [])
     expect verdicts(again) == [("3", "revisit")] and again.int_at("stakes.0.error_mm") == -573
   })
@@ -1379,7 +1378,7 @@ test "a record that loses a tie to an earlier one of its upload is warned of" wi
   )
   with_server(() => {
     (site, ann, _) = site_with_crews(level(layers: [subgrade]))
-    reply = upload(ann.client, site, [first, second])
+    reply = site.upload([first, second], by: ann.client)
     expect verdicts(reply) == [(first.id, "good")]
     expect_warnings(reply, [superseded(second.id, ann.id, first)])
   })
@@ -1390,12 +1389,14 @@ test "a record that's sent twice goes by its first position" with scenarios {
     (site, ann, _) = site_with_crews(level(layers: [subgrade]))
     (first, last) = (planting("a", marking: :on_grade).made_at("08:00"), pull("c").made_at("10:00"))
     second = planting("b", marking: :fill(123), layer: "subgrade").made_at("09:00")
-    reply = upload(ann.client, site, [first, second, last, first])
+    reply = site.upload([first, second, last, first], by: ann.client)
     expect reply.int_at("added") == 3 and reply.int_at("repeated") == 1
     expect reply.json_at("stakes") == "[]"
     expect_warnings(reply, [])
 
-    expect_warnings(upload(ann.client, site, [last, first, last]), [superseded("a", ann.id, last)])
+    expect_warnings(site.upload([last, first, last], by: ann.client), [
+      superseded("a", ann.id, last),
+    ])
   })
 }
 
@@ -1413,14 +1414,14 @@ test "a marking that shares its place with one for another layer is warned of, i
     (site, ann, bob) = site_with_crews(level(layers: [subgrade]))
     (surface, lower) = two_markings()
     for batch in [[surface, lower], [lower, surface]] {
-      reply = upload(ann.client, site, batch)
+      reply = site.upload(batch, by: ann.client)
       expect verdicts(reply) == [("2", "good")]
       expect_warnings(reply, [shared_place("1", ann.id, lower)])
     }
 
     bobs = planting("b").made_at("09:00")
-    expect_warnings(upload(bob.client, site, [bobs]), [])
-    expect_warnings(upload(ann.client, site, [surface, lower]), [
+    expect_warnings(site.upload([bobs], by: bob.client), [])
+    expect_warnings(site.upload([surface, lower], by: ann.client), [
       superseded("1", bob.id, bobs),
       superseded("2", bob.id, bobs),
     ])
@@ -1432,8 +1433,8 @@ test "a planting for another layer in a separate upload just marks the stake afr
   with_server(() => {
     (site, ann, _) = site_with_crews(level(layers: [subgrade]))
     (surface, lower) = two_markings()
-    expect_warnings(upload(ann.client, site, [surface]), [])
-    expect_warnings(upload(ann.client, site, [lower]), [])
+    expect_warnings(site.upload([surface], by: ann.client), [])
+    expect_warnings(site.upload([lower], by: ann.client), [])
     expect verdicts(site.crew.get("{site.path}/stakes")) == [("2", "good")]
   })
 }
@@ -1443,13 +1444,16 @@ test "markings share a place if their points' names differ, whatever their dista
   with_server(() => {
     (site, ann, _) = site_with_crews(level(layers: [subgrade]))
     last = planting("4", point: SentPoint("centerline", 0)).made_at("08:03")
-    reply = upload(ann.client, site, [
-      planting("1").made_at("08:00"),
-      planting("2", marking: :fill(503), point: SentPoint("right_lane_edge", 3_500))
-        .made_at("08:01"),
-      planting("3", point: SentPoint("centerline", 50)).made_at("08:02"),
-      last,
-    ])
+    reply = site.upload(
+      [
+        planting("1").made_at("08:00"),
+        planting("2", marking: :fill(503), point: SentPoint("right_lane_edge", 3_500))
+          .made_at("08:01"),
+        planting("3", point: SentPoint("centerline", 50)).made_at("08:02"),
+        last,
+      ],
+      by: ann.client,
+    )
 
     expect verdicts(reply) == [("4", "good")]
     expect_warnings(reply, [shared_place("1", ann.id, last), shared_place("2", ann.id, last)])
@@ -1462,22 +1466,22 @@ test "a retry with an idempotency key is judged by the revision that's current n
     (site, ann, _) = site_with_crews(level(layers: [subgrade]))
     keyed = ann.client.with_header("idempotency-key", "shift-1")
     first = planting("1").made_at("08:00")
-    expect verdicts(upload(keyed, site, [first])) == [("1", "good")]
+    expect verdicts(site.upload([first], by: keyed)) == [("1", "good")]
 
     expect site.publish(2, level(100_200, layers: [subgrade])).status() == 201
-    again = upload(keyed, site, [first])
+    again = site.upload([first], by: keyed)
     expect again.status() == 200 and again.int_at("revision") == 2
     expect again.int_at("added") == 0 and again.int_at("repeated") == 1
     expect verdicts(again) == [("1", "revisit")] and again.int_at("stakes.0.error_mm") == -200
     expect stakes_in(again)[0].fresh_marking == :fill(773)
 
     many = List.filled_by(3_000, at => planting("new {at}").placed_at(30_000 + at))
-    expect upload(keyed, site, many).int_at("added") == 3_000
-    repeat = upload(keyed, site, many)
+    expect site.upload(many, by: keyed).int_at("added") == 3_000
+    repeat = site.upload(many, by: keyed)
     expect repeat.status() == 200 and repeat.int_at("repeated") == 3_000
 
     expect site.manager.delete("{site.path}/team/{ann.id}").status() == 204
-    expect upload(keyed, site, [first]).status() == 404
+    expect site.upload([first], by: keyed).status() == 404
   })
 }
 
@@ -1487,14 +1491,14 @@ test "an upload neither checks its idempotency key nor uses it up, and other rou
     site = designed_site()
     for at, key in ["", "a b", "é", "k".repeat(5_000)] {
       odd = site.crew.with_header("idempotency-key", key)
-      expect upload(odd, site, [planting("{at}")]).int_at("added") == 1
+      expect site.upload([planting("{at}")], by: odd).int_at("added") == 1
     }
 
     keyed = site.crew.with_header("idempotency-key", "shift-1")
-    expect upload(keyed, site, [planting("before")]).int_at("added") == 1
+    expect site.upload([planting("before")], by: keyed).int_at("added") == 1
     road = keyed.post("/roads", `{"name":"B2"}`)
     expect road.status() == 201
-    expect upload(keyed, site, [planting("after")]).int_at("added") == 1
+    expect site.upload([planting("after")], by: keyed).int_at("added") == 1
     expect keyed.post("/roads", `{"name":"B2"}`).body == road.body
     expect keyed.post("/roads", `{"name":"C3"}`).text_at("error") == "key_reused"
   })
@@ -1505,7 +1509,7 @@ test "an old revision that's sent again is refused, and going back takes the nex
   with_server(() => {
     (first, second) = (level(layers: [subgrade]), level(100_200, layers: [subgrade]))
     (site, ann, _) = site_with_crews(first)
-    expect upload(ann.client, site, [planting("1").made_at("08:00")]).status() == 200
+    expect site.upload([planting("1").made_at("08:00")], by: ann.client).status() == 200
     expect site.publish(2, second).status() == 201
 
     stale = site.publish(1, first)
@@ -1575,7 +1579,7 @@ test "the server lists what a plain model does" (steps: List<Step>) with scenari
       }
 
       sent = record.placed_at(spot * 25_000).made_at("08:{visit.minute.zero_pad(2)}")
-      expect upload(site.crew, site, [sent]).status() == 200
+      expect site.upload([sent]).status() == 200
 
       is_stale = known.get(spot) is some(kept)
         and (kept.minute > visit.minute
@@ -1871,7 +1875,7 @@ fn Book.send(edit self, site: Site, person: Person, batch: [Entered]) {
 
   new = once_each.filter(entry => not @entered.has(entry))
   @entered.extend(new)
-  reply = upload(person.client, site, batch.map(entry => entry.sent()))
+  reply = site.upload(batch.map(entry => entry.sent()), by: person.client)
   expect reply.int_at("added") == new.size and reply.int_at("repeated") == batch.size - new.size
   expect_warnings(reply, once_each.filter_map(entry => @warning_of(entry, batch)))
   @expect_survey(reply, 1, (spot, lateral) => {
@@ -1887,7 +1891,7 @@ fn Book.lacks_layer(self, entry: Entered) -> Bool {
 // If the batch is refused for its layers, the crew sends it again without those that are unknown.
 fn Book.send_new(edit self, site: Site, person: Person, take batch: List<Entered>) {
   if batch.find_where(entry => @lacks_layer(entry)) is some(at) {
-    reply = upload(person.client, site, batch.map(entry => entry.sent()))
+    reply = site.upload(batch.map(entry => entry.sent()), by: person.client)
     expect reply.status() == 400 and reply.text_at("error") == "unknown_layer"
     expect reply.text_at("field") == "records[{at}].action.planted.layer"
   }
@@ -1928,7 +1932,7 @@ fn expect_model_agrees(first: Plan, events: [Event], key: Str? = none) {
 
     // Another road has a later record at one of the same places.
     other = designed_site(name: "b2")
-    expect upload(other.crew, other, [planting("r1").placed_at(0).made_at("08:30")]).status() == 200
+    expect other.upload([planting("r1").placed_at(0).made_at("08:30")]).status() == 200
 
     var book = Book { plans: [first] }
     for at, event in events {
@@ -2087,7 +2091,7 @@ test "someone who isn't on the team can't read or change a road" with scenarios 
     }
 
     expect stranger.put("{site.path}/designs/2", level(0).body()).status() == 404
-    expect upload(stranger, site, [planting("r1")]).status() == 404
+    expect site.upload([planting("r1")], by: stranger).status() == 404
   })
 }
 
@@ -2104,7 +2108,7 @@ test "a stranger or a former member can't tell what happens on a road" with scen
     outsiders = [stranger, former.client, anonymous()]
     _ = worlds.secretly(owner: site.manager, outsiders: outsiders, () => match secret {
       :revision => site.publish(2, level(100_500))
-      :upload => upload(site.crew, site, [planting("r1")])
+      :upload => site.upload([planting("r1")])
       :teammate => site.manager.put("{site.path}/team/{newcomer}", `{"role":"crew"}`)
     })
 
@@ -2121,10 +2125,10 @@ test "a former member isn't shown the road by repeating an upload or a revision"
     site = designed_site()
     bo = hire(site.manager, site.path, "bo", "manager")
     keyed = bo.client.with_header("idempotency-key", "first write")
-    expect upload(keyed, site, [planting("r1")]).int_at("stakes.size") == 1
+    expect site.upload([planting("r1")], by: keyed).int_at("stakes.size") == 1
     expect keyed.put("{site.path}/designs/2", level(0).body()).status() == 201
     expect site.manager.delete("{site.path}/team/{bo.id}").status() == 204
-    again = upload(keyed, site, [planting("r1")])
+    again = site.upload([planting("r1")], by: keyed)
     expect again.status() == 404 and not again.contains("99427")
     expect keyed.put("{site.path}/designs/2", level(0).body()).text_at("error") == "already_done"
   })
@@ -2134,7 +2138,7 @@ test "a cursor from one road shows nothing of it on another" with scenarios {
   with_server(() => {
     sites = [designed_site(name: "a1"), designed_site(name: "b2")]
     for site in sites {
-      expect upload(site.crew, site, [
+      expect site.upload([
         planting("{site.path} 1").placed_at(0),
         planting("{site.path} 2").placed_at(1),
       ]).status() == 200
@@ -2154,7 +2158,7 @@ fn set_up_customer(name: Str) -> Customer {
   site = new_site(name)
   length_mm = 1_234_567_890 + name.bytes.sum(byte => Int(byte))
   expect site.publish(1, level(end_mm: length_mm)).status() == 201
-  expect upload(site.crew, site, [planting("{name} stake").placed_at(0)]).status() == 200
+  expect site.upload([planting("{name} stake").placed_at(0)]).status() == 200
   own_layer = SentLayer { ..subgrade, name: "{name} layer" }
   expect site.publish(2, level(100_500, layers: [own_layer, base])).status() == 201
   on_layer = planting(
@@ -2163,7 +2167,7 @@ fn set_up_customer(name: Str) -> Customer {
     layer: own_layer.name,
     point: SentPoint("centerline", 0),
   )
-  expect upload(site.crew, site, [on_layer.placed_at(20_000, 8_000)]).status() == 200
+  expect site.upload([on_layer.placed_at(20_000, 8_000)]).status() == 200
 
   Site { path, manager, designer, crew } = site
   spare = hire(manager, path, "{name}-spare", "manager")

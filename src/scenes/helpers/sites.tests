@@ -1,9 +1,10 @@
-// Sets up a road and its team.
+// Sets up a road and its team, and calls its routes.
 import json
 import server/scenarios { Reply, TestClient }
 import ./drawings { SentDesign, level }
 import ./people { Person, new_person }
 import ./replies { ShownStake, stakes_in }
+import ./sent_records { SentRecord, upload_body }
 
 // A road's path, and a client for each role on its team.
 pub data Site { path: Text, manager: TestClient, designer: TestClient, crew: TestClient }
@@ -35,6 +36,11 @@ pub fn designed_site(design: SentDesign = level(), name: Str = "a1") -> Site {
 
 pub fn Site.publish(self, revision: Int, design: SentDesign) -> Reply {
   @designer.put("{@path}/designs/{revision}", design.body())
+}
+
+// The site's crew sends the records, unless `by` is someone else.
+pub fn Site.upload(self, records: [SentRecord], by: TestClient? = none) -> Reply {
+  (by else @crew).post("{@path}/records", upload_body(records))
 }
 
 pub fn Site.stakes(self, query: Str = "") -> List<ShownStake> {
