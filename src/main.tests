@@ -8,247 +8,17 @@ import server/two_worlds
 import ./scenes/helpers/drawings {
   Percent, SentDesign, SentLayer, SentPvi, SentSection, SentSide, base, level, pvi, subgrade,
 }
-import ./scenes/helpers/people {
-  Person, change_password, credentials, join, log_in, new_person, session_of,
-}
-import ./scenes/helpers/sent_records { Marking, SentPoint, SentRecord, planting, pull, upload_body }
+import ./scenes/helpers/people { Person, change_password, new_person }
 import ./scenes/helpers/replies {
   ShownPoint, ShownStake, ShownStretch, expect_bad_field, stakes_in, verdicts,
 }
+import ./scenes/helpers/sent_records { Marking, SentPoint, SentRecord, planting, pull, upload_body }
 import ./scenes/helpers/sites { Site, designed_site, hire, new_site }
 
-fn with_server(scenario: fn()) { scenarios.run(main, scenario) }
+pub fn with_server(scene: fn()) { scenarios.run(main, scene) }
 
-const code = "north-bypass-2027"
-
-fn is_wrong_code(reply: Reply) -> Bool {
-  reply.status() == 403 and reply.text_at("error") == "wrong_join_code"
-}
-
-test "a join code keeps strangers from signing up, and members need none" with scenarios {
-  with_server(() => {
-    joined = join("mia", join_code: "anything")
-    expect joined.status() == 200
-
-    start(["JOIN_CODE={code}"])
-    expect session_of(joined).get("/roads").status() == 200
-    expect log_in("mia").status() == 200
-
-    expect is_wrong_code(join("zed"))
-    expect is_wrong_code(join("zed", join_code: "north-bypass-202"))
-    expect is_wrong_code(join("zed", join_code: "North-bypass-2027"))
-    expect log_in("zed").status() == 401
-    expect is_wrong_code(join("mia"))
-
-    taken = join("mia", join_code: code)
-    expect taken.status() == 409 and taken.text_at("error") == "taken"
-    zed = join("zed", join_code: code)
-    expect zed.status() == 200 and session_of(zed).get("/roads").status() == 200
-  })
-}
-
-test "a join code of under 16 bytes stops the server before it makes any data" with scenarios {
-  short = each("", "123456789012345")
-  long_enough = each("1234567890123456", "éééééééé")
-  scenarios.run(main, autostart: false, () => {
-    ended = scenarios.run_command("JOIN_CODE={short}")
-    expect ended.exit_code == 2 and ended.stderr.contains("JOIN_CODE: must be at least 16 bytes")
-    expect not ended.stderr.contains("12345")
-    expect scenarios.main_host().edit_disk(disk => disk.files.is_empty())
-
-    start(["JOIN_CODE={long_enough}"])
-    expect join("zed", join_code: long_enough).status() == 200
-  })
-}
-
-type CodePosition = Int where 0 <= it <= 17
-
-// What's sent is the code with any part of it replaced, so it's often a near miss.
-test "just the join code's exact text makes an account" (
-  from: CodePosition,
-  to: CodePosition,
-  inserted: Text,
-) with scenarios {
-  set_time_limit(120s)
-  scenarios.run(main, settings: ["JOIN_CODE={code}"], () => {
-    sent = code[..from] + inserted + code[to..]
-    reply = join("zed", join_code: sent)
-    expect if sent == code { reply.status() == 200 } else { is_wrong_code(reply) }
-    expect log_in("zed").status() == if sent == code { 200 } else { 401 }
-  })
-}
-
-test "a join code that isn't plain text is wrong, or is ignored if none is set" with scenarios {
-  odd = [`null`, `2027`, `true`, `{}`, `["CODE"]`, `"CODE\u0000"`, `" CODE"`, `"CODE\n"`, `""`]
-  is_set = each(false, true)
-  with_server(() => {
-    if is_set { start(["JOIN_CODE={code}"]) }
-    for at, value in odd {
-      body = credentials("zed{at}").trim_suffix("}")
-        + `,"join_code":`
-        + value.replace("CODE", code)
-        + "}"
-      reply = anonymous().post("/join", body)
-      expect if is_set { is_wrong_code(reply) } else { reply.status() == 200 }
-    }
-  })
-}
-
-test "the join code is in no reply, log or file" with scenarios {
-  scenarios.run(main, autostart: false, () => {
-    since = scenarios.checkpoint()
-    start(["JOIN_CODE={code}"])
-    replies = [
-      join("zed", join_code: code),
-      anonymous().post("/join", "name=amy&password=amy+password&join_code={code}", :form),
-      join("zed", join_code: code),
-      join("", join_code: code),
-      anonymous().post("/join", `{"join_code":` + code + "}"),
-      join("eve", join_code: "{code}!"),
-      anonymous().post("/join?join_code={code}", credentials("eve")),
-    ]
-
-    expect replies.map(reply => reply.status()) == [200, 200, 409, 400, 400, 403, 403]
-    expect not replies.any(reply => reply.contains(code))
-    expect since.places_reached(code).is_empty() and scenarios.count_writes_containing(code) == 0
-  })
-}
-
-test "changing a password shuts out the old one and every earlier token" with scenarios {
-  with_server(() => {
-    (leaked, fresh) = ("a long password", "another long password")
-    joined = join("mia", leaked)
-    earlier = [session_of(joined), session_of(log_in("mia", leaked))]
-    path = "/roads/" + earlier[0].post("/roads", `{"name":"A1"}`).text_at("id")
-    ann = hire(earlier[0], path, "ann", "crew")
-    start(["JOIN_CODE={code}"])
-
-    expect change_password(anonymous(), leaked, fresh).status() == 401
-    wrong = change_password(earlier[0], "not the password", fresh)
-    expect wrong.status() == 403 and wrong.text_at("error") == "bad_password"
-    expect change_password(earlier[0], leaked, "short").status() == 400
-    expect earlier.all(client => client.get("{path}/team").status() == 200)
-
-    changed = change_password(earlier[0], leaked, fresh)
-    mia = session_of(changed)
-    expect changed.body.replace(changed.text_at("token"), joined.text_at("token")) == joined.body
-    for _ in 0..2 {
-      expect earlier.all(client => client.get("{path}/team").status() == 401)
-      expect mia.get("/roads").text_at("roads.0.role") == "manager"
-      expect mia.get("{path}/team").text_at("team.0.member") == changed.text_at("id")
-      expect log_in("mia", leaked).status() == 401 and log_in("mia", fresh).status() == 200
-      expect ann.client.get("{path}/team").status() == 200
-
-      power_loss()
-      start([])
-    }
-  })
-}
-
-test "a new password is refused just if sign-up refuses it, and a refusal changes nothing"
-    with scenarios {
-  name = "Élodie-Strauß"
-  (password, is_refused) = each(
-    ("", true),
-    ("k7#qz-w", true),
-    ("k7#qz-w2", false),
-    ("password", true),
-    ("k7#q".repeat(1_024), false),
-    ("k7#q".repeat(1_024) + "z", true),
-    ("Élodie-Strauß", true),
-    ("e\u{301}LODIE-strauß", true),
-    (" Élodie-Strauß\u{a0}", true),
-    ("ÉLODİE-STRAUSS", true),
-    ("Élodıe-Strauß", true),
-    ("Elodie-Strauß", false),
-    ("Élodie-Strauß\u{0}", false),
-  )
-  with_server(() => {
-    client = session_of(join(name))
-    expect change_password(client, "{name} password", password).status()
-      == if is_refused { 400 } else { 200 }
-
-    (old_status, new_status) = if is_refused { (200, 401) } else { (401, 200) }
-    expect client.get("/roads").status() == old_status
-    expect log_in(name, "{name} password").status() == old_status
-    expect log_in(name, password).status() == new_status
-
-    // A sign-up gets as far as finding that the name is taken only if its password will do.
-    expect join(name, password).status() == if is_refused { 400 } else { 409 }
-  })
-}
-
-test "changing a password to itself still ends the earlier tokens" with scenarios {
-  with_server(() => {
-    earlier = new_person("mia").client
-    mia = session_of(change_password(earlier, "mia password", "mia password"))
-    expect earlier.get("/roads").status() == 401 and mia.get("/roads").status() == 200
-  })
-}
-
-test "changing a password takes both of them" with scenarios {
-  with_server(() => {
-    mia = new_person("mia").client
-    for body in [`{"new_password":"a long password"}`, `{"old_password":"mia password"}`, `{}`] {
-      expect mia.post("/password", body).status() == 400
-    }
-
-    expect mia.get("/roads").status() == 200 and log_in("mia", "mia password").status() == 200
-  })
-}
-
-test "a stolen token can't be used to guess the password quickly" with scenarios {
-  with_server(() => {
-    thief = new_person("mia").client
-    statuses =
-      List.filled_by(12, at => change_password(thief, "guess {at}", "thief's own").status())
-    expect statuses == List.filled(10, 403) + [429, 429]
-
-    // A right guess is turned away too, until the next one is due.
-    expect change_password(thief, "mia password", "thief's own").status() == 429
-    scenarios.wait(30s)
-    expect change_password(thief, "one more guess", "thief's own").status() == 403
-    expect change_password(thief, "and another", "thief's own").status() == 429
-    expect log_in("mia", "mia password").status() == 200
-  })
-}
-
-test "nobody who uses the old password while it's being changed keeps a way in" with scenarios {
-  with_server(() => {
-    clients = [new_person("mia").client, session_of(log_in("mia", "mia password"))]
-    replies = simulate(only: [], () => tasks.map_index(3, i => match i {
-      2 => log_in("mia", "mia password")
-      else => change_password(clients[i], "mia password", "chosen by {i}")
-    }))
-
-    winner = if replies[0].status() == 200 { 0 } else { 1 }
-    expect replies[1 - winner].status() is 401 | 403
-    expect session_of(replies[winner]).get("/roads").status() == 200
-    expect replies[2].status() == 401 or session_of(replies[2]).get("/roads").status() == 401
-    expect clients.all(client => client.get("/roads").status() == 401)
-    expect log_in("mia", "chosen by {winner}").status() == 200
-    expect log_in("mia", "chosen by {1 - winner}").status() == 401
-    expect log_in("mia", "mia password").status() == 401
-  })
-}
-
-test "whatever fails, a password and its tokens end together, and stay ended once acknowledged"
-    with scenarios {
-  with_server(() => {
-    mia = new_person("mia").client
-    reply = simulate(() => change_password(mia, "mia password", "a long password"))
-
-    power_loss()
-    start([])
-    statuses = [
-      mia.get("/roads"),
-      log_in("mia", "mia password"),
-      log_in("mia", "a long password"),
-    ].map(each_reply => each_reply.status())
-    expect statuses == [401, 401, 200]
-      or (statuses == [200, 200, 401] and reply.end is not :status(200))
-  })
-}
+// The scene starts the server itself, so that it can choose the settings.
+pub fn with_stopped_server(scene: fn()) { scenarios.run(main, autostart: false, scene) }
 
 test "whoever starts a road is its manager" with scenarios {
   with_server(() => {
