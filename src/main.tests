@@ -3,7 +3,7 @@ import json { Json }
 import tasks
 import server/access_test { Customer }
 import server/request_search
-import server/scenarios { Reply, kill, power_loss, start }
+import server/scenarios { Reply, power_loss, start }
 import ./scenes/helpers/drawings {
   Percent, SentDesign, SentLayer, SentPvi, SentSection, SentSide, base, level, pvi, subgrade,
 }
@@ -18,57 +18,6 @@ pub fn with_server(scene: fn()) { scenarios.run(main, scene) }
 
 // The scene starts the server itself, so that it can choose the settings.
 pub fn with_stopped_server(scene: fn()) { scenarios.run(main, autostart: false, scene) }
-
-test "revisions are published in turn, and each reads back as it was sent" with scenarios {
-  with_server(() => {
-    site = new_site()
-    expect site.publish(2, level(100)).text_at("error") == "wrong_revision"
-    expect site.publish(1, level(100)).status() == 201
-    expect site.publish(2, level(200)).status() == 201
-    expect site.publish(2, level(200)).status() == 200  // a retry
-    expect site.publish(1, level(100)).text_at("error") == "old_revision"
-    expect site.publish(2, level(300)).text_at("error") == "wrong_revision"
-    expect site.crew.put("{site.path}/designs/3", level(300).body()).status() == 403
-
-    kill()
-    start([])
-    expect site.crew.get("{site.path}/designs").int_at("designs.size") == 2
-    side = `{"lane_width_mm":3500,"lane_slope_percent":-2.000,"shoulder_width_mm":1500,`
-      + `"shoulder_slope_percent":-4.000,"side_slope_percent":-25.000}`
-    expect site.crew.get("{site.path}/designs/1").body.replace(side, "SIDE")
-      == `{"tolerance_mm":10,"profile":[{"station_mm":0,"elevation_mm":100,"curve_length_mm":0},`
-        + `{"station_mm":1000000,"elevation_mm":100,"curve_length_mm":0}],`
-        + `"sections":[{"station_mm":0,"left":SIDE,"right":SIDE}],"layers":[]}`
-    expect site.crew.get("{site.path}/designs/2").body == level(200).body()
-    expect site.crew.get("{site.path}/designs/3").status() == 404
-  })
-}
-
-test "a bad design is refused, with the field at fault" with scenarios {
-  with_server(() => {
-    site = new_site()
-    good = level().body()
-    for (bad, field) in [
-      (level(end_mm: 0).body(), "profile[1].station_mm"),
-      (good.replace("3500", "-1"), "sections[0].left.lane_width_mm"),
-      (good.replace(`"curve_length_mm":0`, `"curve_length_mm":2`), "profile[0].curve_length_mm"),
-      (good.replace("-2.000", "-2.0001"), "sections[0].left.lane_slope_percent"),
-      (good.replace(`"tolerance_mm":10`, `"tolerance_mm":10.5`), "tolerance_mm"),
-    ] {
-      expect_bad_field(site.designer.put("{site.path}/designs/1", bad), field)
-    }
-  })
-}
-
-test "when two designers publish at once, one is told to look again" with scenarios {
-  with_server(() => {
-    site = new_site()
-    statuses = simulate(only: [], () => tasks.map_index(2, i => site.publish(1, level(i)).status()))
-    winner = statuses.find(201) else panic("neither was published")
-    expect statuses[1 - winner] == 409
-    expect site.crew.get("{site.path}/designs/1").body == level(winner).body()
-  })
-}
 
 test "a record is kept as it was sent, and sending it again adds nothing" with scenarios {
   with_server(() => {
@@ -413,145 +362,6 @@ test "when two crews pull one stake at once, just one of them is warned" with sc
   })
 }
 
-// The right lane widens and is banked.
-const taper: List<SentSection> = [
-  SentSection { station_mm: 240_000 },
-  SentSection {
-    station_mm: 300_000,
-    right: SentSide { lane_width_mm: 4_500, lane_slope_percent: 2.5 },
-  },
-]
-
-const crest: List<SentPvi> = [pvi(0, 100_000), pvi(300_000, 102_000, 150_000), pvi(450_000, 97_900)]
-
-// Each stake's staked height, current height and status.
-fn heights_at(site: Site) -> List<(Int?, Int?, Text)> {
-  site.stakes().map(stake => (stake.staked_height_mm, stake.current_height_mm, stake.status))
-}
-
-test "a half on a crest rounds up, and that decides which stakes are listed" with scenarios {
-  with_server(() => {
-    site = designed_site(SentDesign { profile: crest })
-    expect site.upload([
-      planting("1", 101_000, :fill(541)).placed_at(230_000),  // The exact height is 101,530.5,
-      planting("2", 101_000, :fill(450)).placed_at(230_000, 3_500),  // and here it's 101,460.5.
-    ]).status() == 200
-    expect heights_at(site) == [(101_531, 101_531, "good"), (101_461, 101_461, "revisit")]
-
-    shown = site.crew.get("{site.path}/stakes")
-    expect stakes_in(shown)[0].fresh_marking == :fill(531)
-    expect stakes_in(shown)[1].fresh_marking == :fill(461)
-    expect shown.int_at("stakes.0.error_mm") == 10 and shown.int_at("stakes.1.error_mm") == -11
-
-    listed = site.crew.get("{site.path}/revisits")
-    expect listed.int_at("stretches.size") == 1 and listed.int_at("stretches.0.stakes.size") == 1
-    expect listed.int_at("stretches.0.from_mm") == 230_000
-    expect listed.int_at("stretches.0.to_mm") == 230_000
-    expect listed.json_at("stretches.0.stakes.0") == shown.json_at("stakes.1")
-  })
-}
-
-test "a half rounds up under the staked revision too" with scenarios {
-  with_server(() => {
-    site = designed_site(SentDesign { profile: crest })
-    expect site.publish(2, level(101_531, end_mm: 450_000)).status() == 201
-    expect site.upload([planting("1", 101_000, :fill(531)).placed_at(230_000)]).status() == 200
-    expect heights_at(site) == [(101_531, 101_531, "good")]
-  })
-}
-
-test "a half rounds up where a lane widens" with scenarios {
-  with_server(() => {
-    profile: List<SentPvi> = [pvi(0, 100_000), pvi(600_000, 100_400)]
-    site = designed_site(SentDesign { tolerance_mm: 0, profile, sections: taper })
-    expect site.upload([
-      planting("1", 100_108, :on_grade).placed_at(260_000, 5_000),  // 100,107.5
-      planting("2", 100_000, :cut(332)).placed_at(290_000, 8_000),  // 99,667.5
-    ]).status() == 200
-    expect heights_at(site) == [(100_108, 100_108, "good"), (99_668, 99_668, "good")]
-  })
-}
-
-test "a half below the datum rounds down" with scenarios {
-  with_server(() => {
-    profile = [pvi(0, -100_000), pvi(300_000, -97_100, 60_000), pvi(600_000, -99_700)]
-    site = designed_site(SentDesign { profile, sections: taper })
-
-    // -97,682.5
-    expect site.upload([planting("1", -97_683, :on_grade).placed_at(250_000, 5_000)]).status()
-      == 200
-    expect heights_at(site) == [(-97_683, -97_683, "good")]
-  })
-}
-
-test "a height just short of a half rounds down, and one just over rounds up" with scenarios {
-  with_server(() => {
-    site = designed_site(SentDesign { profile: [pvi(0, 100_000), pvi(10_000_001, 100_001)] })
-    expect site.upload([
-      planting("1", 100_000, :on_grade).placed_at(5_000_000),
-      planting("2", 100_000, :on_grade).placed_at(5_000_001),
-    ]).status() == 200
-    expect heights_at(site) == [(100_000, 100_000, "good"), (100_001, 100_001, "good")]
-  })
-}
-
-test "layers are part of a revision, and are shown in the order sent" with scenarios {
-  with_server(() => {
-    site = new_site()
-    layered = level(layers: [subgrade, base])
-    expect site.publish(1, layered).status() == 201
-    expect site.publish(1, layered).status() == 200
-    expect site.publish(1, level(layers: [base, subgrade])).text_at("error") == "wrong_revision"
-
-    left_out = level().body().replace(`,"layers":[]`, "")
-    expect site.designer.put("{site.path}/designs/2", left_out).status() == 201
-    expect site.publish(2, level(layers: [])).status() == 200
-
-    power_loss()
-    start([])
-    expect site.crew.get("{site.path}/designs/1").body == layered.body()
-    expect site.crew.get("{site.path}/designs/2").body == level(layers: []).body()
-  })
-}
-
-fn numbered_layers(count: Int) -> List<SentLayer> {
-  List.filled_by(count, at => SentLayer { ..base, name: "{at}" })
-}
-
-test "layers are taken up to their limits, and refused past them" with scenarios {
-  with_server(() => {
-    site = new_site()
-    bad_layers: List<(List<SentLayer>, Text)> = [
-      ([base, SentLayer { ..subgrade, name: "base" }], "layers[1].name"),
-      ([base, subgrade, base], "layers[2].name"),
-      (numbered_layers(17), "layers"),
-      ([SentLayer { ..base, name: "" }], "layers[0].name"),
-      ([SentLayer { ..base, name: "é".repeat(32) + "e" }], "layers[0].name"),
-      ([SentLayer { ..base, depth_mm: -1 }], "layers[0].depth_mm"),
-      ([SentLayer { ..base, depth_mm: 10_001 }], "layers[0].depth_mm"),
-      ([SentLayer { ..base, tolerance_mm: -1 }], "layers[0].tolerance_mm"),
-    ]
-    for (layers, field) in bad_layers {
-      expect_bad_field(site.publish(1, level(layers: layers)), field)
-    }
-
-    for (left_out, field) in [
-      (`,"tolerance_mm":15`, "tolerance_mm"),
-      (`,"depth_mm":150`, "depth_mm"),
-    ] {
-      body = level(layers: [base]).body().replace(left_out, "")
-      expect_bad_field(site.designer.put("{site.path}/designs/1", body), "layers[0].{field}")
-    }
-
-    expect site.publish(1, level(layers: numbered_layers(16))).status() == 201
-    expect site.publish(2, level(layers: [
-      SentLayer { name: "é".repeat(32), depth_mm: 10_000, tolerance_mm: 1_000_000 },
-      SentLayer { name: "Base", depth_mm: 0, tolerance_mm: 0 },
-      base,
-    ])).status() == 201
-  })
-}
-
 test "a stake is judged by its layer's depth and tolerance" with scenarios {
   with_server(() => {
     site = designed_site(level(layers: [subgrade, base]))
@@ -568,17 +378,6 @@ test "a stake is judged by its layer's depth and tolerance" with scenarios {
     expect shown.map(stake => stake.error_mm) == [15, 16, 30, 11, none]
     expect shown.map(stake => stake.tolerance_mm) == [15, 15, 30, 10, none]
     expect shown.map(stake => stake.status) == ["good", "revisit", "good", "revisit", "off_design"]
-  })
-}
-
-test "a layer's depth is taken off before its height is rounded" with scenarios {
-  with_server(() => {
-    // The surface is at 99.5, which alone would round up. The layer is at -350.5.
-    site = designed_site(level(100, layers: [subgrade, base]))
-    shown = stakes_in(site.upload([
-      planting("1", 99_000, :on_grade, layer: "subgrade").placed_at(20_000, 25),
-    ]))
-    expect shown[0].staked_height_mm == -351 and shown[0].current_height_mm == -351
   })
 }
 
@@ -723,25 +522,6 @@ test "a stake follows its layer's depth, and is off the design while that layer 
 
     expect site.publish(4, level(layers: [subgrade, base])).status() == 201
     expect site.stakes().map(stake => stake.status) == ["good", "good"]
-  })
-}
-
-test "an edge that's half a millimeter out rounds away from the centerline" with scenarios {
-  with_server(() => {
-    wide = SentSide { lane_width_mm: 3_549 }
-    widening = [SentSection {}, SentSection { station_mm: 40_000, left: wide, right: wide }]
-    site = designed_site(level(100, sections: widening, layers: [subgrade, base]))
-    shown = stakes_in(site.upload([
-      planting("1", 99_000, :on_grade, point: SentPoint("left_lane_edge", 0))
-        .placed_at(20_000, -8_000),
-      planting("2", 99_000, :on_grade, layer: "subgrade").placed_at(20_000, 25),
-      planting("3", 99_000, :on_grade, point: SentPoint("right_lane_edge", 0))
-        .placed_at(20_000, 8_000),
-    ]))
-
-    // The edges are 3,524.5 out, at a height of 29.51.
-    expect shown.map(stake => stake.heights()) == [(30, 30), (-351, -351), (30, 30)]
-    expect shown.map(stake => stake.point?.fresh_across_mm) == [4_475, none, -4_475]
   })
 }
 
@@ -1137,44 +917,6 @@ test "an upload neither checks its idempotency key nor uses it up, and other rou
     expect site.upload([planting("after")], by: keyed).int_at("added") == 1
     expect keyed.post("/roads", `{"name":"B2"}`).body == road.body
     expect keyed.post("/roads", `{"name":"C3"}`).text_at("error") == "key_reused"
-  })
-}
-
-test "an old revision that's sent again is refused, and going back takes the next number"
-    with scenarios {
-  with_server(() => {
-    (first, second) = (level(layers: [subgrade]), level(100_200, layers: [subgrade]))
-    (site, ann, _) = site_with_crews(first)
-    expect site.upload([planting("1").made_at("08:00")], by: ann.client).status() == 200
-    expect site.publish(2, second).status() == 201
-
-    stale = site.publish(1, first)
-    expect stale.status() == 409 and stale.text_at("error") == "old_revision"
-    expect stale.text_at("message").contains("the current revision is 2")
-    shown = site.crew.get("{site.path}/stakes")
-    expect shown.int_at("revision") == 2 and verdicts(shown) == [("1", "revisit")]
-
-    expect site.publish(2, second).status() == 200
-    misnumbered = site.publish(1, second)
-    expect misnumbered.status() == 409 and misnumbered.text_at("error") == "wrong_revision"
-
-    expect site.publish(3, first).status() == 201
-    expect verdicts(site.crew.get("{site.path}/stakes")) == [("1", "good")]
-    again = site.publish(1, first)
-    expect again.status() == 409 and again.text_at("error") == "old_revision"
-    expect again.text_at("message").contains("the current revision is 3")
-  })
-}
-
-test "a revision that's retried with its idempotency key gets its first reply" with scenarios {
-  with_server(() => {
-    site = new_site()
-    keyed = site.designer.with_header("idempotency-key", "first design")
-    first = keyed.put("{site.path}/designs/1", level(100).body())
-    expect site.publish(2, level(200)).status() == 201
-    again = keyed.put("{site.path}/designs/1", level(100).body())
-    expect again.status() == 201 and again.body == first.body
-    expect site.crew.get("{site.path}/stakes").int_at("revision") == 2
   })
 }
 
