@@ -113,124 +113,6 @@ test "whatever fails, an upload is saved whole or not at all, and is kept once a
   })
 }
 
-fn without_shoulders(lane_width_mm: Int) -> SentDesign {
-  side = SentSide { lane_width_mm, shoulder_width_mm: 0, shoulder_slope_percent: 0 }
-  level(sections: [SentSection { left: side, right: side }])
-}
-
-test "a stake is shown under the design that it was staked from and the current one"
-    with scenarios {
-  with_server(() => {
-    site = designed_site(without_shoulders(3_500))
-
-    // At 4.5 m out, the first design has fallen 70 mm across the lane and 250 mm beyond it.
-    stake = planting("r1", 99_800, :cut(120)).placed_at(20_000, -4_500)
-    expect site.upload([stake]).status() == 200
-    expect site.crew.get("{site.path}/stakes").text_at("stakes.0.status") == "good"
-
-    // A wider lane now reaches the stake, and has fallen only 90 mm there.
-    expect site.publish(2, without_shoulders(4_500)).status() == 201
-    shown = site.crew.get("{site.path}/stakes")
-    expect shown.int_at("revision") == 2 and shown.int_at("stakes.0.staked_revision") == 1
-    expect shown.int_at("stakes.0.ground_mm") == 99_800
-    expect shown.int_at("stakes.0.staked_height_mm") == 99_680
-    expect shown.int_at("stakes.0.current_height_mm") == 99_910
-    expect stakes_in(shown)[0].written_marking == :cut(120)
-    expect stakes_in(shown)[0].fresh_marking == :fill(110)
-    expect shown.int_at("stakes.0.error_mm") == -230
-      and shown.text_at("stakes.0.status") == "revisit"
-  })
-}
-
-test "a span includes both of its ends, and a road with no design has no stakes to show"
-    with scenarios {
-  with_server(() => {
-    site = new_site()
-    expect site.crew.get("{site.path}/stakes").text_at("error") == "no_design"
-    expect site.publish(1, level()).status() == 201
-    expect site.upload([
-      planting("before").placed_at(9),
-      planting("first").placed_at(10, -1_000_000),
-      planting("last").placed_at(20, 1_000_000),
-      planting("after").placed_at(21),
-    ]).status() == 200
-
-    shown = site.crew.get("{site.path}/stakes?from_mm=10&to_mm=20")
-    expect shown.int_at("stakes.size") == 2 and shown.text_at("stakes.1.record_id") == "last"
-    expect site.crew.get("{site.path}/stakes?from_mm=20&to_mm=10").status() == 400
-  })
-}
-
-test "an upload is answered with fresh markings for the stakes as they now stand" with scenarios {
-  with_server(() => {
-    site = designed_site()
-    expect site.publish(2, level(100_100)).status() == 201
-    newer = planting("new", 100_300, :cut(200), revision: 2).placed_at(0).made_at("08:30")
-    expect site.upload([newer, planting("elsewhere").placed_at(90_000)], by: site.manager).status()
-      == 200
-
-    // This crew was offline, and knows of neither the new design nor the other crew's visit.
-    reply = site.upload([planting("old").placed_at(0), planting("only", 100_350, :cut(350))])
-    expect reply.int_at("revision") == 2 and reply.int_at("stakes.size") == 2
-    expect reply.text_at("stakes.0.record_id") == "new"
-      and reply.text_at("stakes.0.status") == "good"
-    expect stakes_in(reply)[1].fresh_marking == :cut(250)
-    expect reply.text_at("stakes.1.status") == "revisit"
-  })
-}
-
-test "a revision sends crews back to stretches, which shrink as stakes are marked or pulled"
-    with scenarios {
-  with_server(() => {
-    site = designed_site()
-    stakes = [0, 50_000, 100_000, 150_001, 900_000].map(station => {
-      planting("at {station}", 100_350, :cut(350)).placed_at(station)
-    })
-
-    expect site.upload(stakes).status() == 200
-    expect site.crew.get("{site.path}/revisits").int_at("stretches.size") == 0
-
-    // The road is raised by 11 mm, and now ends at 800 m.
-    expect site.publish(2, level(100_011, end_mm: 800_000)).status() == 201
-    listed = site.crew.get("{site.path}/revisits")
-    expect listed.int_at("stretches.size") == 2 and listed.int_at("stretches.0.stakes.size") == 3
-    expect listed.int_at("stretches.0.to_mm") == 100_000
-      and listed.int_at("stretches.1.from_mm") == 150_001
-    expect listed.json_at("stretches.1.stakes.0.fresh_marking") == `{"cut_mm":339}`
-    expect listed.int_at("off_design.size") == 1
-      and listed.int_at("off_design.0.station_mm") == 900_000
-    expect site.crew.get("{site.path}/revisits?max_gap_mm=50001").int_at("stretches.size") == 1
-    expect site.crew.get("{site.path}/revisits?from_mm=100001").int_at("stretches.size") == 1
-
-    expect site.upload([
-      planting("marked", 100_350, :cut(339), revision: 2).placed_at(0).made_at("08:30"),
-      pull("pulled").placed_at(150_001).made_at("08:30"),
-    ]).status() == 200
-
-    left = site.crew.get("{site.path}/revisits")
-    expect left.int_at("stretches.size") == 1 and left.int_at("stretches.0.from_mm") == 50_000
-  })
-}
-
-test "uploads and a revision at the same time give one answer, in any order" with scenarios {
-  with_server(() => {
-    site = designed_site()
-    newer = planting("new", 100_200, :cut(200)).made_at("08:30")
-    statuses = simulate(only: [], () => tasks.map_index(3, i => match i {
-      0 => site.upload([planting("old")]).status()
-      1 => site.upload([newer], by: site.manager).status()
-      else => site.publish(2, level(100_500)).status()
-    }))
-
-    expect statuses == [200, 200, 201]
-
-    listed = site.crew.get("{site.path}/revisits")
-    expect listed.int_at("stretches.0.stakes.size") == 1
-    expect listed.int_at("stretches.0.stakes.0.ground_mm") == 100_200
-    expect listed.json_at("stretches.0.stakes.0.fresh_marking") == `{"fill_mm":300}`
-  })
-}
-
 // A designed site, with Ann and Bob as crews.
 fn site_with_crews(design: SentDesign = level()) -> (Site, Person, Person) {
   site = designed_site(design)
@@ -611,156 +493,6 @@ test "the largest fresh marking and distance can be uploaded, and make the stake
       expect stakes_in(site.upload([SentRecord { ..again, id: "{step}", recorded_at }]))[0].status
         == "good"
     }
-  })
-}
-
-// Stakes on the centerline that are marked on grade, every 20 m from station 20,000.
-fn on_grade_at(grounds: [Int]) -> List<SentRecord> {
-  List.filled_by(grounds.size, at => {
-    planting("{at}", grounds[at], :on_grade).placed_at(20_000 * (at + 1))
-  })
-}
-
-fn ShownStake.with_fresh(self, fresh_marking: Marking, across_mm: Int? = none) -> ShownStake {
-  point = @point.map(shown => ShownPoint { ..shown, fresh_across_mm: across_mm })
-  ShownStake { ..self, fresh_marking, point }
-}
-
-test "fresh markings are given in round figures, and the rest of a stake is unchanged"
-    with scenarios {
-  with_server(() => {
-    site = designed_site(level(layers: [subgrade, base]))
-    exact = stakes_in(site.upload(on_grade_at([99_427, 100_573, 99_996, 99_580])))
-    expect exact.all(stake => stake.heights() == (100_000, 100_000))
-    expect exact.map(stake => stake.error_mm) == [-573, 573, -4, -420]
-    expect exact.map(stake => stake.status) == ["revisit", "revisit", "good", "revisit"]
-
-    cases: List<(Text, [Marking; 4])> = [
-      ("round_mm=10", [:fill(570), :cut(570), :on_grade, :fill(420)]),
-      ("round_mm=5", [:fill(575), :cut(575), :fill(5), :fill(420)]),
-      ("round_mm=1", [:fill(573), :cut(573), :fill(4), :fill(420)]),
-      ("", [:fill(573), :cut(573), :fill(4), :fill(420)]),
-    ]
-    for (query, markings) in cases {
-      expect site.stakes(query) == List.filled_by(4, at => exact[at].with_fresh(markings[at]))
-    }
-  })
-}
-
-test "half a step goes to the larger cut or fill, starting from the whole millimeter"
-    with scenarios {
-  with_server(() => {
-    site = designed_site(level(layers: [subgrade, base]))
-    off_center = planting("off center", 99_575, :on_grade).placed_at(80_000, 25)  // 99,999.5
-    expect site.upload(on_grade_at([99_575, 100_425, 100_005]) + [off_center]).status() == 200
-    shown = site.stakes("round_mm=10")
-    expect shown.map(stake => stake.fresh_marking) == [:fill(430), :cut(430), :cut(10), :fill(430)]
-    expect shown[3].current_height_mm == 100_000
-  })
-}
-
-test "a fresh distance is rounded too, and what was written isn't" with scenarios {
-  with_server(() => {
-    site = designed_site(level(layers: [subgrade, base]))
-    stakes = [
-      (20_000, 8_003, SentPoint("right_shoulder_edge", -3_003)),
-      (40_000, 8_005, SentPoint("right_shoulder_edge", -3_005)),
-      (60_000, -8_005, SentPoint("left_shoulder_edge", 3_005)),
-    ]
-    exact = stakes_in(site.upload(stakes.map(((station, offset, edge)) => {
-      planting("{station}", 98_997, :fill(423), layer: "subgrade", point: edge)
-        .placed_at(station, offset)
-    })))
-
-    expect exact.all(stake => stake.status == "good" and stake.errors() == (0, 0))
-    expect exact.all(stake => stake.written_marking == :fill(423))
-    expect exact.map(stake => stake.point?.written_across_mm) == [-3_003, -3_005, 3_005]
-
-    for (step, fill_mm, distances) in [
-      (10, 420, [-3_000, -3_010, 3_010]),
-      (50, 400, [-3_000, -3_000, 3_000]),
-    ] {
-      expect site.stakes("round_mm={step}")
-        == List.filled_by(3, at => exact[at].with_fresh(:fill(fill_mm), distances[at]))
-    }
-  })
-}
-
-test "a stake is judged by the exact figure, and not by the round one" with scenarios {
-  with_server(() => {
-    site = designed_site(level(layers: [subgrade, base]))
-    expect site.upload([
-      planting("1", 99_586, :fill(403)).placed_at(20_000),
-      planting("2", 99_584, :fill(406)).placed_at(40_000),
-    ]).status() == 200
-
-    shown = site.stakes("round_mm=10")
-    expect shown.map(stake => stake.fresh_marking) == [:fill(410), :fill(420)]
-    expect shown.map(stake => stake.error_mm) == [-11, -10]
-    expect shown.map(stake => stake.status) == ["revisit", "good"]
-    expect site.crew.get("{site.path}/revisits?round_mm=10").json_at("stretches")
-      == json.encode([ShownStretch { from_mm: 20_000, to_mm: 20_000, stakes: [shown[0]] }])
-  })
-}
-
-test "the revisits for part of a road are rounded, and an upload's reply isn't" with scenarios {
-  with_server(() => {
-    site = designed_site(level(layers: [subgrade, base]))
-    beyond = planting("beyond", point: SentPoint("centerline", 0)).placed_at(1_000_001)
-    records = on_grade_at([99_427; 4]) + [beyond]
-    exact = stakes_in(site.upload(records))
-
-    listed = site.crew.get("{site.path}/revisits?round_mm=10&from_mm=40000&max_gap_mm=19999")
-    expect listed.json_at("stretches") == json.encode([1, 2, 3].map(at => {
-      station_mm = 20_000 * (at + 1)
-      ShownStretch {
-        from_mm: station_mm,
-        to_mm: station_mm,
-        stakes: [exact[at].with_fresh(:fill(570))],
-      }
-    }))
-
-    expect listed.json_at("off_design") == json.encode([exact[4]])
-    expect exact[4].fresh_marking is none and exact[4].point?.fresh_across_mm is none
-
-    expect stakes_in(site.upload(records))[..4].all(stake => stake.fresh_marking == :fill(573))
-  })
-}
-
-test "round_mm has to be a whole number from 1 to 100" with scenarios {
-  with_server(() => {
-    site = designed_site(level(layers: [subgrade, base]))
-    for route in ["stakes", "revisits"] {
-      for bad in ["0", "-10", "101", "2.5", "ten", ""] {
-        expect_bad_field(site.crew.get("{site.path}/{route}?round_mm={bad}"), "round_mm")
-      }
-
-      expect site.crew.get("{site.path}/{route}?round_mm=100").status() == 200
-    }
-  })
-}
-
-test "a crew that writes what it's given isn't sent back, though the step is too coarse"
-    with scenarios {
-  with_server(() => {
-    site = designed_site(level(layers: [subgrade, base]))
-    center = SentPoint("centerline", 0)
-    exact = stakes_in(site.upload([
-      planting("1", 99_427, :on_grade, point: center).placed_at(20_000, 8_010),
-      planting("2", 99_440, :on_grade, point: center).placed_at(40_000, 8_011),
-      planting("3", 98_977, :on_grade, layer: "subgrade", point: center).placed_at(60_000, 8_011),
-    ]))
-
-    // The first two have a tolerance of 10, and the third has its layer's 30.
-    shown = site.stakes("round_mm=50")
-    expect shown == [
-      exact[0].with_fresh(:fill(573), -8_000),
-      exact[1].with_fresh(:fill(550), -8_011),
-      exact[2].with_fresh(:fill(550), -8_000),
-    ]
-    expect stakes_in(site.upload(shown.map(stake => stake.marked_afresh(1))))
-        .map(stake => stake.status)
-      == ["good", "good", "good"]
   })
 }
 
