@@ -62,3 +62,23 @@ pub fn stakes_in(reply: Reply) -> List<ShownStake> {
 pub fn verdicts(reply: Reply) -> List<(Text, Text)> {
   stakes_in(reply).map(stake => (stake.record_id, stake.status))
 }
+
+pub data ShownWinner { crew: Text, record_id: Text, recorded_at: Text }
+pub data ShownWarning is Json { record_id: Text, warning: Text, by: ShownWinner? = none }
+
+pub fn superseded(record_id: Str, crew: Str, winner: SentRecord) -> ShownWarning {
+  by = ShownWinner { crew, record_id: winner.id, recorded_at: winner.recorded_at }
+  ShownWarning { record_id, warning: "superseded", by }
+}
+
+pub fn shared_place(record_id: Str, crew: Str, winner: SentRecord) -> ShownWarning {
+  ShownWarning { ..superseded(record_id, crew, winner), warning: "shared_place" }
+}
+
+pub fn nothing_to_pull(record_id: Str) -> ShownWarning {
+  ShownWarning { record_id, warning: "nothing_to_pull" }
+}
+
+pub fn expect_warnings(reply: Reply, warnings: List<ShownWarning>) {
+  expect reply.status() == 200 and reply.json_at("warnings") == json.encode(warnings)
+}
