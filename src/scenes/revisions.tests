@@ -2,7 +2,7 @@
 import tasks
 import server/scenarios { kill, power_loss, start }
 import /src/main { with_server }
-import ./helpers/drawings { SentLayer, base, level, subgrade }
+import ./helpers/drawings { SentDesign, SentLayer, SentSection, base, level, pvi, subgrade }
 import ./helpers/replies { expect_bad_field, verdicts }
 import ./helpers/sent_records { planting }
 import ./helpers/sites { designed_site, new_site }
@@ -93,6 +93,33 @@ test "a bad design is refused, with the field at fault" with scenarios {
     ] {
       expect_bad_field(site.designer.put("{site.path}/designs/1", bad), field)
     }
+  })
+}
+
+// A level road with two curves whose middles are 100 m apart. The first is 100 m long.
+fn with_second_curve(length_mm: Int) -> SentDesign {
+  SentDesign {
+    profile: [
+      pvi(0, 100_000),
+      pvi(100_000, 100_000, curve_length_mm: 100_000),
+      pvi(200_000, 100_000, curve_length_mm: length_mm),
+      pvi(1_000_000, 100_000),
+    ],
+  }
+}
+
+test "a design needs two points, sections in order, and curves that at most touch" with scenarios {
+  with_server(() => {
+    site = designed_site()
+    for (bad, field) in [
+      (SentDesign { profile: [pvi(0, 100_000)] }, "profile"),
+      (level(sections: [SentSection {}, SentSection {}]), "sections[1].station_mm"),
+      (with_second_curve(100_001), "profile[2]"),
+    ] {
+      expect_bad_field(site.publish(2, bad), field)
+    }
+
+    expect site.publish(2, with_second_curve(100_000)).status() == 201
   })
 }
 

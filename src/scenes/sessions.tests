@@ -1,9 +1,22 @@
-// Ending a member's sessions, by changing their password.
+// Ending a member's sessions, by logging out or by changing their password.
 import tasks
 import server/scenarios { anonymous, power_loss, start }
 import /src/main { with_server }
 import ./helpers/people { change_password, join, log_in, new_person, session_of }
-import ./helpers/sites { hire }
+import ./helpers/sites { hire, new_site }
+
+test "logging out ends that session and no other, even after a restart" with scenarios {
+  with_server(() => {
+    team = new_site("mia").path + "/team"
+    (first, second) = (session_of(log_in("mia")), session_of(log_in("mia")))
+    expect first.post("/logout", "").status() == 204
+    expect first.get(team).status() == 401 and second.get(team).status() == 200
+
+    power_loss()
+    start([])
+    expect first.get(team).status() == 401 and second.get(team).status() == 200
+  })
+}
 
 test "changing a password shuts out the old one and every earlier token" with scenarios {
   with_server(() => {

@@ -3,7 +3,7 @@ import tasks
 import server/scenarios
 import /src/main { with_server }
 import ./helpers/drawings { SentDesign, SentSection, SentSide, level }
-import ./helpers/replies { stakes_in }
+import ./helpers/replies { expect_bad_field, stakes_in }
 import ./helpers/sent_records { planting, pull }
 import ./helpers/sites { designed_site, new_site }
 
@@ -33,6 +33,19 @@ test "a stake is shown under the design that it was staked from and the current 
     expect stakes_in(shown)[0].fresh_marking == :fill(110)
     expect shown.int_at("stakes.0.error_mm") == -230
       and shown.text_at("stakes.0.status") == "revisit"
+  })
+}
+
+test "a stake beyond its own revision's end is judged once a later one reaches it" with scenarios {
+  with_server(() => {
+    site = designed_site(level(end_mm: 10_000))
+    beyond = stakes_in(site.upload([planting("1")]))[0]
+    expect beyond.status == "off_design" and beyond.heights() == (none, none)
+
+    expect site.publish(2, level(end_mm: 1_000_000)).status() == 201
+    reached = site.stakes()[0]
+    expect reached.status == "good" and reached.heights() == (none, 100_000)
+    expect reached.error_mm == 0
   })
 }
 
@@ -103,6 +116,13 @@ test "a revision sends crews back to stretches, which shrink as stakes are marke
 
     left = site.crew.get("{site.path}/revisits")
     expect left.int_at("stretches.size") == 1 and left.int_at("stretches.0.from_mm") == 50_000
+  })
+}
+
+test "the largest gap in a stretch can't be negative" with scenarios {
+  with_server(() => {
+    site = designed_site()
+    expect_bad_field(site.crew.get("{site.path}/revisits?max_gap_mm=-1"), "max_gap_mm")
   })
 }
 

@@ -3,7 +3,10 @@ import json
 import tasks
 import server/scenarios { TestClient, anonymous, kill, start }
 import /src/main { with_server }
+import ./helpers/drawings { level }
 import ./helpers/people { Person, new_person }
+import ./helpers/replies { ShownStake, expect_bad_field }
+import ./helpers/sent_records { planting }
 import ./helpers/sites { Site, hire, new_site }
 
 test "whoever starts a road is its manager" with scenarios {
@@ -97,6 +100,13 @@ test "the pages of a member's roads keep to the limit, and have each of theirs o
   })
 }
 
+test "a page of roads has a limit from 1 to 1,000" with scenarios {
+  with_server(() => {
+    mia = new_site("mia").manager
+    for limit in [0, 1_001] { expect_bad_field(mia.get("/roads?limit={limit}"), "limit") }
+  })
+}
+
 test "only a manager changes the team, and not their own role" with scenarios {
   with_server(() => {
     Site { path, manager, designer, crew } = new_site()
@@ -109,6 +119,34 @@ test "only a manager changes the team, and not their own role" with scenarios {
     expect manager.put(own, `{"role":"crew"}`).text_at("error") == "own_role"
     expect manager.delete(own).text_at("error") == "own_role"
     expect manager.put("{path}/team/nobody", `{"role":"crew"}`).status() == 404
+  })
+}
+
+test "a new role applies at once, and a member's work stays theirs once they've left"
+    with scenarios {
+  with_server(() => {
+    site = new_site("mia")
+    Site { path, manager, .. } = site
+    mia_id = manager.get("{path}/team").text_at("team.0.member")
+    ann = hire(manager, path, "ann", "crew")
+    expect manager.put("{path}/designs/1", level().body()).status() == 201
+    expect site.upload([planting("1")], by: ann.client).status() == 200
+
+    expect manager.put("{path}/team/{ann.id}", `{"role":"designer"}`).status() == 204
+    refused = site.upload([planting("1")], by: ann.client)
+    expect refused.status() == 403 and refused.text_at("error") == "not_allowed"
+    expect ann.client.put("{path}/designs/2", level(100_200).body()).status() == 201
+
+    expect manager.delete("{path}/team/{ann.id}").status() == 204
+    listed = manager.get("{path}/designs")
+    for at, member in [mia_id, ann.id] {
+      expect listed.int_at("designs.{at}.revision") == at + 1
+      expect listed.text_at("designs.{at}.published_by") == member
+    }
+
+    stake = json.decode<ShownStake>(manager.get("{path}/revisits").json_at("stretches.0.stakes.0"))
+    expect stake.status == "revisit" and stake.crew == ann.id
+    expect stake.ground_mm == 99_427 and stake.fresh_marking == :fill(773)
   })
 }
 

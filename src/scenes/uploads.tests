@@ -1,10 +1,10 @@
-// Saving a crew's records, refusing them, and sending them again.
+// Saving a crew's records, refusing them, sending them again and listing them.
 import json
 import tasks
 import server/scenarios { Reply, power_loss, start }
 import /src/main { with_server }
 import ./helpers/drawings { level, subgrade }
-import ./helpers/replies { stakes_in, verdicts }
+import ./helpers/replies { expect_bad_field, expect_warnings, stakes_in, verdicts }
 import ./helpers/sent_records { SentRecord, planting, pull }
 import ./helpers/sites { Site, designed_site, hire, new_site }
 import ./models/fuller { Crew, Events, Note, Plan, expect_model_agrees }
@@ -39,6 +39,60 @@ test "a time finer than a millisecond is kept, and still decides which record is
     start([])
     again = site.upload([early, late])
     expect again.int_at("added") == 0 and again.text_at("stakes.0.record_id") == "a"
+  })
+}
+
+test "a time in another zone is the same instant in UTC" with scenarios {
+  with_server(() => {
+    site = designed_site()
+    local = SentRecord { ..planting("1"), recorded_at: "2026-12-01T09:30:00+01:00" }
+    expect site.upload([local]).int_at("added") == 1
+    expect site.crew.get("{site.path}/records").text_at("records.0.record.recorded_at")
+      == "2026-12-01T08:30:00.000Z"
+
+    again = site.upload([SentRecord { ..local, recorded_at: "2026-12-01T08:30:00Z" }])
+    expect again.int_at("added") == 0 and again.int_at("repeated") == 1
+
+    pulled = site.upload([SentRecord { ..pull("2"), recorded_at: "2026-12-01T09:00:00Z" }])
+    expect pulled.json_at("stakes") == "[]"
+    expect_warnings(pulled, [])
+  })
+}
+
+test "a layer or a point that's null is the same as one that's left out" with scenarios {
+  with_server(() => {
+    site = designed_site()
+    with_nulls = `{"records":[{"id":"1","station_mm":20000,"offset_mm":0,`
+      + `"recorded_at":"2026-12-01T08:00:00Z","action":{"planted":{"revision":1,`
+      + `"ground_mm":99427,"marking":{"fill_mm":573},"layer":null,"point":null}}}]}`
+    expect site.crew.post("{site.path}/records", with_nulls).int_at("added") == 1
+    expect site.upload([planting("1")]).int_at("repeated") == 1
+    expect site.crew.get("{site.path}/records").json_at("records.0.record.action.planted")
+      == `{"revision":1,"ground_mm":99427,"marking":{"fill_mm":573}}`
+  })
+}
+
+// A planting at every meter from station 0.
+fn plantings(count: Int) -> List<SentRecord> {
+  List.filled_by(count, at => planting("{at}").placed_at(at * 1_000))
+}
+
+test "records are listed 200 at a time, or up to 1,000 if that's asked for" with scenarios {
+  with_server(() => {
+    site = designed_site()
+    expect site.upload(plantings(201)).int_at("added") == 201
+
+    first = site.crew.get("{site.path}/records")
+    expect first.int_at("records.size") == 200
+    rest = site.crew.get("{site.path}/records?cursor={first.text_at("next")}")
+    expect rest.int_at("records.size") == 1 and rest.json_at("next") == "null"
+    expect rest.int_at("records.0.record.station_mm") == 200_000
+
+    whole = site.crew.get("{site.path}/records?limit=1000")
+    expect whole.int_at("records.size") == 201 and whole.json_at("next") == "null"
+    for limit in [0, 1_001] {
+      expect_bad_field(site.crew.get("{site.path}/records?limit={limit}"), "limit")
+    }
   })
 }
 
@@ -82,6 +136,23 @@ test "one bad record refuses the upload, and is named" with scenarios {
     }
 
     expect site.record_count() == 1
+  })
+}
+
+test "an upload may have from 0 to 5,000 records, whose ids have 1 to 64 bytes" with scenarios {
+  set_time_limit(120s)
+  with_server(() => {
+    site = designed_site()
+    expect_bad_field(site.upload(plantings(5_001)), "records")
+    for id in ["", "a".repeat(65)] {
+      expect_bad_field(site.upload([planting(id)]), "records[0].id")
+    }
+
+    empty = site.upload([])
+    expect empty.int_at("added") == 0 and empty.int_at("repeated") == 0
+    expect empty.json_at("stakes") == "[]"
+    expect_warnings(empty, [])
+    expect site.record_count() == 0
   })
 }
 
