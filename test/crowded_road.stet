@@ -1,8 +1,7 @@
 // Crowds 400,000 records onto 40 places. An upload reads every record at its places, so the last
 // one here, which pulls all of the stakes, is as costly as one can be.
-import exec
 import web
-import ./driver { sign_up, start, verify }
+import ./driver { sign_up, start, stop }
 import ./staking { add_all, level_road, pull, record, upload_size, verify_listed, wrong }
 
 const places = 40
@@ -32,5 +31,5 @@ fn main() {
   set_back = `{"planted":{"revision":1,"ground_mm":99000,"marking":{"fill_mm":1500},`
     + `"layer":"NAME","point":{"name":"right_lane_edge","across_mm":3500}}}`
   crowd_and_pull(api, level_road(api, layers.replace("NAME", name)), set_back.replace("NAME", name))
-  verify(exec.stop(server, :term, 20s) is :exited(0), "the server stops cleanly")
+  stop(server)
 }

@@ -15,6 +15,16 @@ pub fn start() -> exec.Child {
   server
 }
 
+pub fn stop(take server: exec.Child) {
+  verify(exec.stop(server, :term, 20s) is :exited(0), "the server stops cleanly")
+}
+
+// Kills the server, and starts another on the same data.
+pub fn kill_and_restart(take server: exec.Child) -> exec.Child {
+  _ = exec.stop(server, :kill, 0s)
+  start()
+}
+
 pub fn sign_up() -> web.Client { client_from("/join", "a long password") }
 pub fn log_in(password: Str) -> web.Client { client_from("/login", password) }
 

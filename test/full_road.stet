@@ -1,8 +1,7 @@
 // Puts stakes right on roads that have 200,000 records, until they have 400,000.
-import exec
 import json { Json }
 import web
-import ./driver { read, sign_up, start, verify }
+import ./driver { read, sign_up, start, stop, verify }
 import ./staking { Receipt, Stake, Stakes, add_all, pull, record, right, verify_listed, wrong }
 
 data Refusal is Json { error: Text }
@@ -48,5 +47,5 @@ fn main() {
   server = start()
   api = sign_up()
   correct_full_road(api)
-  verify(exec.stop(server, :term, 20s) is :exited(0), "the server stops cleanly")
+  stop(server)
 }

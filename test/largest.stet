@@ -1,10 +1,9 @@
 // Runs the built server at its limits: the largest design, a road that's full of records, and a
 // revision that makes every stake wrong. It kills the server on the way, to show that all was
 // saved.
-import exec
 import json { Json }
 import web
-import ./driver { new_road, read, sign_up, start, verify, write }
+import ./driver { kill_and_restart, stop, new_road, read, sign_up, start, stop, verify, write }
 
 const list_size = 5_000  // points, sections, and records in an upload
 const uploads = 40
@@ -54,7 +53,7 @@ fn fill_road(api: web.Client, road: Str) {
     write(api, "POST", "/roads/{road}/records", records(batch * list_size, list_size), 200)
   }
 
-  // A full road takes a repeat, but nothing new.
+  // At 200,000 records a road takes a repeat, but no new place. full_road.stet tries its old ones.
   write(api, "POST", "/roads/{road}/records", records(0, list_size), 200)
   write(api, "POST", "/roads/{road}/records", records(stake_count, 1), 409)
   verify(read<Revisits>(api, "/roads/{road}/revisits").stretches.is_empty(), "every stake is good")
@@ -88,10 +87,9 @@ fn main() {
 
   fill_road(api, road)
   write(api, "PUT", "/roads/{road}/designs/2", design(100_011, list_size), 201)
-  _ = exec.stop(server, :kill, 0s)
-  server = start()
+  server = kill_and_restart(server)
 
   verify_all_wrong(api, road)
   reach_quotas(api, road)
-  verify(exec.stop(server, :term, 20s) is :exited(0), "the server stops cleanly")
+  stop(server)
 }

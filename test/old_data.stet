@@ -1,9 +1,8 @@
 // Opens data from before there were layers and points. This isn't a scene, since a scene can't
 // check a real password's hash.
-import exec
 import io
 import json { Json }
-import ./driver { log_in, read, start, verify, write }
+import ./driver { kill_and_restart, stop, log_in, read, start, stop, verify, write }
 import ./staking { Receipt, upload }
 
 // The last build without layers wrote this, and the journal's padding was cut off. It has a made-up
@@ -61,8 +60,7 @@ fn main() {
     + `"layer":"subgrade","point":{"name":"right_shoulder_edge","across_mm":-3000}}}`
   verify(upload(api, road, [record(4, set_back)]).added == 1, "a new kind of stake is taken")
 
-  _ = exec.stop(server, :kill, 0s)
-  server = start()
+  server = kill_and_restart(server)
   expected: List<Stake> = [
     Stake { error_mm: 10, tolerance_mm: 10, status: "good" },
     Stake { error_mm: 11, tolerance_mm: 10, status: "revisit" },
@@ -73,11 +71,10 @@ fn main() {
 
   passwords = `{"old_password":"mia password","new_password":"another long password"}`
   write(api, "POST", "/password", passwords, 200)
-  _ = exec.stop(server, :kill, 0s)
-  server = start()
+  server = kill_and_restart(server)
   write(api, "POST", "/roads", `{"name":"B2"}`, 401)
   write(api, "POST", "/login", `{"name":"mia","password":"mia password"}`, 401)
   kept = read<Roads>(log_in("another long password"), "/roads").roads
   verify(kept == [Road { id: road }], "an old member can change their password, and keeps the road")
-  verify(exec.stop(server, :term, 20s) is :exited(0), "the server stops cleanly")
+  stop(server)
 }

@@ -1,10 +1,9 @@
 // Fills a road with 400,000 records and 200,000 stakes that are each set back and marked for a
 // layer. Their ids and their layer's name are all control characters, which take six bytes each in
 // JSON, so the replies are about as long as any can be.
-import exec
 import json { Json }
 import web
-import ./driver { new_road, read, sign_up, start, verify, write }
+import ./driver { new_road, read, sign_up, start, stop, verify, write }
 import ./staking { Receipt, Stake, Stakes, upload, verify_listed }
 
 const stake_count = 200_000
@@ -96,5 +95,5 @@ fn main() {
   write(api, "PUT", "/roads/{road}/designs/2", design(15), 201)
   listed = read<Revisits>(api, "/roads/{road}/revisits")
   verify(listed.off_design.size == stake_count, "every stake has lost its layer")
-  verify(exec.stop(server, :term, 20s) is :exited(0), "the server stops cleanly")
+  stop(server)
 }
