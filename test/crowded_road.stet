@@ -2,12 +2,15 @@
 // one here, which pulls all of the stakes, is as costly as one can be.
 import web
 import ./driver { sign_up, start, stop }
-import ./staking { add_all, level_road, pull, record, upload_size, verify_listed, wrong }
+import ./staking {
+  Action, Design, Layer, Planting, Point, add_all, designed_road, record, upload_size,
+  verify_listed, wrong,
+}
 
 const places = 40
 const plantings = 400_000 - places
 
-fn crowd_and_pull(api: web.Client, road: Str, planted: Str) {
+fn crowd_and_pull(api: web.Client, road: Str, planted: Action) {
   // Each of these uploads has just one place, which keeps it quick.
   add_all(
     api,
@@ -16,20 +19,19 @@ fn crowd_and_pull(api: web.Client, road: Str, planted: Str) {
   )
   verify_listed(api, road, standing: places, to_revisit: places)
 
-  add_all(api, road, List.filled_by(places, at => record(plantings + at, at, "10:00", pull)))
+  add_all(api, road, List.filled_by(places, at => record(plantings + at, at, "10:00", :pulled)))
   verify_listed(api, road, standing: 0, to_revisit: 0)
 }
 
 fn main() {
   server = start()
   api = sign_up()
-  crowd_and_pull(api, level_road(api), wrong)
+  crowd_and_pull(api, designed_road(api), wrong)
 
   // A record is at its largest with a point and the longest name for its layer.
   name = "a".repeat(64)
-  layers = `[{"name":"NAME","depth_mm":450,"tolerance_mm":30}]`
-  set_back = `{"planted":{"revision":1,"ground_mm":99000,"marking":{"fill_mm":1500},`
-    + `"layer":"NAME","point":{"name":"right_lane_edge","across_mm":3500}}}`
-  crowd_and_pull(api, level_road(api, layers.replace("NAME", name)), set_back.replace("NAME", name))
+  edge = Point { name: "right_lane_edge", across_mm: 3_500 }
+  set_back = Planting { marking: :fill(1_500), layer: name, point: edge }
+  crowd_and_pull(api, designed_road(api, Design { layers: [Layer { name }] }), :planted(set_back))
   stop(server)
 }
