@@ -29,6 +29,15 @@ pub data Visit { place: Place, recorded_at: Moment, action: Action }
 // A crew chooses its records' ids offline, so an id is only unique within that crew.
 pub data Record { crew: Text, id: Text, visit: Visit }
 
+// Whether no two different records have the same crew and id. The store keeps them under those.
+pub spec fn have_distinct_keys(records: [Record]) -> Bool {
+  every a in records {
+    every b in records {
+      if a.crew == b.crew and a.id == b.id { a == b }
+    }
+  }
+}
+
 // If two records were made at the same instant, a planting wins, so that no stake in the ground
 // goes unchecked. Any other tie is settled by the records' names, which don't depend on the upload.
 pub fn Record.supersedes(self, other: Record) -> Bool {
@@ -143,14 +152,7 @@ pub fn standing_stakes(records: [Record]) -> List<Stake> {
 pub proof fn order_makes_no_difference(records: [Record], reordered: [Record]) {
   require every record in records { reordered.has(record) }
   require every record in reordered { records.has(record) }
-
-  // The store has one record for each crew and id.
-  require every a in records {
-    every b in records {
-      if a.crew == b.crew and a.id == b.id { a == b }
-    }
-  }
-
+  require have_distinct_keys(records)
   claim standing_stakes(records) == standing_stakes(reordered)
 
   if standing_stakes(records) returns first and standing_stakes(reordered) returns second {

@@ -81,14 +81,14 @@ fn receipt_for(state: State, viewer: Viewer, sent: [Record], added: Int) -> Rece
         == warnings.all_due(sent, fetch.records_at(state, viewer, places_of(sent)))
   }
 
-  // No record vanishes without a word.
   claim if succeeds {
-    every at, record in sent {
-      sent[..at].has(record)
-        or result.warnings.any(warning => warning.record_id == record.id)
-        or any own in sent {
-          viewer.is_latest_saved(state, own) and warnings.stands_for(own, record, sent[..at])
-        }
+    every at in 0..sent.size {
+      warnings.is_accounted_for(
+        sent,
+        at,
+        result.warnings,
+        own => viewer.is_latest_saved(state, own),
+      )
     }
   }
 

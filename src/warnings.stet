@@ -10,15 +10,6 @@ pub data Winner { crew: Text, record_id: Text, recorded_at: Moment }
 
 pub data Warning is Json { record_id: Text, warning: Reason, by: Winner? = none }
 
-// The store has one record for each crew and id.
-pub spec fn have_own_names(records: [Record]) -> Bool {
-  every a in records {
-    every b in records {
-      if a.crew == b.crew and a.id == b.id { a == b }
-    }
-  }
-}
-
 spec fn counting_at(place: Place, records: [Record]) -> Record? {
   records.first_where(record => record.visit.place == place and merge.is_latest(record, records))
 }
@@ -59,10 +50,24 @@ pub spec fn all_due(sent: [Record], saved: [Record]) -> [Warning] {
   first_of_each(sent).filter_map(record => warning_due(record, sent, saved))
 }
 
+// The promise that no record vanishes without a word, for the one that's sent at position `at`. It
+// was sent before, or it's warned of, or a record of this upload stands for it and `counts`.
+pub spec fn is_accounted_for(
+  sent: [Record],
+  at: Int,
+  warnings: [Warning],
+  counts: fn(Record) -> Bool,
+) -> Bool {
+  (earlier, record) = (sent[..at], sent[at])
+  earlier.has(record)
+    or warnings.any(warning => warning.record_id == record.id)
+    or any own in sent { counts(own) and stands_for(own, record, earlier) }
+}
+
 // Whether a crew would expect `own` to count for `record`, which it sent after `earlier`. It's that
 // record, or one that they sent later for the same place. If both are plantings, it's marked for
 // the same layer and point, so checking it leaves no other marking unchecked.
-pub spec fn stands_for(own: Record, record: Record, earlier: [Record]) -> Bool {
+spec fn stands_for(own: Record, record: Record, earlier: [Record]) -> Bool {
   own.visit.place == record.visit.place
     and not earlier.has(own)
     and if own.visit.action is :planted(kept) and record.visit.action is :planted(lost) {
@@ -73,14 +78,10 @@ pub spec fn stands_for(own: Record, record: Record, earlier: [Record]) -> Bool {
 // `saved` has to have every record at the places of `sent`.
 pub fn for_upload(sent: [Record], saved: [Record]) -> List<Warning> {
   proved require every record in sent { saved.has(record) }
-  proved require have_own_names(saved)
+  proved require merge.have_distinct_keys(saved)
   claim result == all_due(sent, saved)
-  claim every at, record in sent {
-    sent[..at].has(record)
-      or result.any(warning => warning.record_id == record.id)
-      or any own in sent {
-        merge.is_latest(own, saved) and stands_for(own, record, sent[..at])
-      }
+  claim every at in 0..sent.size {
+    is_accounted_for(sent, at, result, own => merge.is_latest(own, saved))
   }
 
   latest = latest_by_place(saved)
@@ -93,12 +94,8 @@ pub fn for_upload(sent: [Record], saved: [Record]) -> List<Warning> {
     invariant warnings
       == first_of_each(sent[..at]).filter_map(done => warning_due(done, sent, saved))
 
-    invariant every i, done in sent[..at] {
-      sent[..i].has(done)
-        or warnings.any(warning => warning.record_id == done.id)
-        or (latest.get(done.visit.place) is some(own)
-          and sent.has(own)
-          and stands_for(own, done, sent[..i]))
+    invariant every done in 0..at {
+      is_accounted_for(sent, done, warnings, own => merge.is_latest(own, saved))
     }
 
     if judged.has(record) { continue }
@@ -163,7 +160,7 @@ fn mark_different_things(a: Record, b: Record) -> Bool {
 }
 
 proof fn counts_if_unbeaten(found: Record?, place: Place, records: [Record]) {
-  require have_own_names(records)
+  require merge.have_distinct_keys(records)
   require if found is some(kept) { kept.visit.place == place and records.has(kept) }
   require every record in records {
     if record.visit.place == place { found is some(kept) and not record.supersedes(kept) }
