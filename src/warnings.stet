@@ -10,6 +10,124 @@ pub data Winner { crew: Text, record_id: Text, recorded_at: Moment }
 
 pub data Warning is Json { record_id: Text, warning: Reason, by: Winner? = none }
 
+// Returns the warnings in the order sent. `saved` has to have every record at the places of `sent`.
+pub fn for_upload(sent: [Record], saved: [Record]) -> List<Warning> {
+  proved require every record in sent { saved.has(record) }
+  proved require merge.have_distinct_keys(saved)
+  claim result == all_due(sent, saved)
+  claim every at in 0..sent.size {
+    is_accounted_for(sent, at, result, own => merge.is_latest(own, saved))
+  }
+
+  ranking = Ranking.of(saved)
+  positions = first_positions(sent)
+  var warnings = List<Warning>()
+  for at, record in sent {
+    invariant warnings
+      == first_of_each(sent[..at]).filter_map(done => warning_due(done, sent, saved))
+    invariant every done in 0..at {
+      is_accounted_for(sent, done, warnings, own => merge.is_latest(own, saved))
+    }
+
+    if positions.get(record) != at { continue }  // It was judged where it first came.
+    if judge(record, ranking, positions) is some(warning) { warnings.push(warning) }
+  }
+
+  warnings
+}
+
+// `positions` has each record of the upload, and where it first comes.
+fn judge(record: Record, ranking: Ranking, positions: Map<Record, Int>) -> Warning? {
+  place = record.visit.place
+  winner = ranking.winners.get(place) else panic("the upload has been saved")
+  if winner == record {
+    is_idle_pull = record.visit.action is :pulled and not ranking.has_planting_under_pull(place)
+    return if is_idle_pull {
+      Warning { record_id: record.id, warning: :nothing_to_pull }
+    } else {
+      none
+    }
+  }
+
+  // The order of these matters. Only a winner from this upload can share the place, and then that's
+  // what the crew is told, whichever of the two came first.
+  winner_at = positions.get(winner) else return lost_to(winner, record, :superseded)
+  if mark_different_things(record, winner) { return lost_to(winner, record, :shared_place) }
+
+  // Losing to a record further on is just what a crew expects.
+  is_out_of_order = positions.get(record) is some(at) and winner_at < at
+  if is_out_of_order { lost_to(winner, record, :superseded) } else { none }
+}
+
+fn lost_to(winner: Record, record: Record, reason: Reason) -> Warning {
+  by = Winner { crew: winner.crew, record_id: winner.id, recorded_at: winner.visit.recorded_at }
+  Warning { record_id: record.id, warning: reason, by }
+}
+
+// Whether both are plantings, and name different layers or points.
+fn mark_different_things(a: Record, b: Record) -> Bool {
+  a.visit.action is :planted(first)
+    and b.visit.action is :planted(second)
+    and (first.layer != second.layer or first.point?.name != second.point?.name)
+}
+
+fn first_positions(sent: [Record]) -> Map<Record, Int> {
+  claim every record: Record { result.get(record) == sent.find(record) }
+
+  var positions = Map<Record, Int>()
+  for at, record in sent {
+    invariant every other: Record { positions.get(other) == sent[..at].find(other) }
+
+    _ = positions.get_or_insert(record, at)
+  }
+
+  positions
+}
+
+// The record that counts at each place. Where that's a pull, `runners_up` has the one that would
+// count without it, which shows whether there was a stake to pull.
+data Ranking { winners: Map<Place, Record>, runners_up: Map<Place, Record> }
+
+fn Ranking.of(saved: [Record]) -> Ranking {
+  proved require merge.have_distinct_keys(saved)
+  claim every record in saved { result.is_right_for(record, saved) }
+
+  // Taking the winning pulls away and merging again finds all of the runners-up in one pass. A
+  // search for each pull would be far slower, since its place may have 400,000 records. No other
+  // place needs a runner-up, so its records are left out, and aren't copied.
+  winners = latest_by_place(saved)
+  under_pulls = saved.filter(record => is_under_pull(record, winners))
+  runners_up = latest_by_place(under_pulls)
+
+  prove every record in saved { Ranking { winners, runners_up }.is_right_for(record, saved) } by {
+    place = record.visit.place
+    counts_if_unbeaten(winners.get(place), place, saved)
+    if winners.get(place) == record and record.visit.action is :pulled {
+      prove every other in saved {
+        if other.visit.place == place { under_pulls.has(other) == (other != record) }
+      }
+
+      counts_if_unbeaten(runners_up.get(place), place, saved.filter(other => other != record))
+    }
+  }
+
+  Ranking { winners, runners_up }
+}
+
+// Whether another record counts at this one's place, and is a pull.
+fn is_under_pull(record: Record, winners: Map<Place, Record>) -> Bool {
+  winners.get(record.visit.place) is some(winner)
+    and winner.visit.action is :pulled
+    and winner != record
+}
+
+fn Ranking.has_planting_under_pull(self, place: Place) -> Bool {
+  @runners_up.get(place)?.visit.action is some(:planted(_))
+}
+
+// The rest of this file is for the claims, and never runs. It works the warnings out apart from the
+// code above, so that one slip can't change both.
+
 spec fn counting_at(place: Place, records: [Record]) -> Record? {
   records.first_where(record => record.visit.place == place and merge.is_latest(record, records))
 }
@@ -75,90 +193,19 @@ spec fn stands_for(own: Record, record: Record, earlier: [Record]) -> Bool {
     }
 }
 
-// `saved` has to have every record at the places of `sent`.
-pub fn for_upload(sent: [Record], saved: [Record]) -> List<Warning> {
-  proved require every record in sent { saved.has(record) }
-  proved require merge.have_distinct_keys(saved)
-  claim result == all_due(sent, saved)
-  claim every at in 0..sent.size {
-    is_accounted_for(sent, at, result, own => merge.is_latest(own, saved))
-  }
-
-  latest = latest_by_place(saved)
-  under_pulls = saved.filter(record => is_under_pull(record, latest))
-  runners_up = latest_by_place(under_pulls)
-  upload = Set.of(sent)
-  var warnings = List<Warning>(), judged = Set<Record>()
-  for at, record in sent {
-    invariant every other: Record { judged.has(other) == sent[..at].has(other) }
-    invariant warnings
-      == first_of_each(sent[..at]).filter_map(done => warning_due(done, sent, saved))
-
-    invariant every done in 0..at {
-      is_accounted_for(sent, done, warnings, own => merge.is_latest(own, saved))
+// Whether the ranking has the winner at this record's place, and its runner-up if it's a winning
+// pull.
+spec fn Ranking.is_right_for(self, record: Record, saved: [Record]) -> Bool {
+  place = record.visit.place
+  @winners.get(place) is some(winner)
+    and counting_at(place, saved) == winner
+    and merge.is_latest(winner, saved)
+    and if winner == record and record.visit.action is :pulled {
+      counting_at(place, saved.filter(other => other != record)) == @runners_up.get(place)
     }
-
-    if judged.has(record) { continue }
-    place = record.visit.place
-    winner = latest.get(place) else panic("the upload has been saved")
-    prove counting_at(place, saved) == winner
-    prove if winner == record and record.visit.action is :pulled {
-      counting_at(place, saved.filter(other => other != record)) == runners_up.get(place)
-    } by {
-      prove every other in saved {
-        if other.visit.place == place { under_pulls.has(other) == (other != record) }
-      }
-
-      counts_if_unbeaten(runners_up.get(place), place, saved.filter(other => other != record))
-    }
-
-    if judge(record, upload, judged, winner, runners_up.get(place)) is some(warning) {
-      warnings.push(warning)
-    }
-
-    judged.add(record)
-  }
-
-  warnings
 }
 
-// Whether another record counts at this one's place, and is a pull.
-fn is_under_pull(record: Record, latest: Map<Place, Record>) -> Bool {
-  latest.get(record.visit.place) is some(winner)
-    and winner.visit.action is :pulled
-    and winner != record
-}
-
-// `earlier` is the part of the upload that comes before `record`. If `winner` is a pull,
-// `runner_up` is the record that would count without it.
-fn judge(
-  record: Record,
-  upload: Set<Record>,
-  earlier: Set<Record>,
-  winner: Record,
-  runner_up: Record?,
-) -> Warning? {
-  if not upload.has(winner) { return lost_to(winner, record, :superseded) }
-  if mark_different_things(record, winner) { return lost_to(winner, record, :shared_place) }
-  if earlier.has(winner) { return lost_to(winner, record, :superseded) }
-
-  if record != winner or record.visit.action is not :pulled { return none }
-  if runner_up?.visit.action is some(:planted(_)) { return none }
-  Warning { record_id: record.id, warning: :nothing_to_pull }
-}
-
-fn lost_to(winner: Record, record: Record, reason: Reason) -> Warning {
-  by = Winner { crew: winner.crew, record_id: winner.id, recorded_at: winner.visit.recorded_at }
-  Warning { record_id: record.id, warning: reason, by }
-}
-
-// Whether both are plantings, and name different layers or points.
-fn mark_different_things(a: Record, b: Record) -> Bool {
-  a.visit.action is :planted(first)
-    and b.visit.action is :planted(second)
-    and (first.layer != second.layer or first.point?.name != second.point?.name)
-}
-
+// A record that none at its place supersedes is the one that counts there.
 proof fn counts_if_unbeaten(found: Record?, place: Place, records: [Record]) {
   require merge.have_distinct_keys(records)
   require if found is some(kept) { kept.visit.place == place and records.has(kept) }
