@@ -19,6 +19,7 @@ import ./revisions
 import ./roads
 import ./stakes
 import ./state { database }
+import ./uploads
 
 // Only these can look inside a road's rows.
 claim never uses private_rows.read_as except [access.admit, state.State.role, state.State.rules]
@@ -33,6 +34,7 @@ fn add_routes(edit router: http.Router<Text>) {
   accounts.add_routes(edit router)
   roads.add_routes(edit router)
   revisions.add_routes(edit router)
+  uploads.add_routes(edit router)
   records.add_routes(edit router)
   stakes.add_routes(edit router)
   router.health("/healthz", () => true)

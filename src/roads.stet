@@ -6,7 +6,7 @@ import server/private_rows { Private }
 import server/saved_state { Tx }
 import server/verbs { Verbs }
 import ./access
-import ./records { PageSize }
+import ./paging { PageSize }
 import ./state { database, Road, RoadName, Role, State }
 
 const max_roads_founded = 1_000
