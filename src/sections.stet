@@ -1,5 +1,10 @@
 // The road's shape from side to side. Each width and slope changes evenly from one cross section to
 // the next, which is how a lane tapers and a bend is banked.
+//
+// The textbook's formulas come first, and then the code, whose claims say that it agrees with them.
+// A line that begins with `proof` only guides the prover, by a lemma in lemmas/sections.stet.
+part lemmas/sections
+
 import json { Json }
 import ./fraction { Fraction }
 import ./rational { Rational, exactly, ratio, same_when_scaled, tops_add_up }
@@ -103,6 +108,7 @@ spec fn textbook_rise(a: Side, b: Side, along: Rational, distance: Rational) -> 
   walk_out(distance, lane_width, shoulder_width, lane, shoulder, side)
 }
 
+// The rise at `out` from the centerline, crossing each strip at its slope.
 spec fn walk_out(
   out: Rational,
   lane_width: Rational,
@@ -205,15 +211,7 @@ pub fn Sections.rise_mm(
   (start, end) = if scaled < 0 { (from.left, to.left) } else { (from.right, to.right) }
   rise = side_rise_mm(start, end, progress, scaled.abs())
 
-  // A stake's own offset is the same distance, whether or not it's scaled.
-  spec along = ratio(progress.done, progress.whole)
-  prove if point is none {
-    rise.value().equals(textbook_rise(start, end, along, exactly(offset.abs())))
-  } by {
-    prove scaled.abs() == offset.abs() * progress.whole
-    scaling_changes_no_rise(rise.value(), start, end, along, offset.abs(), progress.whole)
-  }
-
+  proof own_offset_needs_no_scaling(rise.value(), start, end, progress, offset, scaled)
   rise
 }
 
@@ -236,6 +234,7 @@ fn side_rise_mm(start: Side, end: Side, progress: Progress, distance: i128) -> F
   shoulder_slope = scaled_slope(start.shoulder_slope_percent, end.shoulder_slope_percent, progress)
   side_slope = scaled_slope(start.side_slope_percent, end.side_slope_percent, progress)
 
+  // How much of the distance lies on each strip.
   lane = min(distance, lane_width)
   shoulder = min(distance - lane, shoulder_width)
   beyond = distance - lane - shoulder
@@ -243,19 +242,11 @@ fn side_rise_mm(start: Side, end: Side, progress: Progress, distance: i128) -> F
   proof product_is_within(lane, lane_slope, 1_000_000 * progress.whole)
   proof product_is_within(shoulder, shoulder_slope, 1_000_000 * progress.whole)
   proof product_is_within(beyond, side_slope, 1_000_000 * progress.whole)
-  spec along = ratio(progress.done, progress.whole)
-  prove blend(start.lane_width_mm, end.lane_width_mm, along) == ratio(lane_width, progress.whole)
-  prove blend(start.shoulder_width_mm, end.shoulder_width_mm, along)
-    == ratio(shoulder_width, progress.whole)
-  prove blend_slopes(start.lane_slope_percent, end.lane_slope_percent, along)
-    == ratio(lane_slope, progress.whole * 100_000)
-  prove blend_slopes(start.shoulder_slope_percent, end.shoulder_slope_percent, along)
-    == ratio(shoulder_slope, progress.whole * 100_000)
-  prove blend_slopes(start.side_slope_percent, end.side_slope_percent, along)
-    == ratio(side_slope, progress.whole * 100_000)
-  proof walk_in_one_sum(
+  proof scaled_values_are_blends(start, end, progress)
+  proof sum_of_strips_is_walk(
     distance, progress.whole, lane_width, shoulder_width, lane_slope, shoulder_slope, side_slope,
   )
+
   Fraction {
     numerator: lane * lane_slope + shoulder * shoulder_slope + beyond * side_slope,
     denominator: i128(progress.whole) * progress.whole * units_in_100_percent,
@@ -268,118 +259,4 @@ fn scaled_slope(start: Slope, end: Slope, progress: Progress) -> i128 {
   claim never panics
 
   progress.scaled_between(start.units, end.units)
-}
-
-proof fn product_is_within(run: Int, slope: Int, steepest: Int) {
-  require run >= 0, slope.abs() <= steepest
-  claim -run * steepest <= run * slope <= run * steepest
-}
-
-// Adding up each strip's run times its slope gives what walking out across them does.
-proof fn walk_in_one_sum(
-  out: Int,
-  whole: Int,
-  lane_width: Int,
-  shoulder_width: Int,
-  s1: Int,
-  s2: Int,
-  s3: Int,
-) {
-  require whole > 0, shoulder_width >= 0
-
-  spec lane = min(out, lane_width)
-  spec shoulder = min(out - lane, shoulder_width)
-  spec sum =
-    ratio(lane * s1 + shoulder * s2 + (out - lane - shoulder) * s3, whole * whole * 100_000)
-  spec unit = whole * 100_000
-  spec walked = walk_out(
-    ratio(out, whole),
-    ratio(lane_width, whole),
-    ratio(shoulder_width, whole),
-    ratio(s1, unit),
-    ratio(s2, unit),
-    ratio(s3, unit),
-  )
-  claim sum.equals(walked)
-
-  prove ratio(out, whole).minus(ratio(lane_width, whole)).is_at_most(ratio(shoulder_width, whole))
-    == (out - lane_width <= shoulder_width)
-  if out <= lane_width {
-    same_when_scaled(sum, walked, 1)
-  } else if out - lane_width <= shoulder_width {
-    same_when_scaled(sum, walked, whole * whole * unit)
-  } else {
-    at_hinge = ratio(lane_width, whole)
-      .times(ratio(s1, unit))
-      .plus(ratio(shoulder_width, whole).times(ratio(s2, unit)))
-    beyond = ratio(out, whole)
-      .minus(ratio(lane_width, whole))
-      .minus(ratio(shoulder_width, whole))
-      .times(ratio(s3, unit))
-    same_when_scaled(ratio(lane * s1 + shoulder * s2, sum.bottom), at_hinge, sum.bottom)
-    tops_add_up(
-      lane * s1 + shoulder * s2,
-      (out - lane - shoulder) * s3,
-      sum.bottom,
-      at_hinge,
-      beyond,
-    )
-  }
-}
-
-proof fn scaling_changes_no_rise(
-  rise: Rational,
-  a: Side,
-  b: Side,
-  along: Rational,
-  out: Int,
-  factor: Int,
-) {
-  require factor > 0, rise.equals(textbook_rise(a, b, along, ratio(out * factor, factor)))
-  claim rise.equals(textbook_rise(a, b, along, exactly(out)))
-
-  scaled_walk(
-    out,
-    factor,
-    blend(a.lane_width_mm, b.lane_width_mm, along),
-    blend(a.shoulder_width_mm, b.shoulder_width_mm, along),
-    blend_slopes(a.lane_slope_percent, b.lane_slope_percent, along),
-    blend_slopes(a.shoulder_slope_percent, b.shoulder_slope_percent, along),
-    blend_slopes(a.side_slope_percent, b.side_slope_percent, along),
-  )
-  rational.equals_unscaled(rise, textbook_rise(a, b, along, exactly(out)), factor)
-}
-
-proof fn scaled_walk(
-  out: Int,
-  factor: Int,
-  w1: Rational,
-  w2: Rational,
-  s1: Rational,
-  s2: Rational,
-  s3: Rational,
-) {
-  require factor > 0
-  claim walk_out(ratio(out * factor, factor), w1, w2, s1, s2, s3)
-    == walk_out(exactly(out), w1, w2, s1, s2, s3).times(ratio(factor, factor))
-
-  (plain, scaled) = (exactly(out), ratio(out * factor, factor))
-  prove scaled.is_at_most(w1) == plain.is_at_most(w1)
-  prove scaled.minus(w1).is_at_most(w2) == plain.minus(w1).is_at_most(w2)
-  if not plain.is_at_most(w1) and not plain.minus(w1).is_at_most(w2) {
-    at_hinge = w1.times(s1).plus(w2.times(s2))
-    scaled_last_strip(at_hinge, plain.minus(w1).minus(w2), scaled.minus(w1).minus(w2), s3, factor)
-  }
-}
-
-proof fn scaled_last_strip(
-  start: Rational,
-  run: Rational,
-  scaled_run: Rational,
-  slope: Rational,
-  factor: Int,
-) {
-  require scaled_run == run.times(ratio(factor, factor))
-  claim start.plus(scaled_run.times(slope))
-    == start.plus(run.times(slope)).times(ratio(factor, factor))
 }
