@@ -155,16 +155,3 @@ fn compare(written: Point, fresh_across_mm: Across?) -> PointFinding {
 fn exceeds(error_mm: Int?, tolerance: Tolerance) -> Bool {
   error_mm is some(error) and error.abs() > tolerance
 }
-
-// A crew that writes the fresh marking and distance isn't sent back to that stake while the design
-// stands.
-pub proof fn fresh_marking_is_good(before: Stake, after: Stake, current: Design) {
-  require after.place == before.place and after.planting.ground_mm == before.planting.ground_mm
-  require after.planting.layer == before.planting.layer
-  require after.planting.point?.name == before.planting.point?.name
-
-  claim if assess(before, none, current).fresh_marking == after.planting.marking
-      and assess(before, none, current).point?.fresh_across_mm == after.planting.point?.across_mm {
-    assess(after, none, current).status == :good
-  }
-}

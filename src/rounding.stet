@@ -87,7 +87,8 @@ fn round_within(exact: Int, step: Step, tolerance: Tolerance) -> Int {
   if (nearest - exact).abs() <= tolerance { nearest } else { exact }
 }
 
-// A crew that writes the round figures isn't sent back to that stake while the design stands.
+// A crew that writes the fresh figures isn't sent back to that stake while the design stands. This
+// covers the exact figures too, since those are the round ones for a step of 1.
 pub proof fn round_figures_are_good(
   before: Stake,
   after: Stake,
