@@ -68,5 +68,8 @@ fn is_own_name(caller: SignedIn<Text>, request: Request) -> Bool {
 // Leaves out what sign-up overlooks when it compares a password with a name.
 fn folded(text: Str) -> Text {
   caseless = unicode.fold_simple(unicode.nfc(unicode.trim(text)))
+
+  // `fold_simple` leaves these three as they are, but sign-up takes the German ß for "ss", and the
+  // Turkish İ and ı for "i". A test in scenes/sessions.tests holds this to sign-up's answers.
   caseless.replace("ß", "ss").replace("İ", "i").replace("ı", "i")
 }

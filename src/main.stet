@@ -25,7 +25,8 @@ import ./uploads
 claim never uses private_rows.read_as except [access.admit, state.State.role, state.State.rules]
 claim never uses state.State.role except [access.admit, state.State.rules]
 
-// No account is made without the join code. package.stet rules out the other ways to make one.
+// No sign-up gets past the join code. package.stet rules out the library's other ways to make an
+// account, except for an invitation. No route sends one, and one that did would need no code.
 claim before members.sign_up_by_name(request, _) inside accounts.join {
   join_code.require_in(request) returned _
 }

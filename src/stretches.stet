@@ -18,6 +18,9 @@ spec fn Stretch.is_continuous(self, max_gap: Int) -> Bool {
 }
 
 pub fn to_revisit(findings: [Finding], max_gap: Gap) -> List<Stretch> {
+  // The findings have to be in order along the road. `proved require` makes the server's callers
+  // prove that, but never runs. `require` also stops a test that gets it wrong, which no proof
+  // covers.
   require every at in 1..findings.size { findings[at - 1].station_mm <= findings[at].station_mm }
   proved require every at in 1..findings.size {
     findings[at - 1].station_mm <= findings[at].station_mm
