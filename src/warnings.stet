@@ -75,11 +75,7 @@ fn first_positions(sent: [Record]) -> Map<Record, Int> {
   claim every record: Record { result.get(record) == sent.find(record) }
 
   var positions = Map<Record, Int>()
-  for at, record in sent {
-    invariant every other: Record { positions.get(other) == sent[..at].find(other) }
-
-    _ = positions.get_or_insert(record, at)
-  }
+  for at, record in sent { _ = positions.get_or_insert(record, at) }
 
   positions
 }
@@ -103,10 +99,6 @@ fn Ranking.of(saved: [Record]) -> Ranking {
     place = record.visit.place
     counts_if_unbeaten(winners.get(place), place, saved)
     if winners.get(place) == record and record.visit.action is :pulled {
-      prove every other in saved {
-        if other.visit.place == place { under_pulls.has(other) == (other != record) }
-      }
-
       counts_if_unbeaten(runners_up.get(place), place, saved.filter(other => other != record))
     }
   }

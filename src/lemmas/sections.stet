@@ -96,7 +96,6 @@ proof fn own_offset_needs_no_scaling(
   }
 
   if scaled_offset == offset * progress.whole {
-    prove scaled_offset.abs() == offset.abs() * progress.whole
     walk_scales_with_distance(
       offset.abs(),
       progress.whole,
