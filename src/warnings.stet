@@ -41,12 +41,8 @@ fn judge(record: Record, ranking: Ranking, positions: Map<Record, Int>) -> Warni
   place = record.visit.place
   winner = ranking.winners.get(place) else panic("the upload has been saved")
   if winner == record {
-    is_idle_pull = record.visit.action is :pulled and not ranking.has_planting_under_pull(place)
-    return if is_idle_pull {
-      Warning { record_id: record.id, warning: :nothing_to_pull }
-    } else {
-      none
-    }
+    if record.visit.action is not :pulled or ranking.has_planting_under_pull(place) { return none }
+    return Warning { record_id: record.id, warning: :nothing_to_pull }
   }
 
   // The order of these matters. Only a winner from this upload can share the place, and then that's
