@@ -1,33 +1,55 @@
 # Highway Stakeout Book
 
-An HTTP service that merges road design revisions with crews' offline staking records, and works out
-which stakes in the ground are now wrong. It gives each stake a fresh marking, and groups those to
-revisit into continuous stretches of road.
+Before a road is built, survey crews plant stakes that tell the builders how far to dig or fill. If the
+designer then changes the road, some of those stakes are wrong, and a crew that's working offline may
+still be planting from the old design.
+
+This HTTP service keeps each revision of a road's design, and each record that its crews upload. From
+those it works out which stakes in the ground are now wrong and what to write on them instead, and
+groups them into stretches of road for a crew to revisit.
+
+## The words that it uses
+
+Every length is a whole number of millimeters.
+
+- A **station** is a distance along the road's centerline.
+- An **offset** is a distance to the right of the centerline, facing the higher stations. It's negative
+  to the left. A station and an offset together are a **place**.
+- A **design** gives the road's intended height at each place. Its **profile** is the height along the
+  centerline, and its **sections** are the road's shape from side to side. Each version of the design
+  is a numbered **revision**.
+- A stake's **marking** is what's written on it. A **cut** says how far to dig down from the ground
+  that the crew measured there, and a **fill** says how far to build up. **On grade** means that the
+  ground is already right. So if the ground is at 102,800 and the design at 102,930, it's fill 130.
+- A **record** says that a crew planted a stake or pulled one out, and when.
+- The **tolerance** is how far a marking may be from the design before its stake has to be revisited.
+  The **fresh marking** is the one that's right for the current revision.
 
 ## Running it
 
     stet build
     tmp/main
 
-It listens on 127.0.0.1:8080 and keeps its data in data/. `HOST`, `PORT` and `DATA` change those, and
-`HOSTS` lists the names that it answers to.
-
-Set `JOIN_CODE` to keep strangers from signing up. `POST /join` then needs exactly that text as the
-`join_code` in its body, or it gets 403 `wrong_join_code`. Logging in, and existing accounts and
-sessions, need no code. If it's set to fewer than 16 bytes, even to none, the server won't start.
-Wrong guesses aren't limited, so choose it at random. Whoever has the code can still fill the server.
-If it isn't set, anyone may sign up.
+The server listens on 127.0.0.1:8080 and keeps its data in data/. The environment variables `HOST`,
+`PORT` and `DATA` change those, and `HOSTS` lists the names that it answers to. Anyone who can reach it
+may sign up, unless you set a [join code](#accounts-and-teams).
 
 ## An example
 
-Sign up, start a road, and publish a design that climbs at 3% to a crest and falls at 2%:
+Leave the server running, and paste these commands into another shell. They need curl 7.82 or later.
+First, Mia signs up and starts a road. That makes her its manager, who may also design and stake it.
 
 ```sh
 field() { sed "s/.*\"$1\":\"\([^\"]*\)\".*/\1/"; }
 TOKEN=$(curl -s 127.0.0.1:8080/join --json '{"name": "mia", "password": "a long password"}' | field token)
 api() { curl -s -w '\n' -H "Authorization: Bearer $TOKEN" "$@"; }
 ROAD=127.0.0.1:8080/roads/$(api 127.0.0.1:8080/roads --json '{"name": "A1 bypass"}' | field id)
+```
 
+She publishes revision 1. It's a road of 600 m that climbs to a crest halfway along, where a curve of
+200 m rounds it off. Each side has a lane that's 3.5 m wide, and then a shoulder.
+
+```sh
 SIDE='{"lane_width_mm": 3500, "lane_slope_percent": -2, "shoulder_width_mm": 1500,
        "shoulder_slope_percent": -4, "side_slope_percent": -25}'
 design() { echo '{"tolerance_mm": 10,
@@ -39,7 +61,8 @@ design() { echo '{"tolerance_mm": 10,
 api -X PUT $ROAD/designs/1 --json "$(design 200000)"
 ```
 
-The designer lengthens the curve, and then a crew uploads two stakes from the old design:
+Revision 2 lengthens the curve to 240 m, which lowers the crest. Then she uploads two stakes that were
+planted from revision 1 at the edge of the right lane, one on the climb and one on the crest.
 
 ```sh
 api -X PUT $ROAD/designs/2 --json "$(design 240000)"
@@ -48,10 +71,16 @@ api $ROAD/records --json '{"records": [
    "action": {"planted": {"revision": 1, "ground_mm": 102800, "marking": {"fill_mm": 130}}}},
   {"id": "2", "station_mm": 300000, "offset_mm": 3500, "recorded_at": "2026-12-01T08:20:00Z",
    "action": {"planted": {"revision": 1, "ground_mm": 108000, "marking": {"cut_mm": 320}}}}]}'
+```
+
+Last, she asks which stakes have to be revisited.
+
+```sh
 api $ROAD/revisits
 ```
 
-Only the stake on the crest is wrong:
+Only the stake on the crest is listed. It says cut 320, which would leave the road 250 too high, so it
+should now say cut 570. The real reply is on one line, and has your own member id as the `crew`.
 
 ```json
 {"revision": 2, "tolerance_mm": 10,
@@ -64,7 +93,109 @@ Only the stake on the crest is wrong:
  "off_design": []}
 ```
 
-This stake is set back from the work, and says "3 m to the shoulder's edge, fill 420 to subgrade":
+That's the main job. The sections below are for looking things up, and the last one says
+[what's proved and what's only tested](#whats-proved-and-whats-tested).
+
+## Routes
+
+| Route | Who may call it | What it does |
+|-|-|-|
+| `POST /join` | anyone | Signs you up with a `name` and a `password`, and returns your member `id` and a `token` |
+| `POST /login` | anyone | Takes the same two fields, and returns a new `token` |
+| `POST /logout` | a member | Ends the session that your token belongs to |
+| `POST /password` | a member | Changes your password |
+| `POST /roads` | a member | Starts a road, with you as its manager |
+| `GET /roads` | a member | Lists your roads, oldest first |
+| `GET /roads/:road/team` | the team | Lists the road's members |
+| `PUT /roads/:road/team/:member` | a manager | Sets a member's `role` to `manager`, `designer` or `crew` |
+| `DELETE /roads/:road/team/:member` | a manager | Takes a member off the team |
+| `PUT /roads/:road/designs/:revision` | a designer | Publishes the next revision |
+| `GET /roads/:road/designs` | the team | Lists the revisions |
+| `GET /roads/:road/designs/:revision` | the team | Shows one revision |
+| `POST /roads/:road/records` | a crew | Uploads records |
+| `GET /roads/:road/records` | the team | Lists every record |
+| `GET /roads/:road/stakes` | the team | Lists the stakes that are standing |
+| `GET /roads/:road/revisits` | the team | Lists the wrong stakes, in stretches |
+| `GET /healthz` | anyone | Says whether the server is ready |
+
+A member sends their token in the header `Authorization: Bearer TOKEN`. A manager may also design and
+stake. A refusal has an `error` code, a `message`, and the `field` at fault if there is one.
+
+Roads and records are listed a page at a time. A page's `limit` may be from 1 to 1,000, and by default
+it's 1,000 roads or 200 records. To get the page after it, pass its `next` as `cursor`.
+
+## Accounts and teams
+
+Set `JOIN_CODE` to keep strangers from signing up. `POST /join` then needs exactly that text as the
+`join_code` in its body, or it gets 403 `wrong_join_code`. Logging in, and existing accounts and
+sessions, need no code. If it's set to fewer than 16 bytes, even to none, the server won't start.
+Wrong guesses aren't limited, so choose it at random.
+
+`POST /password` takes your `old_password` and a `new_password`, and replies as a login does. The old
+password and all of your earlier tokens then stop working. A wrong `old_password` gets 403
+`bad_password`, and guesses are slowed. A `new_password` that sign-up would refuse gets 400. A refusal
+changes nothing, and no join code is needed. A forgotten password can't be reset, so a road's team
+should have two managers.
+
+## Designs
+
+The `profile` is a list of points with straight grades between them. A point's `curve_length_mm` rounds
+it off with a parabola that's centered on it. Curves may touch, but can't overlap.
+
+Each side of a section has a lane, a shoulder and an endless side slope. Slopes are in percent with up
+to three places, and a positive one rises away from the centerline. Widths and slopes change evenly
+from one section to the next, and stay the same before the first and after the last.
+
+A height is worked out exactly and rounded once, to the nearest millimeter, with halves going away from
+zero.
+
+### Revisions
+
+Revisions are numbered from 1, and stakes are always judged by the latest. Publishing the next one gets
+201, and sending the current one again gets 200. Sending an earlier one again changes nothing, and gets
+409 `old_revision`, whose message names the current one. To go back, publish the old design under the
+next number. A different design under a used number, or a number that's out of turn, gets 409
+`wrong_revision`.
+
+A publish that's retried with its `idempotency-key` header gets its first reply, which says what that
+request did, even if its revision is no longer current.
+
+### Layers
+
+A road is built up in layers, such as its subgrade and its base. A design may have up to 16 `layers`.
+Each has a `name` of its own (1 to 64 bytes, compared exactly), a `depth_mm` below the finished surface
+(0 to 10,000) and a `tolerance_mm`. A layer has one depth all the way across, so the book can't describe
+one that has a slope of its own, is thinner under the shoulder or stops at an edge.
+
+## Records
+
+An upload saves all of its records or none. Its reply says how many were `added` and how many
+`repeated`, and has any `warnings` and the `stakes` that now stand at its places. A crew gives each of
+its records its own `id`, of 1 to 64 bytes, so an upload is safe to send again. It needs no
+`idempotency-key`, and one is ignored: each reply goes by the revision that's current then.
+
+A record's `action` is `"pulled"` or `{"planted": …}`, which also serves for marking a stake afresh. A
+planting has the `revision` that the crew worked from, the `ground_mm` that they measured and the
+`marking` that they wrote. A marking is `{"cut_mm": n}`, `{"fill_mm": n}` or `"on_grade"`, and n may be
+up to 40,010,000.
+
+A stake is known by its place, and the record there with the latest `recorded_at` counts, whichever was
+uploaded first. That goes by the crews' own clocks, so a slow clock can make a new record lose to an
+older one. A tie goes to a planting, then to the greater member id and then to the greater record id.
+Ids are compared as text, so "9" beats "10".
+
+### Staking a layer or a point
+
+A marking usually leads to the finished surface, right where the stake stands. A planting may change
+that with either or both of these fields, which are part of its record:
+- `layer` names the layer that its marking leads to. If the planting's own revision has no such layer,
+  the whole upload gets 400 `unknown_layer`.
+- `point` is for a stake that's set back from the work. Its `name` is the point that the marking is
+  for: `centerline`, `left_lane_edge`, `right_lane_edge`, `left_shoulder_edge` or
+  `right_shoulder_edge`. An edge is the strip's outer one, at the stake's station. Its `across_mm` is
+  the distance written on the stake, from it to the point, positive to the right, within ±3,000,000.
+
+To go on with the example, this stake says "3 m to the shoulder's edge, fill 420 to subgrade":
 
 ```sh
 api $ROAD/records --json '{"records": [
@@ -85,69 +216,11 @@ It's judged at that point and layer, so the reply's `stakes` shows it as good:
            "across_error_mm": 0}}
 ```
 
-## Routes
+### Warnings
 
-| Route | Who | What it does |
-|-|-|-|
-| `POST /join`, `POST /login` | anyone | Take `name` and `password`, and return the member's `id` and a `token`. Joining also takes the `join_code`, if one is set |
-| `POST /logout` | a member | Ends the session |
-| `POST /password` | a member | Takes `old_password` and `new_password`, ends all of your sessions, and replies as a login does, with a new `token` |
-| `POST /roads` | a member | Starts a road, with you as its manager |
-| `GET /roads` | a member | Lists your roads, oldest first, `limit` (1,000) at a time. Pass a page's `next` as `cursor` |
-| `GET /roads/:road/team` | the team | Lists its members |
-| `PUT`, `DELETE /roads/:road/team/:member` | a manager | Set a member's `role` to `manager`, `designer` or `crew`, or take them off the team |
-| `PUT /roads/:road/designs/:revision` | a designer | Publishes the next revision, from 1. Sending the current one again gets 200, and anything else 409 |
-| `GET /roads/:road/designs`, `…/designs/:revision` | the team | List the revisions, or show one |
-| `POST /roads/:road/records` | a crew | Saves all of the records or none, and returns `warnings` and the stakes now at their places |
-| `GET /roads/:road/records` | the team | Lists every record, `limit` (200) at a time, with a `cursor` as above |
-| `GET /roads/:road/stakes` | the team | Lists the standing stakes, from `from_mm` to `to_mm` if given. With `round_mm`, their fresh markings are in round figures |
-| `GET /roads/:road/revisits` | the team | Lists the wrong ones in stretches, which end at a gap of over `max_gap_mm` (50,000). It takes `from_mm`, `to_mm` and `round_mm` too |
-| `GET /healthz` | anyone | Says whether the server is ready |
-
-A manager may also design and stake. A refusal has an `error` code, a `message`, and the `field` at
-fault if there is one.
-
-**Passwords.** Once you've changed yours, the old one and all of your earlier tokens stop working. A
-wrong `old_password` gets 403 `bad_password`, and guesses are slowed. A `new_password` that sign-up
-would refuse gets 400. A refusal changes nothing, and no join code is needed. A forgotten password
-can't be reset, so a road should have two managers.
-
-**Designs.** Lengths are whole millimeters. A station is the distance along the centerline, and an
-offset is to its right, or to its left if negative. The `profile` is straight grades between points,
-and a point's `curve_length_mm` rounds it off with a parabola that's centered on it. Curves can't
-overlap. Each side of a section has a lane, a shoulder and an endless side slope, in percent with up
-to three places, and a positive slope rises away from the centerline. Widths and slopes change evenly
-from one section to the next, and stay the same before the first and after the last. A height is
-worked out exactly and rounded once, to the nearest millimeter, with halves going away from zero.
-
-**Revisions.** Stakes are always judged by the latest revision. Sending an earlier one again changes
-nothing, and gets 409 `old_revision`, whose message names the current one. To go back, publish the old
-design under the next number. A different design under a used number gets 409 `wrong_revision`. But
-a retry with the `idempotency-key` that published a revision gets its first reply, even if that
-revision is no longer current.
-
-**Layers.** A design may have up to 16 `layers`, each with a `name` of its own (1 to 64 bytes, compared
-exactly), a `depth_mm` below the finished surface (0 to 10,000) and a `tolerance_mm`. A layer has one
-depth all the way across, so the book can't describe one that has a slope of its own, is thinner under
-the shoulder or stops at an edge.
-
-**Records.** A stake is known by its station and offset, and the record there with the latest
-`recorded_at` counts. Its `action` is `{"planted": …}`, which also serves for marking a stake afresh,
-or `"pulled"`. A marking is `{"cut_mm": n}`, `{"fill_mm": n}` or `"on_grade"`, from the measured
-ground. A crew gives each of its records its own `id`, so an upload is safe to send again. It needs
-no `idempotency-key`, and one is ignored: each reply goes by the revision that's current then.
-
-A planting may also have either or both of these, which are part of its record:
-- `layer` names the layer that its marking leads to, in place of the finished surface. If the
-  planting's own revision has no such layer, the whole upload gets 400 `unknown_layer`.
-- `point` has the `name` of the point that its marking is for: `centerline`, `left_lane_edge`,
-  `right_lane_edge`, `left_shoulder_edge` or `right_shoulder_edge`. An edge is the strip's outer one,
-  at the stake's station. Its `across_mm` is the distance written on the stake, from it to the point,
-  positive to the right, within ±3,000,000.
-
-**Warnings.** A record that has no effect is still saved. In the three cases below, the reply's
-`warnings` names it by its `record_id`. Each record sent, new or repeated, is judged once the whole
-upload is saved, and gets at most one `warning`, in the order sent:
+A record that has no effect is still saved. In the three cases below, the reply's `warnings` names it
+by its `record_id`. Each record sent, new or repeated, is judged once the whole upload is saved, and
+gets at most one `warning`, in the order sent:
 - `superseded`: the record that counts at its place isn't one of this upload's, or comes before it in
   this upload. `by` has that one's `crew`, `record_id` and `recorded_at`. If that visit really came
   after yours, do nothing. If not, check your clock, and send your record again under a new `id`, with
@@ -170,23 +243,34 @@ A place holds one marking, so each marking needs its own offset. The book can on
 are in the same upload. A planting in a separate upload just marks the stake afresh, even for another
 layer or point, and the earlier marking is no longer checked.
 
-**Stakes.** A stake's heights are those of its layer, at its point if it names one. Each goes by its
-own revision's widths and depths, so a point moves when a lane widens. `error_mm` is how far above the
-current design the written marking would leave the road. A point's `fresh_across_mm` is the distance
-to where it is now, and its `across_error_mm` is the written distance less that. The stake's
-`tolerance_mm` is the current revision's for its layer, or the general one if it names none.
+## Stakes and revisits
 
-`status` is `revisit` if either error is more than that tolerance either way, and `good` if neither
+A stake is shown with two heights: `staked_height_mm` under the revision that it was planted from, and
+`current_height_mm` under the current one. Both are for its layer, at its point if it names one. Each
+goes by its own revision's widths and depths, so a point moves when a lane widens.
+
+`error_mm` is how far above the current design the written marking would leave the road. A point's
+`fresh_across_mm` is the distance to where it is now, and its `across_error_mm` is the written distance
+less that. The stake's `tolerance_mm` is the current revision's for its layer, or the general one if it
+names none.
+
+The `status` is `revisit` if either error is more than that tolerance either way, and `good` if neither
 is. It's `off_design` if the stake is beyond the profile's ends, or the current revision lacks its
-layer. Such a stake still shows what was written, but its current height, fresh marking, fresh
-distance, errors and tolerance are null.
+layer, as it does once that layer is renamed. Such a stake still shows what was written, but its
+current height, fresh marking, fresh distance, errors and tolerance are null.
 
-**Round figures.** The stakes and the revisits take a `round_mm`, which is a whole number from 1 to
-100, and is 1 if it's left out. Any other value gets 400. Each `fresh_marking` and `fresh_across_mm`
-then goes from its whole millimeters to the nearest multiple of that, on its own. A half goes away
-from zero, and a marking that comes to 0 is `"on_grade"`. Nothing else in the reply changes, so the
-errors and the status still go by the exact figures. Nothing is saved, and an upload's reply isn't
-rounded.
+The revisits group the wrong stakes into `stretches`, each of which ends at a gap of over `max_gap_mm`.
+That's 50,000 unless you give another. Stakes that are off the design are in no stretch, and are listed
+apart under `off_design`, so a crew should read both. To list the stakes or the revisits for just a part
+of the road, give a `from_mm` or a `to_mm`.
+
+### Round figures
+
+The stakes and the revisits take a `round_mm`, which is a whole number from 1 to 100, and is 1 if it's
+left out. Any other value gets 400. Each `fresh_marking` and `fresh_across_mm` then goes from its whole
+millimeters to the nearest multiple of that, on its own. A half goes away from zero, and a marking that
+comes to 0 is `"on_grade"`. Nothing else in the reply changes, so the errors and the status still go by
+the exact figures. Nothing is saved, and an upload's reply isn't rounded.
 
 A figure stays exact if the nearest multiple is further from it than the stake's tolerance, since a
 crew that wrote that would be sent back. So in the example, `revisits?round_mm=20` gives cut 580, but
@@ -194,27 +278,38 @@ with 50 it's still cut 570, since 550 is 20 out. That can't happen if `round_mm`
 tolerance. A figure also stays exact if the multiple is more than a planting takes, which is a cut or
 a fill of 40,010,000 and a distance of 3,000,000.
 
-**Limits.** A design may have 5,000 points and 5,000 sections, and an upload 5,000 records, in 4 MiB.
-A road may have 1,000 revisions, 400,000 records and 500 members, and a member may start 1,000 roads.
-An upload that would leave a road with over 200,000 records is taken only if each of its new records
-is at a place that had one before the upload. So a full road's stakes can still be pulled or marked
-afresh, and no road has over 200,000 standing. An upload that breaks either limit is refused whole,
-with 409 `too_many_records`, but one with nothing new never is.
+## Limits
 
-Listing all of the stakes of a full road takes up to two seconds, and about 90 MB of JSON. That's
-130 MB if each has a layer and a point, and 260 MB if every id and name needs escapes. Listing a full
-road failed with 256 MB of memory, and worked with 512. An upload reads every record at its places, so
-if those hold all 400,000, it takes over a second, while other writes wait. These limits don't stop
-one account from filling the server's memory, so set a join code, and give it only to people whom you
-trust.
+A design may have 5,000 points and 5,000 sections, and an upload 5,000 records, in 4 MiB. A road may
+have 1,000 revisions, 400,000 records and 500 members, and a member may start 1,000 roads. No revision
+or record can be removed, so one designer or crew can use up a road's room for good.
+
+An upload that would leave a road with over 200,000 records is taken only if each of its new records
+is at a place that had one before the upload, even a pull. So a full road's stakes can still be pulled
+or marked afresh, and no road has over 200,000 standing. An upload that breaks either limit is refused
+whole, with 409 `too_many_records`, but one with nothing new never is.
+
+Listing all of the stakes of a full road takes up to about three seconds. It was measured at 2.1 to
+2.7 s on a road with 1,000 of the largest revisions. The reply is about 90 MB of JSON, or 130 MB if each
+stake has a layer and a point, and 270 MB if every id and name needs escapes. Listing a full road failed
+with 256 MB of memory, and worked with 512.
+
+An upload reads every record at its places, so if those hold all 400,000, it takes over a second, while
+other writes wait. These limits don't stop one account from filling the server's memory, so set a join
+code, and give it only to people whom you trust.
 
 ## What's proved and what's tested
+
+What's proved holds for every input, and `stet prove` checks it. What's only tested holds for the inputs
+that `stet test --scripts` tries. The tests of the routes are in src/scenes/, by subject, and the
+scripts in test/ run the built server at its limits.
 
 The proofs are about the steps that a route calls. That each route gives them the right inputs, and
 sends their answer, is only tested. The proofs also trust the store and the other libraries, and don't
 rule out a request failing from a panic, or for lack of time, memory or disk.
 
-Proved:
+### Proved
+
 - **Heights.** A height is what the textbook's formulas give for the design's grades, curves and cross
   sections, less the layer's depth. For a point, it's taken at the point's exact offset. The height
   and that offset are each rounded once to the nearest millimeter, with halves going away from zero.
@@ -231,8 +326,7 @@ Proved:
 - **Marking afresh.** The fresh figures, round or not, are never too large to upload. A stake that's
   marked with them is good under the same design.
 - **Merging.** The record with the later `recorded_at` at a place wins, even if a crew's clock was
-  wrong. A tie goes to a planting, then to the greater member id and then to the greater record id,
-  compared as text. The order of the records makes no difference.
+  wrong, and a tie is settled as described above. The order of the records makes no difference.
 - **Which stakes are listed.** There is one stake at each place whose latest saved record is a
   planting, and no other. Each has its heights under the revision that it was staked from and the
   current one, and is judged by the current tolerance for its layer. That's proved for a whole road
@@ -272,23 +366,24 @@ Proved:
 - **Your roads.** A page of `GET /roads` has at most 1,000 roads, however many teams others have put
   you on. That the pages have each of your roads once is only tested.
 
-Only tested:
-- The routes and their JSON, against two plain models of the whole server. The fuller one compares
-  every field of the stakes, the revisits, an upload's reply and the list of records.
-- That a bad `round_mm` is refused, that one that's left out is 1, and that an upload's reply isn't
-  rounded.
-- That an `idempotency-key` makes no difference to an upload.
-- Fetching the records between `from_mm` and `to_mm`.
-- That the textbook's formulas were written down rightly, since the same heights also match examples
-  worked by hand and a separate model in fractions.
-- That sign-in finds the right member. That a stranger's or a former member's writes, repeated
-  requests and list of roads show nothing of a road, and nor does a cursor on another road.
-- That a change of password shuts out the old one and every earlier token, despite crashes and
-  callers who act at once, that a refusal changes nothing, and that guesses are slowed.
-- That a refused upload saves nothing, that an acknowledged one survives crashes, power cuts and a
-  full disk, and that callers who act at once get a consistent answer.
-- That a short join code stops the server before it makes any data, and that the code is in no
-  reply, log or file.
-- That data from before there were layers and points still opens, and is judged as it was.
-- The limits on members, roads and layers, the largest design and upload, and that a road with
-  400,000 records, plain or set back, still takes a repeat and lists its stakes and revisits.
+### Only tested
+
+- The routes and their JSON agree with two models of the whole server. The fuller one compares every
+  field of the stakes, the revisits, an upload's reply and the list of records.
+- The textbook's formulas were written down rightly, since the same heights also match examples worked
+  by hand and a separate model in fractions.
+- The right records are fetched between `from_mm` and `to_mm`, and records are listed page by page.
+- A bad `round_mm` is refused, one that's left out is 1, and an upload's reply isn't rounded.
+- An `idempotency-key` makes no difference to an upload, and nor does the time zone of its records.
+- A refused upload saves nothing, an acknowledged one survives crashes, power cuts and a full disk, and
+  callers who act at once get a consistent answer.
+- Signing in finds the right member, and logging out ends just that session.
+- A stranger's or a former member's writes, repeated requests and list of roads show nothing of a road,
+  and nor does a cursor on another road.
+- A change of password shuts out the old one and every earlier token, despite crashes and callers who
+  act at once. A refusal changes nothing, and guesses are slowed.
+- A short join code stops the server before it makes any data, and the code is in no reply, log or
+  file.
+- Data from before there were layers and points still opens, and is judged as it was.
+- The limits on members, roads and layers hold, and the largest design and upload are taken. A road
+  with 400,000 records, plain or set back, still takes a repeat and lists its stakes and revisits.
